@@ -1,0 +1,39 @@
+import server/scenarios { anonymous, kill, start }
+import ./scenes { Run, block_json, is_refused, log_in, sign_up, with_server }
+
+const outbound = Run { id: "out", route: "7", stops: "ABC", leaves: 10 }
+const inbound = Run { id: "back", route: "9", stops: "CBA", leaves: 20 }
+
+test "a published block survives a crash, and its ids can't be used again" with scenarios {
+  with_server(() => {
+    admin = log_in("admin")
+    published = scenes.publish(admin, "early", "101", [outbound, inbound])
+    expect published.status() == 201
+    expect published.text_at("trips.1.calls.2.scheduled") == "2027-03-01T09:24:00.000Z"
+
+    kill()
+    start([])
+    other = Run { ..outbound, id: "other" }
+    expect is_refused(scenes.publish(admin, "early", "102", [other]), 409, "block_exists")
+    expect is_refused(scenes.publish(admin, "late", "102", [other, inbound]), 409, "trip_exists")
+    expect scenes.publish(admin, "late", "102", [other]).status() == 201
+  })
+}
+
+test "a block that makes no sense is refused" with scenarios {
+  with_server(() => {
+    admin = log_in("admin")
+    expect is_refused(scenes.publish(admin, "b", "101", [inbound, outbound]), 400, "out_of_order")
+    expect scenes.publish(admin, "b", "101", []).status() == 400
+    expect scenes.publish(admin, "b", "101", [Run { ..outbound, stops: "A" }]).status() == 400
+    expect scenes.publish(admin, each("", "a/b", ".."), "101", [outbound]).status() == 400
+  })
+}
+
+test "riders and strangers can't publish" with scenarios {
+  with_server(() => {
+    body = block_json("early", "101", [outbound])
+    expect sign_up("ann").post("/blocks", body).status() == 403
+    expect anonymous().post("/blocks", body).status() == 401
+  })
+}

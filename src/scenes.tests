@@ -1,0 +1,45 @@
+// Helpers for the tests that run the real server on a simulated network, disk and clock.
+import json
+import time
+import server/scenarios { Reply, TestClient, anonymous, as_user }
+import ./main
+
+pub fn with_server(scene: fn()) {
+  scenarios.run(main.main, settings: ["ADMIN_NAME=admin", "ADMIN_PASSWORD=admin password"], scene)
+}
+
+pub fn sign_up(name: Str) -> TestClient { enter("/join", name) }
+pub fn log_in(name: Str) -> TestClient { enter("/login", name) }
+
+fn enter(path: Str, name: Str) -> TestClient {
+  as_user(name).with_login(anonymous().post(path, "name={name}&password={name}+password", :form))
+}
+
+// Returns the time that many minutes after 09:00 on the day that a scene starts.
+pub fn at(minute: Int) -> Moment {
+  (time.parse("2027-03-01T09:00:00Z") else panic("it's a valid time")) + 1m * minute
+}
+
+// A trip that calls at a stop for each letter of `stops`, two minutes apart.
+pub data Run { id: Text, route: Text, stops: Text, leaves: Int }
+
+pub fn block_json(id: Str, bus: Str, runs: [Run]) -> Text {
+  trips = runs.map(run => {
+    var calls = List<Text>()
+    for index, stop in run.stops.char_list() {
+      calls.push(json.object().put("stop", "{stop}").put("at", at(run.leaves + 2 * index)).finish())
+    }
+
+    "\{\"id\":\"{run.id}\",\"route\":\"{run.route}\",\"calls\":[{calls.join(",")}]}"
+  })
+
+  "\{\"id\":\"{id}\",\"bus\":\"{bus}\",\"trips\":[{trips.join(",")}]}"
+}
+
+pub fn publish(dispatcher: TestClient, id: Str, bus: Str, runs: [Run]) -> Reply {
+  dispatcher.post("/blocks", block_json(id, bus, runs))
+}
+
+pub fn is_refused(reply: Reply, status: Int, code: Str) -> Bool {
+  reply.status() == status and reply.text_at("error") == code
+}

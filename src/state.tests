@@ -1,0 +1,28 @@
+// These tests break each rule in `State.rules` on purpose. The routes never do, so nothing else
+// would notice if a rule were weakened or removed.
+import ./timetable { Call }
+
+fn sample_trip(id: Str) -> Trip {
+  calls = ["A", "B"].map(stop => Call { stop, scheduled: Moment.epoch() })
+  Trip { id, route: "7", planned_bus: "101", calls }
+}
+
+// Returns whether the rules let this user make an edit. Only "dee" is a dispatcher.
+fn is_allowed(user_id: Str, make_edit: fn(edit State)) -> Bool {
+  var before = State {}
+  before.trips.insert(("early", 0), sample_trip("out"))
+
+  role = if user_id == "dee" { access.dispatcher_role } else { 0 }
+  var after = copy before, tx = saved_state.fake_tx(user_id, Moment.epoch(), role)
+  make_edit(edit after)
+  saved_state.run_rules(before, after, edit tx)
+  tx.broken_rule is none
+}
+
+test "only a dispatcher changes a trip" {
+  user = each("dee", "ann", "")
+  may = user == "dee"
+  expect is_allowed(user, state => state.trips.insert(("late", 0), sample_trip("new"))) == may
+  expect is_allowed(user, state => state.trips.put(("early", 0), sample_trip("new"))) == may
+  expect is_allowed(user, state => state.trips.remove(("early", 0))) == may
+}

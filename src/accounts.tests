@@ -1,5 +1,5 @@
 import server/scenarios { day, wait }
-import ./scenes { sign_up, with_server }
+import ./scenes { Run, is_refused, publish, sign_up, with_server }
 
 test "an old session needs the password to delete the account" with scenarios {
   with_server(() => {
@@ -7,5 +7,30 @@ test "an old session needs the password to delete the account" with scenarios {
     wait(day)
     expect ann.delete("/me").status() == 403
     expect ann.call("DELETE", "/me", `{"password":"ann password"}`).status() == 204
+  })
+}
+
+test "a dispatcher works from being appointed until being dismissed" with scenarios {
+  with_server(() => {
+    (admin, dee) = (scenes.log_in("admin"), sign_up("dee"))
+    run = Run { id: "out", route: "7", stops: "AB", leaves: 10 }
+    expect publish(dee, "early", "101", [run]).status() == 403
+
+    expect admin.put("/dispatchers/dee", "").status() == 204
+    expect publish(dee, "early", "101", [run]).status() == 201
+
+    expect admin.delete("/dispatchers/dee").status() == 204
+    expect publish(dee, "late", "102", [Run { ..run, id: "other" }]).status() == 403
+  })
+}
+
+test "only the admin appoints dispatchers, and can't be demoted" with scenarios {
+  with_server(() => {
+    (admin, dee, ann) = (scenes.log_in("admin"), sign_up("dee"), sign_up("ann"))
+    expect admin.put("/dispatchers/dee", "").status() == 204
+    expect ann.put("/dispatchers/ann", "").status() == 403
+    expect dee.put("/dispatchers/ann", "").status() == 403
+    expect admin.put("/dispatchers/nobody", "").status() == 404
+    expect is_refused(admin.delete("/dispatchers/admin"), 403, "outranked")
   })
 }

@@ -8,7 +8,7 @@ fn set_up_customer(name: Str) -> Customer {
   (rider, admin) = (sign_up(name), log_in("admin"))
   run = Run { id: "trip-{name.first_bytes(2)}", route: "7", stops: "ABC", leaves: 0 }
   _ = scenes.publish(admin, "block-{run.id}", "bus-{run.id}", [run])
-  Customer { people: [rider], staff: [admin], staff_only: ["POST /blocks"] }
+  Customer { people: [rider], staff: [admin], staff_only: ["POST /blocks", "/dispatchers/*"] }
 }
 
 test "each route keeps riders apart, and out of dispatchers' work" with scenarios {

@@ -32,7 +32,7 @@ fn view(state: State, id: Str) -> BlockView {
 
 fn publish(caller: Staff<Text>, request: Request, new: NewBlock) -> Response {
   block = new.trips.map(trip => {
-    calls = trip.calls.map(call => Call { stop: call.stop, scheduled: call.at })
+    calls = trip.calls.map(call => Call { stop: call.stop, scheduled: call.at, expected: call.at })
     Trip { id: trip.id, route: trip.route, planned_bus: new.bus, calls }
   })
 

@@ -12,11 +12,13 @@ import server/saved_state
 import ./access
 import ./accounts
 import ./blocks
+import ./boards
 import ./state { database }
 
 fn add_routes(edit router: http.Router<Text>) {
   accounts.add_routes(edit router)
   blocks.add_routes(edit router)
+  boards.add_routes(edit router)
   router.health("/healthz", () => true)
 }
 

@@ -13,7 +13,7 @@ fn set_up_customer(name: Str) -> Customer {
 
 test "each route keeps riders apart, and out of dispatchers' work" with scenarios {
   set_time_limit(5m)
-  access_test.run(with_server, set_up_customer)
+  access_test.run(with_server, set_up_customer, [:shared("/stops/*")])
 }
 
 test "no sequence of requests breaks a rule or gets a 500" (seed: request_search.Seed)

@@ -1,7 +1,7 @@
 // Helpers for the tests that run the real server on a simulated network, disk and clock.
 import json
 import time
-import server/scenarios { Reply, TestClient, anonymous, as_user }
+import server/scenarios { Reply, TestClient, anonymous, as_user, wait }
 import ./main
 
 pub fn with_server(scene: fn()) {
@@ -19,6 +19,8 @@ fn enter(path: Str, name: Str) -> TestClient {
 pub fn at(minute: Int) -> Moment {
   (time.parse("2027-03-01T09:00:00Z") else panic("it's a valid time")) + 1m * minute
 }
+
+pub fn wait_until(minute: Int) { wait(at(minute) - Clock.now()) }
 
 // A trip that calls at a stop for each letter of `stops`, two minutes apart.
 pub data Run { id: Text, route: Text, stops: Text, leaves: Int }

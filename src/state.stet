@@ -7,10 +7,21 @@ import ./timetable { Trip }
 // A trip's block, and its position in that block.
 pub type TripKey = (Text, Int)
 
-pub data TripIndexes { id: store.Index<Text> }
+// The times are the expected ones.
+pub data TripIndexes {
+  id: store.Index<Text>,
+  departure: store.Index<(Text, Moment)>,              // by stop
+  route_departure: store.Index<(Text, Text, Moment)>,  // by stop and route
+}
 
 pub TripIndexes is store.Indexes<TripKey, Trip> {
-  fn add_keys(edit self, _key: TripKey, trip: Trip) { @id.add_unique(trip.id) }
+  fn add_keys(edit self, _key: TripKey, trip: Trip) {
+    @id.add_unique(trip.id)
+    for call in trip.departures() {
+      @departure.add((call.stop, call.expected))
+      @route_departure.add((call.stop, trip.route, call.expected))
+    }
+  }
 }
 
 pub type State {

@@ -3,7 +3,7 @@
 import ./timetable { Call }
 
 fn sample_trip(id: Str) -> Trip {
-  calls = ["A", "B"].map(stop => Call { stop, scheduled: Moment.epoch() })
+  calls = ["A", "B"].map(stop => Call { stop, scheduled: Moment.epoch(), expected: Moment.epoch() })
   Trip { id, route: "7", planned_bus: "101", calls }
 }
 

@@ -12,7 +12,7 @@ fn is_name(text: Str) -> Bool {
 }
 
 // A trip's visit to one stop. A trip that runs in a loop may call at a stop more than once.
-pub data Call { stop: Name, scheduled: Moment }
+pub data Call { stop: Name, scheduled: Moment, expected: Moment }
 
 pub data Trip { id: Name, route: Name, planned_bus: Name, calls: List<Call> } where calls.size >= 2
 
@@ -20,3 +20,6 @@ pub data Trip { id: Name, route: Name, planned_bus: Name, calls: List<Call> } wh
 pub fn is_in_order(block: [Trip]) -> Bool {
   block.flat_map(trip => trip.calls.map(call => call.scheduled)).is_sorted()
 }
+
+// Returns the calls at which someone can board, which is all but the last.
+pub fn Trip.departures(self) -> [Call] { @calls[..@calls.size - 1] }

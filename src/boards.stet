@@ -1,0 +1,71 @@
+// What people who are waiting at a stop see: their next few buses.
+import json { Json }
+import server/http { Anyone, Request }
+import server/verbs { Verbs }
+import ./state { database, State, TripKey }
+import ./timetable { Name, Trip }
+
+// A bus stays on the board a little past its time, since it may still be at the stop.
+const grace = 1m
+
+pub fn add_routes(edit router: http.Router<Text>) { router.read("GET /stops/:stop/buses", show) }
+
+type BusCount = Int where 1 <= it <= 20
+data Wanted is http.Query { route: Name? = none, limit: BusCount = 3 }
+
+data BusView is Json {
+  trip: Text,
+  route: Text,
+  destination: Text,
+  bus: Text,
+  scheduled: Moment,
+  expected: Moment,
+}
+
+data BoardView is Json { stop: Text, buses: List<BusView> }
+
+fn show(_: Anyone, request: Request, stop: Name, wanted: Wanted) -> BoardView {
+  since = Clock.now() - grace
+  database.read(request, state => {
+    buses = next_departures(state, stop, wanted, since).map(((trip, index)) => view(trip, index))
+    BoardView { stop, buses }
+  })
+}
+
+// Returns each departure as a trip and the index of its call, soonest first.
+fn next_departures(state: State, stop: Str, wanted: Wanted, since: Moment) -> List<(Trip, Int)> {
+  var found = List<(Trip, Int)>()
+  for key in Set.of(next_trips(state, stop, wanted, since)) {
+    trip = state.trips.get(key) else panic("an index only has stored rows")
+    for index, call in trip.departures() {
+      if call.stop == stop and call.expected >= since { found.push((trip, index)) }
+    }
+  }
+
+  found.sort_by(((trip, index)) => trip.calls[index].expected)
+  found.truncate(wanted.limit)
+  found
+}
+
+// A trip that passes the stop twice may be listed twice.
+fn next_trips(state: State, stop: Str, wanted: Wanted, since: Moment) -> List<TripKey> {
+  if wanted.route is some(route) {
+    on_route = state.trips.all_by(it => it.route_departure).under((stop, route))
+    return on_route.from((stop, route, since)).limit(wanted.limit).keys()
+  }
+
+  at_stop = state.trips.all_by(it => it.departure).under(stop)
+  at_stop.from((stop, since)).limit(wanted.limit).keys()
+}
+
+fn view(trip: Trip, index: Int) -> BusView {
+  call = trip.calls[index]
+  BusView {
+    trip: trip.id,
+    route: trip.route,
+    destination: trip.calls[trip.calls.size - 1].stop,
+    bus: trip.planned_bus,
+    scheduled: call.scheduled,
+    expected: call.expected,
+  }
+}

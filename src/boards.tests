@@ -1,0 +1,42 @@
+import server/scenarios { anonymous }
+import ./scenes { Run, log_in, publish, wait_until, with_server }
+
+fn trips_on(path: Str) -> Text {
+  json.decode<BoardView>(anonymous().get(path).body).buses.map(bus => bus.trip).join(" ")
+}
+
+test "a board lists the next few buses that someone could board" with scenarios {
+  with_server(() => {
+    admin = log_in("admin")
+    for (id, route, stops, leaves) in [
+      ("fourth", "7", "ABC", 40),
+      ("first", "7", "ABC", 10),
+      ("third", "7", "ABC", 30),
+      ("second", "9", "BD", 20),
+      ("ending", "9", "DB", 10),
+    ] {
+      expect publish(admin, id, id, [Run { id, route, stops, leaves }]).status() == 201
+    }
+
+    expect trips_on("/stops/B/buses") == "first second third"
+    expect trips_on("/stops/B/buses?limit=1") == "first"
+    expect trips_on("/stops/B/buses?route=7") == "first third fourth"
+    expect trips_on("/stops/Z/buses") == ""
+    expect anonymous().get("/stops/B/buses?limit=21").status() == 400
+
+    wait_until(12)
+    expect trips_on("/stops/B/buses") == "first second third"
+    wait_until(14)
+    expect trips_on("/stops/B/buses") == "second third fourth"
+  })
+}
+
+test "a trip that passes a stop twice is listed each time" with scenarios {
+  with_server(() => {
+    admin = log_in("admin")
+    _ = publish(admin, "a", "101", [Run { id: "loop", route: "7", stops: "ABCAD", leaves: 10 }])
+    _ = publish(admin, "b", "102", [Run { id: "line", route: "9", stops: "AB", leaves: 13 }])
+    expect trips_on("/stops/A/buses") == "loop line loop"
+    expect trips_on("/stops/A/buses?limit=2") == "loop line"
+  })
+}

@@ -1,11 +1,8 @@
 // These tests break each rule in `State.rules` on purpose. The routes never do, so nothing else
 // would notice if a rule were weakened or removed.
-import ./timetable { Call }
+import ./samples
 
-fn sample_trip(id: Str) -> Trip {
-  calls = ["A", "B"].map(stop => Call { stop, scheduled: Moment.epoch(), expected: Moment.epoch() })
-  Trip { id, route: "7", planned_bus: "101", calls }
-}
+fn sample_trip(id: Str) -> Trip { samples.trip(id, "101", "AB", 0) }
 
 // Returns whether the rules let this user make an edit. Only "dee" is a dispatcher.
 fn is_allowed(user_id: Str, make_edit: fn(edit State)) -> Bool {

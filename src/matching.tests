@@ -1,0 +1,31 @@
+import ./samples { candidate, seen, trip }
+
+fn matched(take post: Report, trips: [Trip]) -> Report {
+  post.candidates = candidates(post, trips)
+  post
+}
+
+test "a bus fits up to the edges of the rider's window, and no farther" {
+  trips = [trip("t", "101", "ABC", 10)]
+  expect candidates(seen(:packed, "B", each(7, 12, 17)), trips) == [candidate("t", 1, "101")]
+  expect matched(seen(:packed, "B", each(6, 18)), trips).match_status() == :unmatched
+  expect matched(seen(:packed, "B", 12, slack: 0), trips).match_status() == :identified
+}
+
+test "a bus on another route, or at another stop, doesn't fit" {
+  trips = [Trip { ..trip("t", "101", "ABC", 10), route: "9" }, trip("u", "102", "ADC", 10)]
+  expect candidates(seen(:packed, "B", 12), trips) == []
+}
+
+test "both of two buses are kept, even if one is much nearer in time" {
+  trips = [trip("t", "101", "ABC", 10), trip("u", "102", "ABC", 15)]
+  post = matched(seen(each(:packed, :ramp_broken), "B", 12), trips)
+  expect post.candidates == [candidate("t", 1, "101"), candidate("u", 1, "102")]
+  expect post.match_status() == :uncertain
+}
+
+test "where a bus turns around, its fault is identified but its crowding isn't" {
+  trips = [trip("out", "101", "ABC", 10), trip("back", "101", "CBA", 16)]
+  expect matched(seen(:ramp_broken, "C", 15), trips).match_status() == :identified
+  expect matched(seen(:packed, "C", 15), trips).match_status() == :uncertain
+}

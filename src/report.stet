@@ -1,0 +1,53 @@
+// A rider's report: what they said, and the buses that it could be about.
+import json { Json }
+import ./timetable { Name }
+
+// Crowding belongs to a trip's passengers, and a fault to the physical bus.
+pub table Kind            | is_fault: Bool {
+  packed                  | false
+  ramp_broken             | true
+  announcements_broken    | true
+  air_conditioning_broken | true
+}
+
+pub Kind is Json
+
+// How far out a rider's time may be, in minutes either way.
+pub const max_slack = 30
+pub type Slack = Int where 0 <= it <= max_slack
+
+pub type Note = Text where it.char_count() <= 280
+
+// All that a rider knows about the bus.
+pub data Sighting { route: Name, stop: Name, seen_at: Moment, give_or_take_minutes: Slack }
+
+pub fn Sighting.earliest(self) -> Moment { @seen_at - 1m * @give_or_take_minutes }
+pub fn Sighting.latest(self) -> Moment { @seen_at + 1m * @give_or_take_minutes }
+
+// One thing that the rider may have seen: this bus, at the call with this index on this trip.
+pub data Candidate { trip: Text, call: Size, bus: Text }
+
+pub data Report {
+  rider: Text,
+  posted_at: Moment,
+  kind: Kind,
+  note: Note,
+  sighting: Sighting,
+  candidates: List<Candidate> = [],
+}
+
+pub type Match = identified | uncertain | unmatched
+pub Match is Json
+
+// A fault needs just one physical bus, even if that bus ends one trip and starts another at the
+// stop. Crowding needs just one trip.
+pub fn Report.match_status(self) -> Match {
+  first = @candidates.first() else return :unmatched
+  is_one = if @kind.is_fault {
+    @candidates.all(other => other.bus == first.bus)
+  } else {
+    @candidates.all(other => other.trip == first.trip)
+  }
+
+  if is_one { :identified } else { :uncertain }
+}

@@ -1,8 +1,10 @@
 // Who may do what. Anyone who signs up is a rider, and the admin makes some of them dispatchers.
 import error
+import server/http { SignedIn }
 import server/members { Member }
 import server/saved_state { Tx }
 import server/verbs
+import ./report { Report }
 
 pub const rider_role = 0
 pub const dispatcher_role = 1
@@ -11,6 +13,13 @@ pub const admin_role = 2
 pub type Admin = verbs.HasRole<Text, admin_role>
 
 pub fn is_dispatcher(tx: Tx) -> Bool { tx.role >= dispatcher_role }
+
+// Someone else's report gets 404, as if it didn't exist, unless the caller is a dispatcher.
+pub fn report_for(caller: SignedIn<Text>, stored: Report?) -> Report {
+  post = error.found(stored)
+  if post.rider != caller.id and caller.role < dispatcher_role { fail error.not_found() }
+  post
+}
 
 // An admin's own role can't be changed, so the service is never left without one by a slip.
 pub fn permission_over(_admin: Admin, member: Member) -> members.Permission {

@@ -63,7 +63,7 @@ fn view(trip: Trip, index: Int) -> BusView {
   BusView {
     trip: trip.id,
     route: trip.route,
-    destination: trip.calls[trip.calls.size - 1].stop,
+    destination: trip.last_call().stop,
     bus: trip.planned_bus,
     scheduled: call.scheduled,
     expected: call.expected,

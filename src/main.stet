@@ -13,12 +13,14 @@ import ./access
 import ./accounts
 import ./blocks
 import ./boards
+import ./posts
 import ./state { database }
 
 fn add_routes(edit router: http.Router<Text>) {
   accounts.add_routes(edit router)
   blocks.add_routes(edit router)
   boards.add_routes(edit router)
+  posts.add_routes(edit router)
   router.health("/healthz", () => true)
 }
 

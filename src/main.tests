@@ -1,14 +1,29 @@
 // Tests that find every route by themselves.
+import json
 import server/access_test { Customer }
 import server/request_search
 import server/scenarios
 import ./scenes { Run, log_in, sign_up, with_server }
 
+// Makes a rider, and sends each route a request that works.
 fn set_up_customer(name: Str) -> Customer {
-  (rider, admin) = (sign_up(name), log_in("admin"))
-  run = Run { id: "trip-{name.first_bytes(2)}", route: "7", stops: "ABC", leaves: 0 }
-  _ = scenes.publish(admin, "block-{run.id}", "bus-{run.id}", [run])
-  Customer { people: [rider], staff: [admin], staff_only: ["POST /blocks", "/dispatchers/*"] }
+  (rider, spare, admin) = (sign_up(name), log_in(name), log_in("admin"))
+  _ = sign_up("clerk-{name}")
+  _ = admin.put("/dispatchers/clerk-{name}", "")
+  _ = admin.delete("/dispatchers/clerk-{name}")
+
+  tag = name.first_bytes(2)  // A timetable is public, so it mustn't hold the whole name.
+  run = Run { id: "trip-{tag}", route: "7", stops: "ABC", leaves: 0 }
+  _ = scenes.publish(admin, "block-{tag}", "bus-{tag}", [run])
+
+  post = json.object().put("kind", "ramp_broken").put("route", "7").put("stop", "A")
+  _ = rider.post("/reports", post.put("note", name).finish())
+  Customer {
+    people: [rider],
+    leavers: [(spare, spare.new_request("POST", "/logout", ""))],
+    staff: [admin],
+    staff_only: ["POST /blocks", "/dispatchers/*"],
+  }
 }
 
 test "each route keeps riders apart, and out of dispatchers' work" with scenarios {

@@ -16,6 +16,9 @@ pub Kind is Json
 pub const max_slack = 30
 pub type Slack = Int where 0 <= it <= max_slack
 
+// For how long after a bus was seen it can be reported.
+pub const open_for = 24h
+
 pub type Note = Text where it.char_count() <= 280
 
 // All that a rider knows about the bus.

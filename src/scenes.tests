@@ -42,6 +42,12 @@ pub fn publish(dispatcher: TestClient, id: Str, bus: Str, runs: [Run]) -> Reply 
   dispatcher.post("/blocks", block_json(id, bus, runs))
 }
 
+// Posts a report about route 7.
+pub fn tell(rider: TestClient, kind: Str, stop: Str, minute: Int) -> Reply {
+  body = json.object().put("kind", kind).put("route", "7").put("stop", stop)
+  rider.post("/reports", body.put("seen_at", at(minute)).finish())
+}
+
 pub fn is_refused(reply: Reply, status: Int, code: Str) -> Bool {
   reply.status() == status and reply.text_at("error") == code
 }

@@ -2,6 +2,7 @@
 import server/saved_state { Tx }
 import server/store
 import ./access
+import ./report { Report, Sighting }
 import ./timetable { Trip }
 
 // A trip's block, and its position in that block.
@@ -12,11 +13,14 @@ pub data TripIndexes {
   id: store.Index<Text>,
   departure: store.Index<(Text, Moment)>,              // by stop
   route_departure: store.Index<(Text, Text, Moment)>,  // by stop and route
+  route_end: store.Index<(Text, Text, Moment)>,        // likewise, for a trip's last call
 }
 
 pub TripIndexes is store.Indexes<TripKey, Trip> {
   fn add_keys(edit self, _key: TripKey, trip: Trip) {
     @id.add_unique(trip.id)
+    last = trip.last_call()
+    @route_end.add((last.stop, trip.route, last.expected))
     for call in trip.departures() {
       @departure.add((call.stop, call.expected))
       @route_departure.add((call.stop, trip.route, call.expected))
@@ -24,7 +28,16 @@ pub TripIndexes is store.Indexes<TripKey, Trip> {
   }
 }
 
+pub data ReportIndexes {
+  rider: store.Index<(Text, Moment)>,  // and when it was posted
+}
+
+pub ReportIndexes is store.Indexes<Text, Report> {
+  fn add_keys(edit self, _id: Text, post: Report) { @rider.add((post.rider, post.posted_at)) }
+}
+
 pub type State {
+  pub reports: store.Table<Text, Report, store.InMemory, ReportIndexes> = store.Table(),
   pub trips: store.Table<TripKey, Trip, store.InMemory, TripIndexes> = store.Table(),
 }
 
@@ -32,14 +45,41 @@ pub State is store.Tables
 
 pub const database = saved_state.Database<State>.new()
 
+// Returns whether any stored trip of this route calls at this stop.
+pub fn State.serves(self, route: Str, stop: Str) -> Bool {
+  @trips.all_by(it => it.route_departure).under((stop, route)).count() > 0
+    or @trips.all_by(it => it.route_end).under((stop, route)).count() > 0
+}
+
+// Returns the trips of the sighting's route that are expected at its stop within its window.
+pub fn State.trips_near(self, sighting: Sighting) -> List<Trip> {
+  from = (sighting.stop, sighting.route, sighting.earliest())
+  through = (sighting.stop, sighting.route, sighting.latest())
+  var keys = @trips.all_by(it => it.route_departure).from(from).through(through).keys()
+  keys += @trips.all_by(it => it.route_end).from(from).through(through).keys()
+  keys.sort()
+  keys.dedup()
+  keys.map(key => @trips.get(key) else panic("an index only has stored rows"))
+}
+
 pub State is saved_state.Stored {
   keeps_members = true
 
   fn rules(before: State, after: State, edit tx: Tx) {
-    State { trips } = after  // A new table won't compile until it's listed here.
+    State { reports, trips } = after  // A new table won't compile until it's listed here.
     is_dispatcher = access.is_dispatcher(tx)
 
     trips_allowed = trips.all_changes(before.trips, (_, _, _) => is_dispatcher)
     tx.guard_rule("only a dispatcher changes a trip", trips_allowed)
+
+    reports_allowed = reports.all_changes(before.reports, (_, was, now) => may_change(tx, was, now))
+    tx.guard_rule("a report is posted by its rider, and stays as it was posted", reports_allowed)
+  }
+}
+
+fn may_change(tx: Tx, before: Report?, after: Report?) -> Bool {
+  match (before, after) {
+    (none, some(post)) => post.rider == tx.user_id
+    _ => before == after
   }
 }

@@ -4,10 +4,13 @@ import ./samples
 
 fn sample_trip(id: Str) -> Trip { samples.trip(id, "101", "AB", 0) }
 
+fn anns_report() -> Report { samples.seen(:ramp_broken, "A", 0) }
+
 // Returns whether the rules let this user make an edit. Only "dee" is a dispatcher.
 fn is_allowed(user_id: Str, make_edit: fn(edit State)) -> Bool {
   var before = State {}
   before.trips.insert(("early", 0), sample_trip("out"))
+  before.reports.insert("r", anns_report())
 
   role = if user_id == "dee" { access.dispatcher_role } else { 0 }
   var after = copy before, tx = saved_state.fake_tx(user_id, Moment.epoch(), role)
@@ -22,4 +25,13 @@ test "only a dispatcher changes a trip" {
   expect is_allowed(user, state => state.trips.insert(("late", 0), sample_trip("new"))) == may
   expect is_allowed(user, state => state.trips.put(("early", 0), sample_trip("new"))) == may
   expect is_allowed(user, state => state.trips.remove(("early", 0))) == may
+}
+
+test "nobody posts as someone else, or rewrites a report" {
+  user = each("dee", "ann", "bo", "")
+  expect is_allowed(user, state => state.reports.insert("new", anns_report())) == (user == "ann")
+  expect not is_allowed(user, state => state.reports.put("r", Report {
+    ..anns_report(),
+    note: "x",
+  }))
 }

@@ -23,3 +23,5 @@ pub fn is_in_order(block: [Trip]) -> Bool {
 
 // Returns the calls at which someone can board, which is all but the last.
 pub fn Trip.departures(self) -> [Call] { @calls[..@calls.size - 1] }
+
+pub fn Trip.last_call(self) -> Call { @calls[@calls.size - 1] }

@@ -1,0 +1,106 @@
+// The routes by which riders post reports, and see what became of them.
+import error
+import json { Json }
+import server/http { Created, Request, Response, SignedIn }
+import server/verbs { Verbs }
+import ./access
+import ./matching
+import ./report { Kind, Match, Note, Report, Sighting, Slack }
+import ./state { database, State }
+import ./timetable { Name }
+
+const max_reports_per_day = 100
+
+// How far ahead of ours a phone's clock may be.
+const clock_skew = 2m
+
+pub fn add_routes(edit router: http.Router<Text>) {
+  router.write("POST /reports", create)
+  router.read("GET /reports", list)
+  router.read("GET /reports/:id", show)
+}
+
+data CandidateView is Json { trip: Text, bus: Text }
+
+data ReportView is Json {
+  id: Text,
+  kind: Kind,
+  route: Text,
+  stop: Text,
+  seen_at: Moment,
+  give_or_take_minutes: Int,
+  note: Text,
+  status: Match,
+  candidates: List<CandidateView>,
+}
+
+fn view(id: Str, post: Report) -> ReportView {
+  Sighting { route, stop, seen_at, give_or_take_minutes } = post.sighting
+  var candidates = List<CandidateView>()
+  for each in post.candidates {
+    _ = candidates.push_unique(CandidateView { trip: each.trip, bus: each.bus })
+  }
+
+  (kind, note, status) = (post.kind, post.note, post.match_status())
+  ReportView { id, kind, route, stop, seen_at, give_or_take_minutes, note, status, candidates }
+}
+
+data NewReport is Json {
+  kind: Kind,
+  route: Name,
+  stop: Name,
+  seen_at: Moment? = none,
+  give_or_take_minutes: Slack = 5,
+  note: Note = "",
+}
+
+// A report that fits no bus is saved too, since a late bus's delay may not have been reported yet.
+fn create(caller: SignedIn<Text>, request: Request, new: NewReport) -> Response {
+  database.write(request, caller, (state, tx) => {
+    seen_at = time_seen(new.seen_at, tx.now)
+    check_quota(state, tx.user_id, tx.now)
+    if not state.serves(new.route, new.stop) {
+      fail error.new(422, "that route doesn't call at that stop", code: "not_on_route")
+    }
+
+    NewReport { kind, route, stop, give_or_take_minutes, note, .. } = new
+    sighting = Sighting { route, stop, seen_at, give_or_take_minutes }
+    var post = Report { rider: tx.user_id, posted_at: tx.now, kind, note, sighting }
+    post.candidates = matching.candidates(post, state.trips_near(sighting))
+    id = tx.new_id()
+    state.reports.insert(id, post)
+    Created(view(id, post)).respond()
+  })
+}
+
+// The result is never in the future, since nobody reports what they haven't seen yet.
+fn time_seen(given: Moment?, now: Moment) -> Moment {
+  time = given else return now
+  is_recent = now - report.open_for < time <= now + clock_skew
+  error.check(is_recent, "seen_at must be in the last 24 hours", code: "not_recent")
+  min(time, now)
+}
+
+fn check_quota(state: State, rider: Str, now: Moment) {
+  recent = state.reports.all_by(it => it.rider).under(rider).after((rider, now - 24h))
+  if recent.count() >= max_reports_per_day {
+    fail error.new(429, "you have posted too many reports today", code: "too_many_reports")
+  }
+}
+
+fn show(caller: SignedIn<Text>, request: Request, id: Str) -> ReportView {
+  database.read(request, state => view(id, access.report_for(caller, state.reports.get(id))))
+}
+
+type PageSize = Int where 1 <= it <= 200
+data Wanted is http.Query { from: Text = "", limit: PageSize = 50 }
+data ReportsView is Json { reports: List<ReportView>, next: Text? }
+
+// Lists the caller's own reports, newest first.
+fn list(caller: SignedIn<Text>, request: Request, wanted: Wanted) -> ReportsView {
+  database.read(request, state => {
+    own = state.reports.all_by(it => it.rider).under(caller.id).reversed()
+    page = own.page(wanted.from, wanted.limit, (id, post) => view(id, post))
+    ReportsView { reports: page.items, next: page.next }
+  })
+}

@@ -1,0 +1,87 @@
+import tasks
+import server/scenarios { Reply, TestClient, day, wait }
+import ./scenes { Run, at, is_refused, log_in, publish, sign_up, tell, wait_until, with_server }
+
+// Starts at 09:20. Buses 101 and 102 were at stop B at 09:04 and 09:12.
+fn with_two_buses(scene: fn()) {
+  with_server(() => {
+    admin = log_in("admin")
+    _ = publish(admin, "a", "101", [Run { id: "first", route: "7", stops: "ABC", leaves: 2 }])
+    _ = publish(admin, "b", "102", [Run { id: "second", route: "7", stops: "ABC", leaves: 10 }])
+    wait_until(20)
+    scene()
+  })
+}
+
+test "a report is answered with the buses that it could be about" with scenarios {
+  with_two_buses(() => {
+    ann = sign_up("ann")
+    one = tell(ann, "packed", "B", 4)
+    expect one.status() == 201 and one.text_at("status") == "identified"
+    expect one.json_at("candidates") == `[{"trip":"first","bus":"101"}]`
+
+    two = tell(ann, "packed", "B", 8)
+    expect two.text_at("status") == "uncertain" and two.int_at("candidates.size") == 2
+    expect tell(ann, "packed", "B", 19).text_at("status") == "unmatched"
+    expect tell(ann, "ramp_broken", "C", 14).text_at("candidates.0.bus") == "102"
+
+    rough = `{"kind":"packed","route":"7","stop":"B","give_or_take_minutes":10}`
+    expect ann.post("/reports", rough).text_at("candidates.0.bus") == "102"
+  })
+}
+
+test "a report about the future, the distant past or the wrong stop is refused" with scenarios {
+  with_two_buses(() => {
+    ann = sign_up("ann")
+    expect is_refused(tell(ann, "packed", "B", 23), 400, "not_recent")
+    expect is_refused(tell(ann, "packed", "B", 19 - 24 * 60), 400, "not_recent")
+    expect is_refused(tell(ann, "packed", "Z", 4), 422, "not_on_route")
+    expect tell(ann, "haunted", "B", 4).status() == 400
+
+    // A phone whose clock is a little fast means "now".
+    expect tell(ann, "packed", "B", 21).text_at("seen_at").starts_with("2027-03-01T09:20:0")
+  })
+}
+
+test "only its rider and dispatchers can look a report up" with scenarios {
+  with_two_buses(() => {
+    (ann, bo) = (sign_up("ann"), sign_up("bo"))
+    id = tell(ann, "packed", "B", 4).text_at("id")
+    expect [ann, log_in("admin"), bo].map(who => who.get("/reports/{id}").status())
+      == [200, 200, 404]
+    expect ann.get("/reports").text_at("reports.0.id") == id
+    expect bo.get("/reports").int_at("reports.size") == 0
+  })
+}
+
+test "a rider posts at most 100 reports a day, even all at once" with scenarios {
+  with_two_buses(() => {
+    ann = sign_up("ann")
+    for _ in 0..98 { expect tell(ann, "ramp_broken", "B", 4).status() == 201 }
+    statuses = tasks.map_index(4, _ => tell(ann, "ramp_broken", "B", 4).status())
+    expect statuses.sorted() == [201, 201, 429, 429]
+    expect tell(sign_up("bo"), "packed", "B", 4).status() == 201
+
+    wait(day + 1m)
+    expect tell(ann, "packed", "B", 24 * 60).status() == 201
+  })
+}
+
+fn tell_once(rider: TestClient, i: Int) -> Reply {
+  tell(rider.with_header("idempotency-key", "key-{i}"), "ramp_broken", "B", 4)
+}
+
+test "whatever fails, an accepted report is kept, and a retry doesn't post it twice"
+    with scenarios {
+  with_two_buses(() => {
+    ann = sign_up("ann")
+    replies = simulate(() => tasks.map_index(3, i => tell_once(ann, i)))
+    saved = ann.get("/reports")
+    for reply in replies {
+      if reply.end is :status(201) { expect saved.contains(reply.text_at("id")) }
+    }
+
+    expect tasks.map_index(3, i => tell_once(ann, i)).all(reply => reply.status() == 201)
+    expect ann.get("/reports").int_at("reports.size") == 3
+  })
+}

@@ -1,7 +1,9 @@
-// What people who are waiting at a stop see: their next few buses.
+// What people who are waiting at a stop see: their next few buses, and the reports on each.
 import json { Json }
 import server/http { Anyone, Request }
 import server/verbs { Verbs }
+import ./conditions { Condition }
+import ./reach { Departure }
 import ./state { database, State, TripKey }
 import ./timetable { Name, Trip }
 
@@ -20,6 +22,7 @@ data BusView is Json {
   bus: Text,
   scheduled: Moment,
   expected: Moment,
+  conditions: List<Condition>,
 }
 
 data BoardView is Json { stop: Text, buses: List<BusView> }
@@ -27,7 +30,8 @@ data BoardView is Json { stop: Text, buses: List<BusView> }
 fn show(_: Anyone, request: Request, stop: Name, wanted: Wanted) -> BoardView {
   since = Clock.now() - grace
   database.read(request, state => {
-    buses = next_departures(state, stop, wanted, since).map(((trip, index)) => view(trip, index))
+    buses =
+      next_departures(state, stop, wanted, since).map(((trip, index)) => view(state, trip, index))
     BoardView { stop, buses }
   })
 }
@@ -58,14 +62,16 @@ fn next_trips(state: State, stop: Str, wanted: Wanted, since: Moment) -> List<Tr
   at_stop.from((stop, since)).limit(wanted.limit).keys()
 }
 
-fn view(trip: Trip, index: Int) -> BusView {
+fn view(state: State, trip: Trip, index: Int) -> BusView {
   call = trip.calls[index]
+  departure = Departure { trip: trip.id, call: index, bus: trip.planned_bus }
   BusView {
     trip: trip.id,
     route: trip.route,
     destination: trip.last_call().stop,
-    bus: trip.planned_bus,
+    bus: departure.bus,
     scheduled: call.scheduled,
     expected: call.expected,
+    conditions: conditions.on_departure(state, departure),
   }
 }

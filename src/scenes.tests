@@ -48,6 +48,24 @@ pub fn tell(rider: TestClient, kind: Str, stop: Str, minute: Int) -> Reply {
   rider.post("/reports", body.put("seen_at", at(minute)).finish())
 }
 
+// Returns a stop's board in short, as in "101 packed, 102 ramp_broken?, 103". The question mark
+// means that it's uncertain.
+pub fn board(stop: Str) -> Text {
+  reply = json.parse(anonymous().get("/stops/{stop}/buses?limit=20").body)
+  var lines = List<Text>()
+  for bus in reply.at("buses").items() {
+    var line: Text = bus.at("bus").text()
+    for condition in bus.at("conditions").items() {
+      line.add(" {condition.at("kind").text()}")
+      if condition.at("status").text() != "confirmed" { line.add("?") }
+    }
+
+    lines.push(line)
+  }
+
+  lines.join(", ")
+}
+
 pub fn is_refused(reply: Reply, status: Int, code: Str) -> Bool {
   reply.status() == status and reply.text_at("error") == code
 }

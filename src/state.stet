@@ -30,10 +30,17 @@ pub TripIndexes is store.Indexes<TripKey, Trip> {
 
 pub data ReportIndexes {
   rider: store.Index<(Text, Moment)>,  // and when it was posted
+  crowded_trip: store.Index<Text>,
+  faulty_bus: store.Index<Text>,
 }
 
 pub ReportIndexes is store.Indexes<Text, Report> {
-  fn add_keys(edit self, _id: Text, post: Report) { @rider.add((post.rider, post.posted_at)) }
+  fn add_keys(edit self, _id: Text, post: Report) {
+    @rider.add((post.rider, post.posted_at))
+    for seen in post.candidates {
+      if post.kind.is_fault { @faulty_bus.add(seen.bus) } else { @crowded_trip.add(seen.trip) }
+    }
+  }
 }
 
 pub type State {

@@ -1,0 +1,75 @@
+import server/scenarios { anonymous }
+import ./scenes { Run, board, log_in, publish, sign_up, tell, wait_until, with_server }
+
+// Starts at 09:08. Bus 101 left A at 09:02, and goes on to route 9. Bus 102 leaves A at 09:10.
+fn with_two_buses(scene: fn()) {
+  with_server(() => {
+    admin = log_in("admin")
+    first = Run { id: "first", route: "7", stops: "ABCDEFGH", leaves: 2 }
+    _ = publish(admin, "a", "101", [
+      first,
+      Run { id: "next", route: "9", stops: "HXY", leaves: 20 },
+    ])
+    _ = publish(admin, "b", "102", [Run { ..first, id: "second", leaves: 10 }])
+    wait_until(8)
+    scene()
+  })
+}
+
+test "crowding is shown at the next five stops, and then fades" with scenarios {
+  with_two_buses(() => {
+    _ = tell(sign_up("ann"), "packed", "A", 2)
+    expect board("D") == "101 packed, 102"
+    expect board("F") == "101 packed, 102"
+    expect board("G") == "101, 102"
+  })
+}
+
+test "crowding ends with the trip, but a broken ramp follows the bus" with scenarios {
+  with_two_buses(() => {
+    ann = sign_up("ann")
+    wait_until(12)
+    _ = tell(ann, "packed", "F", 12)
+    _ = tell(ann, "ramp_broken", "F", 12)
+    expect board("G") == "101 packed ramp_broken, 102"
+    expect board("H") == "101 ramp_broken"
+    expect board("X") == "101 ramp_broken"
+  })
+}
+
+test "reports that could be about two buses confirm neither, however many" with scenarios {
+  with_two_buses(() => {
+    for name in ["ann", "bo", "cy"] {
+      rider = sign_up(name)
+      _ = tell(rider, "packed", "A", 6)
+      _ = tell(rider, "ramp_broken", "A", 6)
+    }
+
+    expect board("E") == "101 packed? ramp_broken?, 102 packed? ramp_broken?"
+    expect board("X") == "101 ramp_broken?"
+
+    // A sure report about one bus doesn't settle which the others were about.
+    _ = tell(sign_up("di"), "ramp_broken", "A", 2)
+    expect board("E") == "101 packed? ramp_broken, 102 packed? ramp_broken?"
+    expect anonymous().get("/stops/X/buses").int_at("buses.0.conditions.0.confirmed_by") == 1
+  })
+}
+
+test "a board counts each rider once, names none, and quotes the surest first" with scenarios {
+  with_two_buses(() => {
+    (ann, bo) = (sign_up("ann"), sign_up("bo"))
+    ids = [(ann, 2), (bo, 1), (ann, 3)].map(((who, minute)) => {
+      tell(who, "ramp_broken", "A", minute).text_at("id")
+    })
+
+    for _ in 0..4 { _ = tell(bo, "ramp_broken", "A", 6) }
+    reply = anonymous().get("/stops/X/buses")
+    ramp = json.decode<Condition>(reply.json_at("buses.0.conditions.0"))
+    expect ramp.confirmed_by == 2 and ramp.report_count == 7 and ramp.reports.size == 5
+    expect ramp.reports[..3].map(shown => shown.id) == [ids[2], ids[0], ids[1]]
+    expect ramp.reports[3].status == :uncertain
+
+    riders = scenarios.stored_rows("kit_people")
+    expect riders.size > 0 and riders.all(row => not reply.contains(row.key))
+  })
+}

@@ -8,6 +8,7 @@ import ./timetable { Call, Name, Trip }
 
 pub fn add_routes(edit router: http.Router<Text>) {
   router.with(http.Options { max_body: 4 << 20 }, group => group.write("POST /blocks", publish))
+  router.read("GET /blocks/:id", show)
 }
 
 type NewCalls = List<NewCall> where 2 <= it.size <= 200
@@ -17,17 +18,30 @@ data NewCall is Json { stop: Name, at: Moment }
 data NewTrip is Json { id: Name, route: Name, calls: NewCalls }
 data NewBlock is Json { id: Name, bus: Name, trips: NewTrips }
 
-data CallView is Json { stop: Text, scheduled: Moment }
-data TripView is Json { id: Text, route: Text, calls: List<CallView> }
-data BlockView is Json { id: Text, trips: List<TripView> }
+pub data CallView is Json { stop: Text, scheduled: Moment, expected: Moment }
+pub data TripView is Json { id: Text, route: Text, calls: List<CallView> }
+pub data BlockView { id: Text, trips: List<TripView> }
+pub BlockView is Json
 
-fn view(state: State, id: Str) -> BlockView {
-  trips = state.trips.all().under(id).values().map(trip => {
-    calls = trip.calls.map(call => CallView { stop: call.stop, scheduled: call.scheduled })
+pub fn view(state: State, id: Str) -> BlockView {
+  trips = state.block(id).map(trip => {
+    calls = trip.calls.map(call => CallView {
+      stop: call.stop,
+      scheduled: call.scheduled,
+      expected: call.expected,
+    })
+
     TripView { id: trip.id, route: trip.route, calls }
   })
 
   BlockView { id, trips }
+}
+
+fn show(_: Staff<Text>, request: Request, id: Name) -> BlockView {
+  database.read(request, state => {
+    if not state.trips.has((id, 0)) { fail error.not_found() }
+    view(state, id)
+  })
 }
 
 fn publish(caller: Staff<Text>, request: Request, new: NewBlock) -> Response {

@@ -15,6 +15,7 @@ fn set_up_customer(name: Str) -> Customer {
   tag = name.first_bytes(2)  // A timetable is public, so it mustn't hold the whole name.
   run = Run { id: "trip-{tag}", route: "7", stops: "ABC", leaves: 0 }
   _ = scenes.publish(admin, "block-{tag}", "bus-{tag}", [run])
+  _ = scenes.delay(admin, run.id, "B", 1)
 
   post = json.object().put("kind", "ramp_broken").put("route", "7").put("stop", "A")
   _ = rider.post("/reports", post.put("note", name).finish())
@@ -22,7 +23,7 @@ fn set_up_customer(name: Str) -> Customer {
     people: [rider],
     leavers: [(spare, spare.new_request("POST", "/logout", ""))],
     staff: [admin],
-    staff_only: ["POST /blocks", "/dispatchers/*"],
+    staff_only: ["/blocks/*", "/delays", "/dispatchers/*"],
   }
 }
 

@@ -48,6 +48,11 @@ pub fn tell(rider: TestClient, kind: Str, stop: Str, minute: Int) -> Reply {
   rider.post("/reports", body.put("seen_at", at(minute)).finish())
 }
 
+pub fn delay(dispatcher: TestClient, trip: Str, stop: Str, minutes: Int) -> Reply {
+  body = json.object().put("trip", trip).put("from_stop", stop).put("minutes_late", minutes)
+  dispatcher.post("/delays", body.finish())
+}
+
 // Returns a stop's board in short, as in "101 packed, 102 ramp_broken?, 103". The question mark
 // means that it's uncertain.
 pub fn board(stop: Str) -> Text {

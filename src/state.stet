@@ -52,6 +52,15 @@ pub State is store.Tables
 
 pub const database = saved_state.Database<State>.new()
 
+// Returns a block's trips in order, or an empty list if there is no such block.
+pub fn State.block(self, id: Str) -> List<Trip> { @trips.all().under(id).values() }
+
+pub fn State.save_block(edit self, id: Str, block: [Trip]) {
+  for position, trip in block {
+    if @trips.get((id, position)) != some(trip) { @trips.put((id, position), trip) }
+  }
+}
+
 // Returns whether any stored trip of this route calls at this stop.
 pub fn State.serves(self, route: Str, stop: Str) -> Bool {
   @trips.all_by(it => it.route_departure).under((stop, route)).count() > 0

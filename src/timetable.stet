@@ -11,8 +11,16 @@ fn is_name(text: Str) -> Bool {
     and text.bytes.all(byte => byte >= ' ' and byte != 127 and byte != '/' and byte != '\\')
 }
 
+// A bus that runs early has a negative delay.
+pub type MinutesLate = Int where -60 <= it <= 720
+
 // A trip's visit to one stop. A trip that runs in a loop may call at a stop more than once.
-pub data Call { stop: Name, scheduled: Moment, expected: Moment }
+pub data Call {
+  stop: Name,
+  scheduled: Moment,
+  expected: Moment,
+  reported: MinutesLate? = none,  // a dispatcher's word that the delay is this from here on
+}
 
 pub data Trip { id: Name, route: Name, planned_bus: Name, calls: List<Call> } where calls.size >= 2
 
@@ -25,3 +33,39 @@ pub fn is_in_order(block: [Trip]) -> Bool {
 pub fn Trip.departures(self) -> [Call] { @calls[..@calls.size - 1] }
 
 pub fn Trip.last_call(self) -> Call { @calls[@calls.size - 1] }
+
+// A place in a vehicle's day: the index of a trip in its block, and of a call in that trip.
+pub data Place { trip: Size, call: Size }
+
+// Records that a trip is this late from a place on. That replaces what was said about the rest of
+// the trip.
+pub fn report_delay(edit block: List<Trip>, from: Place, minutes: MinutesLate) {
+  for index, edit call in block[from.trip].calls {
+    if index >= from.call {
+      call.reported = if index == from.call { minutes } else { none }
+    }
+  }
+
+  var bus_is_free = block[0].calls[0].scheduled
+  for edit trip in block {
+    work_out_times(edit trip.calls, bus_is_free)
+    bus_is_free = trip.last_call().expected
+  }
+}
+
+// A trip starts late if its layover doesn't absorb the last trip's delay, unless a dispatcher has
+// said otherwise.
+fn work_out_times(edit calls: [Call], bus_is_free: Moment) {
+  require calls.size > 0
+
+  var delay = max(bus_is_free - calls[0].scheduled, 0s)
+  for edit call in calls {
+    if call.reported is some(minutes) { delay = 1m * minutes }
+    call.expected = call.scheduled + delay
+  }
+
+  // A bus that has made up time can't still be due at the stops behind it.
+  for index in reverse 1..calls.size {
+    calls[index - 1].expected = min(calls[index - 1].expected, calls[index].expected)
+  }
+}

@@ -3,6 +3,7 @@ import error
 import json { Json }
 import server/http { Created, Request, Response, Staff }
 import server/verbs { Verbs }
+import ./rematching
 import ./state { database, State }
 import ./timetable { Call, Name, Trip }
 
@@ -51,19 +52,18 @@ fn publish(caller: Staff<Text>, request: Request, new: NewBlock) -> Response {
   })
 
   error.check(timetable.is_in_order(block), "the times must be in order", code: "out_of_order")
-  database.write(request, caller, (state, _) => {
+  ids = Set.of(block.map(trip => trip.id))
+  error.check(ids.size == block.size, "each trip needs its own id", code: "repeated_trip")
+  database.write(request, caller, (state, tx) => {
     if state.trips.count_under(new.id) > 0 {
       fail error.conflict("there is already a block with that id", code: "block_exists")
     }
 
-    for position, trip in block {
-      if state.trips.has_conflict((new.id, position), trip) {
-        fail error.conflict("there is already a trip with one of those ids", code: "trip_exists")
-      }
-
-      state.trips.insert((new.id, position), trip)
+    if block.any(trip => state.trips.count_by(it => it.id, trip.id) > 0) {
+      fail error.conflict("there is already a trip with one of those ids", code: "trip_exists")
     }
 
+    rematching.save_block(edit state, new.id, block, tx.now)
     Created(view(state, new.id)).respond()
   })
 }

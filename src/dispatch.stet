@@ -4,6 +4,7 @@ import json { Json }
 import server/http { Request, Response, Staff }
 import server/verbs { Verbs }
 import ./blocks
+import ./rematching
 import ./state { database, State }
 import ./timetable { MinutesLate, Name, Place }
 
@@ -40,11 +41,11 @@ data NewDelay is Json {
 }
 
 fn report_delay(caller: Staff<Text>, request: Request, new: NewDelay) -> Response {
-  database.write(request, caller, (state, _) => {
+  database.write(request, caller, (state, tx) => {
     (id, place) = locate(state, new.trip, new.from_stop, new.visit)
     var block = state.block(id)
     timetable.report_delay(edit block, place, new.minutes_late)
-    state.save_block(id, block)
+    rematching.save_block(edit state, id, block, tx.now)
     http.json_of(200, blocks.view(state, id))
   })
 }

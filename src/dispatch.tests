@@ -1,20 +1,5 @@
-import server/scenarios { TestClient }
-import ./scenes { Run, board, delay, is_refused, log_in, publish, sign_up, tell, wait_until }
-import ./scenes { with_server }
-
-// Buses 101 and 102 leave A at 09:02 and 09:14. Then 101 leaves H on route 9 at 09:20.
-fn with_two_buses(scene: fn(TestClient)) {
-  with_server(() => {
-    admin = log_in("admin")
-    first = Run { id: "first", route: "7", stops: "ABCDEFGH", leaves: 2 }
-    _ = publish(admin, "a", "101", [
-      first,
-      Run { id: "next", route: "9", stops: "HXHY", leaves: 20 },
-    ])
-    _ = publish(admin, "b", "102", [Run { ..first, id: "second", leaves: 14 }])
-    scene(admin)
-  })
-}
+import server/scenarios
+import ./scenes { board, delay, is_refused, sign_up, tell, wait_until, with_two_buses }
 
 test "a delay reorders the boards, and decides which bus a rider saw" with scenarios {
   with_two_buses(admin => {

@@ -77,7 +77,7 @@ fn create(caller: SignedIn<Text>, request: Request, new: NewReport) -> Response 
 fn time_seen(given: Moment?, now: Moment) -> Moment {
   time = given else return now
   is_recent = now - report.open_for < time <= now + clock_skew
-  error.check(is_recent, "seen_at must be in the last 24 hours", code: "not_recent")
+  error.check(is_recent, "seen_at must be in the last 12 hours", code: "not_recent")
   min(time, now)
 }
 

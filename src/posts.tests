@@ -34,7 +34,7 @@ test "a report about the future, the distant past or the wrong stop is refused" 
   with_two_buses(() => {
     ann = sign_up("ann")
     expect is_refused(tell(ann, "packed", "B", 23), 400, "not_recent")
-    expect is_refused(tell(ann, "packed", "B", 19 - 24 * 60), 400, "not_recent")
+    expect is_refused(tell(ann, "packed", "B", 19 - 12 * 60), 400, "not_recent")
     expect is_refused(tell(ann, "packed", "Z", 4), 422, "not_on_route")
     expect tell(ann, "haunted", "B", 4).status() == 400
 

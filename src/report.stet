@@ -16,8 +16,8 @@ pub Kind is Json
 pub const max_slack = 30
 pub type Slack = Int where 0 <= it <= max_slack
 
-// For how long after a bus was seen it can be reported.
-pub const open_for = 24h
+// For how long after a bus was seen it can be reported, and news can change the report's match.
+pub const open_for = 12h
 
 pub type Note = Text where it.char_count() <= 280
 
@@ -38,6 +38,8 @@ pub data Report {
   sighting: Sighting,
   candidates: List<Candidate> = [],
 }
+
+pub fn Report.is_settled(self, now: Moment) -> Bool { now >= @sighting.seen_at + open_for }
 
 pub type Match = identified | uncertain | unmatched
 pub Match is Json

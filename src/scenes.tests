@@ -20,7 +20,8 @@ pub fn at(minute: Int) -> Moment {
   (time.parse("2027-03-01T09:00:00Z") else panic("it's a valid time")) + 1m * minute
 }
 
-pub fn wait_until(minute: Int) { wait(at(minute) - Clock.now()) }
+// `wait` drops fractions of a millisecond, so this adds one to be sure that the minute has begun.
+pub fn wait_until(minute: Int) { wait(at(minute) - Clock.now() + 1ms) }
 
 // A trip that calls at a stop for each letter of `stops`, two minutes apart.
 pub data Run { id: Text, route: Text, stops: Text, leaves: Int }
@@ -73,4 +74,18 @@ pub fn board(stop: Str) -> Text {
 
 pub fn is_refused(reply: Reply, status: Int, code: Str) -> Bool {
   reply.status() == status and reply.text_at("error") == code
+}
+
+// Buses 101 and 102 leave A at 09:02 and 09:14. Then 101 leaves H on route 9 at 09:20.
+pub fn with_two_buses(scene: fn(TestClient)) {
+  with_server(() => {
+    admin = log_in("admin")
+    first = Run { id: "first", route: "7", stops: "ABCDEFGH", leaves: 2 }
+    _ = publish(admin, "a", "101", [
+      first,
+      Run { id: "next", route: "9", stops: "HXHY", leaves: 20 },
+    ])
+    _ = publish(admin, "b", "102", [Run { ..first, id: "second", leaves: 14 }])
+    scene(admin)
+  })
 }

@@ -29,7 +29,8 @@ pub TripIndexes is store.Indexes<TripKey, Trip> {
 }
 
 pub data ReportIndexes {
-  rider: store.Index<(Text, Moment)>,  // and when it was posted
+  rider: store.Index<(Text, Moment)>,           // and when it was posted
+  sighting: store.Index<(Text, Text, Moment)>,  // by route, stop and when it was seen
   crowded_trip: store.Index<Text>,
   faulty_bus: store.Index<Text>,
 }
@@ -37,6 +38,7 @@ pub data ReportIndexes {
 pub ReportIndexes is store.Indexes<Text, Report> {
   fn add_keys(edit self, _id: Text, post: Report) {
     @rider.add((post.rider, post.posted_at))
+    @sighting.add((post.sighting.route, post.sighting.stop, post.sighting.seen_at))
     for seen in post.candidates {
       if post.kind.is_fault { @faulty_bus.add(seen.bus) } else { @crowded_trip.add(seen.trip) }
     }
@@ -54,12 +56,6 @@ pub const database = saved_state.Database<State>.new()
 
 // Returns a block's trips in order, or an empty list if there is no such block.
 pub fn State.block(self, id: Str) -> List<Trip> { @trips.all().under(id).values() }
-
-pub fn State.save_block(edit self, id: Str, block: [Trip]) {
-  for position, trip in block {
-    if @trips.get((id, position)) != some(trip) { @trips.put((id, position), trip) }
-  }
-}
 
 // Returns whether any stored trip of this route calls at this stop.
 pub fn State.serves(self, route: Str, stop: Str) -> Bool {
@@ -93,9 +89,12 @@ pub State is saved_state.Stored {
   }
 }
 
+// A dispatcher's news can change which buses a report is about, but not what it says.
 fn may_change(tx: Tx, before: Report?, after: Report?) -> Bool {
   match (before, after) {
     (none, some(post)) => post.rider == tx.user_id
-    _ => before == after
+    (some(was), some(post)) => post == Report { ..was, candidates: post.candidates }
+      and (post.candidates == was.candidates or access.is_dispatcher(tx))
+    (_, none) => before is none
   }
 }

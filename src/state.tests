@@ -35,3 +35,9 @@ test "nobody posts as someone else, or rewrites a report" {
     note: "x",
   }))
 }
+
+test "only a dispatcher's change moves a report to another bus" {
+  user = each("dee", "ann", "")
+  moved = Report { ..anns_report(), candidates: [samples.candidate("out", 0, "102")] }
+  expect is_allowed(user, state => state.reports.put("r", moved)) == (user == "dee")
+}

@@ -1,0 +1,37 @@
+// Keeps reports matched as the facts change. A rider often posts before a dispatcher has heard
+// that the bus is late.
+import ./matching
+import ./report
+import ./state { State }
+import ./timetable { Trip }
+
+// Saves a block's trips, and matches again each report that they could fit, or could before.
+pub fn save_block(edit state: State, id: Str, block: [Trip], now: Moment) {
+  var affected = Set<Text>()
+  for position, trip in block {
+    saved = state.trips.get((id, position))
+    if saved == some(trip) { continue }
+    if saved is some(before) { add_reports_near(edit affected, state, before) }
+    add_reports_near(edit affected, state, trip)
+    state.trips.put((id, position), trip)
+  }
+
+  for report_id in affected {
+    var post = state.reports.get(report_id) else panic("an index only has stored rows")
+    if post.is_settled(now) { continue }
+    candidates = matching.candidates(post, state.trips_near(post.sighting))
+    if candidates != post.candidates {
+      post.candidates = candidates
+      state.reports.put(report_id, post)
+    }
+  }
+}
+
+fn add_reports_near(edit ids: Set<Text>, state: State, trip: Trip) {
+  slack = 1m * report.max_slack
+  for call in trip.calls {
+    from = (trip.route, call.stop, call.expected - slack)
+    through = (trip.route, call.stop, call.expected + slack)
+    ids.extend(state.reports.all_by(it => it.sighting).from(from).through(through).keys())
+  }
+}

@@ -19,23 +19,23 @@ data NewCall is Json { stop: Name, at: Moment }
 data NewTrip is Json { id: Name, route: Name, calls: NewCalls }
 data NewBlock is Json { id: Name, bus: Name, trips: NewTrips }
 
-pub data CallView is Json { stop: Text, scheduled: Moment, expected: Moment }
+pub data CallView is Json { stop: Text, bus: Text, scheduled: Moment, expected: Moment }
 pub data TripView is Json { id: Text, route: Text, calls: List<CallView> }
 pub data BlockView { id: Text, trips: List<TripView> }
 pub BlockView is Json
 
 pub fn view(state: State, id: Str) -> BlockView {
-  trips = state.block(id).map(trip => {
-    calls = trip.calls.map(call => CallView {
-      stop: call.stop,
-      scheduled: call.scheduled,
-      expected: call.expected,
-    })
+  BlockView { id, trips: state.block(id).map(trip => trip_view(trip)) }
+}
 
-    TripView { id: trip.id, route: trip.route, calls }
-  })
+fn trip_view(trip: Trip) -> TripView {
+  var calls = List<CallView>()
+  for index, call in trip.calls {
+    Call { stop, scheduled, expected, .. } = call
+    calls.push(CallView { stop, bus: trip.bus_at(index), scheduled, expected })
+  }
 
-  BlockView { id, trips }
+  TripView { id: trip.id, route: trip.route, calls }
 }
 
 fn show(_: Staff<Text>, request: Request, id: Name) -> BlockView {

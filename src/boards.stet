@@ -64,7 +64,7 @@ fn next_trips(state: State, stop: Str, wanted: Wanted, since: Moment) -> List<Tr
 
 fn view(state: State, trip: Trip, index: Int) -> BusView {
   call = trip.calls[index]
-  departure = Departure { trip: trip.id, call: index, bus: trip.planned_bus }
+  departure = Departure { trip: trip.id, call: index, bus: trip.bus_at(index) }
   BusView {
     trip: trip.id,
     route: trip.route,

@@ -4,11 +4,17 @@ import json { Json }
 import server/http { Request, Response, Staff }
 import server/verbs { Verbs }
 import ./blocks
+import ./recent
 import ./rematching
 import ./state { database, State }
 import ./timetable { MinutesLate, Name, Place }
 
-pub fn add_routes(edit router: http.Router<Text>) { router.write("POST /delays", report_delay) }
+const max_swaps_per_trip = 100
+
+pub fn add_routes(edit router: http.Router<Text>) {
+  router.write("POST /delays", report_delay)
+  router.write("POST /swaps", make_swap)
+}
 
 // Which of a trip's visits to a stop is meant, counting from 1. Only a loop needs it.
 type Visit = Int where it >= 1
@@ -47,5 +53,32 @@ fn report_delay(caller: Staff<Text>, request: Request, new: NewDelay) -> Respons
     timetable.report_delay(edit block, place, new.minutes_late)
     rematching.save_block(edit state, id, block, tx.now)
     http.json_of(200, blocks.view(state, id))
+  })
+}
+
+data Move is Json { trip: Name, from_stop: Name, visit: Visit? = none, bus: Name }
+type Moves = List<Move> where 1 <= it.size <= 4
+
+// One move brings in a spare bus, and two exchange a pair. `at` is for a swap that's entered late.
+data NewSwap is Json { moves: Moves, at: Moment? = none }
+data Swapped is Json { blocks: List<blocks.BlockView> }
+
+fn make_swap(caller: Staff<Text>, request: Request, new: NewSwap) -> Response {
+  database.write(request, caller, (state, tx) => {
+    since = recent.time_or_now(new.at, tx.now)
+    var changed = Set<Text>()
+    for move in new.moves {
+      (id, place) = locate(state, move.trip, move.from_stop, move.visit)
+      var block = state.block(id)
+      timetable.swap_bus(edit block, place, move.bus, since)
+      if block.any(trip => trip.swaps.size > max_swaps_per_trip) {
+        fail error.conflict("that block has had too many swaps", code: "too_many_swaps")
+      }
+
+      rematching.save_block(edit state, id, block, tx.now)
+      changed.add(id)
+    }
+
+    http.json_of(200, Swapped { blocks: changed.map(id => blocks.view(state, id)) })
   })
 }

@@ -1,5 +1,5 @@
 import server/scenarios
-import ./scenes { board, delay, is_refused, sign_up, tell, wait_until, with_two_buses }
+import ./scenes { board, delay, is_refused, sign_up, swap_buses, tell, wait_until, with_two_buses }
 
 test "a delay reorders the boards, and decides which bus a rider saw" with scenarios {
   with_two_buses(admin => {
@@ -25,5 +25,57 @@ test "a delay has to name one call of a known trip" with scenarios {
     expect reply.text_at("trips.1.calls.1.expected") == "2027-03-01T09:22:00.000Z"
     expect reply.text_at("trips.1.calls.2.expected") == "2027-03-01T09:29:00.000Z"
     expect is_refused(admin.post("/delays", body.replace("2", "3")), 422, "not_on_trip")
+  })
+}
+
+test "in an exchange, a fault goes with the bus and crowding stays with the trip" with scenarios {
+  with_two_buses(admin => {
+    ann = sign_up("ann")
+    wait_until(4)
+    _ = tell(ann, "ramp_broken", "B", 4)
+    _ = tell(ann, "packed", "B", 4)
+    expect swap_buses(admin, [("first", "D", "102"), ("second", "A", "101")]).status() == 200
+    expect board("C") == "101 packed ramp_broken, 101 ramp_broken"
+    expect board("D") == "102 packed, 101 ramp_broken"
+    expect board("X") == "102"
+  })
+}
+
+test "a fault stays with its bus even if the swap covers the stop where it was seen"
+    with scenarios {
+  with_two_buses(admin => {
+    ann = sign_up("ann")
+    wait_until(4)
+    id = tell(ann, "ramp_broken", "B", 4).text_at("id")
+    _ = swap_buses(admin, [("first", each("A", "B"), "spare")])
+    _ = delay(admin, "first", "A", 1)
+    expect ann.get("/reports/{id}").json_at("candidates") == `[{"trip":"first","bus":"101"}]`
+    expect board("X") == "spare"
+  })
+}
+
+test "a swap that's entered late corrects the reports that were posted since" with scenarios {
+  with_two_buses(admin => {
+    ann = sign_up("ann")
+    ids = [("B", 4), ("C", 6), ("D", 8)].map(((stop, minute)) => {
+      wait_until(minute)
+      tell(ann, "ramp_broken", stop, minute).text_at("id")
+    })
+
+    expect is_refused(swap_buses(admin, [("first", "C", "spare")], 30), 400, "not_recent")
+    _ = swap_buses(admin, [("first", "C", "spare")], 5)
+    buses = ids.map(id => {
+      found = json.parse(ann.get("/reports/{id}").json_at("candidates"))
+      found.root().items().map(each => each.at("bus").text()).join(" or ")
+    })
+
+    expect buses == ["101", "spare or 101", "spare"]
+  })
+}
+
+test "a swap is made whole or not at all" with scenarios {
+  with_two_buses(admin => {
+    reply = swap_buses(admin, [("first", "A", "spare"), ("second", "Z", "101")])
+    expect is_refused(reply, 422, "not_on_trip") and board("B") == "101, 102"
   })
 }

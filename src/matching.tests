@@ -29,3 +29,13 @@ test "where a bus turns around, its fault is identified but its crowding isn't" 
   expect matched(seen(:ramp_broken, "C", 15), trips).match_status() == :identified
   expect matched(seen(:packed, "C", 15), trips).match_status() == :uncertain
 }
+
+test "a swap between a sighting and its post leaves both buses possible" {
+  var block: List<Trip> = [trip("t", "101", "ABC", 10)]
+  timetable.swap_bus(edit block, timetable.Place { trip: 0, call: 0 }, "102", samples.minute(9))
+  expect candidates(seen(:ramp_broken, "A", 9), block) == [candidate("t", 0, "101")]
+  expect candidates(seen(:ramp_broken, "A", 10), block) == [candidate("t", 0, "102")]
+
+  late = Report { ..seen(:ramp_broken, "A", 8), posted_at: samples.minute(11) }
+  expect matched(late, block).match_status() == :uncertain
+}

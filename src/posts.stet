@@ -5,14 +5,12 @@ import server/http { Created, Request, Response, SignedIn }
 import server/verbs { Verbs }
 import ./access
 import ./matching
+import ./recent
 import ./report { Kind, Match, Note, Report, Sighting, Slack }
 import ./state { database, State }
 import ./timetable { Name }
 
 const max_reports_per_day = 100
-
-// How far ahead of ours a phone's clock may be.
-const clock_skew = 2m
 
 pub fn add_routes(edit router: http.Router<Text>) {
   router.write("POST /reports", create)
@@ -57,7 +55,7 @@ data NewReport is Json {
 // A report that fits no bus is saved too, since a late bus's delay may not have been reported yet.
 fn create(caller: SignedIn<Text>, request: Request, new: NewReport) -> Response {
   database.write(request, caller, (state, tx) => {
-    seen_at = time_seen(new.seen_at, tx.now)
+    seen_at = recent.time_or_now(new.seen_at, tx.now)
     check_quota(state, tx.user_id, tx.now)
     if not state.serves(new.route, new.stop) {
       fail error.new(422, "that route doesn't call at that stop", code: "not_on_route")
@@ -73,17 +71,9 @@ fn create(caller: SignedIn<Text>, request: Request, new: NewReport) -> Response 
   })
 }
 
-// The result is never in the future, since nobody reports what they haven't seen yet.
-fn time_seen(given: Moment?, now: Moment) -> Moment {
-  time = given else return now
-  is_recent = now - report.open_for < time <= now + clock_skew
-  error.check(is_recent, "seen_at must be in the last 12 hours", code: "not_recent")
-  min(time, now)
-}
-
 fn check_quota(state: State, rider: Str, now: Moment) {
-  recent = state.reports.all_by(it => it.rider).under(rider).after((rider, now - 24h))
-  if recent.count() >= max_reports_per_day {
+  today = state.reports.all_by(it => it.rider).under(rider).after((rider, now - 24h))
+  if today.count() >= max_reports_per_day {
     fail error.new(429, "you have posted too many reports today", code: "too_many_reports")
   }
 }

@@ -54,6 +54,16 @@ pub fn delay(dispatcher: TestClient, trip: Str, stop: Str, minutes: Int) -> Repl
   dispatcher.post("/delays", body.finish())
 }
 
+// Each move is a trip, a stop and a bus.
+pub fn swap_buses(dispatcher: TestClient, moves: [(Str, Str, Str)], minute: Int? = none) -> Reply {
+  items = moves.map(((trip, stop, bus)) => {
+    json.object().put("trip", trip).put("from_stop", stop).put("bus", bus).finish()
+  })
+
+  when = if minute is some(n) { ",\"at\":\"{at(n)}\"" } else { "" }
+  dispatcher.post("/swaps", "\{\"moves\":[{items.join(",")}]{when}}")
+}
+
 // Returns a stop's board in short, as in "101 packed, 102 ramp_broken?, 103". The question mark
 // means that it's uncertain.
 pub fn board(stop: Str) -> Text {

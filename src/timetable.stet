@@ -22,7 +22,17 @@ pub data Call {
   reported: MinutesLate? = none,  // a dispatcher's word that the delay is this from here on
 }
 
-pub data Trip { id: Name, route: Name, planned_bus: Name, calls: List<Call> } where calls.size >= 2
+// Another bus runs the trip from the call with this index on. The change was made at `since`.
+pub data Swap { from_call: Size, bus: Name, since: Moment }
+
+// The swaps are in the order that they were reported, and a later one overrides an earlier one.
+pub data Trip {
+  id: Name,
+  route: Name,
+  planned_bus: Name,
+  calls: List<Call>,
+  swaps: List<Swap> = [],
+} where calls.size >= 2
 
 // Returns whether time never runs backward, within a trip or from one trip to the next.
 pub fn is_in_order(block: [Trip]) -> Bool {
@@ -67,5 +77,24 @@ fn work_out_times(edit calls: [Call], bus_is_free: Moment) {
   // A bus that has made up time can't still be due at the stops behind it.
   for index in reverse 1..calls.size {
     calls[index - 1].expected = min(calls[index - 1].expected, calls[index].expected)
+  }
+}
+
+// Returns the bus that leaves this call.
+pub fn Trip.bus_at(self, call: Int) -> Name {
+  @swaps.last_where(change => change.from_call <= call)?.bus else @planned_bus
+}
+
+// Returns the bus that was down to leave this call at an earlier time.
+pub fn Trip.bus_as_of(self, call: Int, time: Moment) -> Name {
+  @swaps.last_where(change => change.from_call <= call and change.since < time)?.bus
+    else @planned_bus
+}
+
+// Gives the rest of a block to another bus.
+pub fn swap_bus(edit block: List<Trip>, from: Place, bus: Name, since: Moment) {
+  for index, edit trip in block {
+    if index < from.trip { continue }
+    trip.swaps.push(Swap { from_call: if index == from.trip { from.call } else { 0 }, bus, since })
   }
 }

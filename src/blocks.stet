@@ -3,6 +3,7 @@ import error
 import json { Json }
 import server/http { Created, Request, Response, Staff }
 import server/verbs { Verbs }
+import ./fleet
 import ./rematching
 import ./state { database, State }
 import ./timetable { Call, Name, Trip }
@@ -64,6 +65,7 @@ fn publish(caller: Staff<Text>, request: Request, new: NewBlock) -> Response {
     }
 
     rematching.save_block(edit state, new.id, block, tx.now)
+    fleet.check_bus_is_free(state, new.bus, new.id, tx.now)
     Created(view(state, new.id)).respond()
   })
 }

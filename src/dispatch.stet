@@ -4,6 +4,7 @@ import json { Json }
 import server/http { Request, Response, Staff }
 import server/verbs { Verbs }
 import ./blocks
+import ./fleet
 import ./recent
 import ./rematching
 import ./state { database, State }
@@ -66,7 +67,7 @@ data Swapped is Json { blocks: List<blocks.BlockView> }
 fn make_swap(caller: Staff<Text>, request: Request, new: NewSwap) -> Response {
   database.write(request, caller, (state, tx) => {
     since = recent.time_or_now(new.at, tx.now)
-    var changed = Set<Text>()
+    var given = List<(Text, Text)>()
     for move in new.moves {
       (id, place) = locate(state, move.trip, move.from_stop, move.visit)
       var block = state.block(id)
@@ -76,9 +77,12 @@ fn make_swap(caller: Staff<Text>, request: Request, new: NewSwap) -> Response {
       }
 
       rematching.save_block(edit state, id, block, tx.now)
-      changed.add(id)
+      given.push((id, move.bus))
     }
 
+    // This waits for the last move, since a bus is on two blocks halfway through an exchange.
+    for (id, bus) in given { fleet.check_bus_is_free(state, bus, id, tx.now) }
+    changed = Set.of(given.map(((id, _)) => id))
     http.json_of(200, Swapped { blocks: changed.map(id => blocks.view(state, id)) })
   })
 }

@@ -14,11 +14,13 @@ pub data TripIndexes {
   departure: store.Index<(Text, Moment)>,              // by stop
   route_departure: store.Index<(Text, Text, Moment)>,  // by stop and route
   route_end: store.Index<(Text, Text, Moment)>,        // likewise, for a trip's last call
+  duty: store.Index<(Text, Moment)>,                   // by bus, and when it leaves the trip
 }
 
 pub TripIndexes is store.Indexes<TripKey, Trip> {
   fn add_keys(edit self, _key: TripKey, trip: Trip) {
     @id.add_unique(trip.id)
+    for duty in trip.duties() { @duty.add((duty.bus, duty.until)) }
     last = trip.last_call()
     @route_end.add((last.stop, trip.route, last.expected))
     for call in trip.departures() {

@@ -98,3 +98,24 @@ pub fn swap_bus(edit block: List<Trip>, from: Place, bus: Name, since: Moment) {
     trip.swaps.push(Swap { from_call: if index == from.trip { from.call } else { 0 }, bus, since })
   }
 }
+
+// A time during which a bus is expected to be on one trip.
+pub data Duty { bus: Text, from: Moment, until: Moment }
+
+pub fn Trip.duties(self) -> List<Duty> {
+  var duties = List<Duty>(), first = 0
+  for index in 1..@calls.size {
+    bus = @bus_at(first)
+    if index == @calls.size - 1 or @bus_at(index) != bus {
+      duties.push(Duty { bus, from: @calls[first].expected, until: @calls[index].expected })
+      first = index
+    }
+  }
+
+  duties
+}
+
+// Returns whether both need the same bus at some time that's still to come.
+pub fn Duty.clashes_with(self, other: Duty, now: Moment) -> Bool {
+  @bus == other.bus and max(now, max(@from, other.from)) < min(@until, other.until)
+}

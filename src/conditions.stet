@@ -25,7 +25,19 @@ pub fn on_departure(state: State, departure: Departure) -> List<Condition> {
   crowding = state.reports.all_with_key(it => it.crowded_trip, departure.trip).to_list()
   faults = state.reports.all_with_key(it => it.faulty_bus, departure.bus).to_list()
   for (id, post) in take (crowding + faults) {
-    standing = reach.standing(post, departure) else continue
+    standing =
+      reach.standing(post, departure, state.repaired(departure.bus, post.kind)) else continue
+    notices.push(Notice { id, post, standing })
+  }
+
+  by_kind(notices)
+}
+
+// Returns a bus's faults, whether or not it's in service.
+pub fn on_bus(state: State, bus: Str) -> List<Condition> {
+  var notices = List<Notice>()
+  for (id, post) in take state.reports.all_with_key(it => it.faulty_bus, bus).to_list() {
+    standing = reach.fault_standing(post, bus, state.repaired(bus, post.kind)) else continue
     notices.push(Notice { id, post, standing })
   }
 

@@ -13,6 +13,7 @@ import ./access
 import ./accounts
 import ./blocks
 import ./boards
+import ./buses
 import ./dispatch
 import ./posts
 import ./state { database }
@@ -21,6 +22,7 @@ fn add_routes(edit router: http.Router<Text>) {
   accounts.add_routes(edit router)
   blocks.add_routes(edit router)
   boards.add_routes(edit router)
+  buses.add_routes(edit router)
   dispatch.add_routes(edit router)
   posts.add_routes(edit router)
   router.health("/healthz", () => true)

@@ -17,6 +17,7 @@ fn set_up_customer(name: Str) -> Customer {
   _ = scenes.publish(admin, "block-{tag}", "bus-{tag}", [run])
   _ = scenes.delay(admin, run.id, "B", 1)
   _ = scenes.swap_buses(admin, [(run.id, "B", "spare-{tag}")])
+  _ = scenes.repair(admin, "bus-{tag}", "ramp_broken")
 
   post = json.object().put("kind", "ramp_broken").put("route", "7").put("stop", "A")
   _ = rider.post("/reports", post.put("note", name).finish())
@@ -24,7 +25,7 @@ fn set_up_customer(name: Str) -> Customer {
     people: [rider],
     leavers: [(spare, spare.new_request("POST", "/logout", ""))],
     staff: [admin],
-    staff_only: ["/blocks/*", "/delays", "/swaps", "/dispatchers/*"],
+    staff_only: ["/blocks/*", "/delays", "/swaps", "/buses/*", "/dispatchers/*"],
   }
 }
 

@@ -1,3 +1,4 @@
+import ./report { Kind }
 import ./samples { candidate, seen }
 
 fn about(kind: Kind, take candidates: List<Candidate>) -> Report {
@@ -8,7 +9,7 @@ test "crowding on a loop is only confirmed where it holds for either pass" {
   post = about(:packed, [candidate("t", 1, "101"), candidate("t", 4, "101")])
   standings = List
     .filled_by(11, call => call)
-    .map(call => match standing(post, Departure { trip: "t", call, bus: "101" }) {
+    .map(call => match standing(post, Departure { trip: "t", call, bus: "101" }, none) {
       none => "-"
       some(:uncertain) => "?"
       some(:confirmed) => "!"
@@ -18,5 +19,5 @@ test "crowding on a loop is only confirmed where it holds for either pass" {
 }
 
 test "a report that fits no bus is shown nowhere" (kind: Kind, departure: Departure) {
-  expect standing(about(kind, []), departure) is none
+  expect standing(about(kind, []), departure, none) is none
 }

@@ -64,6 +64,10 @@ pub fn swap_buses(dispatcher: TestClient, moves: [(Str, Str, Str)], minute: Int?
   dispatcher.post("/swaps", "\{\"moves\":[{items.join(",")}]{when}}")
 }
 
+pub fn repair(dispatcher: TestClient, bus: Str, kind: Str) -> Reply {
+  dispatcher.post("/buses/{bus}/repairs", json.object().put("kind", kind).finish())
+}
+
 // Returns a stop's board in short, as in "101 packed, 102 ramp_broken?, 103". The question mark
 // means that it's uncertain.
 pub fn board(stop: Str) -> Text {

@@ -2,7 +2,7 @@
 import server/saved_state { Tx }
 import server/store
 import ./access
-import ./report { Report, Sighting }
+import ./report { Kind, Report, Sighting }
 import ./timetable { Trip }
 
 // A trip's block, and its position in that block.
@@ -50,6 +50,9 @@ pub ReportIndexes is store.Indexes<Text, Report> {
 pub type State {
   pub reports: store.Table<Text, Report, store.InMemory, ReportIndexes> = store.Table(),
   pub trips: store.Table<TripKey, Trip, store.InMemory, TripIndexes> = store.Table(),
+
+  // When each bus last had each kind of fault repaired, by the bus and the name of the kind.
+  pub repairs: store.Table<(Text, Text), Moment> = store.Table(),
 }
 
 pub State is store.Tables
@@ -58,6 +61,8 @@ pub const database = saved_state.Database<State>.new()
 
 // Returns a block's trips in order, or an empty list if there is no such block.
 pub fn State.block(self, id: Str) -> List<Trip> { @trips.all().under(id).values() }
+
+pub fn State.repaired(self, bus: Str, kind: Kind) -> Moment? { @repairs.get((bus, kind.name)) }
 
 // Returns whether any stored trip of this route calls at this stop.
 pub fn State.serves(self, route: Str, stop: Str) -> Bool {
@@ -80,11 +85,14 @@ pub State is saved_state.Stored {
   keeps_members = true
 
   fn rules(before: State, after: State, edit tx: Tx) {
-    State { reports, trips } = after  // A new table won't compile until it's listed here.
+    State { reports, trips, repairs } = after  // A new table won't compile until it's listed here.
     is_dispatcher = access.is_dispatcher(tx)
 
     trips_allowed = trips.all_changes(before.trips, (_, _, _) => is_dispatcher)
     tx.guard_rule("only a dispatcher changes a trip", trips_allowed)
+
+    repairs_allowed = repairs.all_changes(before.repairs, (_, _, _) => is_dispatcher)
+    tx.guard_rule("only a dispatcher clears a fault", repairs_allowed)
 
     reports_allowed = reports.all_changes(before.reports, (_, was, now) => may_change(tx, was, now))
     tx.guard_rule("a report is posted by its rider, and stays as it was posted", reports_allowed)

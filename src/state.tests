@@ -41,3 +41,9 @@ test "only a dispatcher's change moves a report to another bus" {
   moved = Report { ..anns_report(), candidates: [samples.candidate("out", 0, "102")] }
   expect is_allowed(user, state => state.reports.put("r", moved)) == (user == "dee")
 }
+
+test "only a dispatcher clears a fault" {
+  user = each("dee", "ann", "")
+  key = ("101", Kind.ramp_broken.name)
+  expect is_allowed(user, state => state.repairs.put(key, Moment.epoch())) == (user == "dee")
+}

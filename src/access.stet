@@ -14,6 +14,10 @@ pub type Admin = verbs.HasRole<Text, admin_role>
 
 pub fn is_dispatcher(tx: Tx) -> Bool { tx.role >= dispatcher_role }
 
+pub fn is_author(tx: Tx, post: Report) -> Bool { post.rider == tx.user_id }
+
+pub fn manages(tx: Tx, post: Report) -> Bool { is_author(tx, post) or is_dispatcher(tx) }
+
 // Someone else's report gets 404, as if it didn't exist, unless the caller is a dispatcher.
 pub fn report_for(caller: SignedIn<Text>, stored: Report?) -> Report {
   post = error.found(stored)

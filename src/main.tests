@@ -17,7 +17,8 @@ fn set_up_customer(name: Str) -> Customer {
   _ = scenes.publish(admin, "block-{tag}", "bus-{tag}", [run])
   _ = scenes.delay(admin, run.id, "B", 1)
   _ = scenes.swap_buses(admin, [(run.id, "B", "spare-{tag}")])
-  _ = scenes.repair(admin, "bus-{tag}", "ramp_broken")
+  repair = json.object().put("kind", "ramp_broken").put("at", scenes.at(-5)).finish()
+  _ = admin.post("/buses/bus-{tag}/repairs", repair)
 
   post = json.object().put("kind", "ramp_broken").put("route", "7").put("stop", "A")
   _ = rider.post("/reports", post.put("note", name).finish())

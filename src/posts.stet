@@ -1,4 +1,4 @@
-// The routes by which riders post reports, and see what became of them.
+// The routes by which riders post reports, see what became of them, and withdraw them.
 import error
 import json { Json }
 import server/http { Created, Request, Response, SignedIn }
@@ -16,6 +16,7 @@ pub fn add_routes(edit router: http.Router<Text>) {
   router.write("POST /reports", create)
   router.read("GET /reports", list)
   router.read("GET /reports/:id", show)
+  router.write("DELETE /reports/:id", withdraw)
 }
 
 data CandidateView is Json { trip: Text, bus: Text }
@@ -80,6 +81,16 @@ fn check_quota(state: State, rider: Str, now: Moment) {
 
 fn show(caller: SignedIn<Text>, request: Request, id: Str) -> ReportView {
   database.read(request, state => view(id, access.report_for(caller, state.reports.get(id))))
+}
+
+// A dispatcher may remove anyone's report, such as an abusive one.
+fn withdraw(caller: SignedIn<Text>, request: Request, id: Str) -> Response {
+  database.write(request, caller, (state, tx) => {
+    post = error.found(state.reports.get(id))
+    if not access.manages(tx, post) { fail error.not_found() }
+    state.reports.remove(id)
+    http.empty(204)
+  })
 }
 
 type PageSize = Int where 1 <= it <= 200

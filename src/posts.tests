@@ -85,3 +85,27 @@ test "whatever fails, an accepted report is kept, and a retry doesn't post it tw
     expect ann.get("/reports").int_at("reports.size") == 3
   })
 }
+
+test "its rider or a dispatcher can take a report off the boards" with scenarios {
+  scenes.with_two_buses(admin => {
+    (ann, bo) = (sign_up("ann"), sign_up("bo"))
+    wait_until(4)
+    path = "/reports/{tell(ann, "ramp_broken", "B", 4).text_at("id")}"
+    expect bo.delete(path).status() == 404 and scenes.board("X") == "101 ramp_broken"
+
+    statuses = simulate(only: [], () => tasks.map([ann, admin], who => who.delete(path).status()))
+    expect statuses.sorted() == [204, 404] and scenes.board("X") == "101"
+  })
+}
+
+test "when a rider leaves, their note goes but the fault stays" with scenarios {
+  scenes.with_two_buses(admin => {
+    ann = sign_up("ann")
+    _ = ann.post("/reports", `{"kind":"ramp_broken","route":"7","stop":"A","note":"it's Ann"}`)
+    expect admin.get("/stops/X/buses").contains("it's Ann")
+    expect ann.delete("/me").status() == 204
+    wait(1m)
+    expect not admin.get("/stops/X/buses").contains("it's Ann")
+    expect scenes.board("X") == "101 ramp_broken"
+  })
+}

@@ -81,6 +81,14 @@ pub fn State.trips_near(self, sighting: Sighting) -> List<Trip> {
   keys.map(key => @trips.get(key) else panic("an index only has stored rows"))
 }
 
+// A rider who leaves takes their own words along. Their reports stay, since the ramp is still
+// broken.
+pub fn State.remove_member(edit self, edit tx: Tx, _member_id: Str) {
+  for id in @reports.all_by(it => it.rider).under(tx.user_id).keys() {
+    _ = @reports.update(id, post => { post.note = "" })
+  }
+}
+
 pub State is saved_state.Stored {
   keeps_members = true
 
@@ -95,16 +103,19 @@ pub State is saved_state.Stored {
     tx.guard_rule("only a dispatcher clears a fault", repairs_allowed)
 
     reports_allowed = reports.all_changes(before.reports, (_, was, now) => may_change(tx, was, now))
-    tx.guard_rule("a report is posted by its rider, and stays as it was posted", reports_allowed)
+    tx.guard_rule("nobody forges, rewrites or removes another rider's report", reports_allowed)
   }
 }
 
-// A dispatcher's news can change which buses a report is about, but not what it says.
+// A dispatcher's news can change which buses a report is about, and its rider can erase its note.
 fn may_change(tx: Tx, before: Report?, after: Report?) -> Bool {
   match (before, after) {
-    (none, some(post)) => post.rider == tx.user_id
-    (some(was), some(post)) => post == Report { ..was, candidates: post.candidates }
+    (none, none) => true
+    (none, some(post)) => access.is_author(tx, post)
+    (some(was), none) => access.manages(tx, was)
+    (some(was), some(post)) => post
+        == Report { ..was, candidates: post.candidates, note: post.note }
       and (post.candidates == was.candidates or access.is_dispatcher(tx))
-    (_, none) => before is none
+      and (post.note == was.note or (post.note == "" and access.is_author(tx, was)))
   }
 }

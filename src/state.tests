@@ -4,7 +4,9 @@ import ./samples
 
 fn sample_trip(id: Str) -> Trip { samples.trip(id, "101", "AB", 0) }
 
-fn anns_report() -> Report { samples.seen(:ramp_broken, "A", 0) }
+fn anns_report() -> Report {
+  Report { ..samples.seen(:ramp_broken, "A", 0), note: "stuck" }
+}
 
 // Returns whether the rules let this user make an edit. Only "dee" is a dispatcher.
 fn is_allowed(user_id: Str, make_edit: fn(edit State)) -> Bool {
@@ -46,4 +48,11 @@ test "only a dispatcher clears a fault" {
   user = each("dee", "ann", "")
   key = ("101", Kind.ramp_broken.name)
   expect is_allowed(user, state => state.repairs.put(key, Moment.epoch())) == (user == "dee")
+}
+
+test "only its rider or a dispatcher removes a report, and only its rider erases its note" {
+  user = each("dee", "ann", "bo", "")
+  expect is_allowed(user, state => state.reports.remove("r")) == (user == "ann" or user == "dee")
+  erased = Report { ..anns_report(), note: "" }
+  expect is_allowed(user, state => state.reports.put("r", erased)) == (user == "ann")
 }

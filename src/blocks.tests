@@ -39,3 +39,15 @@ test "riders and strangers can't publish" with scenarios {
     expect anonymous().post("/blocks", body).status() == 401
   })
 }
+
+test "a block can be withdrawn and published again, until riders report on it" with scenarios {
+  scenes.with_two_buses(admin => {
+    _ = scenes.tell(sign_up("ann"), each("packed", "ramp_broken"), "A", 0)
+    expect is_refused(admin.delete("/blocks/a"), 409, "has_reports")
+
+    expect admin.delete("/blocks/b").status() == 204
+    expect admin.get("/blocks/b").status() == 404 and admin.delete("/blocks/b").status() == 404
+    expect scenes.board("G").split(',').count() == 1
+    expect scenes.publish(admin, "b", "102", [Run { ..outbound, id: "second" }]).status() == 201
+  })
+}

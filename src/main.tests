@@ -20,6 +20,11 @@ fn set_up_customer(name: Str) -> Customer {
   repair = json.object().put("kind", "ramp_broken").put("at", scenes.at(-5)).finish()
   _ = admin.post("/buses/bus-{tag}/repairs", repair)
 
+  _ = scenes.publish(admin, "extra-{tag}", "extra-{tag}", [
+    Run { ..run, id: "x-{tag}", route: "9" },
+  ])
+  _ = admin.delete("/blocks/extra-{tag}")
+
   post = json.object().put("kind", "ramp_broken").put("route", "7").put("stop", "A")
   _ = rider.post("/reports", post.put("note", name).finish())
   Customer {

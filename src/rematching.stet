@@ -27,6 +27,17 @@ pub fn save_block(edit state: State, id: Str, block: [Trip], now: Moment) {
   }
 }
 
+// Returns whether a report depends on this trip. A fault whose match is final needs only its bus.
+pub fn has_reports(state: State, trip: Trip, now: Moment) -> Bool {
+  if state.reports.count_by(it => it.crowded_trip, trip.id) > 0 { return true }
+  var near = Set<Text>()
+  add_reports_near(edit near, state, trip)
+  near.any(id => {
+    post = state.reports.get(id) else panic("an index only has stored rows")
+    not post.is_settled(now) and post.candidates.any(seen => seen.trip == trip.id)
+  })
+}
+
 fn add_reports_near(edit ids: Set<Text>, state: State, trip: Trip) {
   slack = 1m * report.max_slack
   for call in trip.calls {

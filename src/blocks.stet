@@ -5,6 +5,7 @@ import server/http { Created, Request, Response, Staff }
 import server/verbs { Verbs }
 import ./fleet
 import ./rematching
+import ./retention
 import ./state { database, State }
 import ./timetable { Call, Name, Trip }
 
@@ -48,9 +49,11 @@ fn show(_: Staff<Text>, request: Request, id: Name) -> BlockView {
 }
 
 fn publish(caller: Staff<Text>, request: Request, new: NewBlock) -> Response {
+  final_calls = new.trips[new.trips.size - 1].calls
+  kept_until = final_calls[final_calls.size - 1].at + retention.block_life
   block = new.trips.map(trip => {
     calls = trip.calls.map(call => Call { stop: call.stop, scheduled: call.at, expected: call.at })
-    Trip { id: trip.id, route: trip.route, planned_bus: new.bus, calls }
+    Trip { id: trip.id, route: trip.route, planned_bus: new.bus, calls, kept_until }
   })
 
   error.check(timetable.is_in_order(block), "the times must be in order", code: "out_of_order")

@@ -16,6 +16,7 @@ import ./boards
 import ./buses
 import ./dispatch
 import ./posts
+import ./retention
 import ./state { database }
 
 fn add_routes(edit router: http.Router<Text>) {
@@ -25,6 +26,7 @@ fn add_routes(edit router: http.Router<Text>) {
   buses.add_routes(edit router)
   dispatch.add_routes(edit router)
   posts.add_routes(edit router)
+  retention.add_jobs(edit router)
   router.health("/healthz", () => true)
 }
 

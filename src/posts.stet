@@ -7,6 +7,7 @@ import ./access
 import ./matching
 import ./recent
 import ./report { Kind, Match, Note, Report, Sighting, Slack }
+import ./retention
 import ./state { database, State }
 import ./timetable { Name }
 
@@ -64,7 +65,8 @@ fn create(caller: SignedIn<Text>, request: Request, new: NewReport) -> Response 
 
     NewReport { kind, route, stop, give_or_take_minutes, note, .. } = new
     sighting = Sighting { route, stop, seen_at, give_or_take_minutes }
-    var post = Report { rider: tx.user_id, posted_at: tx.now, kind, note, sighting }
+    kept_until = tx.now + retention.report_life
+    var post = Report { rider: tx.user_id, posted_at: tx.now, kind, note, sighting, kept_until }
     post.candidates = matching.candidates(post, state.trips_near(sighting))
     id = tx.new_id()
     state.reports.insert(id, post)

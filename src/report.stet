@@ -37,6 +37,7 @@ pub data Report {
   note: Note,
   sighting: Sighting,
   candidates: List<Candidate> = [],
+  kept_until: Moment,  // An open fault is kept longer.
 }
 
 pub fn Report.is_settled(self, now: Moment) -> Bool { now >= @sighting.seen_at + open_for }

@@ -12,13 +12,13 @@ pub fn trip(id: Str, bus: Str, stops: Str, leaves: Int) -> Trip {
     calls.push(Call { stop: "{stop}", scheduled: time, expected: time })
   }
 
-  Trip { id, route: "7", planned_bus: bus, calls }
+  Trip { id, route: "7", planned_bus: bus, calls, kept_until: minute(9999) }
 }
 
 // Returns Ann's report about route 7, which she posts at once. It hasn't been matched.
 pub fn seen(kind: Kind, stop: Str, at: Int, slack: Slack = 5) -> Report {
   sighting = Sighting { route: "7", stop, seen_at: minute(at), give_or_take_minutes: slack }
-  Report { rider: "ann", posted_at: minute(at), kind, note: "", sighting }
+  Report { rider: "ann", posted_at: minute(at), kind, note: "", sighting, kept_until: minute(9999) }
 }
 
 pub fn candidate(trip_id: Str, call: Size, bus: Str) -> Candidate {

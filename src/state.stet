@@ -2,6 +2,7 @@
 import server/saved_state { Tx }
 import server/store
 import ./access
+import ./reach
 import ./report { Kind, Report, Sighting }
 import ./timetable { Trip }
 
@@ -15,10 +16,12 @@ pub data TripIndexes {
   route_departure: store.Index<(Text, Text, Moment)>,  // by stop and route
   route_end: store.Index<(Text, Text, Moment)>,        // likewise, for a trip's last call
   duty: store.Index<(Text, Moment)>,                   // by bus, and when it leaves the trip
+  expiry: store.Due,                                   // has only the first trip of each block
 }
 
 pub TripIndexes is store.Indexes<TripKey, Trip> {
-  fn add_keys(edit self, _key: TripKey, trip: Trip) {
+  fn add_keys(edit self, key: TripKey, trip: Trip) {
+    if key.1 == 0 { @expiry.add(trip.kept_until) }
     @id.add_unique(trip.id)
     for duty in trip.duties() { @duty.add((duty.bus, duty.until)) }
     last = trip.last_call()
@@ -35,10 +38,12 @@ pub data ReportIndexes {
   sighting: store.Index<(Text, Text, Moment)>,  // by route, stop and when it was seen
   crowded_trip: store.Index<Text>,
   faulty_bus: store.Index<Text>,
+  review: store.Due,
 }
 
 pub ReportIndexes is store.Indexes<Text, Report> {
   fn add_keys(edit self, _id: Text, post: Report) {
+    @review.add(post.kept_until)
     @rider.add((post.rider, post.posted_at))
     @sighting.add((post.sighting.route, post.sighting.stop, post.sighting.seen_at))
     for seen in post.candidates {
@@ -63,6 +68,14 @@ pub const database = saved_state.Database<State>.new()
 pub fn State.block(self, id: Str) -> List<Trip> { @trips.all().under(id).values() }
 
 pub fn State.repaired(self, bus: Str, kind: Kind) -> Moment? { @repairs.get((bus, kind.name)) }
+
+// Returns whether the report is of a fault that's still shown on some bus.
+pub fn State.is_open_fault(self, post: Report) -> Bool {
+  post.kind.is_fault
+    and post.candidates.any(
+      seen => reach.fault_standing(post, seen.bus, @repaired(seen.bus, post.kind)) is not none
+    )
+}
 
 // Returns whether any stored trip of this route calls at this stop.
 pub fn State.serves(self, route: Str, stop: Str) -> Bool {
@@ -96,26 +109,36 @@ pub State is saved_state.Stored {
     State { reports, trips, repairs } = after  // A new table won't compile until it's listed here.
     is_dispatcher = access.is_dispatcher(tx)
 
-    trips_allowed = trips.all_changes(before.trips, (_, _, _) => is_dispatcher)
-    tx.guard_rule("only a dispatcher changes a trip", trips_allowed)
+    trips_allowed = trips.all_changes(before.trips, (_, was, now) => {
+      is_dispatcher or (now is none and was is some(trip) and trip.kept_until <= tx.now)
+    })
+
+    tx.guard_rule("only a dispatcher changes a trip, until it expires", trips_allowed)
 
     repairs_allowed = repairs.all_changes(before.repairs, (_, _, _) => is_dispatcher)
     tx.guard_rule("only a dispatcher clears a fault", repairs_allowed)
 
-    reports_allowed = reports.all_changes(before.reports, (_, was, now) => may_change(tx, was, now))
+    reports_allowed =
+      reports.all_changes(before.reports, (_, was, now) => may_change(before, tx, was, now))
     tx.guard_rule("nobody forges, rewrites or removes another rider's report", reports_allowed)
   }
 }
 
-// A dispatcher's news can change which buses a report is about, and its rider can erase its note.
-fn may_change(tx: Tx, before: Report?, after: Report?) -> Bool {
+fn may_change(state: State, tx: Tx, before: Report?, after: Report?) -> Bool {
   match (before, after) {
     (none, none) => true
     (none, some(post)) => access.is_author(tx, post)
-    (some(was), none) => access.manages(tx, was)
-    (some(was), some(post)) => post
-        == Report { ..was, candidates: post.candidates, note: post.note }
-      and (post.candidates == was.candidates or access.is_dispatcher(tx))
-      and (post.note == was.note or (post.note == "" and access.is_author(tx, was)))
+    (some(was), some(post)) => may_edit(tx, was, post)
+    (some(was), none) =>
+      access.manages(tx, was) or (was.kept_until <= tx.now and not state.is_open_fault(was))
   }
+}
+
+// A dispatcher's news can change which buses a report is about, and its rider can erase its note.
+fn may_edit(tx: Tx, was: Report, post: Report) -> Bool {
+  Report { candidates, note, kept_until, .. } = post
+  post == Report { ..was, candidates, note, kept_until }
+    and (candidates == was.candidates or access.is_dispatcher(tx))
+    and (note == was.note or (note == "" and access.is_author(tx, was)))
+    and (kept_until == was.kept_until or was.kept_until <= tx.now < kept_until)
 }

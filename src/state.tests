@@ -9,13 +9,17 @@ fn anns_report() -> Report {
 }
 
 // Returns whether the rules let this user make an edit. Only "dee" is a dispatcher.
-fn is_allowed(user_id: Str, make_edit: fn(edit State)) -> Bool {
+fn is_allowed(user_id: Str, make_edit: fn(edit State), at: Int = 0) -> Bool {
   var before = State {}
   before.trips.insert(("early", 0), sample_trip("out"))
   before.reports.insert("r", anns_report())
+  before.reports.insert("open", Report {
+    ..anns_report(),
+    candidates: [samples.candidate("out", 0, "101")],
+  })
 
   role = if user_id == "dee" { access.dispatcher_role } else { 0 }
-  var after = copy before, tx = saved_state.fake_tx(user_id, Moment.epoch(), role)
+  var after = copy before, tx = saved_state.fake_tx(user_id, samples.minute(at), role)
   make_edit(edit after)
   saved_state.run_rules(before, after, edit tx)
   tx.broken_rule is none
@@ -55,4 +59,13 @@ test "only its rider or a dispatcher removes a report, and only its rider erases
   expect is_allowed(user, state => state.reports.remove("r")) == (user == "ann" or user == "dee")
   erased = Report { ..anns_report(), note: "" }
   expect is_allowed(user, state => state.reports.put("r", erased)) == (user == "ann")
+}
+
+test "what has expired can be removed, unless it's an open fault" {
+  expect is_allowed("", state => state.trips.remove(("early", 0)), at: 9999)
+  expect is_allowed("", state => state.reports.remove("r"), at: 9999)
+  expect not is_allowed("", state => state.reports.remove("open"), at: 9999)
+
+  hurried = Report { ..anns_report(), kept_until: samples.minute(1) }
+  expect not is_allowed("bo", state => state.reports.put("r", hurried))
 }

@@ -32,6 +32,7 @@ pub data Trip {
   planned_bus: Name,
   calls: List<Call>,
   swaps: List<Swap> = [],
+  kept_until: Moment,  // the same for each trip of a block
 } where calls.size >= 2
 
 // Returns whether time never runs backward, within a trip or from one trip to the next.

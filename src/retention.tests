@@ -1,0 +1,39 @@
+import server/scenarios { day, power_loss, start, stored_rows, wait }
+import ./scenes { Run, board, publish, repair, sign_up, tell, wait_until, with_two_buses }
+
+test "a fault outlasts its timetable, and is removed only after its repair" with scenarios {
+  with_two_buses(admin => {
+    ann = sign_up("ann")
+    wait_until(9)
+    _ = tell(ann, "ramp_broken", "B", 4)
+    _ = tell(ann, "packed", "B", 4)
+    expect tell(ann, "ramp_broken", "A", 8).text_at("status") == "unmatched"
+
+    wait(day + 1m)
+    expect stored_rows("reports").size == 1 and stored_rows("trips").size == 3
+    wait(3 * day)
+    power_loss()
+    start([])
+    expect stored_rows("reports").size == 1 and stored_rows("trips").size == 0
+
+    // The ids are free again.
+    run = Run { id: "first", route: "3", stops: "PQ", leaves: 5 * 24 * 60 }
+    expect publish(admin, "a", "101", [run]).status() == 201
+    expect board("P") == "101 ramp_broken"
+
+    _ = repair(admin, "101", "ramp_broken")
+    wait(day + 1m)
+    expect stored_rows("reports").size == 0
+  })
+}
+
+test "an uncertain fault is kept until both of its buses are repaired" with scenarios {
+  with_two_buses(admin => {
+    wait_until(9)
+    _ = scenes.delay(admin, "first", "A", 7)
+    _ = tell(sign_up("ann"), "ramp_broken", "A", 9)
+    _ = repair(admin, "101", "ramp_broken")
+    wait(4 * day)
+    expect admin.get("/buses/102").text_at("faults.0.status") == "uncertain"
+  })
+}

@@ -21,11 +21,16 @@ import ./state { database }
 
 fn add_routes(edit router: http.Router<Text>) {
   accounts.add_routes(edit router)
-  blocks.add_routes(edit router)
   boards.add_routes(edit router)
   buses.add_routes(edit router)
-  dispatch.add_routes(edit router)
   posts.add_routes(edit router)
+
+  // One change to the largest block moves 20,000 calls, and matches their reports again.
+  router.with(http.Options { cpu: 2s }, group => {
+    blocks.add_routes(edit group)
+    dispatch.add_routes(edit group)
+  })
+
   retention.add_jobs(edit router)
   router.health("/healthz", () => true)
 }

@@ -1,6 +1,6 @@
 #!/usr/bin/env python3
-# Runs the built server over a real socket and a real disk. The program's path is in PROGRAM, and a
-# free port in PORT.
+# Runs the built server over a real socket and a real disk, with the largest inputs that it allows.
+# The program's path is in PROGRAM, and a free port in PORT.
 import http.client
 import json
 import os
@@ -8,6 +8,7 @@ import subprocess
 from datetime import datetime, timedelta, timezone
 
 ADMIN = {"name": "admin", "password": "the admin's password"}
+RIDERS = 5
 NOW = datetime.now(timezone.utc)
 
 
@@ -39,17 +40,78 @@ def at(minutes):
     return (NOW + timedelta(minutes=minutes)).isoformat(timespec="seconds")
 
 
+def name(text):
+    return text.ljust(64, "-")
+
+
+def largest_block(block_id, bus):
+    """100 trips of 200 calls, six seconds apart. The second trip starts about now."""
+    trips = [
+        {
+            "id": name(f"{block_id}.{trip}"),
+            "route": name("7"),
+            "calls": [
+                {"stop": name(f"s{stop}"), "at": at((trip - 1) * 20 + stop / 10)}
+                for stop in range(200)
+            ],
+        }
+        for trip in range(100)
+    ]
+    return {"id": name(block_id), "bus": bus, "trips": trips}
+
+
+def post_a_days_reports(rider):
+    """Posts as many reports as a rider may. Each fits the first trip of every block."""
+    token = call(200, "POST", "/join", {"name": rider, "password": "a long password"})["token"]
+    for stop in range(100):
+        post = {
+            "kind": "ramp_broken" if stop % 2 else "packed",
+            "route": name("7"),
+            "stop": name(f"s{stop}"),
+            "seen_at": at(-20 + stop / 10),
+            "note": "\N{BUS}" * 280,
+        }
+        assert call(201, "POST", "/reports", post, token)["status"] == "uncertain"
+    call(429, "POST", "/reports", post, token)
+
+
+def ramps():
+    """Returns each bus that's due at the last stop with a departure, and its ramp's status."""
+    buses = call(200, "GET", f"/stops/{name('s198')}/buses?limit=20")["buses"]
+    assert len(buses) == 20
+    return {
+        bus["bus"]: [(each["status"], each["confirmed_by"]) for each in bus["conditions"]]
+        for bus in buses
+    }
+
+
 server = start()
 try:
     admin = call(200, "POST", "/login", ADMIN)["token"]
-    calls = [{"stop": stop, "at": at(10 * index)} for index, stop in enumerate("ABC")]
-    block = {"id": "early", "bus": "101", "trips": [{"id": "out", "route": "7", "calls": calls}]}
-    call(201, "POST", "/blocks", block, admin)
+    for index in range(2):
+        call(201, "POST", "/blocks", largest_block(f"b{index}", f"bus{index}"), admin)
+    for index in range(RIDERS):
+        post_a_days_reports(f"rider{index}")
+    assert ramps() == {"bus0": [("uncertain", 0)], "bus1": [("uncertain", 0)]}
+
+    # This moves all 20,000 calls of a block, and leaves one bus for every report.
+    start_of_day = {"trip": name("b1.0"), "from_stop": name("s0")}
+    call(200, "POST", "/delays", {**start_of_day, "minutes_late": 30}, admin)
+    assert ramps() == {"bus0": [("confirmed", RIDERS)], "bus1": []}
+
+    moves = [
+        {"trip": name(f"b{index}.0"), "from_stop": name("s0"), "bus": bus}
+        for index, bus in [(0, "spare0"), (1, "spare1"), (0, "bus1"), (1, "bus0")]
+    ]
+    call(200, "POST", "/swaps", {"moves": moves}, admin)
 
     server.kill()
     server.wait()
     server = start()
-    call(409, "POST", "/blocks", block, admin)
+    assert ramps() == {"bus0": [("confirmed", RIDERS)], "bus1": []}
+    assert call(200, "POST", "/buses/bus0/repairs", {"kind": "ramp_broken"}, admin)["faults"] == []
+    call(409, "DELETE", f"/blocks/{name('b0')}", token=admin)
+    call(204, "DELETE", f"/blocks/{name('b1')}", token=admin)
 
     server.terminate()
     assert server.wait(30) == 0, "the server didn't stop cleanly"

@@ -71,3 +71,13 @@ test "reports and delays that arrive together agree, in any order" with scenario
     expect admin.get("/stops/C/buses").int_at("buses.0.conditions.0.confirmed_by") == 2
   })
 }
+
+test "a long delay finds a report far from the schedule, even at a trip's last stop"
+    with scenarios {
+  with_two_buses(admin => {
+    wait_until(76)
+    expect tell(sign_up("ann"), "ramp_broken", "H", 76).text_at("status") == "unmatched"
+    _ = delay(admin, "first", "G", 60)
+    expect board("X") == "101 ramp_broken"
+  })
+}

@@ -49,6 +49,12 @@ fn by_kind(notices: [Notice]) -> List<Condition> {
 }
 
 fn summarize(kind: Kind, take notices: List<Notice>) -> Condition? {
+  // No number of uncertain reports adds up to a confirmed condition.
+  claim (result is none) == (old notices).is_empty()
+  claim if result is some(condition) {
+    (condition.status is :confirmed) == any notice in old notices { notice.standing is :confirmed }
+  }
+
   if notices.is_empty() { return none }
   confirmed_by = reach.confirming_riders(notices)
 

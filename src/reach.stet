@@ -14,6 +14,19 @@ pub Standing is Json
 // Returns none if the report isn't shown on this departure. `repaired` is when the equipment that
 // it's about was last repaired on the departure's bus.
 pub fn standing(post: Report, departure: Departure, repaired: Moment?) -> Standing? {
+  // Crowding is shown exactly at the next five stops of a trip on which it may have been seen.
+  claim if post.kind is :packed {
+    (result is not none) == any seen in post.candidates { is_just_behind(seen, departure) }
+  }
+
+  claim if post.kind is :packed and result is not none {
+    (result == some(:confirmed))
+      == every seen in post.candidates { is_just_behind(seen, departure) }
+  }
+
+  // Whatever trip the bus is on, a fault stands as it does on the bus itself.
+  claim if post.kind is not :packed { result == fault_standing(post, departure.bus, repaired) }
+
   if post.kind.is_fault { return fault_standing(post, departure.bus, repaired) }
   weigh(
     post.candidates,
@@ -21,9 +34,22 @@ pub fn standing(post: Report, departure: Departure, repaired: Moment?) -> Standi
   )
 }
 
+spec fn is_just_behind(seen: Candidate, departure: Departure) -> Bool {
+  seen.trip == departure.trip and seen.call < departure.call <= seen.call + 5
+}
+
 // A repair clears what was seen before it, even if that's posted afterward. It says nothing about
 // another bus that the report could describe, where the report stays uncertain.
 pub fn fault_standing(post: Report, bus: Str, repaired: Moment?) -> Standing? {
+  // A fault is shown on each bus that it may be about, until that bus is repaired.
+  claim (result is not none)
+    == (post.candidates.any(seen => seen.bus == bus)
+      and not (repaired is some(time) and time >= post.sighting.seen_at))
+
+  claim if result is not none {
+    (result == some(:confirmed)) == every seen in post.candidates { seen.bus == bus }
+  }
+
   if repaired is some(time) and post.sighting.seen_at <= time { return none }
   weigh(post.candidates, seen => seen.bus == bus)
 }
@@ -40,10 +66,34 @@ pub data Notice { id: Text, post: Report, standing: Standing }
 // Counts each rider once, however often they post. Uncertain reports count for nothing, even if
 // there are many.
 pub fn confirming_riders(notices: [Notice]) -> Int {
+  claim (result > 0) == any notice in notices { notice.standing is :confirmed }
+
   var riders = Set<Text>()
   for notice in notices {
     if notice.standing is :confirmed { riders.add(notice.post.rider) }
   }
 
   riders.size
+}
+
+// Riders who are waiting for different buses are never both told that one report is sure. For
+// crowding, different buses are different trips, since passengers stay with the trip in a swap.
+pub proof fn confirms_one_bus_at_most(
+  post: Report,
+  mine: Departure,
+  yours: Departure,
+  my_repair: Moment?,
+  your_repair: Moment?,
+) {
+  claim if standing(post, mine, my_repair) == some(:confirmed)
+      and standing(post, yours, your_repair) is not none {
+    if post.kind is :packed { mine.trip == yours.trip } else { mine.bus == yours.bus }
+  }
+}
+
+// A report that its rider was told is uncertain, or unmatched, isn't confirmed on any board.
+pub proof fn doubt_confirms_nothing(post: Report, departure: Departure, repaired: Moment?) {
+  claim if post.match_status() is not :identified {
+    standing(post, departure, repaired) != some(:confirmed)
+  }
 }

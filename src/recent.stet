@@ -7,6 +7,8 @@ const clock_skew = 2m
 
 // The result is never in the future, so that it can be compared with what happens later.
 pub fn time_or_now(given: Moment?, now: Moment) -> Moment {
+  claim if succeeds { result <= now }
+
   time = given else return now
   is_recent = now - report.open_for < time <= now + clock_skew
   error.check(is_recent, "the time must be in the last 12 hours", code: "not_recent")

@@ -94,6 +94,29 @@ pub fn Trip.bus_as_of(self, call: Int, time: Moment) -> Name {
 
 // Gives the rest of a block to another bus.
 pub fn swap_bus(edit block: List<Trip>, from: Place, bus: Name, since: Moment) {
+  claim block.size == (old block).size
+
+  // The new bus runs the rest of the block, and nothing before that place.
+  claim every index in 0..block.size {
+    every call: Size {
+      block[index].bus_at(call)
+        == if (index, call) >= (from.trip, from.call) {
+          bus
+        } else {
+          (old block)[index].bus_at(call)
+        }
+    }
+  }
+
+  // A swap doesn't rewrite which bus was where before it was made.
+  claim every index in 0..block.size {
+    every call: Int, time: Moment {
+      if time <= since {
+        block[index].bus_as_of(call, time) == (old block)[index].bus_as_of(call, time)
+      }
+    }
+  }
+
   for index, edit trip in block {
     if index < from.trip { continue }
     trip.swaps.push(Swap { from_call: if index == from.trip { from.call } else { 0 }, bus, since })

@@ -5,17 +5,64 @@
   how many different riders confirm it. If it should take two riders, clients can use that count.
 - **How rough is "roughly when", and how many are "some stops"?** Five minutes either way, unless
   the rider says otherwise, and five stops.
-- **Where does a delay begin?** At the stop that the dispatcher names. The bus is taken to have
-  passed earlier stops as was expected until then, so name the first stop at which it was late.
+- **Where does a delay begin?** At the stop that the dispatcher names, which should be the first
+  that the bus *reaches* late. A stop has one time, for both arriving and leaving. So for a bus
+  that's held at a stop, name the next one, or reports from where it's held stop fitting it.
 - **Who clears a fault?** Only a dispatcher. Riders can't report that a ramp works again.
+- **Where do timetables come from?** Dispatchers publish each vehicle's day with full dates and
+  times. There is no weekly calendar, and a single trip can't be canceled.
 
 ## What must always hold
 1. A report that could describe two buses is uncertain on both, and confirms neither.
 2. My report is matched with every bus that fits what I said, and no other, even if the delay is
    only reported after I post.
 3. I'm only told that a bus is packed for a few stops after it was seen, and never on its next trip.
-4. I'm told about a broken ramp wherever that bus goes next, until a dispatcher clears it.
+4. I'm told about a broken ramp wherever that bus goes next, until it's cleared or withdrawn.
 5. When buses are swapped, a fault stays with the physical bus.
 6. Only dispatchers change timetables, delays, buses and repairs. No other rider can change or
    remove my report, or learn that it's mine.
 7. A report that was accepted isn't lost in a crash, and a retry doesn't post it twice.
+
+## Other rules that a user would notice
+Reports
+- A report's time may be up to 12 hours ago. One up to two minutes ahead is taken as now. The same
+  goes for the `at` of a swap or a repair.
+- A report that fits no bus is kept and shown nowhere. One whose route never calls at its stop in
+  the stored timetables is refused.
+- Delays, new blocks and backdated swaps can change a report's match for 12 hours after the bus was
+  seen. Then it's final.
+- Only dispatchers' facts narrow a match. Another rider's report, or a repair of one candidate,
+  never does.
+- Where a bus ends one trip and starts another, a fault can be identified though crowding is
+  uncertain. On a loop, crowding is confirmed only at the stops that follow both possible calls.
+- A rider may have posted 100 reports in the last 24 hours, not counting withdrawn ones. A note has
+  at most 280 characters, and is public.
+- When a rider deletes their account, their notes are erased and their reports stay.
+
+Boards
+- A bus is listed until a minute after its expected time, and not at its trip's last stop.
+- Crowding isn't shown at the stop where it was seen.
+- A condition quotes its confirmed reports first, and then the newest.
+
+Delays
+- A delay is from 60 minutes early to 720 late. It replaces what was said about the rest of its
+  trip. If a bus makes up time, it's no longer due at the stops behind it.
+- Lateness carries over to the block's next trips, less each layover, until a stop that has its own
+  report. It does so even after a swap, so report a delay of 0 if a fresh bus starts on time.
+
+Swaps and repairs
+- A swap lasts to the end of the block, and overrides one that was planned for later in it.
+- Crowding stays with the trip, since the passengers change buses too.
+- A fault that's posted after a swap is uncertain on both buses if it was seen where they changed
+  in the middle of a trip, or before the swap at a stop that the swap covers.
+- A block or a swap is refused if its bus would be on two blocks at a time that's still to come. A
+  delay is never refused for that.
+- A swap has at most 4 moves, and a trip at most 100 swaps.
+- A repair clears what was seen up to its time, even if that's posted later.
+
+Blocks
+- A block has up to 100 trips, each of 2 to 200 calls, in order of time. An id has 1 to 64 bytes,
+  with no slash or control character. Stored blocks and trips can't share ids, so put the date in.
+- A block can't be withdrawn while a crowding report, or a fault whose match isn't final, is on it.
+- A block is removed 72 hours after its scheduled end, and a report 24 hours after it's posted. A
+  fault's report stays until it's cleared on every bus that it may be about, and up to a day more.

@@ -51,3 +51,20 @@ test "a block can be withdrawn and published again, until riders report on it" w
     expect scenes.publish(admin, "b", "102", [Run { ..outbound, id: "second" }]).status() == 201
   })
 }
+
+test "once a match is final, crowding still holds its block, but a fault doesn't" with scenarios {
+  scenes.with_two_buses(admin => {
+    ann = sign_up("ann")
+    scenes.wait_until(14)
+    _ = scenes.tell(ann, "packed", "A", 2)
+    _ = scenes.tell(ann, "ramp_broken", "A", 14)
+
+    scenes.wait_until(13 + 12 * 60)
+    expect is_refused(admin.delete("/blocks/b"), 409, "has_reports")
+
+    scenes.wait_until(14 + 12 * 60)
+    expect is_refused(admin.delete("/blocks/a"), 409, "has_reports")
+    expect admin.delete("/blocks/b").status() == 204
+    expect admin.get("/buses/102").text_at("faults.0.status") == "confirmed"
+  })
+}

@@ -41,3 +41,13 @@ test "when two dispatchers reach for the same spare bus, one gets it" with scena
     expect statuses.sorted() == [200, 409]
   })
 }
+
+test "every move of a swap needs a free bus" with scenarios {
+  with_two_buses(admin => {
+    _ = publish(admin, "c", "103", [Run { id: "third", route: "7", stops: "ABCD", leaves: 12 }])
+    var moves: List<(Str, Str, Str)> = [("first", "A", "spare"), ("first", "B", "other spare")]
+    moves.insert(each(0..=2), ("second", "A", "103"))
+    expect is_refused(swap_buses(admin, moves), 409, "bus_in_use")
+    expect board("B") == "101, 103, 102"
+  })
+}

@@ -81,3 +81,23 @@ test "a long delay finds a report far from the schedule, even at a trip's last s
     expect board("X") == "101 ramp_broken"
   })
 }
+
+test "news reaches a rough report at the very edge of its window" with scenarios {
+  with_two_buses(admin => {
+    ann = sign_up("ann")
+    wait_until(100)
+    path = "/reports/{scenes.tell_roughly(ann, "ramp_broken", "A", 100, 30).text_at("id")}"
+    (edge, outside) = each((70, 69), (130, 131))
+
+    // The first trip is scheduled to leave A at 09:02.
+    _ = delay(admin, "first", "A", edge - 2)
+    expect ann.get(path).text_at("status") == "identified"
+    _ = delay(admin, "first", "A", outside - 2)
+    expect ann.get(path).text_at("status") == "unmatched"
+
+    run = Run { id: "extra", route: "7", stops: "AB", leaves: edge }
+    expect publish(admin, "c", "103", [run]).status() == 201
+    expect ann.get(path).text_at("status") == "identified"
+    expect scenes.is_refused(admin.delete("/blocks/c"), 409, "has_reports")
+  })
+}

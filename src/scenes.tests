@@ -49,6 +49,14 @@ pub fn tell(rider: TestClient, kind: Str, stop: Str, minute: Int) -> Reply {
   rider.post("/reports", body.put("seen_at", at(minute)).finish())
 }
 
+pub fn tell_roughly(rider: TestClient, kind: Str, stop: Str, minute: Int, slack: Int) -> Reply {
+  body = json.object().put("kind", kind).put("route", "7").put("stop", stop)
+  rider.post(
+    "/reports",
+    body.put("seen_at", at(minute)).put("give_or_take_minutes", slack).finish(),
+  )
+}
+
 pub fn delay(dispatcher: TestClient, trip: Str, stop: Str, minutes: Int) -> Reply {
   body = json.object().put("trip", trip).put("from_stop", stop).put("minutes_late", minutes)
   dispatcher.post("/delays", body.finish())

@@ -54,7 +54,8 @@ Swaps and repairs
 - A swap lasts to the end of the block, and overrides one that was planned for later in it.
 - Crowding stays with the trip, since the passengers change buses too.
 - A fault that's posted after a swap is uncertain on both buses if it was seen where they changed
-  in the middle of a trip, or before the swap at a stop that the swap covers.
+  in the middle of a trip, or before the swap at a stop that the swap covers. After several swaps,
+  it's uncertain on every bus that was down to reach or leave the stop from the sighting to the post.
 - A block or a swap is refused if its bus would be on two blocks at a time that's still to come. A
   delay is never refused for that.
 - A swap has at most 4 moves, and a trip at most 100 swaps.

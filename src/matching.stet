@@ -4,42 +4,46 @@ import ./report { Candidate, Report, Sighting }
 import ./timetable { Trip }
 
 pub fn candidates(report: Report, trips: [Trip]) -> List<Candidate> {
-  // No call that fits is left out.
+  // No bus that fits is left out.
   claim every trip in trips {
-    every index in 0..trip.calls.size {
-      if fits(report.sighting, trip, index) {
-        any seen in result {
-          seen.trip == trip.id
-            and seen.call == index
-            and seen.bus == trip.bus_as_of(index, report.posted_at)
-        }
-      }
+    every seen: Candidate {
+      if explains(report, trip, seen) { result.has(seen) }
     }
   }
 
   // Nothing else is put in.
   claim every seen in result {
-    any trip in trips {
-      trip.id == seen.trip
-        and fits(report.sighting, trip, seen.call)
-        and buses_seen(report, trip, seen.call).has(seen.bus)
-    }
+    any trip in trips { explains(report, trip, seen) }
   }
+
+  trips.flat_map(trip => candidates_on(report, trip))
+}
+
+fn candidates_on(report: Report, trip: Trip) -> List<Candidate> {
+  claim every seen: Candidate { result.has(seen) == explains(report, trip, seen) }
 
   sighting = report.sighting
   var found = List<Candidate>()
-  for trip in trips {
-    if trip.route != sighting.route { continue }
-    for index, call in trip.calls {
-      if call.stop == sighting.stop and sighting.earliest() <= call.expected <= sighting.latest() {
-        for bus in buses_seen(report, trip, index) {
-          found.push(Candidate { trip: trip.id, call: index, bus })
-        }
-      }
+  if trip.route != sighting.route { return found }
+  for index, call in trip.calls {
+    invariant every seen: Candidate {
+      found.has(seen) == (seen.call < index and explains(report, trip, seen))
+    }
+
+    if call.stop == sighting.stop and sighting.earliest() <= call.expected <= sighting.latest() {
+      buses = buses_seen(report, trip, index)
+      found += buses.map(bus => Candidate { trip: trip.id, call: index, bus })
     }
   }
 
   found
+}
+
+// Whether the candidate is a call of this trip that fits the report, and a bus that was there.
+pub spec fn explains(report: Report, trip: Trip, seen: Candidate) -> Bool {
+  seen.trip == trip.id
+    and fits(report.sighting, trip, seen.call)
+    and may_have_seen(report, trip, seen.call, seen.bus)
 }
 
 spec fn fits(sighting: Sighting, trip: Trip, index: Int) -> Bool {
@@ -50,31 +54,53 @@ spec fn fits(sighting: Sighting, trip: Trip, index: Int) -> Bool {
     and sighting.seen_at - trip.calls[index].expected <= 1m * sighting.give_or_take_minutes
 }
 
+// The rider's time is rough, so they may have looked at any time until they posted. The bus was
+// then down to leave the call, or to bring the passengers to it, since both are at the stop where
+// passengers change buses.
+spec fn may_have_seen(report: Report, trip: Trip, call: Int, bus: Text) -> Bool {
+  any time: Moment {
+    report.sighting.seen_at <= time <= report.posted_at
+      and (trip.bus_as_of(call, time) == bus
+        or (call > 0 and trip.bus_as_of(call - 1, time) == bus))
+  }
+}
+
 // Returns the physical buses that the rider may have seen at this call. A swap that's made after
 // they posted has no say, which is what keeps a fault with its bus.
-fn buses_seen(report: Report, trip: Trip, call: Int) -> List<Text> {
-  var buses: List<Text> = [trip.bus_as_of(call, report.sighting.seen_at)]
+fn buses_seen(report: Report, trip: Trip, call: Size) -> List<Text> {
+  claim every bus: Text { result.has(bus) == may_have_seen(report, trip, call, bus) }
 
-  // The rider's time is rough, so a swap before they posted may have come before they looked.
-  _ = buses.push_unique(trip.bus_as_of(call, report.posted_at))
-
-  // Where passengers change buses in the middle of a trip, both are at the stop.
-  if call > 0 {
-    _ = buses.push_unique(trip.bus_as_of(call - 1, report.posted_at))
-  }
-
+  (from, until) = (report.sighting.seen_at, report.posted_at)
+  leaving = trip.buses_between(call, from, until)
+  arriving = trip.buses_between(max(call - 1, 0), from, until)
+  var buses = List<Text>()
+  for bus in take (leaving + arriving) { _ = buses.push_unique(bus) }
   buses
+}
+
+// A rider who takes longer to post never loses a bus by it.
+pub proof fn posting_later_loses_no_bus(
+  report: Report,
+  later: Moment,
+  trip: Trip,
+  seen: Candidate,
+) {
+  require report.posted_at <= later
+  claim if explains(report, trip, seen) {
+    explains(Report { ..report, posted_at: later }, trip, seen)
+  }
 }
 
 // A report names the same buses after any swaps that are made once it's posted. `swap_bus` claims
 // that it leaves a trip's past alone in this way.
 pub proof fn later_swaps_move_nothing(report: Report, before: Trip, after: Trip, call: Size) {
-  require report.sighting.seen_at <= report.posted_at
-  require every index: Int, time: Moment {
+  require every index: Size, time: Moment {
     if time <= report.posted_at {
       after.bus_as_of(index, time) == before.bus_as_of(index, time)
     }
   }
 
-  claim buses_seen(report, after, call) == buses_seen(report, before, call)
+  claim every bus: Text {
+    may_have_seen(report, after, call, bus) == may_have_seen(report, before, call, bus)
+  }
 }

@@ -39,3 +39,31 @@ test "a swap between a sighting and its post leaves both buses possible" {
   late = Report { ..seen(:ramp_broken, "A", 8), posted_at: samples.minute(11) }
   expect matched(late, block).match_status() == :uncertain
 }
+
+// Returns the buses of a report that's seen at B at minute 12 and posted at minute 16, after each
+// of these swaps, which are (from call, bus, minute).
+fn buses_after(swaps: [(Size, Str, Int)]) -> Text {
+  var block: List<Trip> = [trip("t", "101", "ABC", 10)]
+  for (call, bus, at) in swaps {
+    timetable.swap_bus(edit block, timetable.Place { trip: 0, call }, bus, samples.minute(at))
+  }
+
+  post = Report { ..seen(:ramp_broken, "B", 12), posted_at: samples.minute(16) }
+  candidates(post, block).map(each => each.bus).sorted().join(" ")
+}
+
+test "a second swap before the post doesn't hide a bus that the rider may have seen" {
+  // 101 was handing over to 102 when the rider looked.
+  expect buses_after([(1, "102", 11), (0, "103", 14)]) == "101 102 103"
+  expect buses_after([(1, "102", 11), (0, "102", 14)]) == "101 102"
+
+  // 102 had the stop for a while, or brought the passengers to it.
+  expect buses_after([(0, "102", 13), (0, "103", 14)]) == "101 102 103"
+  expect buses_after([(0, "102", 13), (1, "103", 13)]) == "101 102 103"
+}
+
+test "a swap that was overridden before it took effect puts no bus at the stop" {
+  expect buses_after([(0, "102", 14), (0, "103", each(13, 14))]) == "101 103"
+  expect buses_after([(0, "102", 10), (0, "103", 11)]) == "103"
+  expect buses_after([(2, "102", 13), (0, "103", 16)]) == "101"
+}

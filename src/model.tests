@@ -79,9 +79,12 @@ fn Model.explanations(self, post: Post) -> List<(Int, Int, Text)> {
   for (run, call) in all_calls() {
     if runs[run].route != "7" or stop_of(run, call) != post.stop { continue }
     if (@expected(run, call) - post.seen).abs() > post.slack { continue }
-    found.push((run, call, @bus(run, call, post.seen - 1)))
-    found.push((run, call, @bus(run, call, post.posted)))
-    found.push((run, call, @bus(run, max(call - 1, 0), post.posted)))
+
+    // A swap that's dated the very minute of the sighting comes after it.
+    for minute in post.seen - 1..=post.posted {
+      found.push((run, call, @bus(run, call, minute)))
+      found.push((run, call, @bus(run, max(call - 1, 0), minute)))
+    }
   }
 
   found

@@ -86,10 +86,46 @@ pub fn Trip.bus_at(self, call: Int) -> Name {
   @swaps.last_where(change => change.from_call <= call)?.bus else @planned_bus
 }
 
-// Returns the bus that was down to leave this call at an earlier time.
-pub fn Trip.bus_as_of(self, call: Int, time: Moment) -> Name {
+// The bus that was down to leave this call at an earlier time.
+pub spec fn Trip.bus_as_of(self, call: Int, time: Moment) -> Text {
   @swaps.last_where(change => change.from_call <= call and change.since < time)?.bus
     else @planned_bus
+}
+
+// Returns each bus that was down to leave this call at some time in a period, earliest first.
+pub fn Trip.buses_between(self, call: Int, from: Moment, until: Moment) -> List<Text> {
+  require from <= until
+  claim every time: Moment {
+    if from <= time <= until { result.has(@bus_as_of(call, time)) }
+  }
+
+  claim every bus in result {
+    any time: Moment { from <= time <= until and @bus_as_of(call, time) == bus }
+  }
+
+  // This goes back in time, and has found the buses for every time after `latest`.
+  var buses = List<Text>(), latest = until
+  for index, change in reverse @swaps {
+    invariant from <= latest <= until
+    invariant every later in @swaps[index..] { later.from_call > call or later.since >= latest }
+    invariant every time: Moment {
+      if latest < time <= until { buses.has(@bus_as_of(call, time)) }
+    }
+
+    invariant every bus in buses {
+      any time: Moment { from <= time <= until and @bus_as_of(call, time) == bus }
+    }
+
+    if change.from_call > call or change.since >= latest { continue }
+    prove @bus_as_of(call, latest) == change.bus
+    buses.insert(0, change.bus)
+    if change.since < from { return buses }
+    latest = change.since
+  }
+
+  prove @bus_as_of(call, latest) == @planned_bus
+  buses.insert(0, @planned_bus)
+  buses
 }
 
 // Gives the rest of a block to another bus.
@@ -108,12 +144,15 @@ pub fn swap_bus(edit block: List<Trip>, from: Place, bus: Name, since: Moment) {
     }
   }
 
-  // A swap doesn't rewrite which bus was where before it was made.
+  // It does so from `since` on, and doesn't rewrite which bus was where before that.
   claim every index in 0..block.size {
-    every call: Int, time: Moment {
-      if time <= since {
-        block[index].bus_as_of(call, time) == (old block)[index].bus_as_of(call, time)
-      }
+    every call: Size, time: Moment {
+      block[index].bus_as_of(call, time)
+        == if time > since and (index, call) >= (from.trip, from.call) {
+          bus
+        } else {
+          (old block)[index].bus_as_of(call, time)
+        }
     }
   }
 

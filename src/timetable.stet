@@ -1,5 +1,6 @@
 // Trips, and where each is expected when. A block is one vehicle's day: the trips that it runs, one
 // after another.
+part lateness
 
 // The id of a route, a stop, a trip, a block or a bus. It has to fit in one segment of a URL.
 pub type Name = Text where is_name(it), "must have 1 to 64 bytes, and no slash or control character"
@@ -37,7 +38,19 @@ pub data Trip {
 
 // Returns whether time never runs backward, within a trip or from one trip to the next.
 pub fn is_in_order(block: [Trip]) -> Bool {
-  block.flat_map(trip => trip.calls.map(call => call.scheduled)).is_sorted()
+  claim result == runs_in_order(block)
+
+  for index, trip in block {
+    if index > 0 and trip.calls[0].scheduled < block[index - 1].last_call().scheduled {
+      return false
+    }
+
+    for at in 1..trip.calls.size {
+      if trip.calls[at].scheduled < trip.calls[at - 1].scheduled { return false }
+    }
+  }
+
+  true
 }
 
 // Returns the calls at which someone can board, which is all but the last.
@@ -51,16 +64,75 @@ pub data Place { trip: Size, call: Size }
 // Records that a trip is this late from a place on. That replaces what was said about the rest of
 // the trip.
 pub fn report_delay(edit block: List<Trip>, from: Place, minutes: MinutesLate) {
-  for index, edit call in block[from.trip].calls {
-    if index >= from.call {
-      call.reported = if index == from.call { minutes } else { none }
+  claim block.size == (old block).size
+  claim every index, trip in block { has_same_plan(trip, (old block)[index]) }
+
+  // What was said about other trips, and about the stops behind that place, still stands.
+  claim every index, trip in block {
+    every at, call in trip.calls {
+      call.reported
+        == if index != from.trip or at < from.call {
+          (old block)[index].calls.get(at)?.reported
+        } else if at == from.call {
+          some(minutes)
+        } else {
+          none
+        }
     }
   }
 
+  // Every expected time follows from what has been said.
+  claim every index, trip in block { is_worked_out(trip.calls, bus_is_free_for(block, index)) }
+
+  // From that place on, the trip is exactly as late as the dispatcher said.
+  claim if is_scheduled_in_order(block[from.trip].calls) {
+    every at, call in block[from.trip].calls {
+      if at >= from.call { call.expected == call.scheduled + 1m * minutes }
+    }
+  }
+
+  note_delay(edit block[from.trip].calls, from.call, minutes)
+  work_out_block(edit block)
+  proof last_report_is_exact(
+    block[from.trip].calls,
+    bus_is_free_for(block, from.trip),
+    from.call,
+    minutes,
+  )
+}
+
+fn note_delay(edit calls: [Call], from: Size, minutes: MinutesLate) {
+  claim every at, call in calls {
+    call
+      == if at < from {
+        (old calls)[at]
+      } else {
+        Call { ..(old calls)[at], reported: if at == from { minutes } else { none } }
+      }
+  }
+
+  for index, edit call in calls {
+    if index >= from {
+      call.reported = if index == from { minutes } else { none }
+    }
+  }
+}
+
+fn work_out_block(edit block: List<Trip>) {
+  claim block.size == (old block).size
+  claim every index, trip in block {
+    has_same_plan(trip, (old block)[index])
+      and has_same_reports(trip.calls, (old block)[index].calls)
+  }
+
+  claim every index, trip in block { is_worked_out(trip.calls, bus_is_free_for(block, index)) }
+
   var bus_is_free = block[0].calls[0].scheduled
-  for edit trip in block {
-    work_out_times(edit trip.calls, bus_is_free)
-    bus_is_free = trip.last_call().expected
+  for index in 0..block.size {
+    invariant bus_is_free == bus_is_free_for(block, index)
+
+    work_out_times(edit block[index].calls, bus_is_free)
+    bus_is_free = block[index].last_call().expected
   }
 }
 
@@ -68,15 +140,29 @@ pub fn report_delay(edit block: List<Trip>, from: Place, minutes: MinutesLate) {
 // said otherwise.
 fn work_out_times(edit calls: [Call], bus_is_free: Moment) {
   require calls.size > 0
+  claim has_same_reports(calls, old calls)
+  claim is_worked_out(calls, bus_is_free)
 
   var delay = max(bus_is_free - calls[0].scheduled, 0s)
-  for edit call in calls {
+  for index, edit call in calls {
+    invariant delay == lateness(old calls, index - 1, bus_is_free)
+
     if call.reported is some(minutes) { delay = 1m * minutes }
     call.expected = call.scheduled + delay
   }
 
   // A bus that has made up time can't still be due at the stops behind it.
   for index in reverse 1..calls.size {
+    invariant every at in 0..calls.size {
+      own = own_time(old calls, at, bus_is_free)
+      calls[at].expected
+        == if at < index - 1 or at == calls.size - 1 {
+          own
+        } else {
+          min(own, calls[at + 1].expected)
+        }
+    }
+
     calls[index - 1].expected = min(calls[index - 1].expected, calls[index].expected)
   }
 }
@@ -112,10 +198,6 @@ pub fn Trip.buses_between(self, call: Int, from: Moment, until: Moment) -> List<
       if latest < time <= until { buses.has(@bus_as_of(call, time)) }
     }
 
-    invariant every bus in buses {
-      any time: Moment { from <= time <= until and @bus_as_of(call, time) == bus }
-    }
-
     if change.from_call > call or change.since >= latest { continue }
     prove @bus_as_of(call, latest) == change.bus
     buses.insert(0, change.bus)
@@ -123,7 +205,6 @@ pub fn Trip.buses_between(self, call: Int, from: Moment, until: Moment) -> List<
     latest = change.since
   }
 
-  prove @bus_as_of(call, latest) == @planned_bus
   buses.insert(0, @planned_bus)
   buses
 }

@@ -1,0 +1,127 @@
+// What a block's expected times have to be, as NOTES.md puts it, and what follows from that. Only
+// proofs use this file.
+part of timetable
+
+// Whether the trips differ only in their delays.
+pub spec fn has_same_plan(trip: Trip, other: Trip) -> Bool {
+  trip.id == other.id
+    and trip.route == other.route
+    and trip.planned_bus == other.planned_bus
+    and trip.swaps == other.swaps
+    and trip.kept_until == other.kept_until
+    and trip.calls.size == other.calls.size
+    and every at, call in trip.calls {
+      call.stop == other.calls[at].stop and call.scheduled == other.calls[at].scheduled
+    }
+}
+
+spec fn has_same_reports(calls: [Call], others: [Call]) -> Bool {
+  calls.size == others.size and every at, call in calls {
+    call.stop == others[at].stop
+      and call.scheduled == others[at].scheduled
+      and call.reported == others[at].reported
+  }
+}
+
+spec fn is_scheduled_in_order(calls: [Call]) -> Bool {
+  every at in 1..calls.size { calls[at - 1].scheduled <= calls[at].scheduled }
+}
+
+spec fn runs_in_order(block: [Trip]) -> Bool {
+  every index, trip in block {
+    is_scheduled_in_order(trip.calls)
+      and (index == 0
+        or block[index - 1].calls[block[index - 1].calls.size - 1].scheduled
+          <= trip.calls[0].scheduled)
+  }
+}
+
+// When the bus is expected to have finished the trip before this one.
+spec fn bus_is_free_for(block: [Trip], index: Int) -> Moment {
+  if 0 < index <= block.size {
+    calls = block[index - 1].calls
+    calls[calls.size - 1].expected
+  } else {
+    block.first()?.calls.first()?.scheduled else Moment.epoch()
+  }
+}
+
+// How late a trip is at a call: as the nearest report at or behind it says, or else as late as it
+// had to start.
+spec fn lateness(calls: [Call], at: Int, bus_is_free: Moment) -> Duration {
+  decreases at + 1
+
+  if at < 0 or at >= calls.size {
+    return if calls.size > 0 and bus_is_free > calls[0].scheduled {
+      bus_is_free - calls[0].scheduled
+    } else {
+      0s
+    }
+  }
+
+  if calls[at].reported is some(minutes) {
+    1m * minutes
+  } else {
+    lateness(calls, at - 1, bus_is_free)
+  }
+}
+
+spec fn own_time(calls: [Call], at: Int, bus_is_free: Moment) -> Moment {
+  (calls.get(at)?.scheduled else bus_is_free) + lateness(calls, at, bus_is_free)
+}
+
+// Whether each call is expected as late as the trip is there, or with the next call if that's
+// sooner.
+spec fn is_worked_out(calls: [Call], bus_is_free: Moment) -> Bool {
+  every at, call in calls {
+    own = own_time(calls, at, bus_is_free)
+    call.expected == if at == calls.size - 1 { own } else { min(own, calls[at + 1].expected) }
+  }
+}
+
+proof fn last_report_is_exact(
+  calls: [Call],
+  bus_is_free: Moment,
+  from: Size,
+  minutes: MinutesLate,
+) {
+  require is_worked_out(calls, bus_is_free)
+  require every at, call in calls {
+    if at >= from {
+      call.reported == if at == from { some(minutes) } else { none }
+    }
+  }
+
+  claim if is_scheduled_in_order(calls) {
+    every at, call in calls {
+      if at >= from { call.expected == call.scheduled + 1m * minutes }
+    }
+  }
+
+  prove every at in from..calls.size { lateness(calls, at, bus_is_free) == 1m * minutes }
+}
+
+// However delays pile up over a day, no bus is due at a stop before the one behind it, or is more
+// than an hour early or 12 hours late.
+pub proof fn delays_stay_in_bounds(block: [Trip], index: Size) {
+  require runs_in_order(block), index < block.size
+  require every i, trip in block { is_worked_out(trip.calls, bus_is_free_for(block, i)) }
+  claim every at in 1..block[index].calls.size {
+    block[index].calls[at - 1].expected <= block[index].calls[at].expected
+  }
+
+  claim every call in block[index].calls {
+    call.scheduled - 1h <= call.expected <= call.scheduled + 12h
+  }
+
+  if index > 0 { delays_stay_in_bounds(block, index - 1) }
+  trip_stays_in_bounds(block[index].calls, bus_is_free_for(block, index))
+}
+
+proof fn trip_stays_in_bounds(calls: [Call], bus_is_free: Moment) {
+  require is_worked_out(calls, bus_is_free), is_scheduled_in_order(calls)
+  require calls.size > 0 and bus_is_free <= calls[0].scheduled + 12h
+  claim every call in calls { call.scheduled - 1h <= call.expected <= call.scheduled + 12h }
+
+  prove every at in 0..calls.size { -1h <= lateness(calls, at, bus_is_free) <= 12h }
+}

@@ -48,35 +48,74 @@ test "no sequence of requests breaks a rule or gets a 500" (seed: request_search
 
 type Pick = Int where 0 <= it <= 39  // chooses from a list, going around if it's shorter
 type Ago = Int where 0 <= it <= 4
-type Slack = Int where 0 <= it <= 6
-type Late = Int where -3 <= it <= 9
+type Gap = Int where 700 <= it <= 720
+
+data Move { run: Pick, call: Pick, bus: Pick }
 
 type Action =
-  | crowding(rider: Pick, stop: Pick, ago: Ago, slack: Slack)
-  | fault(rider: Pick, stop: Pick, ago: Ago, slack: Slack)
-  | delay(run: Pick, call: Pick, minutes: Late)
-  | swap(run: Pick, call: Pick, bus: Pick, ago: Ago)
-  | repair(bus: Pick, ago: Ago)
+  | crowding(rider: Pick, stop: Pick, ago: Ago, slack: Pick)
+  | fault(rider: Pick, stop: Pick, ago: Ago, slack: Pick, kind: Pick)
+  | delay(run: Pick, call: Pick, minutes: Pick)
+  | swap(move: Move, ago: Ago)
+  | two_moves(first: Move, second: Move, ago: Ago)
+  | repair(bus: Pick, ago: Ago, kind: Pick)
+  | withdraw_report(post: Pick, rider: Pick)
+  | publish_or_withdraw(block: Pick)
+  | skip_to_evening(gap: Gap)
   | crash
 
 const stops = ['A', 'B', 'C', 'D', 'E', 'F', 'G', 'H']
 const fleet_ids: List<Text> = ["101", "102", "103", "spare"]
+const block_ids: List<Text> = ["d", "c", "b", "a"]
+const faults: List<Text> = ["ramp_broken", "ramp_broken", "announcements_broken"]
+const slacks = [0, 1, 2, 3, 4, 5, 6, 15, 30]
+const delays = [0, 1, 2, 3, 4, 5, 6, 7, 8, 9, -1, -2, -3, -20, 20, 30, 45, 720]
 
 // The server, and the model that it should agree with.
 data Trial { admin: TestClient, riders: List<TestClient>, model: Model = Model {}, now: Int = 0 }
 
-fn Trial.post(edit self, kind: Str, rider: Pick, stop: Pick, ago: Ago, slack: Slack) {
-  (who, at_stop, seen) = (@riders[rider % 2], stops[stop % 8], @now - ago)
-  body = json.object()
-    .put("kind", kind)
-    .put("route", "7")
-    .put("stop", "{at_stop}")
-    .put("seen_at", at(seen))
-    .put("give_or_take_minutes", slack)
-    .finish()
+fn Trial.post(edit self, kind: Str, rider: Pick, stop_pick: Pick, ago: Ago, slack_pick: Pick) {
+  (who, stop, seen) = (@riders[rider % 2], stops[stop_pick % 8], @now - ago)
+  slack = slacks[slack_pick % slacks.size]
+  reply = scenes.tell_roughly(who, kind, "{stop}", seen, slack)
+  expect reply.status() == if @model.serves(stop) { 201 } else { 422 }
+  if reply.status() != 201 { return }
 
-  expect who.post("/reports", body).status() == 201
-  @model.posts.push(model.Post { rider: who.name, kind, stop: at_stop, seen, slack, posted: @now })
+  id = reply.text_at("id")
+  @model.posts.push(model.Post { id, rider: who.name, kind, stop, seen, slack, posted: @now })
+}
+
+fn Trial.withdraw_report(edit self, post_pick: Pick, rider: Pick) {
+  if @model.posts.is_empty() { return }
+  (index, who) = (post_pick % @model.posts.size, @riders[rider % 2])
+  is_own = @model.posts[index].rider == who.name
+  expect who.delete("/reports/{@model.posts[index].id}").status() == if is_own { 204 } else { 404 }
+  if is_own { _ = @model.posts.remove(index) }
+}
+
+fn Trial.publish(edit self, block: Str) {
+  runs = model.runs.filter(run => run.block == block)
+  trips = runs.map(it => Run { id: it.id, route: it.route, stops: it.stops, leaves: it.leaves })
+  _ = @model.published.add(block)
+  is_clash = @model.is_double_booked(runs[0].bus, block, @now)
+  status = scenes.publish(@admin, block, runs[0].bus, trips).status()
+  expect status == if is_clash { 409 } else { 201 }
+  if is_clash { @model.withdraw_block(block) }
+}
+
+fn Trial.withdraw_block(edit self, block: Str) {
+  is_held = @model.has_reports(block)
+  expect @admin.delete("/blocks/{block}").status() == if is_held { 409 } else { 204 }
+  if not is_held { @model.withdraw_block(block) }
+}
+
+fn Trial.wait(edit self, minutes: Int) {
+  @now += minutes
+  wait_until(@now)
+
+  // The model takes a post to come after a swap that's dated the same minute, so they mustn't tie.
+  scenarios.wait(1ms)
+  @model.settle(@now)
 }
 
 // Returns the index of a run and of a call, and the JSON fields that name them.
@@ -88,31 +127,58 @@ fn place(run_pick: Pick, call_pick: Pick) -> (Int, Int, Text) {
   (run, call, "\"trip\":\"{id}\",\"from_stop\":\"{Char(route[call])}\",\"visit\":{visit}")
 }
 
-fn Trial.swap(edit self, run_pick: Pick, call_pick: Pick, bus: Str, ago: Ago) {
+fn Trial.swap(edit self, moves: [Move], ago: Ago) {
+  var items = List<Text>(), given = List<(Text, Text)>()
+  for move in moves {
+    (run, call, fields) = place(move.run, move.call)
+    bus = fleet_ids[move.bus % 4]
+    items.push("\{{fields},\"bus\":\"{bus}\"}")
+    given.push((model.runs[run].block, bus))
+    @model.swaps.push(model.Swap { run, call, bus, at: @now - ago })
+  }
+
+  status = if given.any(((block, _)) => not @model.published.has(block)) {
+    422
+  } else if given.any(((block, bus)) => @model.is_double_booked(bus, block, @now)) {
+    409
+  } else {
+    200
+  }
+
+  body = "\{\"moves\":[{items.join(",")}],\"at\":\"{at(@now - ago)}\"}"
+  expect @admin.post("/swaps", body).status() == status
+  if status != 200 { @model.swaps.truncate(@model.swaps.size - moves.size) }
+}
+
+fn Trial.delay(edit self, run_pick: Pick, call_pick: Pick, minutes: Int) {
   (run, call, fields) = place(run_pick, call_pick)
-  body = "\{\"moves\":[\{{fields},\"bus\":\"{bus}\"}],\"at\":\"{at(@now - ago)}\"}"
-  @model.swaps.push(model.Swap { run, call, bus, at: @now - ago })
-  is_clash = @model.is_double_booked(bus, model.runs[run].block, @now)
-  expect @admin.post("/swaps", body).status() == if is_clash { 409 } else { 200 }
-  if is_clash { _ = @model.swaps.pop() }
+  is_known = @model.published.has(model.runs[run].block)
+  status = @admin.post("/delays", "\{{fields},\"minutes_late\":{minutes}}").status()
+  expect status == if is_known { 200 } else { 422 }
+  if is_known { @model.delays.push(model.Delay { run, call, minutes }) }
 }
 
 fn Trial.act(edit self, action: Action) {
   match action {
     :crowding(rider, stop, ago, slack) => @post("packed", rider, stop, ago, slack)
-    :fault(rider, stop, ago, slack) => @post("ramp_broken", rider, stop, ago, slack)
-    :swap(run, call, bus, ago) => @swap(run, call, fleet_ids[bus % 4], ago)
-    :delay(run_pick, call_pick, minutes) => {
-      (run, call, fields) = place(run_pick, call_pick)
-      expect @admin.post("/delays", "\{{fields},\"minutes_late\":{minutes}}").status() == 200
-      @model.delays.push(model.Delay { run, call, minutes })
-    }
-    :repair(pick, ago) => {
-      (bus, kind) = (fleet_ids[pick % 4], "ramp_broken")
+    :fault(rider, stop, ago, slack, kind) => @post(faults[kind % 3], rider, stop, ago, slack)
+    :delay(run, call, minutes) => @delay(run, call, delays[minutes % delays.size])
+    :swap(move, ago) => @swap([move], ago)
+    :two_moves(first, second, ago) => @swap([first, second], ago)
+    :repair(pick, ago, kind_pick) => {
+      (bus, kind) = (fleet_ids[pick % 4], faults[kind_pick % 3])
       body = json.object().put("kind", kind).put("at", at(@now - ago)).finish()
       expect @admin.post("/buses/{bus}/repairs", body).status() == 200
       @model.repairs.push(model.Repair { bus, kind, at: @now - ago })
     }
+    :withdraw_report(post, rider) => @withdraw_report(post, rider)
+    :publish_or_withdraw(pick) => {
+      block = block_ids[pick % 4]
+      if @model.published.has(block) { @withdraw_block(block) } else { @publish(block) }
+    }
+
+    // The morning's reports then become final, one by one.
+    :skip_to_evening(gap) => if @now < 60 { @wait(gap) }
     :crash => {
       kill()
       start([])
@@ -138,29 +204,46 @@ fn served_board(stop: Char) -> List<Text> {
   lines.sorted()
 }
 
-test "every board agrees with the plain model" (actions: [Action; 16]) with scenarios {
-  set_time_limit(5m)
+// Returns what a rider is told about their reports, oldest first, in the model's form.
+fn served_verdicts(rider: TestClient) -> List<Text> {
+  reply = json.parse(rider.get("/reports").body)
+  var lines = List<Text>()
+  for post in reply.at("reports").items() {
+    found = post.at("candidates").items().map(it => "{it.at("trip").text()}/{it.at("bus").text()}")
+    lines.push("{post.at("status").text()} {found.sorted().join(" ")}")
+  }
+
+  lines.reversed()
+}
+
+// Takes one action a minute, and compares the server with the model after each.
+fn run_trial(actions: [Action]) {
   with_server(() => {
     var trial = Trial { admin: log_in("admin"), riders: [sign_up("ann"), sign_up("bo")] }
-    for block in model.runs.chunks_by(run => run.block) {
-      trips =
-        block.map(it => Run { id: it.id, route: it.route, stops: it.stops, leaves: it.leaves })
-      expect scenes.publish(trial.admin, block[0].block, block[0].bus, trips).status() == 201
-    }
+    for block in ["a", "b", "c"] { trial.publish(block) }
 
-    // Each bus also has work tomorrow, so it's known even when it has been swapped out.
+    // Each bus also has work in two days, so it's known even when it has been swapped out.
     for bus in fleet_ids {
-      tomorrow = Run { id: bus, route: "1", stops: "YZ", leaves: 24 * 60 }
-      expect scenes.publish(trial.admin, bus, bus, [tomorrow]).status() == 201
+      later = Run { id: bus, route: "1", stops: "YZ", leaves: 48 * 60 }
+      expect scenes.publish(trial.admin, bus, bus, [later]).status() == 201
     }
 
     for action in actions {
-      trial.now += 1
-      wait_until(trial.now)
+      trial.wait(1)
       trial.act(action)
       for stop in stops {
         expect served_board(stop) == trial.model.board(stop, trial.now)
       }
+
+      for rider in trial.riders {
+        own = trial.model.posts.filter(post => post.rider == rider.name)
+        expect served_verdicts(rider) == own.map(post => trial.model.verdict(post))
+      }
     }
   })
+}
+
+test "every board and report agrees with the plain model" (actions: [Action; 28]) with scenarios {
+  set_time_limit(5m)
+  run_trial(actions)
 }

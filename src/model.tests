@@ -3,31 +3,48 @@
 
 pub data Run { id: Text, block: Text, bus: Text, route: Text, stops: Text, leaves: Int }
 
-// Three buses run close together. One turns around, one loops, and one changes its route.
+// Three buses run close together. One turns around, one loops, and one changes its route. Two of
+// them go out again 12 hours later, and block "d" is an extra that isn't published at first.
 pub const runs: List<Run> = [
   Run { id: "a1", block: "a", bus: "101", route: "7", stops: "ABCDEFGH", leaves: 1 },
   Run { id: "a2", block: "a", bus: "101", route: "7", stops: "HGFE", leaves: 17 },
+  Run { id: "a3", block: "a", bus: "101", route: "7", stops: "ABCD", leaves: 730 },
   Run { id: "b1", block: "b", bus: "102", route: "7", stops: "ABCDEFGH", leaves: 5 },
   Run { id: "b2", block: "b", bus: "102", route: "9", stops: "HAB", leaves: 21 },
+  Run { id: "b3", block: "b", bus: "102", route: "7", stops: "BCDE", leaves: 735 },
   Run { id: "c1", block: "c", bus: "103", route: "7", stops: "CDECFG", leaves: 8 },
+  Run { id: "d1", block: "d", bus: "spare", route: "7", stops: "ABDFH", leaves: 3 },
 ]
 
-pub data Post { rider: Text, kind: Text, stop: Char, seen: Int, slack: Int, posted: Int }
+// `final` is what the post was matched with, once it's 12 hours old.
+pub data Post {
+  id: Text,
+  rider: Text,
+  kind: Text,
+  stop: Char,
+  seen: Int,
+  slack: Int,
+  posted: Int,
+  final: List<(Int, Int, Text)>? = none,
+}
+
 pub data Delay { run: Int, call: Int, minutes: Int }
 pub data Swap { run: Int, call: Int, bus: Text, at: Int }
 pub data Repair { bus: Text, kind: Text, at: Int }
 
 pub data Model {
+  published: Set<Text> = Set(),
   posts: List<Post> = [],
   delays: List<Delay> = [],
   swaps: List<Swap> = [],
   repairs: List<Repair> = [],
 }
 
-// Returns every (run, call).
-fn all_calls() -> List<(Int, Int)> {
+// Returns every (run, call) of the blocks that are published.
+fn Model.all_calls(self) -> List<(Int, Int)> {
   var calls = List<(Int, Int)>()
   for index, run in runs {
+    if not @published.has(run.block) { continue }
     for call in 0..run.stops.size { calls.push((index, call)) }
   }
 
@@ -60,23 +77,44 @@ fn Model.bus(self, run: Int, call: Int, minute: Int) -> Text {
 }
 
 pub fn Model.is_double_booked(self, bus: Str, block: Str, now: Int) -> Bool {
-  hops = all_calls().filter(((run, call)) => call < last_call(run) and @bus(run, call, now) == bus)
-  for minute in now..60 {
-    var blocks = Set<Text>()
-    for (run, call) in hops {
-      if @expected(run, call) <= minute < @expected(run, call + 1) { blocks.add(runs[run].block) }
-    }
+  hops = @all_calls().filter(((run, call)) => call < last_call(run) and @bus(run, call, now) == bus)
+  spans =
+    hops.map(((run, call)) => (runs[run].block, @expected(run, call), @expected(run, call + 1)))
+  spans.any(((mine, from, until)) => {
+    mine == block
+      and spans.any(it => it.0 != block and max(now, max(from, it.1)) < min(until, it.2))
+  })
+}
 
-    if blocks.size > 1 and blocks.has(block) { return true }
+pub fn Model.serves(self, stop: Char) -> Bool {
+  @all_calls().any(((run, call)) => runs[run].route == "7" and stop_of(run, call) == stop)
+}
+
+// This has to come before anything else that happens in that minute.
+pub fn Model.settle(edit self, now: Int) {
+  for index in 0..@posts.size {
+    if now >= @posts[index].seen + 12 * 60 { @posts[index].final = @explanations(@posts[index]) }
   }
+}
 
-  false
+pub fn Model.has_reports(self, block: Str) -> Bool {
+  @posts.any(post => {
+    (post.kind == "packed" or post.final is none)
+      and @explanations(post).any(it => runs[it.0].block == block)
+  })
+}
+
+pub fn Model.withdraw_block(edit self, block: Str) {
+  _ = @published.swap_remove(block)
+  @delays.retain(it => runs[it.run].block != block)
+  @swaps.retain(it => runs[it.run].block != block)
 }
 
 // Returns each (run, call, bus) that the rider may have seen.
 fn Model.explanations(self, post: Post) -> List<(Int, Int, Text)> {
+  if post.final is some(final) { return final }
   var found = List<(Int, Int, Text)>()
-  for (run, call) in all_calls() {
+  for (run, call) in @all_calls() {
     if runs[run].route != "7" or stop_of(run, call) != post.stop { continue }
     if (@expected(run, call) - post.seen).abs() > post.slack { continue }
 
@@ -88,6 +126,14 @@ fn Model.explanations(self, post: Post) -> List<(Int, Int, Text)> {
   }
 
   found
+}
+
+// Returns what a post's rider is told: its status, and each trip and bus that it may be about.
+pub fn Model.verdict(self, post: Post) -> Text {
+  found = @explanations(post)
+  subjects = Set.of(found.map(it => if post.kind == "packed" { runs[it.0].id } else { it.2 }))
+  status = ["unmatched", "identified", "uncertain"][min(subjects.size, 2)]
+  "{status} {Set.of(found.map(it => "{runs[it.0].id}/{it.2}")).keys().sorted().join(" ")}"
 }
 
 fn Model.describe(self, kind: Str, run: Int, call: Int, bus: Str) -> Text {
@@ -111,11 +157,12 @@ fn Model.describe(self, kind: Str, run: Int, call: Int, bus: Str) -> Text {
 // Returns a line for each departure, sorted.
 pub fn Model.board(self, stop: Char, now: Int) -> List<Text> {
   var lines = List<Text>()
-  for (run, call) in all_calls() {
+  for (run, call) in @all_calls() {
     time = @expected(run, call)
     if stop_of(run, call) != stop or call == last_call(run) or time < now { continue }
     bus = @bus(run, call, now)
-    conditions = ["packed", "ramp_broken"].map(kind => @describe(kind, run, call, bus))
+    conditions =
+      ["packed", "ramp_broken", "announcements_broken"].map(kind => @describe(kind, run, call, bus))
     lines.push("{time} {runs[run].id} {bus}{conditions.join("")}")
   }
 

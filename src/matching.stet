@@ -30,7 +30,7 @@ fn candidates_on(report: Report, trip: Trip) -> List<Candidate> {
       found.has(seen) == (seen.call < index and explains(report, trip, seen))
     }
 
-    if call.stop == sighting.stop and sighting.earliest() <= call.expected <= sighting.latest() {
+    if sighting.could_be_at(call) {
       buses = buses_seen(report, trip, index)
       found += buses.map(bus => Candidate { trip: trip.id, call: index, bus })
     }
@@ -46,7 +46,7 @@ pub spec fn explains(report: Report, trip: Trip, seen: Candidate) -> Bool {
     and may_have_seen(report, trip, seen.call, seen.bus)
 }
 
-spec fn fits(sighting: Sighting, trip: Trip, index: Int) -> Bool {
+pub spec fn fits(sighting: Sighting, trip: Trip, index: Int) -> Bool {
   0 <= index < trip.calls.size
     and trip.route == sighting.route
     and trip.calls[index].stop == sighting.stop

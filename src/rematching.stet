@@ -39,10 +39,25 @@ pub fn has_reports(state: State, trip: Trip, now: Moment) -> Bool {
 }
 
 fn add_reports_near(edit ids: Set<Text>, state: State, trip: Trip) {
-  slack = 1m * report.max_slack
-  for call in trip.calls {
-    from = (trip.route, call.stop, call.expected - slack)
-    through = (trip.route, call.stop, call.expected + slack)
-    ids.extend(state.reports.all_by(it => it.sighting).from(from).through(through).keys())
+  claim every id: Text {
+    if (old ids).has(id) { ids.has(id) }
+  }
+
+  claim every id: Text, index: Size {
+    if state.reports.row(id) is some(post) and matching.fits(post.sighting, trip, index) {
+      ids.has(id)
+    }
+  }
+
+  for at, call in trip.calls {
+    invariant every id: Text, index: Size {
+      if index < at
+          and state.reports.row(id) is some(post)
+          and matching.fits(post.sighting, trip, index) {
+        ids.has(id)
+      }
+    }
+
+    ids.extend(state.reports_near(trip.route, call))
   }
 }

@@ -1,6 +1,6 @@
 // A rider's report: what they said, and the buses that it could be about.
 import json { Json }
-import ./timetable { Name }
+import ./timetable { Call, Name }
 
 // Crowding belongs to a trip's passengers, and a fault to the physical bus.
 pub table Kind            | is_fault: Bool {
@@ -26,6 +26,30 @@ pub data Sighting { route: Name, stop: Name, seen_at: Moment, give_or_take_minut
 
 pub fn Sighting.earliest(self) -> Moment { @seen_at - 1m * @give_or_take_minutes }
 pub fn Sighting.latest(self) -> Moment { @seen_at + 1m * @give_or_take_minutes }
+
+pub fn Sighting.could_be_at(self, call: Call) -> Bool {
+  @earliest() <= call.expected <= @latest() and call.stop == @stop
+}
+
+// Reports and trips are indexed by ten-minute slots, so that each can find the other. A range of
+// exact times would do as well, but a proof can't tell which rows it has.
+pub fn slot_of(time: Moment) -> Int { (time - Moment.epoch()) / 10m }
+
+// Returns the slots that the rider's window touches.
+pub fn Sighting.slots(self) -> List<Int> {
+  claim every time: Moment {
+    if @earliest() <= time <= @latest() { result.has(slot_of(time)) }
+  }
+
+  var slots = List<Int>()
+  for slot in slot_of(@earliest())..slot_of(@latest()) + 1 {
+    invariant every earlier in slot_of(@earliest())..slot { slots.has(earlier) }
+
+    slots.push(slot)
+  }
+
+  slots
+}
 
 // One thing that the rider may have seen: this bus, at the call with this index on this trip.
 pub data Candidate { trip: Text, call: Size, bus: Text }

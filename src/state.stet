@@ -2,9 +2,10 @@
 import server/saved_state { Tx }
 import server/store
 import ./access
+import ./matching
 import ./reach
-import ./report { Kind, Report, Sighting }
-import ./timetable { Trip }
+import ./report { Kind, Report, Sighting, slot_of }
+import ./timetable { Call, Name, Trip }
 
 // A trip's block, and its position in that block.
 pub type TripKey = (Text, Int)
@@ -12,15 +13,18 @@ pub type TripKey = (Text, Int)
 // The times are the expected ones.
 pub data TripIndexes {
   id: store.Index<Text>,
-  departure: store.Index<(Text, Moment)>,              // by stop
+  departure: store.Index<(Text, Moment)>,  // by stop
   route_departure: store.Index<(Text, Text, Moment)>,  // by stop and route
-  route_end: store.Index<(Text, Text, Moment)>,        // likewise, for a trip's last call
-  duty: store.Index<(Text, Moment)>,                   // by bus, and when it leaves the trip
-  expiry: store.Due,                                   // has only the first trip of each block
+  route_end: store.Index<(Text, Text, Moment)>,  // likewise, for a trip's last call
+  on_road: store.Index<(Text, Int)>,  // by route, and each slot in which it makes a call
+  duty: store.Index<(Text, Moment)>,  // by bus, and when it leaves the trip
+  expiry: store.Due,  // has only the first trip of each block
 }
 
 pub TripIndexes is store.Indexes<TripKey, Trip> {
   fn add_keys(edit self, key: TripKey, trip: Trip) {
+    claim every call in trip.calls { @on_road.has((trip.route, slot_of(call.expected))) }
+
     if key.1 == 0 { @expiry.add(trip.kept_until) }
     @id.add_unique(trip.id)
     for duty in trip.duties() { @duty.add((duty.bus, duty.until)) }
@@ -30,12 +34,23 @@ pub TripIndexes is store.Indexes<TripKey, Trip> {
       @departure.add((call.stop, call.expected))
       @route_departure.add((call.stop, trip.route, call.expected))
     }
+
+    for index, call in trip.calls {
+      invariant every earlier in trip.calls[..index] {
+        @on_road.has((trip.route, slot_of(earlier.expected)))
+      }
+
+      slot = slot_of(call.expected)
+      if index == 0 or slot != slot_of(trip.calls[index - 1].expected) {
+        @on_road.add((trip.route, slot))
+      }
+    }
   }
 }
 
 pub data ReportIndexes {
-  rider: store.Index<(Text, Moment)>,           // and when it was posted
-  sighting: store.Index<(Text, Text, Moment)>,  // by route, stop and when it was seen
+  rider: store.Index<(Text, Moment)>,        // and when it was posted
+  sighting: store.Index<(Text, Text, Int)>,  // by route, stop and each slot of its window
   crowded_trip: store.Index<Text>,
   faulty_bus: store.Index<Text>,
   review: store.Due,
@@ -43,9 +58,18 @@ pub data ReportIndexes {
 
 pub ReportIndexes is store.Indexes<Text, Report> {
   fn add_keys(edit self, _id: Text, post: Report) {
+    claim every time: Moment {
+      if post.sighting.earliest() <= time <= post.sighting.latest() {
+        @sighting.has((post.sighting.route, post.sighting.stop, slot_of(time)))
+      }
+    }
+
     @review.add(post.kept_until)
     @rider.add((post.rider, post.posted_at))
-    @sighting.add((post.sighting.route, post.sighting.stop, post.sighting.seen_at))
+    for slot in post.sighting.slots() {
+      @sighting.add((post.sighting.route, post.sighting.stop, slot))
+    }
+
     for seen in post.candidates {
       if post.kind.is_fault { @faulty_bus.add(seen.bus) } else { @crowded_trip.add(seen.trip) }
     }
@@ -85,13 +109,76 @@ pub fn State.serves(self, route: Str, stop: Str) -> Bool {
 
 // Returns the trips of the sighting's route that are expected at its stop within its window.
 pub fn State.trips_near(self, sighting: Sighting) -> List<Trip> {
-  from = (sighting.stop, sighting.route, sighting.earliest())
-  through = (sighting.stop, sighting.route, sighting.latest())
-  var keys = @trips.all_by(it => it.route_departure).from(from).through(through).keys()
-  keys += @trips.all_by(it => it.route_end).from(from).through(through).keys()
+  claim every key: TripKey, index: Size {
+    if @trips.row(key) is some(trip) and matching.fits(sighting, trip, index) { result.has(trip) }
+  }
+
+  claim every trip in result {
+    any key: TripKey { @trips.row(key) == some(trip) }
+  }
+
+  var keys = List<TripKey>()
+  slots = sighting.slots()
+  for index, slot in slots {
+    invariant every key: TripKey, at: Size {
+      if @trips.row(key) is some(trip)
+          and matching.fits(sighting, trip, at)
+          and slots[..index].has(slot_of(trip.calls[at].expected)) {
+        keys.has(key)
+      }
+    }
+
+    keys += @trips_on_road(sighting.route, slot)
+  }
+
   keys.sort()
   keys.dedup()
-  keys.map(key => @trips.get(key) else panic("an index only has stored rows"))
+  prove every key: TripKey, at: Size {
+    if @trips.row(key) is some(trip) and matching.fits(sighting, trip, at) { keys.has(key) }
+  }
+
+  keys.filter_map(key => @trip_if_near(key, sighting))
+}
+
+fn State.trips_on_road(self, route: Name, slot: Int) -> List<TripKey> {
+  claim every key: TripKey, at: Size {
+    if @trips.row(key) is some(trip)
+        and trip.route == route
+        and at < trip.calls.size
+        and slot_of(trip.calls[at].expected) == slot {
+      result.has(key)
+    }
+  }
+
+  @trips.all_with_key(it => it.on_road, (route, slot)).keys()
+}
+
+// Most of a route's trips are elsewhere on it, so this looks before it copies one.
+fn State.trip_if_near(self, key: TripKey, sighting: Sighting) -> Trip? {
+  claim result is none or result == @trips.row(key)
+  claim every at: Size {
+    if @trips.row(key) is some(trip) and matching.fits(sighting, trip, at) { result is not none }
+  }
+
+  is_near = @trips.read(key, trip => trip.calls.any(call => sighting.could_be_at(call)))
+    else panic("an index only has stored rows")
+  if is_near { @trips.get(key) } else { none }
+}
+
+// Returns the ids of the reports that could be about this call.
+pub fn State.reports_near(self, route: Name, call: Call) -> List<Text> {
+  claim every id: Text {
+    if @reports.row(id) is some(post)
+        and post.sighting.route == route
+        and post.sighting.could_be_at(call) {
+      result.has(id)
+    }
+  }
+
+  var ids =
+    @reports.all_with_key(it => it.sighting, (route, call.stop, slot_of(call.expected))).keys()
+  ids.retain(id => @reports.read(id, post => post.sighting.could_be_at(call)) == some(true))
+  ids
 }
 
 // A rider who leaves takes their own words along. Their reports stay, since the ramp is still

@@ -78,13 +78,11 @@ fn publish(caller: Staff<Text>, request: Request, new: NewBlock) -> Response {
 // uncertain report would be confirmed on the bus that was left.
 fn withdraw(caller: Staff<Text>, request: Request, id: Name) -> Response {
   database.write(request, caller, (state, tx) => {
-    block = state.block(id)
-    if block.is_empty() { fail error.not_found() }
-    if block.any(trip => rematching.has_reports(state, trip, tx.now)) {
+    if not state.trips.has((id, 0)) { fail error.not_found() }
+    if not rematching.withdraw_block(edit state, id, tx.now) {
       fail error.conflict("riders have reported on that block", code: "has_reports")
     }
 
-    _ = state.trips.remove_range(:under(id))
     http.empty(204)
   })
 }

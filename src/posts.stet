@@ -4,7 +4,6 @@ import json { Json }
 import server/http { Created, Request, Response, SignedIn }
 import server/verbs { Verbs }
 import ./access
-import ./matching
 import ./recent
 import ./report { Kind, Match, Note, Report, Sighting, Slack }
 import ./retention
@@ -67,7 +66,7 @@ fn create(caller: SignedIn<Text>, request: Request, new: NewReport) -> Response 
     sighting = Sighting { route, stop, seen_at, give_or_take_minutes }
     kept_until = tx.now + retention.report_life
     var post = Report { rider: tx.user_id, posted_at: tx.now, kind, note, sighting, kept_until }
-    post.candidates = matching.candidates(post, state.trips_near(sighting))
+    post.candidates = state.candidates_for(post)
     id = tx.new_id()
     state.reports.insert(id, post)
     Created(view(id, post)).respond()

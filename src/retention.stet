@@ -2,6 +2,7 @@
 import server/http
 import server/jobs
 import server/saved_state { Tx }
+import ./report
 import ./state { database, State, TripKey }
 
 // How long a block is kept after its scheduled end. It has to outlast the longest delay and the
@@ -16,7 +17,14 @@ pub fn add_jobs(edit router: http.Router<Text>) {
   router.background(() => jobs.when_due(database, s => s.reports.times(it => it.review), review))
 }
 
-fn drop_block(edit state: State, edit _tx: Tx, first_trip: TripKey) {
+fn drop_block(edit state: State, edit tx: Tx, first_trip: TripKey) {
+  claim if (old state).is_all_matched(old tx.now) { state.is_all_matched(old tx.now) }
+
+  last_fit = tx.now - report.open_for - 1m * report.max_slack
+  if state.block(first_trip.0).any(trip => trip.calls.any(call => call.expected > last_fit)) {
+    panic("a block is kept until no open report can fit it")
+  }
+
   _ = state.trips.remove_range(:under(first_trip.0))
 }
 

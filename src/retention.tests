@@ -37,3 +37,19 @@ test "an uncertain fault is kept until both of its buses are repaired" with scen
     expect admin.get("/buses/102").text_at("faults.0.status") == "uncertain"
   })
 }
+
+test "a block outlasts its longest delay and the last report on it, and then goes" with scenarios {
+  with_two_buses(admin => {
+    // The second trip now reaches H at 21:28, and the rider sees it half an hour after that.
+    _ = scenes.delay(admin, "second", "A", 720)
+    seen = 28 + 720 + 30
+    wait_until(seen + 719)
+    expect scenes.tell_roughly(sign_up("ann"), "packed", "H", seen, 30).text_at("status")
+      == "identified"
+
+    wait_until(28 + 72 * 60 - 1)
+    expect admin.get("/blocks/b").status() == 200 and stored_rows("reports").size == 0
+    wait(2m)
+    expect admin.get("/blocks/b").status() == 404
+  })
+}

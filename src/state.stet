@@ -4,7 +4,7 @@ import server/store
 import ./access
 import ./matching
 import ./reach
-import ./report { Kind, Report, Sighting, slot_of }
+import ./report { Candidate, Kind, Report, Sighting, slot_of }
 import ./timetable { Call, Name, Trip }
 
 // A trip's block, and its position in that block.
@@ -36,10 +36,6 @@ pub TripIndexes is store.Indexes<TripKey, Trip> {
     }
 
     for index, call in trip.calls {
-      invariant every earlier in trip.calls[..index] {
-        @on_road.has((trip.route, slot_of(earlier.expected)))
-      }
-
       slot = slot_of(call.expected)
       if index == 0 or slot != slot_of(trip.calls[index - 1].expected) {
         @on_road.add((trip.route, slot))
@@ -76,6 +72,8 @@ pub ReportIndexes is store.Indexes<Text, Report> {
   }
 }
 
+pub type Trips = store.Table<TripKey, Trip, store.InMemory, TripIndexes>
+
 pub type State {
   pub reports: store.Table<Text, Report, store.InMemory, ReportIndexes> = store.Table(),
   pub trips: store.Table<TripKey, Trip, store.InMemory, TripIndexes> = store.Table(),
@@ -107,8 +105,43 @@ pub fn State.serves(self, route: Str, stop: Str) -> Bool {
     or @trips.all_by(it => it.route_end).under((stop, route)).count() > 0
 }
 
+// Returns a report's candidates among all the stored trips.
+pub fn State.candidates_for(self, post: Report) -> List<Candidate> {
+  claim every seen: Candidate { result.has(seen) == is_explained(@trips, post, seen) }
+
+  matching.candidates(post, @trips_near(post.sighting))
+}
+
+// Whether some stored trip has this call, which fits the report, and this bus was there.
+pub spec fn is_explained(trips: Trips, post: Report, seen: Candidate) -> Bool {
+  any key: TripKey {
+    trips.row(key) is some(trip) and matching.explains(post, trip, seen)
+  }
+}
+
+// Whether the report has every bus that fits it, and no other.
+pub spec fn is_matched(trips: Trips, post: Report) -> Bool {
+  every seen: Candidate { post.candidates.has(seen) == is_explained(trips, post, seen) }
+}
+
+// Whether that's so of every report whose match isn't final.
+pub spec fn State.is_all_matched(self, now: Moment) -> Bool {
+  every id: Text {
+    if @reports.row(id) is some(post) and now < post.sighting.seen_at + 12h {
+      is_matched(@trips, post)
+    }
+  }
+}
+
+// A new server starts out matched, and only a change can unmatch a report. `State.rules` has the
+// proof that none does.
+pub proof fn stays_matched_between_changes(state: State, now: Moment, later: Moment) {
+  claim State {}.is_all_matched(now)
+  claim if state.is_all_matched(now) and now <= later { state.is_all_matched(later) }
+}
+
 // Returns the trips of the sighting's route that are expected at its stop within its window.
-pub fn State.trips_near(self, sighting: Sighting) -> List<Trip> {
+fn State.trips_near(self, sighting: Sighting) -> List<Trip> {
   claim every key: TripKey, index: Size {
     if @trips.row(key) is some(trip) and matching.fits(sighting, trip, index) { result.has(trip) }
   }
@@ -208,6 +241,11 @@ pub State is saved_state.Stored {
     reports_allowed =
       reports.all_changes(before.reports, (_, was, now) => may_change(before, tx, was, now))
     tx.guard_rule("nobody forges, rewrites or removes another rider's report", reports_allowed)
+
+    // Every route and job leaves each open report with the buses that fit it, and no other.
+    if not tx.skips_proof {
+      proved require if before.is_all_matched(tx.now) { after.is_all_matched(tx.now) }
+    }
   }
 }
 

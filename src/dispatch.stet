@@ -8,9 +8,8 @@ import ./fleet
 import ./recent
 import ./rematching
 import ./state { database, State }
+import ./swaps
 import ./timetable { MinutesLate, Name, Place }
-
-const max_swaps_per_trip = 100
 
 pub fn add_routes(edit router: http.Router<Text>) {
   router.write("POST /delays", report_delay)
@@ -66,23 +65,29 @@ data Swapped is Json { blocks: List<blocks.BlockView> }
 
 fn make_swap(caller: Staff<Text>, request: Request, new: NewSwap) -> Response {
   database.write(request, caller, (state, tx) => {
-    since = recent.time_or_now(new.at, tx.now)
-    var given = List<(Text, Text)>()
-    for move in new.moves {
-      (id, place) = locate(state, move.trip, move.from_stop, move.visit)
-      var block = state.block(id)
-      timetable.swap_bus(edit block, place, move.bus, since)
-      if block.any(trip => trip.swaps.size > max_swaps_per_trip) {
-        fail error.conflict("that block has had too many swaps", code: "too_many_swaps")
-      }
-
-      rematching.save_block(edit state, id, block, tx.now)
-      given.push((id, move.bus))
-    }
-
-    // This waits for the last move, since a bus is on two blocks halfway through an exchange.
-    for (id, bus) in given { fleet.check_bus_is_free(state, bus, id, tx.now) }
-    changed = Set.of(given.map(((id, _)) => id))
+    changed = make_moves(edit state, new, tx.now)
     http.json_of(200, Swapped { blocks: changed.map(id => blocks.view(state, id)) })
   })
+}
+
+// Returns the ids of the blocks that it changed.
+fn make_moves(edit state: State, new: NewSwap, now: Moment) -> Set<Text> {
+  // A fault stays with the physical bus: no report that was posted before the swap changes its
+  // buses.
+  claim if succeeds and (old state).is_all_matched(now) {
+    state.is_all_matched(now)
+      and swaps.keeps_earlier_reports(old state, state, min(new.at else now, now))
+  }
+
+  since = recent.time_or_now(new.at, now)
+  var given = List<(Text, Text)>()
+  for move in new.moves {
+    (id, place) = locate(state, move.trip, move.from_stop, move.visit)
+    swaps.save_move(edit state, id, place, move.bus, since, now)
+    given.push((id, move.bus))
+  }
+
+  // This waits for the last move, since a bus is on two blocks halfway through an exchange.
+  for (id, bus) in given { fleet.check_bus_is_free(state, bus, id, now) }
+  Set.of(given.map(((id, _)) => id))
 }

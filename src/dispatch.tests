@@ -79,3 +79,12 @@ test "a swap is made whole or not at all" with scenarios {
     expect is_refused(reply, 422, "not_on_trip") and board("B") == "101, 102"
   })
 }
+
+test "a trip takes 100 swaps, and no more" with scenarios {
+  with_two_buses(admin => {
+    moves = List.filled(4, ("first"[..], "B"[..], "spare"[..]))
+    for _ in 0..25 { expect swap_buses(admin, moves).status() == 200 }
+    expect is_refused(swap_buses(admin, [("first", "C", "101")]), 409, "too_many_swaps")
+    expect board("D") == "spare, 102"
+  })
+}

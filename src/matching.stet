@@ -90,17 +90,3 @@ pub proof fn posting_later_loses_no_bus(
     explains(Report { ..report, posted_at: later }, trip, seen)
   }
 }
-
-// A report names the same buses after any swaps that are made once it's posted. `swap_bus` claims
-// that it leaves a trip's past alone in this way.
-pub proof fn later_swaps_move_nothing(report: Report, before: Trip, after: Trip, call: Size) {
-  require every index: Size, time: Moment {
-    if time <= report.posted_at {
-      after.bus_as_of(index, time) == before.bus_as_of(index, time)
-    }
-  }
-
-  claim every bus: Text {
-    may_have_seen(report, after, call, bus) == may_have_seen(report, before, call, bus)
-  }
-}

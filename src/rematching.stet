@@ -8,6 +8,19 @@ import ./timetable { Trip }
 // Saves a block's trips, and matches again each report that they could fit, or could before.
 pub fn save_block(edit state: State, id: Str, block: [Trip], now: Moment) {
   claim if (old state).is_all_matched(now) { state.is_all_matched(now) }
+  claim every key: TripKey {
+    state.trips.row(key)
+      == if key.0 == id and 0 <= key.1 < block.size {
+        some(block[key.1])
+      } else {
+        (old state).trips.row(key)
+      }
+  }
+
+  claim every report_id: Text {
+    (before, after) = ((old state).reports.row(report_id), state.reports.row(report_id))
+    after == before or is_rematched(before, after, state.trips, true, now)
+  }
 
   affected = put_trips(edit state, id, block)
   match_again(edit state, affected.keys(), now)
@@ -92,7 +105,7 @@ fn match_again(edit state: State, ids: [Text], now: Moment) {
 }
 
 // A report that's due gets new candidates unless its match is final. Nothing else about it changes.
-spec fn is_rematched(
+pub spec fn is_rematched(
   before: Report?,
   after: Report?,
   trips: Trips,
@@ -112,7 +125,8 @@ spec fn is_rematched(
 pub fn withdraw_block(edit state: State, id: Str, now: Moment) -> Bool {
   claim if (old state).is_all_matched(now) { state.is_all_matched(now) }
 
-  if state.block(id).any(trip => has_reports(state, trip, now)) { return false }
+  trips = state.trips.all().under(id).values()
+  if trips.any(trip => has_reports(state, trip, now)) { return false }
   _ = state.trips.remove_range(:under(id))
   true
 }

@@ -21,7 +21,8 @@ fn drop_block(edit state: State, edit tx: Tx, first_trip: TripKey) {
   claim if (old state).is_all_matched(old tx.now) { state.is_all_matched(old tx.now) }
 
   last_fit = tx.now - report.open_for - 1m * report.max_slack
-  if state.block(first_trip.0).any(trip => trip.calls.any(call => call.expected > last_fit)) {
+  trips = state.trips.all().under(first_trip.0).values()
+  if trips.any(trip => trip.calls.any(call => call.expected > last_fit)) {
     panic("a block is kept until no open report can fit it")
   }
 

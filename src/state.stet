@@ -87,7 +87,13 @@ pub State is store.Tables
 pub const database = saved_state.Database<State>.new()
 
 // Returns a block's trips in order, or an empty list if there is no such block.
-pub fn State.block(self, id: Str) -> List<Trip> { @trips.all().under(id).values() }
+pub fn State.block(self, id: Str) -> List<Trip> {
+  claim every position, trip in result { @trips.row((id, position)) == some(trip) }
+
+  var block = List<Trip>()
+  while @trips.get((id, block.size)) is some(trip) { block.push(trip) }
+  block
+}
 
 pub fn State.repaired(self, bus: Str, kind: Kind) -> Moment? { @repairs.get((bus, kind.name)) }
 

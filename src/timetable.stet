@@ -212,6 +212,7 @@ pub fn Trip.buses_between(self, call: Int, from: Moment, until: Moment) -> List<
 // Gives the rest of a block to another bus.
 pub fn swap_bus(edit block: List<Trip>, from: Place, bus: Name, since: Moment) {
   claim block.size == (old block).size
+  claim every index, trip in block { trip == Trip { ..(old block)[index], swaps: trip.swaps } }
 
   // The new bus runs the rest of the block, and nothing before that place.
   claim every index in 0..block.size {

@@ -1,0 +1,41 @@
+// Saves a swap, and proves that it moves no earlier report to another bus.
+import error
+import ./matching
+import ./rematching
+import ./report { Candidate, Report }
+import ./state { is_explained, State, TripKey, Trips }
+import ./timetable { Name, Place, Trip }
+
+const max_swaps_per_trip = 100
+
+// Gives the rest of a block to another bus.
+pub fn save_move(edit state: State, id: Str, from: Place, bus: Name, since: Moment, now: Moment) {
+  claim if succeeds and (old state).is_all_matched(now) {
+    state.is_all_matched(now) and keeps_earlier_reports(old state, state, since)
+  }
+
+  var block = state.block(id)
+  timetable.swap_bus(edit block, from, bus, since)
+  if block.any(trip => trip.swaps.size > max_swaps_per_trip) {
+    fail error.conflict("that block has had too many swaps", code: "too_many_swaps")
+  }
+
+  rematching.save_block(edit state, id, block, now)
+
+  prove every post: Report, seen: Candidate {
+    if post.posted_at <= since {
+      is_explained(state.trips, post, seen) == is_explained((old state).trips, post, seen)
+    }
+  }
+}
+
+// Whether each report that was posted by this time is still there, and is about the same buses.
+pub spec fn keeps_earlier_reports(before: State, after: State, time: Moment) -> Bool {
+  every id: Text {
+    if before.reports.row(id) is some(was) and was.posted_at <= time {
+      after.reports.row(id) is some(post)
+        and post == Report { ..was, candidates: post.candidates }
+        and every seen: Candidate { post.candidates.has(seen) == was.candidates.has(seen) }
+    }
+  }
+}

@@ -63,6 +63,14 @@ fn next_trips(state: State, stop: Str, wanted: Wanted, since: Moment) -> List<Tr
 }
 
 fn view(state: State, trip: Trip, index: Int) -> BusView {
+  require 0 <= index < trip.calls.size
+  claim result.trip == trip.id and result.bus == trip.bus_at(index)
+  claim conditions.is_shown_right(result.conditions, state, Departure {
+    trip: result.trip,
+    call: index,
+    bus: result.bus,
+  })
+
   call = trip.calls[index]
   departure = Departure { trip: trip.id, call: index, bus: trip.bus_at(index) }
   BusView {

@@ -1,7 +1,7 @@
 // What the public is told about a bus: its reports, grouped by kind. Nothing here names a rider.
 import json { Json }
 import ./reach { Departure, Notice, Standing }
-import ./report { Kind }
+import ./report { Kind, Report }
 import ./state { State }
 
 // A condition counts all of its reports, but quotes only this many.
@@ -21,16 +21,74 @@ pub data Condition {
 pub Condition is Json
 
 pub fn on_departure(state: State, departure: Departure) -> List<Condition> {
+  claim is_shown_right(result, state, departure)
+
+  by_kind(notices_on(state, departure))
+}
+
+// Whether the conditions say just what the stored reports do about this departure.
+pub spec fn is_shown_right(conditions: [Condition], state: State, departure: Departure) -> Bool {
+  // Each report that applies is shown, and is shown as sure if it is.
+  (every id: Text {
+    if state.reports.row(id) is some(post)
+        and standing_of(state, post, departure) is some(standing) {
+      any condition in conditions {
+        condition.kind == post.kind and (standing is :uncertain or condition.status is :confirmed)
+      }
+    }
+  })
+    // Nothing is shown, or confirmed, without a report that stands so.
+    and every condition in conditions {
+      any id: Text {
+        state.reports.row(id) is some(post)
+          and post.kind == condition.kind
+          and standing_of(state, post, departure) == some(condition.status)
+      }
+    }
+}
+
+spec fn standing_of(state: State, post: Report, departure: Departure) -> Standing? {
+  reach.standing(post, departure, state.repairs.row((departure.bus, post.kind.name)))
+}
+
+fn notices_on(state: State, departure: Departure) -> List<Notice> {
+  claim every id: Text {
+    if state.reports.row(id) is some(post)
+        and standing_of(state, post, departure) is some(standing) {
+      result.has(Notice { id, post, standing })
+    }
+  }
+
+  claim every notice in result {
+    state.reports.row(notice.id) == some(notice.post)
+      and standing_of(state, notice.post, departure) == some(notice.standing)
+  }
+
+  crowding = state.reports.all_with_key(it => it.crowded_trip, departure.trip).keys()
+  faults = state.reports.all_with_key(it => it.faulty_bus, departure.bus).keys()
+  ids = crowding + faults
+  prove every id: Text {
+    if state.reports.row(id) is some(post) and standing_of(state, post, departure) is not none {
+      ids.has(id)
+    }
+  }
+
   var notices = List<Notice>()
-  crowding = state.reports.all_with_key(it => it.crowded_trip, departure.trip).to_list()
-  faults = state.reports.all_with_key(it => it.faulty_bus, departure.bus).to_list()
-  for (id, post) in take (crowding + faults) {
+  for done, id in ids {
+    invariant every earlier in ids[..done] {
+      if state.reports.row(earlier) is some(post)
+          and standing_of(state, post, departure) is some(standing) {
+        notices.has(Notice { id: earlier, post, standing })
+      }
+    }
+
+    post = state.reports.get(id) else panic("an index only has stored rows")
     standing =
       reach.standing(post, departure, state.repaired(departure.bus, post.kind)) else continue
     notices.push(Notice { id, post, standing })
   }
 
-  by_kind(notices)
+  notices
 }
 
 // Returns a bus's faults, whether or not it's in service.
@@ -45,6 +103,19 @@ pub fn on_bus(state: State, bus: Str) -> List<Condition> {
 }
 
 fn by_kind(notices: [Notice]) -> List<Condition> {
+  claim every notice in notices {
+    any condition in result {
+      condition.kind == notice.post.kind
+        and (notice.standing is :uncertain or condition.status is :confirmed)
+    }
+  }
+
+  claim every condition in result {
+    any notice in notices {
+      notice.post.kind == condition.kind and notice.standing == condition.status
+    }
+  }
+
   Kind.all.filter_map(kind => summarize(kind, notices.filter(notice => notice.post.kind == kind)))
 }
 
@@ -52,7 +123,9 @@ fn summarize(kind: Kind, take notices: List<Notice>) -> Condition? {
   // No number of uncertain reports adds up to a confirmed condition.
   claim (result is none) == (old notices).is_empty()
   claim if result is some(condition) {
-    (condition.status is :confirmed) == any notice in old notices { notice.standing is :confirmed }
+    condition.kind == kind
+      and (condition.status is :confirmed)
+        == any notice in old notices { notice.standing is :confirmed }
   }
 
   if notices.is_empty() { return none }

@@ -60,6 +60,10 @@ pub ReportIndexes is store.Indexes<Text, Report> {
       }
     }
 
+    claim every seen in post.candidates {
+      if post.kind is :packed { @crowded_trip.has(seen.trip) } else { @faulty_bus.has(seen.bus) }
+    }
+
     @review.add(post.kept_until)
     @rider.add((post.rider, post.posted_at))
     for slot in post.sighting.slots() {
@@ -99,6 +103,12 @@ pub fn State.repaired(self, bus: Str, kind: Kind) -> Moment? { @repairs.get((bus
 
 // Returns whether the report is of a fault that's still shown on some bus.
 pub fn State.is_open_fault(self, post: Report) -> Bool {
+  // The rules and the cleanup both call this, so only this claim would notice a mistake in it.
+  claim result
+    == (post.kind is not :packed and any seen in post.candidates {
+      not (@repairs.row((seen.bus, post.kind.name)) is some(time) and time >= post.sighting.seen_at)
+    })
+
   post.kind.is_fault
     and post.candidates.any(
       seen => reach.fault_standing(post, seen.bus, @repaired(seen.bus, post.kind)) is not none

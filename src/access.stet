@@ -25,6 +25,21 @@ pub fn report_for(caller: SignedIn<Text>, stored: Report?) -> Report {
   post
 }
 
+type Outcome = shown(Report) | refused(error.Error)
+
+fn outcome_for(caller: SignedIn<Text>, stored: Report?) -> Outcome {
+  :shown(report_for(caller, stored) catch refusal { return :refused(refusal) })
+}
+
+// A rider who asks for someone else's report gets the very same refusal as if there were none.
+pub fn hides_others_reports(caller: SignedIn<Text>, post: Report) -> ProofOnly<Bool> fails nothing {
+  claim result
+
+  if caller.id == post.rider or caller.role != rider_role { return proof_only(true) }
+  (hidden, missing) = (outcome_for(caller, post), outcome_for(caller, none))
+  proof_only(identical(hidden, missing))
+}
+
 // An admin's own role can't be changed, so the service is never left without one by a slip.
 pub fn permission_over(_admin: Admin, member: Member) -> members.Permission {
   if member.role >= admin_role {

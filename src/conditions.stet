@@ -1,4 +1,6 @@
 // What the public is told about a bus: its reports, grouped by kind. Nothing here names a rider.
+part privacy
+
 import json { Json }
 import ./reach { Departure, Notice, Standing }
 import ./report { Kind, Report }
@@ -116,29 +118,50 @@ fn by_kind(notices: [Notice]) -> List<Condition> {
     }
   }
 
-  Kind.all.filter_map(kind => summarize(kind, notices.filter(notice => notice.post.kind == kind)))
+  // A caller's proof sees only the claims, and privacy.stet needs to know how the result is made.
+  claim result == Kind.all.filter_map(kind => condition_of(kind, notices))
+
+  Kind.all.filter_map(kind => condition_of(kind, notices))
 }
 
-fn summarize(kind: Kind, take notices: List<Notice>) -> Condition? {
+fn condition_of(kind: Kind, notices: [Notice]) -> Condition? {
   // No number of uncertain reports adds up to a confirmed condition.
-  claim (result is none) == (old notices).is_empty()
+  claim (result is not none) == any notice in notices { notice.post.kind == kind }
   claim if result is some(condition) {
     condition.kind == kind
       and (condition.status is :confirmed)
-        == any notice in old notices { notice.standing is :confirmed }
+        == any notice in notices { notice.post.kind == kind and notice.standing is :confirmed }
   }
 
-  if notices.is_empty() { return none }
-  confirmed_by = reach.confirming_riders(notices)
+  // This is for privacy.stet too.
+  claim result == summarize(kind, quotes_of(kind, notices), reach.confirming_riders(notices, kind))
+
+  summarize(kind, quotes_of(kind, notices), reach.confirming_riders(notices, kind))
+}
+
+fn quotes_of(kind: Kind, notices: [Notice]) -> List<Quote> {
+  claim result == notices.filter(notice => notice.post.kind == kind).map(notice => quote(notice))
+
+  var quotes = List<Quote>()
+  for notice in notices {
+    if notice.post.kind == kind { quotes.push(quote(notice)) }
+  }
+
+  quotes
+}
+
+// This is given no riders, so the order of the quotes can't depend on them.
+fn summarize(kind: Kind, take quotes: List<Quote>, confirmed_by: Int) -> Condition? {
+  if quotes.is_empty() { return none }
 
   // Confirmed reports come first, and then the newest.
-  notices.sort_by(notice => (notice.standing is :confirmed, notice.post.sighting.seen_at))
+  quotes.sort_by(each => (each.status is :confirmed, each.seen_at))
   Condition {
     kind,
     status: if confirmed_by > 0 { :confirmed } else { :uncertain },
     confirmed_by,
-    report_count: notices.size,
-    reports: notices.last_items(max_quoted).map(notice => quote(notice)).reversed(),
+    report_count: quotes.size,
+    reports: quotes.last_items(max_quoted).reversed(),
   }
 }
 

@@ -1,6 +1,6 @@
 // How far a report reaches: which departures it's shown on, and how surely.
 import json { Json }
-import ./report { Candidate, Report }
+import ./report { Candidate, Kind, Report }
 
 // Crowding is shown at this many stops after the one where it was seen.
 const crowding_stops = 5
@@ -65,15 +65,38 @@ pub data Notice { id: Text, post: Report, standing: Standing }
 
 // Counts each rider once, however often they post. Uncertain reports count for nothing, even if
 // there are many.
-pub fn confirming_riders(notices: [Notice]) -> Int {
-  claim (result > 0) == any notice in notices { notice.standing is :confirmed }
+pub fn confirming_riders(notices: [Notice], kind: Kind) -> Int {
+  claim (result > 0) == any notice in notices { confirms(notice, kind) }
+  claim result == riders_counted(notices, kind, notices.size)
 
   var riders = Set<Text>()
-  for notice in notices {
-    if notice.standing is :confirmed { riders.add(notice.post.rider) }
+  for index, notice in notices {
+    invariant every rider: Text {
+      riders.has(rider) == any at in 0..index {
+        confirms(notices[at], kind) and notices[at].post.rider == rider
+      }
+    }
+
+    if notice.post.kind == kind and notice.standing is :confirmed { riders.add(notice.post.rider) }
   }
 
   riders.size
+}
+
+pub spec fn confirms(notice: Notice, kind: Kind) -> Bool {
+  notice.post.kind == kind and notice.standing is :confirmed
+}
+
+// How many of the first `count` notices are their rider's first to confirm this kind.
+pub spec fn riders_counted(notices: [Notice], kind: Kind, count: Int) -> Int {
+  if count <= 0 or count > notices.size { return 0 }
+  last = notices[count - 1]
+  is_repeat = any at in 0..count - 1 {
+    confirms(notices[at], kind) and notices[at].post.rider == last.post.rider
+  }
+
+  riders_counted(notices, kind, count - 1)
+    + if confirms(last, kind) and not is_repeat { 1 } else { 0 }
 }
 
 // Riders who are waiting for different buses are never both told that one report is sure. For

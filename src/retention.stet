@@ -18,10 +18,10 @@ pub fn add_jobs(edit router: http.Router<Text>) {
 }
 
 fn drop_block(edit state: State, edit tx: Tx, first_trip: TripKey) {
-  claim if (old state).is_all_matched(old tx.now) { state.is_all_matched(old tx.now) }
+  trips = state.trips.all().under(first_trip.0).values()
+  if trips.any(trip => trip.kept_until > tx.now) { panic("a block's trips are all due together") }
 
   last_fit = tx.now - report.open_for - 1m * report.max_slack
-  trips = state.trips.all().under(first_trip.0).values()
   if trips.any(trip => trip.calls.any(call => call.expected > last_fit)) {
     panic("a block is kept until no open report can fit it")
   }
@@ -31,6 +31,7 @@ fn drop_block(edit state: State, edit tx: Tx, first_trip: TripKey) {
 
 fn review(edit state: State, edit tx: Tx, id: Str) {
   var post = state.reports.get(id) else panic("a row that's due is there")
+  if post.kept_until > tx.now { panic("only a report that's due is reviewed") }
   if state.is_open_fault(post) {
     post.kept_until = tx.now + report_life
     state.reports.put(id, post)

@@ -53,3 +53,13 @@ test "a block outlasts its longest delay and the last report on it, and then goe
     expect admin.get("/blocks/b").status() == 404
   })
 }
+
+test "a block whose times have fractions of a millisecond is removed too" with scenarios {
+  scenes.with_server(() => {
+    body = scenes.block_json("a", "101", [Run { id: "first", route: "7", stops: "AB", leaves: 0 }])
+    expect body.contains(".000Z")
+    expect scenes.log_in("admin").post("/blocks", body.replace(".000Z", ".000999Z")).status() == 201
+    wait(3 * day + 3m)
+    expect stored_rows("trips").size == 0
+  })
+}

@@ -234,7 +234,10 @@ pub fn State.reports_near(self, route: Name, call: Call) -> List<Text> {
 // broken.
 pub fn State.remove_member(edit self, edit tx: Tx, _member_id: Str) {
   for id in @reports.all_by(it => it.rider).under(tx.user_id).keys() {
-    _ = @reports.update(id, post => { post.note = "" })
+    _ = @reports.update(id, post => {
+      if post.rider != tx.user_id { panic("an index only has the rows with its key") }
+      post.note = ""
+    })
   }
 }
 
@@ -249,14 +252,37 @@ pub State is saved_state.Stored {
       is_dispatcher or (now is none and was is some(trip) and trip.kept_until <= tx.now)
     })
 
-    tx.guard_rule("only a dispatcher changes a trip, until it expires", trips_allowed)
+    kept_trips_allowed =
+      tx.keeps_rule("only a dispatcher changes a trip, until it expires", trips_allowed)
+    proved require kept_trips_allowed
 
     repairs_allowed = repairs.all_changes(before.repairs, (_, _, _) => is_dispatcher)
-    tx.guard_rule("only a dispatcher clears a fault", repairs_allowed)
+    kept_repairs_allowed = tx.keeps_rule("only a dispatcher clears a fault", repairs_allowed)
+    proved require kept_repairs_allowed
 
     reports_allowed =
       reports.all_changes(before.reports, (_, was, now) => may_change(before, tx, was, now))
-    tx.guard_rule("nobody forges, rewrites or removes another rider's report", reports_allowed)
+    kept_reports_allowed =
+      tx.keeps_rule("nobody forges, rewrites or removes another rider's report", reports_allowed)
+    proved require kept_reports_allowed
+
+    finals_stay = reports.all_changes(before.reports, (_, was, now) => match (was, now) {
+      (some(earlier), some(post)) =>
+        post.candidates == earlier.candidates or tx.now < earlier.sighting.seen_at + 12h
+      else => true
+    })
+
+    kept_finals_stay = tx.keeps_rule("a match is final after 12 hours", finals_stay)
+    proved require kept_finals_stay
+
+    // A repair in the future would hide faults that are still to be seen.
+    repairs_advance = repairs.all_changes(before.repairs, (_, was, now) => {
+      now is some(time) and (was else time) <= time <= tx.now
+    })
+
+    kept_repairs_advance =
+      tx.keeps_rule("a repair is never undone, or dated in the future", repairs_advance)
+    proved require kept_repairs_advance
 
     // Every route and job leaves each open report with the buses that fit it, and no other.
     if not tx.skips_proof {

@@ -12,6 +12,7 @@ fn anns_report() -> Report {
 fn is_allowed(user_id: Str, make_edit: fn(edit State), at: Int = 0) -> Bool {
   var before = State {}
   before.trips.insert(("early", 0), sample_trip("out"))
+  before.repairs.insert(("103", Kind.ramp_broken.name), samples.minute(5))
   before.reports.insert("r", anns_report())
   before.reports.insert("open", Report {
     ..anns_report(),
@@ -68,4 +69,18 @@ test "what has expired can be removed, unless it's an open fault" {
 
   hurried = Report { ..anns_report(), kept_until: samples.minute(1) }
   expect not is_allowed("bo", state => state.reports.put("r", hurried))
+}
+
+test "not even a dispatcher moves a report whose match is final" {
+  moved = Report { ..anns_report(), candidates: [samples.candidate("out", 0, "102")] }
+  at = each(719, 720)
+  expect is_allowed("dee", state => state.reports.put("r", moved), at) == (at == 719)
+}
+
+test "a repair's time only moves forward, and no later than now" {
+  key = ("103", Kind.ramp_broken.name)
+  time = each(4, 6, 10, 11)
+  expect is_allowed("dee", state => state.repairs.put(key, samples.minute(time)), at: 10)
+    == (5 < time <= 10)
+  expect not is_allowed("dee", state => state.repairs.remove(key), at: 10)
 }

@@ -24,6 +24,8 @@ test "a block that makes no sense is refused" with scenarios {
   with_server(() => {
     admin = log_in("admin")
     expect is_refused(scenes.publish(admin, "b", "101", [inbound, outbound]), 400, "out_of_order")
+    backward = block_json("b", "101", [outbound]).replace("09:12", "09:15")
+    expect is_refused(admin.post("/blocks", backward), 400, "out_of_order")
     twice = [outbound, Run { ..inbound, id: "out" }]
     expect is_refused(scenes.publish(admin, "b", "101", twice), 400, "repeated_trip")
     expect scenes.publish(admin, "b", "101", []).status() == 400

@@ -40,3 +40,53 @@ test "a trip that passes a stop twice is listed each time" with scenarios {
     expect trips_on("/stops/A/buses?limit=2") == "loop line"
   })
 }
+
+test "a bus is listed for a minute past its time, and then makes room" with scenarios {
+  scenes.with_two_buses(_ => {
+    path = each("/stops/A/buses?limit=1", "/stops/A/buses?limit=1&route=7")
+    wait_until(2)
+    scenarios.wait(59s)
+    expect trips_on(path) == "first"
+    scenarios.wait(2s)
+    expect trips_on(path) == "second"
+  })
+}
+
+test "a board says where a bus is going, how late it is, and what was said of it" with scenarios {
+  scenes.with_two_buses(admin => {
+    wait_until(5)
+    body = json.object().put("kind", "packed").put("route", "7").put("stop", "B")
+    posted = scenes.sign_up("ann")
+      .post("/reports", body.put("seen_at", scenes.at(4)).put("note", "no seats").finish())
+    _ = scenes.delay(admin, "first", "C", 3)
+
+    quote = conditions.Quote {
+      id: posted.text_at("id"),
+      status: :confirmed,
+      route: "7",
+      stop: "B",
+      seen_at: scenes.at(4),
+      note: "no seats",
+    }
+
+    expect json.decode_strict<BoardView>(anonymous().get("/stops/D/buses?limit=1").body).buses == [
+      BusView {
+        trip: "first",
+        route: "7",
+        destination: "H",
+        bus: "101",
+        scheduled: scenes.at(8),
+        expected: scenes.at(11),
+        conditions: [
+          Condition {
+            kind: :packed,
+            status: :confirmed,
+            confirmed_by: 1,
+            report_count: 1,
+            reports: [quote],
+          },
+        ],
+      },
+    ]
+  })
+}

@@ -51,3 +51,19 @@ test "crowding, or a bus that nobody knows, can't be repaired" with scenarios {
     expect admin.get("/buses/110").status() == 404
   })
 }
+
+test "a repair that's entered late leaves a fault that was seen after it" with scenarios {
+  with_two_buses(admin => {
+    wait_until(8)
+    _ = tell(sign_up("ann"), "ramp_broken", "B", 4)
+    for (minute, status, shown) in [
+      (3, 200, "101 ramp_broken"),
+      (11, 400, "101 ramp_broken"),
+      (4, 200, "101"),
+    ] {
+      body = json.object().put("kind", "ramp_broken").put("at", at(minute)).finish()
+      expect admin.post("/buses/101/repairs", body).status() == status
+      expect board("X") == shown
+    }
+  })
+}

@@ -88,3 +88,22 @@ test "a trip takes 100 swaps, and no more" with scenarios {
     expect board("D") == "spare, 102"
   })
 }
+
+test "a block shows which bus leaves each call, after up to four moves" with scenarios {
+  with_two_buses(admin => {
+    var moves: List<(Str, Str, Str)> = [
+      ("first", "B", "b"),
+      ("first", "C", "c"),
+      ("first", "E", "e"),
+      ("next", "X", "x"),
+      ("next", "Y", "y"),
+    ]
+    expect swap_buses(admin, moves).status() == 400
+    moves.truncate(4)
+    expect swap_buses(admin, moves).status() == 200
+
+    block = json.decode<blocks.BlockView>(admin.get("/blocks/a").body)
+    expect block.trips.map(trip => trip.calls.map(call => call.bus).join(" "))
+      == ["101 b c c e e e e", "e x x x"]
+  })
+}

@@ -51,3 +51,21 @@ test "every move of a swap needs a free bus" with scenarios {
     expect board("B") == "101, 103, 102"
   })
 }
+
+test "a bus may finish one block just as it's due on another" with scenarios {
+  with_two_buses(admin => {
+    run = Run { id: "extra", route: "7", stops: "AB", leaves: 13 }
+    expect is_refused(publish(admin, "c", "102", [run]), 409, "bus_in_use")
+    expect publish(admin, "c", "102", [Run { ..run, leaves: 12 }]).status() == 201
+  })
+}
+
+test "a late bus is in use until it's expected to finish, for any trip of a block" with scenarios {
+  with_two_buses(admin => {
+    _ = delay(admin, "second", "B", 10)
+    run = Run { id: "extra", route: "7", stops: "AB", leaves: 37 }
+    last = Run { ..run, id: "last", leaves: 60 }
+    expect is_refused(publish(admin, "c", "102", [run, last]), 409, "bus_in_use")
+    expect publish(admin, "c", "102", [Run { ..run, leaves: 38 }, last]).status() == 201
+  })
+}

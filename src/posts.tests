@@ -39,7 +39,10 @@ test "a report about the future, the distant past or the wrong stop is refused" 
     expect tell(ann, "haunted", "B", 4).status() == 400
 
     // A phone whose clock is a little fast means "now".
-    expect tell(ann, "packed", "B", 21).text_at("seen_at").starts_with("2027-03-01T09:20:0")
+    expect tell(ann, "packed", "B", each(21, 22))
+      .text_at("seen_at")
+      .starts_with("2027-03-01T09:20:0")
+    expect tell(ann, "packed", "B", 21 - 12 * 60).status() == 201
   })
 }
 
@@ -62,7 +65,9 @@ test "a rider posts at most 100 reports a day, even all at once" with scenarios 
     expect statuses.sorted() == [201, 201, 429, 429]
     expect tell(sign_up("bo"), "packed", "B", 4).status() == 201
 
-    wait(day + 1m)
+    wait(day - 1m)
+    expect tell(ann, "packed", "B", 24 * 60).status() == 429
+    wait(2m)
     expect tell(ann, "packed", "B", 24 * 60).status() == 201
   })
 }
@@ -107,5 +112,38 @@ test "when a rider leaves, their note goes but the fault stays" with scenarios {
     wait(1m)
     expect not admin.get("/stops/X/buses").contains("it's Ann")
     expect scenes.board("X") == "101 ramp_broken"
+  })
+}
+
+test "a dispatcher who isn't the admin can look up and remove a report" with scenarios {
+  scenes.with_two_buses(admin => {
+    dee = sign_up("dee")
+    path = "/reports/{tell(sign_up("ann"), "ramp_broken", "A", 0).text_at("id")}"
+    expect dee.get(path).status() == 404 and dee.delete(path).status() == 404
+    _ = admin.put("/dispatchers/dee", "")
+    expect dee.get(path).status() == 200 and dee.delete(path).status() == 204
+  })
+}
+
+fn tell_with_note(rider: TestClient, note: Str) -> Reply {
+  body = json.object().put("kind", "ramp_broken").put("route", "7").put("stop", "A")
+  rider.post("/reports", body.put("note", note).finish())
+}
+
+test "a note has at most 280 characters" with scenarios {
+  scenes.with_two_buses(_ => {
+    ann = sign_up("ann")
+    expect [280, 281].map(size => tell_with_note(ann, "é".repeat(size)).status()) == [201, 400]
+  })
+}
+
+test "a rider who leaves takes all of their notes, and nobody else's" with scenarios {
+  scenes.with_two_buses(admin => {
+    (ann, bo) = (sign_up("ann"), sign_up("bo"))
+    for who in [ann, bo, ann, ann] { _ = tell_with_note(who, "from {who.name}") }
+    expect ann.delete("/me").status() == 204
+    wait(1m)
+    quotes = json.parse(admin.get("/stops/X/buses").json_at("buses.0.conditions.0.reports"))
+    expect quotes.root().items().map(it => it.at("note").text()) == ["", "", "from bo", ""]
   })
 }

@@ -63,3 +63,20 @@ test "a block whose times have fractions of a millisecond is removed too" with s
     expect stored_rows("trips").size == 0
   })
 }
+
+test "a block is kept from the end of its last trip, and a fault a day past its repair"
+    with scenarios {
+  with_two_buses(admin => {
+    _ = tell(sign_up("ann"), "ramp_broken", "A", 0)
+    wait_until(24 * 60 + 1)
+    _ = repair(admin, "101", "ramp_broken")
+    wait_until(48 * 60 + 1)
+    expect stored_rows("reports").size == 0
+
+    // Its first trip ends at 09:16, and its last at 09:26.
+    wait_until(72 * 60 + 25)
+    expect admin.get("/blocks/a").status() == 200
+    wait(2m)
+    expect admin.get("/blocks/a").status() == 404
+  })
+}

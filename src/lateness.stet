@@ -79,6 +79,14 @@ spec fn is_worked_out(calls: [Call], bus_is_free: Moment) -> Bool {
   }
 }
 
+// Whether no call is due before the one behind it, or is over an hour early or 12 hours late.
+spec fn is_in_bounds(calls: [Call]) -> Bool {
+  every at, call in calls {
+    (at == 0 or calls[at - 1].expected <= call.expected)
+      and call.scheduled - 1h <= call.expected <= call.scheduled + 12h
+  }
+}
+
 proof fn last_report_is_exact(
   calls: [Call],
   bus_is_free: Moment,
@@ -101,18 +109,10 @@ proof fn last_report_is_exact(
   prove every at in from..calls.size { lateness(calls, at, bus_is_free) == 1m * minutes }
 }
 
-// However delays pile up over a day, no bus is due at a stop before the one behind it, or is more
-// than an hour early or 12 hours late.
-pub proof fn delays_stay_in_bounds(block: [Trip], index: Size) {
+proof fn delays_stay_in_bounds(block: [Trip], index: Size) {
   require runs_in_order(block), index < block.size
   require every i, trip in block { is_worked_out(trip.calls, bus_is_free_for(block, i)) }
-  claim every at in 1..block[index].calls.size {
-    block[index].calls[at - 1].expected <= block[index].calls[at].expected
-  }
-
-  claim every call in block[index].calls {
-    call.scheduled - 1h <= call.expected <= call.scheduled + 12h
-  }
+  claim is_in_bounds(block[index].calls)
 
   if index > 0 { delays_stay_in_bounds(block, index - 1) }
   trip_stays_in_bounds(block[index].calls, bus_is_free_for(block, index))
@@ -121,7 +121,7 @@ pub proof fn delays_stay_in_bounds(block: [Trip], index: Size) {
 proof fn trip_stays_in_bounds(calls: [Call], bus_is_free: Moment) {
   require is_worked_out(calls, bus_is_free), is_scheduled_in_order(calls)
   require calls.size > 0 and bus_is_free <= calls[0].scheduled + 12h
-  claim every call in calls { call.scheduled - 1h <= call.expected <= call.scheduled + 12h }
+  claim is_in_bounds(calls)
 
   prove every at in 0..calls.size { -1h <= lateness(calls, at, bus_is_free) <= 12h }
 }

@@ -93,6 +93,7 @@ pub const database = saved_state.Database<State>.new()
 // Returns a block's trips in order, or an empty list if there is no such block.
 pub fn State.block(self, id: Str) -> List<Trip> {
   claim every position, trip in result { @trips.row((id, position)) == some(trip) }
+  claim @trips.row((id, result.size)) is none
 
   var block = List<Trip>()
   while @trips.get((id, block.size)) is some(trip) { block.push(trip) }

@@ -14,6 +14,17 @@ pub fn save_move(edit state: State, id: Str, from: Place, bus: Name, since: Mome
     state.is_all_matched(now) and keeps_earlier_reports(old state, state, since)
   }
 
+  // The new bus is saved as running the rest of the block.
+  claim if succeeds {
+    every position in 0..(old state).block(id).size {
+      every call: Size {
+        if (position, call) >= (from.trip, from.call) {
+          state.trips.row((id, position)) is some(trip) and trip.bus_at(call) == bus
+        }
+      }
+    }
+  }
+
   var block = state.block(id)
   timetable.swap_bus(edit block, from, bus, since)
   if block.any(trip => trip.swaps.size > max_swaps_per_trip) {

@@ -91,6 +91,11 @@ pub fn report_delay(edit block: List<Trip>, from: Place, minutes: MinutesLate) {
     }
   }
 
+  // However delays pile up over a day, the times stay in order and within a delay's limits.
+  claim if runs_in_order(old block) {
+    every trip in block { is_in_bounds(trip.calls) }
+  }
+
   note_delay(edit block[from.trip].calls, from.call, minutes)
   work_out_block(edit block)
   proof last_report_is_exact(
@@ -99,6 +104,12 @@ pub fn report_delay(edit block: List<Trip>, from: Place, minutes: MinutesLate) {
     from.call,
     minutes,
   )
+
+  prove every index in 0..block.size {
+    if runs_in_order(block) { is_in_bounds(block[index].calls) }
+  } by {
+    delays_stay_in_bounds(block, index)
+  }
 }
 
 fn note_delay(edit calls: [Call], from: Size, minutes: MinutesLate) {

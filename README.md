@@ -56,25 +56,59 @@ of riders that it's `confirmed_by`, a `report_count`, and up to five of its `rep
 
 ## What's proved
 
-- Among the trips that it's compared with, a report is matched with every call that fits its route,
-  stop and time, and no other.
+For every route and job, including any that's added later:
+
+- For 12 hours after the sighting, a report is matched with every stored call that fits its route,
+  stop and time, and with every bus that was down to reach or leave that call between the sighting
+  and the post. It's matched with nothing else. After that, its match never changes.
+- Only a dispatcher changes a trip that hasn't expired, or records a repair. A repair is never
+  undone, or dated in the future.
+- No rider forges or rewrites another's report. Only its rider or a dispatcher removes one before
+  it's due for cleanup, or while it's an open fault.
+
+Of the functions that the routes call:
+
+- A bus on a board shows each kind of condition for which a stored report applies to it, and no
+  other. The condition is confirmed just if one of those reports is.
 - A report that's confirmed on one bus is shown on no other. For crowding, read "trip" for "bus". A
   report that's uncertain or unmatched is confirmed nowhere, and uncertain reports never add up to a
   confirmed condition.
 - Crowding applies to exactly the next five stops of a trip on which it may have been seen.
 - A fault applies to exactly the buses that it may be about, on any trip, until each is repaired.
-- A swap gives the rest of the block to the new bus. Unless it's dated before a report was posted,
-  it doesn't change which buses that report's rider is taken to have seen at a call.
+- Each move of a swap gives the rest of its block to the new bus. A swap changes the buses of no
+  stored report, unless it's dated before that report was posted.
+- After a delay, a block's expected times are those that NOTES.md describes, and its stops, schedule
+  and buses are as they were. If its schedule is in order, the trip is exactly as late as the
+  dispatcher said from that stop on, no trip's times run backward, and no call is over an hour early
+  or 12 hours late.
+- Given the reports that apply to a bus, its conditions are the same whoever posted them, except
+  that `confirmed_by` counts each rider once. A rider who asks for another's report gets the same
+  refusal as for one that doesn't exist.
 
-Those are about the functions that decide. Fetching the right trips, reports and repairs for them is
-only tested.
+Where the proofs stop:
+
+- They trust Stet's store and its indexes, and sign-in to say who's calling and in what role.
+- The proof about matches shows that they stay right if they start right, as they do on a new
+  server, and if the clock isn't set back. Nothing checks that of data from an older version.
+- They don't say that a request is accepted, that the right trip, stop and time are read from it, or
+  that the reply sends what was worked out. Tests cover those.
 
 ## What's checked at run time, or only tested
 
-Every saved change is checked for these: only a dispatcher changes a trip or records a repair, no
-rider forges, rewrites or removes another's report, and cleanup never removes an open fault.
+The rules in the first list are also checked at every saved change, except for which buses an open
+report is matched with. Their proofs rely on three checks that are made at run time: that what
+cleanup removes is due, that a block it removes is too old for any open report to fit, and that a
+note that's erased belongs to the rider who's leaving.
 
-The rest is only tested: expected times after a delay, matching again when news comes in, which
-buses count as seen around a swap, a bus not being in two places, the count of confirming riders,
-who can read what, cleanup, and crashes, retries and races. One test compares the boards with a
-plain model over generated days, and test/run.py runs the largest inputs through the built server.
+These are only tested:
+
+- which departures a board lists, and each condition's `report_count` and choice of quotes
+- a dispatcher's view of a block or a bus, and the time that's saved for a repair
+- that a bus isn't put in two places, and that crowding holds its block after its match is final
+- who can read what, and that no other reply tells whose a report is. Those tests run a scene twice,
+  with different riders, and compare all that the others are sent. Timing isn't compared.
+- quotas and other limits, erasing notes, when cleanup happens, and crashes, retries and races
+
+One test compares every board and report with a plain model over generated days, with late and
+withdrawn blocks, withdrawn reports, swaps of two moves, and matches that become final. test/run.py
+runs the largest inputs through the built server.

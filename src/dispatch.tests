@@ -107,3 +107,18 @@ test "a block shows which bus leaves each call, after up to four moves" with sce
       == ["101 b c c e e e e", "e x x x"]
   })
 }
+
+test "a fault that may have been seen just before a swap isn't confirmed on the new bus"
+    with scenarios {
+  with_two_buses(admin => {
+    ann = sign_up("ann")
+
+    // Ann saw bus 101 at B at 09:04, and says "about 09:06".
+    wait_until(5)
+    _ = swap_buses(admin, [("first", "A", "spare")])
+    wait_until(6)
+    expect tell(ann, "ramp_broken", "B", 6).text_at("status") == "uncertain"
+    expect board("X") == "spare ramp_broken?"
+    expect admin.get("/buses/101").text_at("faults.0.status") == "uncertain"
+  })
+}

@@ -90,3 +90,19 @@ pub proof fn posting_later_loses_no_bus(
     explains(Report { ..report, posted_at: later }, trip, seen)
   }
 }
+
+// Nor does a rider who's less sure of the time. So a rough report is never confirmed on one bus if
+// an exact one, at any time that the rider may have meant, would be about another.
+pub proof fn rougher_time_loses_no_bus(
+  report: Report,
+  rough: Sighting,
+  trip: Trip,
+  seen: Candidate,
+) {
+  require rough.route == report.sighting.route and rough.stop == report.sighting.stop
+  require rough.earliest() <= report.sighting.earliest()
+  require report.sighting.latest() <= rough.latest()
+  claim if explains(report, trip, seen) {
+    explains(Report { ..report, sighting: rough }, trip, seen)
+  }
+}

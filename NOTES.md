@@ -8,9 +8,6 @@
 - **Where does a delay begin?** At the stop that the dispatcher names, which should be the first
   that the bus *reaches* late. A stop has one time, for both arriving and leaving. So for a bus
   that's held at a stop, name the next one, or reports from where it's held stop fitting it.
-- **Can a rider have looked before the time that they give?** Their slack widens which calls fit,
-  but not which buses. If they say 09:06, and a swap at 09:05 covers that stop and the one before,
-  the fault is confirmed on the new bus, though they may have seen the old one at 09:03.
 - **How much may a board hint at who posted?** `confirmed_by` tells whether two reports share a
   rider. And a note vanishes when its rider leaves, which someone who knows that they left can see.
 - **Who clears a fault?** Only a dispatcher. Riders can't report that a ramp works again.
@@ -59,8 +56,9 @@ Swaps and repairs
 - A swap lasts to the end of the block, and overrides one that was planned for later in it.
 - Crowding stays with the trip, since the passengers change buses too.
 - A fault that's posted after a swap is uncertain on both buses if it was seen where they changed
-  in the middle of a trip, or before the swap at a stop that the swap covers. After several swaps,
-  it's uncertain on each bus that was down to reach or leave the stop between sighting and post.
+  in the middle of a trip, or if it may have been seen before the swap, given the rider's slack, at
+  a stop that the swap covers. After several swaps, it's uncertain on each bus that was down to
+  reach or leave the stop from the earliest that the rider may have looked until they posted.
 - A block or a swap is refused if its bus would be on two blocks at a time that's still to come. A
   delay is never refused for that.
 - A swap has at most 4 moves, and a trip at most 100 swaps.

@@ -59,8 +59,9 @@ of riders that it's `confirmed_by`, a `report_count`, and up to five of its `rep
 For every route and job, including any that's added later:
 
 - For 12 hours after the sighting, a report is matched with every stored call that fits its route,
-  stop and time, and with every bus that was down to reach or leave that call between the sighting
-  and the post. It's matched with nothing else. After that, its match never changes.
+  stop and time, and with every bus that was down to reach or leave that call from the earliest
+  that the rider may have looked until they posted. It's matched with nothing else. After that, its
+  match never changes. Saying a rougher time, or posting later, never loses a report a bus.
 - Only a dispatcher changes a trip that hasn't expired, or records a repair. A repair is never
   undone, or dated in the future.
 - No rider forges or rewrites another's report. Only its rider or a dispatcher removes one before

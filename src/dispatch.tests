@@ -59,7 +59,7 @@ test "a swap that's entered late corrects the reports that were posted since" wi
     ann = sign_up("ann")
     ids = [("B", 4), ("C", 6), ("D", 8)].map(((stop, minute)) => {
       wait_until(minute)
-      tell(ann, "ramp_broken", stop, minute).text_at("id")
+      scenes.tell_roughly(ann, "ramp_broken", stop, minute, 0).text_at("id")
     })
 
     expect is_refused(swap_buses(admin, [("first", "C", "spare")], 30), 400, "not_recent")

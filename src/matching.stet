@@ -54,12 +54,12 @@ pub spec fn fits(sighting: Sighting, trip: Trip, index: Int) -> Bool {
     and sighting.seen_at - trip.calls[index].expected <= 1m * sighting.give_or_take_minutes
 }
 
-// The rider's time is rough, so they may have looked at any time until they posted. The bus was
-// then down to leave the call, or to bring the passengers to it, since both are at the stop where
-// passengers change buses.
+// The rider's time is rough, so they may have looked at any time from the start of their window
+// until they posted. The bus was then down to leave the call, or to bring the passengers to it,
+// since both are at the stop where passengers change buses.
 spec fn may_have_seen(report: Report, trip: Trip, call: Int, bus: Text) -> Bool {
   any time: Moment {
-    report.sighting.seen_at <= time <= report.posted_at
+    report.sighting.seen_at - 1m * report.sighting.give_or_take_minutes <= time <= report.posted_at
       and (trip.bus_as_of(call, time) == bus
         or (call > 0 and trip.bus_as_of(call - 1, time) == bus))
   }
@@ -70,7 +70,7 @@ spec fn may_have_seen(report: Report, trip: Trip, call: Int, bus: Text) -> Bool 
 fn buses_seen(report: Report, trip: Trip, call: Size) -> List<Text> {
   claim every bus: Text { result.has(bus) == may_have_seen(report, trip, call, bus) }
 
-  (from, until) = (report.sighting.seen_at, report.posted_at)
+  (from, until) = (report.sighting.earliest(), report.posted_at)
   leaving = trip.buses_between(call, from, until)
   arriving = trip.buses_between(max(call - 1, 0), from, until)
   var buses = List<Text>()

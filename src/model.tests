@@ -118,8 +118,8 @@ fn Model.explanations(self, post: Post) -> List<(Int, Int, Text)> {
     if runs[run].route != "7" or stop_of(run, call) != post.stop { continue }
     if (@expected(run, call) - post.seen).abs() > post.slack { continue }
 
-    // A swap that's dated the very minute of the sighting comes after it.
-    for minute in post.seen - 1..=post.posted {
+    // A swap that's dated the very minute that the rider may have looked comes after that.
+    for minute in post.seen - post.slack - 1..=post.posted {
       found.push((run, call, @bus(run, call, minute)))
       found.push((run, call, @bus(run, max(call - 1, 0), minute)))
     }

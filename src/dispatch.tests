@@ -122,3 +122,20 @@ test "a fault that may have been seen just before a swap isn't confirmed on the 
     expect admin.get("/buses/101").text_at("faults.0.status") == "uncertain"
   })
 }
+
+test "a swap that's entered late doesn't undo a newer one from farther along" with scenarios {
+  with_two_buses(admin => {
+    ann = sign_up("ann")
+    wait_until(9)
+    _ = swap_buses(admin, [("first", "E", "third")])
+    wait_until(12)
+    _ = scenes.tell_roughly(ann, "ramp_broken", "F", 12, 1)
+    expect board("X") == "third ramp_broken"
+
+    // The dispatcher remembers that another bus had taken over from 101 before that.
+    expect swap_buses(admin, [("first", "B", "second")], 3).status() == 200
+    expect board("X") == "third ramp_broken"
+    expect admin.get("/buses/second").int_at("faults.size") == 0
+    expect admin.get("/blocks/a").text_at("trips.0.calls.3.bus") == "second"
+  })
+}

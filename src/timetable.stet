@@ -249,9 +249,27 @@ pub fn swap_bus(edit block: List<Trip>, from: Place, bus: Name, since: Moment) {
     }
   }
 
+  // A swap that's entered late leaves a call with the bus that took over after it, farther along.
+  claim every index in 0..block.size {
+    every call: Size {
+      if (old block)[index].swaps.last_where(it => it.from_call <= call) is some(newer)
+          and newer.since > since
+          and is_newer_than_all_at(newer, old block, from) {
+        block[index].bus_at(call) == newer.bus
+      }
+    }
+  }
+
   for index, edit trip in block {
     if index < from.trip { continue }
     trip.swaps.push(Swap { from_call: if index == from.trip { from.call } else { 0 }, bus, since })
+  }
+}
+
+// Whether the swap is dated after each one that covers this place, and so starts beyond it.
+spec fn is_newer_than_all_at(newer: Swap, block: [Trip], place: Place) -> Bool {
+  block.get(place.trip) is some(trip) and every other in trip.swaps {
+    if other.from_call <= place.call { other.since < newer.since }
   }
 }
 

@@ -34,3 +34,30 @@ test "a later trip's own report outweighs a delay that it would inherit" {
 test "a bus that makes up time has passed the stops behind it" {
   expect times_after([(0, 0, 5), (0, 3, 0)]) == "5 6 6 6 | 10 12 14 16 | 20 22 24 26"
 }
+
+// How many calls after the last one a bus takes over, and when that's entered, among the others.
+type Gap = Int where 1 <= it <= 3
+data Handover { gap: Gap, entered: u8 }
+
+test "buses that took over in turn each keep their calls, whichever swap is entered first" (
+  handovers: [Handover; 4],
+) {
+  // Counting the block's 12 calls from 0, a bus takes over at call n at minute n, and is named n.
+  var starts = List<(Int, u8)>(), next = -1
+  for handover in handovers {
+    next += handover.gap
+    starts.push((next, handover.entered))
+  }
+
+  var block = three_trips()
+  for (n, _) in starts.sorted_by(start => start.1) {
+    swap_bus(edit block, Place { trip: n / 4, call: n % 4 }, "{n}", minute(n))
+  }
+
+  for n in 0..12 {
+    (trip, call) = (block[n / 4], n % 4)
+    so_far: List<Text> = ["101"] + starts.filter(start => start.0 <= n).map(start => "{start.0}")
+    expect trip.buses_between(call, minute(0), minute(12)) == so_far
+    expect some(trip.bus_at(call)) == so_far.last()
+  }
+}

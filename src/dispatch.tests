@@ -139,3 +139,20 @@ test "a swap that's entered late doesn't undo a newer one from farther along" wi
     expect admin.get("/blocks/a").text_at("trips.0.calls.3.bus") == "second"
   })
 }
+
+test "a swap that's dated back corrects those at its stop, and leaves the one after them"
+    with scenarios {
+  with_two_buses(admin => {
+    for (minute, stop, bus) in [(4, "B", "typo"), (6, "B", "other typo"), (9, "E", "third")] {
+      wait_until(minute)
+      _ = swap_buses(admin, [("first", stop, bus)])
+    }
+
+    posted = scenes.tell_roughly(sign_up("ann"), "ramp_broken", "C", 6, 1)
+    expect posted.int_at("candidates.size") == 2
+    expect swap_buses(admin, [("first", "B", "second")], 3).status() == 200
+    expect admin.get("/reports/{posted.text_at("id")}").json_at("candidates")
+      == `[{"trip":"first","bus":"second"}]`
+    expect board("F") == "third, 102" and board("X") == "third"
+  })
+}

@@ -134,7 +134,7 @@ fn Trial.swap(edit self, moves: [Move], ago: Ago) {
     bus = fleet_ids[move.bus % 4]
     items.push("\{{fields},\"bus\":\"{bus}\"}")
     given.push((model.runs[run].block, bus))
-    @model.swaps.push(model.Swap { run, call, bus, at: @now - ago })
+    @model.swap(run, call, bus, @now - ago)
   }
 
   status = if given.any(((block, _)) => not @model.published.has(block)) {

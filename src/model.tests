@@ -29,7 +29,7 @@ pub data Post {
 }
 
 pub data Delay { run: Int, call: Int, minutes: Int }
-pub data Swap { run: Int, call: Int, bus: Text, at: Int }
+data Swap { run: Int, call: Int, bus: Text, at: Int, rank: Int }
 pub data Repair { bus: Text, kind: Text, at: Int }
 
 pub data Model {
@@ -65,15 +65,21 @@ fn Model.expected(self, run: Int, call: Int) -> Int {
   if call == last_call(run) { own } else { min(own, @expected(run, call + 1)) }
 }
 
-// Goes by the swaps that were made up to and including a minute.
-fn Model.bus(self, run: Int, call: Int, minute: Int) -> Text {
-  var bus = runs[run].bus
-  for it in @swaps {
-    is_ahead = runs[it.run].block == runs[run].block and (it.run, it.call) <= (run, call)
-    if is_ahead and it.at <= minute { bus = it.bus }
-  }
+fn Swap.covers(self, run: Int, call: Int) -> Bool {
+  runs[@run].block == runs[run].block and (@run, @call) <= (run, call)
+}
 
-  bus
+// A swap ranks by its time, but never below one that it corrects.
+pub fn Model.swap(edit self, run: Int, call: Int, bus: Str, at: Int) {
+  corrected = @swaps.filter(it => it.covers(run, call)).map(it => it.rank)
+  @swaps.push(Swap { run, call, bus, at, rank: max(at, corrected.max() else at) })
+}
+
+// Goes by the swaps that were made up to and including a minute. Of two that rank the same, the one
+// that was entered later wins.
+fn Model.bus(self, run: Int, call: Int, minute: Int) -> Text {
+  made = @swaps.filter(it => it.covers(run, call) and it.at <= minute)
+  made.sorted_by(it => it.rank).last()?.bus else runs[run].bus
 }
 
 pub fn Model.is_double_booked(self, bus: Str, block: Str, now: Int) -> Bool {

@@ -14,11 +14,12 @@ pub fn save_move(edit state: State, id: Str, from: Place, bus: Name, since: Mome
     state.is_all_matched(now) and keeps_earlier_reports(old state, state, since)
   }
 
-  // The new bus is saved as running the rest of the block.
+  // The new bus is saved as running the rest of the block, unless it has since been relieved.
   claim if succeeds {
     every position in 0..(old state).block(id).size {
       every call: Size {
-        if (position, call) >= (from.trip, from.call) {
+        if (position, call) >= (from.trip, from.call)
+            and not timetable.is_relieved_on((old state).block(id), position, from, since) {
           state.trips.row((id, position)) is some(trip) and trip.bus_at(call) == bus
         }
       }

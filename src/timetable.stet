@@ -26,7 +26,7 @@ pub data Call {
 // Another bus runs the trip from the call with this index on. The change was made at `since`.
 pub data Swap { from_call: Size, bus: Name, since: Moment }
 
-// The swaps are in the order that they were reported, and a later one overrides an earlier one.
+// Each swap overrides those that are before it in the list.
 pub data Trip {
   id: Name,
   route: Name,
@@ -220,57 +220,114 @@ pub fn Trip.buses_between(self, call: Int, from: Moment, until: Moment) -> List<
   buses
 }
 
-// Gives the rest of a block to another bus.
+// Gives the rest of a block to another bus. If that's entered late, a newer swap from farther along
+// still stands, but one that covers the same place is taken to be a mistake, and is overridden.
 pub fn swap_bus(edit block: List<Trip>, from: Place, bus: Name, since: Moment) {
   claim block.size == (old block).size
   claim every index, trip in block { trip == Trip { ..(old block)[index], swaps: trip.swaps } }
 
-  // The new bus runs the rest of the block, and nothing before that place.
+  // The new bus runs nothing before that place, and the rest of the block unless it was relieved.
   claim every index in 0..block.size {
     every call: Size {
-      block[index].bus_at(call)
-        == if (index, call) >= (from.trip, from.call) {
-          bus
-        } else {
-          (old block)[index].bus_at(call)
-        }
+      if (index, call) < (from.trip, from.call) {
+        block[index].bus_at(call) == (old block)[index].bus_at(call)
+      } else if not is_relieved_on(old block, index, from, since) {
+        block[index].bus_at(call) == bus
+      }
     }
   }
 
   // It does so from `since` on, and doesn't rewrite which bus was where before that.
   claim every index in 0..block.size {
     every call: Size, time: Moment {
-      block[index].bus_as_of(call, time)
-        == if time > since and (index, call) >= (from.trip, from.call) {
-          bus
-        } else {
-          (old block)[index].bus_as_of(call, time)
-        }
+      if time <= since or (index, call) < (from.trip, from.call) {
+        block[index].bus_as_of(call, time) == (old block)[index].bus_as_of(call, time)
+      } else if not is_relieved_on(old block, index, from, since) {
+        block[index].bus_as_of(call, time) == bus
+      }
     }
   }
 
   // A swap that's entered late leaves a call with the bus that took over after it, farther along.
   claim every index in 0..block.size {
     every call: Size {
-      if (old block)[index].swaps.last_where(it => it.from_call <= call) is some(newer)
-          and newer.since > since
-          and is_newer_than_all_at(newer, old block, from) {
-        block[index].bus_at(call) == newer.bus
+      if (old block)[index].swaps.last_where(it => it.from_call <= call) is some(other)
+          and comes_after(other, old block, from, since) {
+        block[index].bus_at(call) == other.bus
       }
     }
   }
 
+  overrides_until = block[from.trip].newest_swap_date(from.call, since)
+  prove every change: Swap {
+    comes_after(change, block, from, since) == (change.since > overrides_until)
+  }
+
   for index, edit trip in block {
     if index < from.trip { continue }
-    trip.swaps.push(Swap { from_call: if index == from.trip { from.call } else { 0 }, bus, since })
+    from_call = if index == from.trip { from.call } else { 0 }
+    trip.add_swap(Swap { from_call, bus, since }, overrides_until)
   }
 }
 
-// Whether the swap is dated after each one that covers this place, and so starts beyond it.
-spec fn is_newer_than_all_at(newer: Swap, block: [Trip], place: Place) -> Bool {
-  block.get(place.trip) is some(trip) and every other in trip.swaps {
-    if other.from_call <= place.call { other.since < newer.since }
+// Returns the date of the newest swap that covers this call, or `since` if that's later.
+fn Trip.newest_swap_date(self, call: Size, since: Moment) -> Moment {
+  claim result >= since
+  claim every change in @swaps {
+    if change.from_call <= call { change.since <= result }
   }
+
+  claim result == since
+    or any change in @swaps { change.from_call <= call and change.since == result }
+
+  var newest = since
+  for change in @swaps {
+    if change.from_call <= call { newest = max(newest, change.since) }
+  }
+
+  newest
+}
+
+// Adds a swap that gives way to those that are dated after `overrides_until`.
+fn Trip.add_swap(edit self, take change: Swap, overrides_until: Moment) {
+  claim self == Trip { ..old self, swaps: @swaps }
+  claim every call: Size {
+    if call < change.from_call { @bus_at(call) == (old self).bus_at(call) }
+  }
+
+  claim every call: Size, time: Moment {
+    if call < change.from_call or time <= change.since {
+      @bus_as_of(call, time) == (old self).bus_as_of(call, time)
+    }
+  }
+
+  claim if every other in old @swaps { other.since <= overrides_until } {
+    @swaps == old @swaps + [change]
+  }
+
+  claim every call: Size {
+    if (old @swaps).last_where(it => it.from_call <= call) is some(other)
+        and other.since > overrides_until {
+      @bus_at(call) == other.bus
+    }
+  }
+
+  position = @swaps.find_where(other => other.since > overrides_until) else @swaps.size
+  @swaps.insert(position, change)
+}
+
+// Whether the swap is dated after this time, and after each swap that covers this place. If so, it
+// starts beyond that place.
+spec fn comes_after(change: Swap, block: [Trip], place: Place, time: Moment) -> Bool {
+  change.since > time and block.get(place.trip) is some(trip) and every other in trip.swaps {
+    if other.from_call <= place.call { other.since < change.since }
+  }
+}
+
+// Whether a bus that took over at this place and time has been relieved by the end of a trip.
+pub spec fn is_relieved_on(block: [Trip], index: Int, place: Place, time: Moment) -> Bool {
+  block.get(index) is some(trip)
+    and any change in trip.swaps { comes_after(change, block, place, time) }
 }
 
 // A time during which a bus is expected to be on one trip.

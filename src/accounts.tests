@@ -34,3 +34,12 @@ test "only the admin appoints dispatchers, and can't be demoted" with scenarios 
     expect is_refused(admin.delete("/dispatchers/admin"), 403, "outranked")
   })
 }
+
+test "the only admin can't delete their account" with scenarios {
+  with_server(() => {
+    admin = scenes.log_in("admin")
+    _ = sign_up("dee")
+    expect is_refused(admin.delete("/me"), 409, "last_admin")
+    expect admin.put("/dispatchers/dee", "").status() == 204
+  })
+}

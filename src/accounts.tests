@@ -1,4 +1,5 @@
-import server/scenarios { day, wait }
+import tasks
+import server/scenarios { TestClient, day, wait }
 import ./scenes { Run, is_refused, publish, sign_up, with_server }
 
 test "an old session needs the password to delete the account" with scenarios {
@@ -41,5 +42,36 @@ test "the only admin can't delete their account" with scenarios {
     _ = sign_up("dee")
     expect is_refused(admin.delete("/me"), 409, "last_admin")
     expect admin.put("/dispatchers/dee", "").status() == 204
+  })
+}
+
+const admins: List<Text> = ["admin", "deputy"]
+
+// Every request that could cost an admin their account or their role.
+const removals: List<(Text, Text)> = [
+  ("DELETE", "/me"),
+  ("DELETE", "/dispatchers/admin"),
+  ("PUT", "/dispatchers/deputy"),
+]
+
+fn with_two_admins(scene: fn([TestClient])) {
+  with_server(() => {
+    scenarios.start(["ADMIN_NAME=deputy", "ADMIN_PASSWORD=deputy password"])
+    _ = sign_up("dee")
+    scene(admins.map(name => scenes.log_in(name)))
+  })
+}
+
+test "whatever two admins do at once, one of them is left to appoint dispatchers" with scenarios {
+  set_time_limit(120s)
+  chosen = [removals[each(0..3)], removals[each(0..3)]]
+  with_two_admins(both => {
+    _ = simulate(only: [], () => {
+      tasks.map_index(2, i => both[i].call(chosen[i].0, chosen[i].1, "").status())
+    })
+
+    // Either may leave, so long as the other stays.
+    staying = both.count(admin => admin.put("/dispatchers/dee", "").status() == 204)
+    expect staying == if chosen.any(request => request.1 == "/me") { 1 } else { 2 }
   })
 }

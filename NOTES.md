@@ -41,6 +41,9 @@ Reports
   at most 280 characters, and is public.
 - When a rider deletes their account, their notes are erased and their reports stay.
 
+Accounts
+- The last admin can't delete their account. To add another, start the server with a new ADMIN_NAME.
+
 Boards
 - A bus is listed until a minute after its expected time, and not at its trip's last stop.
 - Crowding isn't shown at the stop where it was seen.

@@ -110,6 +110,7 @@ These are only tested:
 - that a bus isn't put in two places, and that crowding holds its block after its match is final
 - who can read what, and that no other reply tells whose a report is. Those tests run a scene twice,
   with different riders, and compare all that the others are sent. Timing isn't compared.
+- that an admin is always left
 - quotas and other limits, erasing notes, when cleanup happens, and crashes, retries and races
 
 One test compares every board and report with a plain model over generated days, with late and

@@ -48,3 +48,12 @@ pub fn permission_over(_admin: Admin, member: Member) -> members.Permission {
 
   members.allowed_by_app()
 }
+
+// For the same reason, an admin may only delete their account if there is another.
+pub fn permission_to_leave(tx: Tx) -> members.Permission {
+  if tx.role >= admin_role and tx.members.list().items.count(each => each.role >= admin_role) < 2 {
+    fail error.conflict("the last admin can't leave", code: "last_admin")
+  }
+
+  members.as_self()
+}

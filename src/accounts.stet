@@ -37,8 +37,11 @@ fn log_out(caller: SignedIn<Text>, request: Request) -> Response {
 
 // Ten minutes after logging in, a member has to send their password to do this.
 fn leave(caller: SignedIn<Text>, request: Request) -> Response {
-  password = account.password_if_sent(request)
-  members.delete_account(request, caller, password, database, password_grace: 600s)
+  members.confirm_caller(request, caller, account.password_if_sent(request), database, grace: 600s)
+  database.write(request, caller, (_, tx) => {
+    members.remove_account(edit tx, caller.id, access.permission_to_leave(tx), database)
+    http.empty(204)
+  })
 }
 
 fn appoint(admin: Admin, request: Request, name: Str) -> Response {

@@ -22,8 +22,8 @@ def start():
     return server
 
 
-def call(status, method, path, body=None, token=None):
-    """Sends a request, checks the response's status, and returns its JSON."""
+def send(method, path, body=None, token=None):
+    """Sends a request, and returns the response's status and body."""
     headers = {"Content-Type": "application/json"}
     if token:
         headers["Authorization"] = f"Bearer {token}"
@@ -32,7 +32,13 @@ def call(status, method, path, body=None, token=None):
     response = connection.getresponse()
     text = response.read()
     connection.close()
-    assert response.status == status, (method, path, response.status, text[:500])
+    return response.status, text
+
+
+def call(status, method, path, body=None, token=None):
+    """Sends a request, checks the response's status, and returns its JSON."""
+    got, text = send(method, path, body, token)
+    assert got == status, (method, path, got, text[:500])
     return json.loads(text) if text else None
 
 
@@ -85,6 +91,30 @@ def ramps():
     }
 
 
+def flood_a_busy_route(admin):
+    """Posts from one address until it's refused, and then checks that the route still works."""
+    for bus in range(60):
+        calls = [{"stop": f"f{stop}", "at": at(2 * bus - 90 + stop / 2)} for stop in range(200)]
+        trip = {"id": f"f{bus}", "route": "busy", "calls": calls}
+        call(201, "POST", "/blocks", {"id": f"f{bus}", "bus": f"f{bus}", "trips": [trip]}, admin)
+
+    # Each of these fits 30 buses. An address can sign up 600 riders at once.
+    post = {"kind": "ramp_broken", "route": "busy", "stop": "f0", "seen_at": at(-30)}
+    post["give_or_take_minutes"] = 30
+    for index in range(500 * 100):
+        if index % 100 == 0:
+            login = {"name": f"flooder{index}", "password": "a long password"}
+            token = call(200, "POST", "/join", login)["token"]
+        status, _ = send("POST", "/reports", post, token)
+        if status != 201:
+            assert status == 429 and index >= 500, (status, index)
+            break
+
+    call(200, "POST", "/delays", {"trip": "f30", "from_stop": "f0", "minutes_late": 45}, admin)
+    buses = call(200, "GET", "/stops/f100/buses?limit=20")["buses"]
+    assert buses[0]["conditions"][0]["kind"] == "ramp_broken"
+
+
 server = start()
 try:
     admin = call(200, "POST", "/login", ADMIN)["token"]
@@ -112,6 +142,7 @@ try:
     assert call(200, "POST", "/buses/bus0/repairs", {"kind": "ramp_broken"}, admin)["faults"] == []
     call(409, "DELETE", f"/blocks/{name('b0')}", token=admin)
     call(204, "DELETE", f"/blocks/{name('b1')}", token=admin)
+    flood_a_busy_route(admin)
 
     server.terminate()
     assert server.wait(30) == 0, "the server didn't stop cleanly"

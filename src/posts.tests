@@ -147,3 +147,45 @@ test "a rider who leaves takes all of their notes, and nobody else's" with scena
     expect quotes.root().items().map(it => it.at("note").text()) == ["", "", "from bo", ""]
   })
 }
+
+// The ways around a rider's own quota.
+type Dodge = new_accounts | withdrawing | rejoining
+
+fn join_from(address: Str, name: Str) -> TestClient {
+  stranger = scenarios.as_user(name).with_header("x-forwarded-for", address)
+  stranger.with_login(stranger.post("/join", "name={name}&password={name}+password", :form))
+}
+
+// Tries to post this many reports from one address, and returns how many were accepted.
+fn flood(dodge: Dodge, name: Str, tries: Int) -> Int {
+  var rider = join_from("192.0.2.1", name), accepted = 0
+  for index in 1..=tries {
+    reply = tell(rider, "ramp_broken", "B", 4)
+    if reply.status() == 201 { accepted += 1 } else { expect reply.status() == 429 }
+
+    if dodge is :withdrawing {
+      if reply.status() == 201 { _ = rider.delete("/reports/{reply.text_at("id")}") }
+    } else if index % 100 == 0 {
+      if dodge is :rejoining { _ = rider.delete("/me") }
+      rider = join_from("192.0.2.1", if dodge is :rejoining { name } else { "{name}{index}" })
+    }
+  }
+
+  accepted
+}
+
+test "one address posts 600 reports at once and then ten a minute, however it goes about it"
+    with scenarios {
+  set_time_limit(5m)
+  dodge = each(Dodge.all)
+  with_two_buses(() => {
+    scenarios.start(["STET_BEHIND_PROXY=http"])
+    began = Clock.now()
+    accepted = flood(dodge, "ann", 650)
+    expect accepted == 600 + (Clock.now() - began) / 6s
+    expect tell(join_from("192.0.2.2", "bo"), "packed", "B", 4).status() == 201
+
+    wait(began + 5m + 3s - Clock.now())
+    expect accepted + flood(dodge, "cy", 60) == 650
+  })
+}

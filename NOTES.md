@@ -39,6 +39,7 @@ Reports
   uncertain. On a loop, crowding is confirmed only at the stops that follow both possible calls.
 - A rider may have posted 100 reports in the last 24 hours, not counting withdrawn ones. A note has
   at most 280 characters, and is public.
+- One address may post 600 reports at once, and gets ten back each minute. Withdrawn ones count.
 - When a rider deletes their account, their notes are erased and their reports stay.
 
 Accounts

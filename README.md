@@ -10,7 +10,8 @@ buses is shown as uncertain on both. NOTES.md has the finer rules, and the open 
     stet build
     ADMIN_NAME=admin ADMIN_PASSWORD='a long password' tmp/main
 
-It listens on 127.0.0.1:8080 and saves its data in data/. HOST, PORT and DATA change those. In
+It listens on 127.0.0.1:8080 and saves its data in data/. HOST, PORT and DATA change those.
+Behind a proxy, set STET_BEHIND_PROXY=https, or all riders will share one address's limits. In
 another shell, with GNU date, publish a bus's day, report its ramp, and look farther down the line:
 
     api=127.0.0.1:8080
@@ -115,4 +116,4 @@ These are only tested:
 
 One test compares every board and report with a plain model over generated days, with late and
 withdrawn blocks, withdrawn reports, swaps of two moves, and matches that become final. test/run.py
-runs the largest inputs through the built server.
+runs the largest inputs through the built server, and floods a busy route from one address.

@@ -2,6 +2,7 @@
 import error
 import json { Json }
 import server/http { Created, Request, Response, SignedIn }
+import server/rate
 import server/verbs { Verbs }
 import ./access
 import ./recent
@@ -11,6 +12,10 @@ import ./state { database, State }
 import ./timetable { Name }
 
 const max_reports_per_day = 100
+
+// Accounts cost nothing, and each report adds to the work of a delay and of a board. Many riders
+// may share an address, as on a bus's wifi, so this is well above one rider's quota.
+const reports_per_address = rate.Rate { name: "reports", n: 600, per: 1h, burst: 600 }
 
 pub fn add_routes(edit router: http.Router<Text>) {
   router.write("POST /reports", create)
@@ -53,8 +58,28 @@ data NewReport is Json {
   note: Note = "",
 }
 
-// A report that fits no bus is saved too, since a late bus's delay may not have been reported yet.
+// Only a new report counts, so that a phone which keeps retrying doesn't shut out its neighbors.
 fn create(caller: SignedIn<Text>, request: Request, new: NewReport) -> Response {
+  address = "{request.source()}"
+  receipt = rate.try_charge(reports_per_address, address, 1)
+    else fail rate.over_limit_error(reports_per_address, address)
+
+  response = save(caller, request, new) catch refusal {
+    rate.refund(reports_per_address, take receipt)
+    fail refusal
+  }
+
+  if response.is_repeat {
+    rate.refund(reports_per_address, take receipt)
+  } else {
+    rate.commit(take receipt)
+  }
+
+  response
+}
+
+// A report that fits no bus is saved too, since a late bus's delay may not have been reported yet.
+fn save(caller: SignedIn<Text>, request: Request, new: NewReport) -> Response {
   database.write(request, caller, (state, tx) => {
     seen_at = recent.time_or_now(new.seen_at, tx.now)
     check_quota(state, tx.user_id, tx.now)

@@ -189,3 +189,14 @@ test "one address posts 600 reports at once and then ten a minute, however it go
     expect accepted + flood(dodge, "cy", 60) == 650
   })
 }
+
+test "refusals and retries don't use up what an address may post" with scenarios {
+  set_time_limit(5m)
+  with_two_buses(() => {
+    ann = sign_up("ann")
+    for _ in 0..610 {
+      expect tell_once(ann, 0).status() == 201
+      expect is_refused(tell(ann, "packed", "Z", 4), 422, "not_on_route")
+    }
+  })
+}

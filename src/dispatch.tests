@@ -156,3 +156,15 @@ test "a swap that's dated back corrects those at its stop, and leaves the one af
     expect board("F") == "third, 102" and board("X") == "third"
   })
 }
+
+test "correcting a swap's time leaves a bus that took over after the true time" with scenarios {
+  with_two_buses(admin => {
+    // The first swap was at 09:03, but the dispatcher forgets to say so.
+    wait_until(12)
+    _ = swap_buses(admin, [("first", "B", "second")])
+    (trip, stop) = each(("first", "E"), ("next", "X"))
+    _ = swap_buses(admin, [(trip, stop, "third")], 7)
+    expect swap_buses(admin, [("first", "B", "second")], 3).status() == 200
+    expect board("X") == "third"
+  })
+}

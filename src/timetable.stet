@@ -24,7 +24,9 @@ pub data Call {
 }
 
 // Another bus runs the trip from the call with this index on. The change was made at `since`.
-pub data Swap { from_call: Size, bus: Name, since: Moment }
+// Each trip that it covers has a copy, and `start` is where in the block the first of those begins.
+// Swaps that an older version saved don't have that.
+pub data Swap { from_call: Size, bus: Name, since: Moment, start: Place? = none }
 
 // Each swap overrides those that are before it in the list.
 pub data Trip {
@@ -252,7 +254,9 @@ pub fn swap_bus(edit block: List<Trip>, from: Place, bus: Name, since: Moment) {
   claim every index in 0..block.size {
     every call: Size {
       if (old block)[index].swaps.last_where(it => it.from_call <= call) is some(other)
-          and comes_after(other, old block, from, since) {
+          and other.since > since
+          and other.start is some(start)
+          and (start.trip, start.call) > (from.trip, from.call) {
         block[index].bus_at(call) == other.bus
       }
     }
@@ -266,7 +270,7 @@ pub fn swap_bus(edit block: List<Trip>, from: Place, bus: Name, since: Moment) {
   for index, edit trip in block {
     if index < from.trip { continue }
     from_call = if index == from.trip { from.call } else { 0 }
-    trip.add_swap(Swap { from_call, bus, since }, overrides_until)
+    trip.add_swap(Swap { from_call, bus, since, start: from }, overrides_until)
   }
 }
 

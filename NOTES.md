@@ -58,8 +58,8 @@ Delays
 
 Swaps and repairs
 - A swap lasts to the end of the block, and overrides one that was planned for later in it.
-- A swap that's entered late only lasts until the stop of a newer one, farther along. It overrides
-  a newer one that covers its own stop, which is how to correct a mistake.
+- A swap that's entered late only lasts until the stop of a newer one, farther along, that's still
+  in force. It overrides a newer one that covers its own stop, which is how to correct a mistake.
 - Crowding stays with the trip, since the passengers change buses too.
 - A fault that's posted after a swap is uncertain on both buses if it was seen where they changed
   in the middle of a trip, or if it may have been seen before the swap, given the rider's slack, at

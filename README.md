@@ -77,9 +77,10 @@ Of the functions that the routes call:
   confirmed condition.
 - Crowding applies to exactly the next five stops of a trip on which it may have been seen.
 - A fault applies to exactly the buses that it may be about, on any trip, until each is repaired.
-- Each move of a swap gives the rest of its block to the new bus, up to any trip that has a newer
-  swap from farther along. The calls that such a swap covers keep their bus. A swap changes the
-  buses of no stored report, unless it's dated before that report was posted.
+- Each move of a swap gives the rest of its block to the new bus, on each trip that has no newer
+  swap from farther along. A call whose bus came from such a swap keeps it, unless an older version
+  saved that swap. A swap changes the buses of no stored report, unless it's dated before that
+  report was posted.
 - After a delay, a block's expected times are those that NOTES.md describes, and its stops, schedule
   and buses are as they were. If its schedule is in order, the trip is exactly as late as the
   dispatcher said from that stop on, no trip's times run backward, and no call is over an hour early
@@ -106,7 +107,8 @@ note that's erased belongs to the rider who's leaving.
 These are only tested:
 
 - which departures a board lists, and each condition's `report_count` and choice of quotes
-- the calls that a swap which is entered late takes over, on a trip that has a newer one
+- on a trip with a newer swap from farther along, the calls that a late swap takes over, and which
+  bus was where after its date
 - a dispatcher's view of a block or a bus, and the time that's saved for a repair
 - that a bus isn't put in two places, and that crowding holds its block after its match is final
 - who can read what, and that no other reply tells whose a report is. Those tests run a scene twice,

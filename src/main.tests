@@ -128,6 +128,7 @@ fn place(run_pick: Pick, call_pick: Pick) -> (Int, Int, Text) {
 }
 
 fn Trial.swap(edit self, moves: [Move], ago: Ago) {
+  before = @model
   var items = List<Text>(), given = List<(Text, Text)>()
   for move in moves {
     (run, call, fields) = place(move.run, move.call)
@@ -147,7 +148,7 @@ fn Trial.swap(edit self, moves: [Move], ago: Ago) {
 
   body = "\{\"moves\":[{items.join(",")}],\"at\":\"{at(@now - ago)}\"}"
   expect @admin.post("/swaps", body).status() == status
-  if status != 200 { @model.swaps.truncate(@model.swaps.size - moves.size) }
+  if status != 200 { @model = before }
 }
 
 fn Trial.delay(edit self, run_pick: Pick, call_pick: Pick, minutes: Int) {

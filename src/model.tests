@@ -29,7 +29,7 @@ pub data Post {
 }
 
 pub data Delay { run: Int, call: Int, minutes: Int }
-data Swap { run: Int, call: Int, bus: Text, at: Int, rank: Int }
+data Swap { run: Int, call: Int, bus: Text, at: Int }
 pub data Repair { bus: Text, kind: Text, at: Int }
 
 pub data Model {
@@ -69,17 +69,20 @@ fn Swap.covers(self, run: Int, call: Int) -> Bool {
   runs[@run].block == runs[run].block and (@run, @call) <= (run, call)
 }
 
-// A swap ranks by its time, but never below one that it corrects.
+// A swap overrides each one that covers its own call, and those up to the next that's newer.
 pub fn Model.swap(edit self, run: Int, call: Int, bus: Str, at: Int) {
-  corrected = @swaps.filter(it => it.covers(run, call)).map(it => it.rank)
-  @swaps.push(Swap { run, call, bus, at, rank: max(at, corrected.max() else at) })
+  var position = @swaps.size
+  for index, it in reverse @swaps {
+    if it.covers(run, call) { break }
+    if runs[it.run].block == runs[run].block and it.at > at { position = index }
+  }
+
+  @swaps.insert(position, Swap { run, call, bus, at })
 }
 
-// Goes by the swaps that were made up to and including a minute. Of two that rank the same, the one
-// that was entered later wins.
+// Goes by the swaps that were made up to and including a minute.
 fn Model.bus(self, run: Int, call: Int, minute: Int) -> Text {
-  made = @swaps.filter(it => it.covers(run, call) and it.at <= minute)
-  made.sorted_by(it => it.rank).last()?.bus else runs[run].bus
+  @swaps.last_where(it => it.covers(run, call) and it.at <= minute)?.bus else runs[run].bus
 }
 
 pub fn Model.is_double_booked(self, bus: Str, block: Str, now: Int) -> Bool {

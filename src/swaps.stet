@@ -19,7 +19,7 @@ pub fn save_move(edit state: State, id: Str, from: Place, bus: Name, since: Mome
     every position in 0..(old state).block(id).size {
       every call: Size {
         if (position, call) >= (from.trip, from.call)
-            and not timetable.is_relieved_on((old state).block(id), position, from, since) {
+            and not timetable.is_relieved((old state).block(id)[position], position, from, since) {
           state.trips.row((id, position)) is some(trip) and trip.bus_at(call) == bus
         }
       }

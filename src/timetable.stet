@@ -28,6 +28,14 @@ pub data Call {
 // Swaps that an older version saved don't have that.
 pub data Swap { from_call: Size, bus: Name, since: Moment, start: Place? = none }
 
+// Whether this swap begins farther along the block than the other. Both are copies on one trip.
+fn Swap.starts_beyond(self, other: Swap) -> Bool {
+  @from_call > other.from_call
+    or (@start is some(mine)
+      and other.start is some(theirs)
+      and (mine.trip, mine.call) > (theirs.trip, theirs.call))
+}
+
 // Each swap overrides those that are before it in the list.
 pub data Trip {
   id: Name,
@@ -233,7 +241,7 @@ pub fn swap_bus(edit block: List<Trip>, from: Place, bus: Name, since: Moment) {
     every call: Size {
       if (index, call) < (from.trip, from.call) {
         block[index].bus_at(call) == (old block)[index].bus_at(call)
-      } else if not is_relieved_on(old block, index, from, since) {
+      } else if not is_relieved((old block)[index], index, from, since) {
         block[index].bus_at(call) == bus
       }
     }
@@ -244,7 +252,7 @@ pub fn swap_bus(edit block: List<Trip>, from: Place, bus: Name, since: Moment) {
     every call: Size, time: Moment {
       if time <= since or (index, call) < (from.trip, from.call) {
         block[index].bus_as_of(call, time) == (old block)[index].bus_as_of(call, time)
-      } else if not is_relieved_on(old block, index, from, since) {
+      } else if not is_relieved((old block)[index], index, from, since) {
         block[index].bus_as_of(call, time) == bus
       }
     }
@@ -262,38 +270,23 @@ pub fn swap_bus(edit block: List<Trip>, from: Place, bus: Name, since: Moment) {
     }
   }
 
-  overrides_until = block[from.trip].newest_swap_date(from.call, since)
-  prove every change: Swap {
-    comes_after(change, block, from, since) == (change.since > overrides_until)
-  }
-
   for index, edit trip in block {
     if index < from.trip { continue }
     from_call = if index == from.trip { from.call } else { 0 }
-    trip.add_swap(Swap { from_call, bus, since, start: from }, overrides_until)
+    trip.add_swap(Swap { from_call, bus, since, start: from })
   }
 }
 
-// Returns the date of the newest swap that covers this call, or `since` if that's later.
-fn Trip.newest_swap_date(self, call: Size, since: Moment) -> Moment {
-  claim result >= since
-  claim every change in @swaps {
-    if change.from_call <= call { change.since <= result }
+// Whether the trip at this index has a swap that's newer, and starts farther along than `from`.
+pub spec fn is_relieved(trip: Trip, index: Int, from: Place, since: Moment) -> Bool {
+  any other in trip.swaps {
+    other.since > since
+      and (other.from_call > (if index == from.trip { from.call } else { 0 })
+        or (other.start is some(start) and (start.trip, start.call) > (from.trip, from.call)))
   }
-
-  claim result == since
-    or any change in @swaps { change.from_call <= call and change.since == result }
-
-  var newest = since
-  for change in @swaps {
-    if change.from_call <= call { newest = max(newest, change.since) }
-  }
-
-  newest
 }
 
-// Adds a swap that gives way to those that are dated after `overrides_until`.
-fn Trip.add_swap(edit self, take change: Swap, overrides_until: Moment) {
+fn Trip.add_swap(edit self, take change: Swap) {
   claim self == Trip { ..old self, swaps: @swaps }
   claim every call: Size {
     if call < change.from_call { @bus_at(call) == (old self).bus_at(call) }
@@ -305,33 +298,24 @@ fn Trip.add_swap(edit self, take change: Swap, overrides_until: Moment) {
     }
   }
 
-  claim if every other in old @swaps { other.since <= overrides_until } {
+  claim if not (old @swaps).any(
+    other => other.since > change.since and other.starts_beyond(change)
+  ) {
     @swaps == old @swaps + [change]
   }
 
   claim every call: Size {
     if (old @swaps).last_where(it => it.from_call <= call) is some(other)
-        and other.since > overrides_until {
+        and other.since > change.since
+        and other.starts_beyond(change) {
       @bus_at(call) == other.bus
     }
   }
 
-  position = @swaps.find_where(other => other.since > overrides_until) else @swaps.size
+  // It goes after each swap that covers its start, and then before the first that's newer.
+  var position = (@swaps.find_last_where(other => not other.starts_beyond(change)) else -1) + 1
+  while position < @swaps.size and @swaps[position].since <= change.since { position += 1 }
   @swaps.insert(position, change)
-}
-
-// Whether the swap is dated after this time, and after each swap that covers this place. If so, it
-// starts beyond that place.
-spec fn comes_after(change: Swap, block: [Trip], place: Place, time: Moment) -> Bool {
-  change.since > time and block.get(place.trip) is some(trip) and every other in trip.swaps {
-    if other.from_call <= place.call { other.since < change.since }
-  }
-}
-
-// Whether a bus that took over at this place and time has been relieved by the end of a trip.
-pub spec fn is_relieved_on(block: [Trip], index: Int, place: Place, time: Moment) -> Bool {
-  block.get(index) is some(trip)
-    and any change in trip.swaps { comes_after(change, block, place, time) }
 }
 
 // A time during which a bus is expected to be on one trip.

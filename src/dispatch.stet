@@ -79,6 +79,8 @@ fn make_moves(edit state: State, new: NewSwap, now: Moment) -> Set<Text> {
       and swaps.keeps_earlier_reports(old state, state, min(new.at else now, now))
   }
 
+  claim if succeeds { swaps.only_rematches(old state, state, now) }
+
   since = recent.time_or_now(new.at, now)
   var given = List<(Text, Text)>()
   for move in new.moves {

@@ -14,6 +14,8 @@ pub fn save_move(edit state: State, id: Str, from: Place, bus: Name, since: Mome
     state.is_all_matched(now) and keeps_earlier_reports(old state, state, since)
   }
 
+  claim if succeeds { only_rematches(old state, state, now) }
+
   // The new bus is saved as running the rest of the block, unless it has since been relieved.
   claim if succeeds {
     every position in 0..(old state).block(id).size {
@@ -49,5 +51,16 @@ pub spec fn keeps_earlier_reports(before: State, after: State, time: Moment) -> 
         and post == Report { ..was, candidates: post.candidates }
         and every seen: Candidate { post.candidates.has(seen) == was.candidates.has(seen) }
     }
+  }
+}
+
+// Whether the reports are as they were, apart from the candidates of those that aren't final.
+pub spec fn only_rematches(before: State, after: State, now: Moment) -> Bool {
+  every id: Text {
+    after.reports.row(id) == before.reports.row(id)
+      or (before.reports.row(id) is some(was)
+        and now < was.sighting.seen_at + 12h
+        and after.reports.row(id) is some(post)
+        and post == Report { ..was, candidates: post.candidates })
   }
 }

@@ -1,15 +1,32 @@
 # Notes
 
 ## Open questions about the spec
+- **How is a bus that's held at a stop reported?** A stop has one time, for both arriving and
+  leaving, so neither way is right. A delay from that stop unmatches the reports from when the bus
+  arrived. A delay from the next stop keeps them, but what's seen later in the hold matches no bus,
+  or is confirmed on the one behind. Name the next stop for now. With two times for a stop, those
+  later reports would be uncertain on both.
+- **Who may post?** Anyone can sign up, and a dispatcher can't ban a rider or remove reports in
+  bulk. One address is limited, but about 17,000 open reports on one trip of a very busy route, or
+  50,000 on an ordinary one, get its delays refused. Boards slow down too. Verified riders would
+  close that.
+- **Does a repair clear a report that may be from after it?** It goes by the time that the rider
+  gave. So "about 09:00" is cleared by a repair at 09:01, even if it's posted later and the bus only
+  came at 09:03. Showing it would also bring back faults that really were mended.
+- **Does a swap cover stops that the bus passed long before?** If a swap at 09:35 names the stop of
+  09:00, a fault from 09:00 that's posted after 09:35 is uncertain on both buses, in case the swap
+  was entered late with no `at`. Trusting the swap's time would confirm it on the old bus.
+- **How is a wrong block taken back once riders report on it?** Those reports have to be removed
+  first, and a dispatcher can't list them. One that no board quotes holds the block for up to a day.
+  A forced withdrawal could match them again, but might confirm them on another bus.
 - **What confirms a report?** Here one report that fits only one bus is confirmed, and a board says
   how many different riders confirm it. If it should take two riders, clients can use that count.
 - **How rough is "roughly when", and how many are "some stops"?** Five minutes either way, unless
   the rider says otherwise, and five stops.
-- **Where does a delay begin?** At the stop that the dispatcher names, which should be the first
-  that the bus *reaches* late. A stop has one time, for both arriving and leaving. So for a bus
-  that's held at a stop, name the next one, or reports from where it's held stop fitting it.
 - **How much may a board hint at who posted?** `confirmed_by` tells whether two reports share a
-  rider. And a note vanishes when its rider leaves, which someone who knows that they left can see.
+  rider. And a note vanishes when its rider leaves. Anyone who knows their name can tell when that
+  is, since /join then accepts it, and so learn which report was theirs. That's against rule 6.
+  Keeping notes would stop it, but a rider would then have to withdraw a report to erase its words.
 - **Who clears a fault?** Only a dispatcher. Riders can't report that a ramp works again.
 - **Where do timetables come from?** Dispatchers publish each vehicle's day with full dates and
   times. There is no weekly calendar, and a single trip can't be canceled.
@@ -69,10 +86,13 @@ Swaps and repairs
   delay is never refused for that.
 - A swap has at most 4 moves, and a trip at most 100 swaps.
 - A repair clears what was seen up to its time, even if that's posted later.
+- Swaps, repairs and reports are compared by the server's clock. If it's set back, then until it
+  catches up, what's entered counts as older than what came before.
 
 Blocks
 - A block has up to 100 trips, each of 2 to 200 calls, in order of time. An id has 1 to 64 bytes,
-  with no slash or control character. Stored blocks and trips can't share ids, so put the date in.
+  with no slash, backslash or ASCII control character, and isn't "." or "..". Stored blocks and
+  trips can't share ids, so put the date in.
 - A block can't be withdrawn while a crowding report, or a fault whose match isn't final, is on it.
 - A block is removed 72 hours after its scheduled end, and a report 24 hours after it's posted. A
   fault's report stays until it's cleared on every bus that it may be about, and up to a day more.

@@ -31,8 +31,8 @@ The board shows bus 101 on route 9, with `"kind":"ramp_broken","status":"confirm
 ## The API
 
 Bodies are JSON, times are RFC 3339, and a field marked ? may be left out. Send the token from /join
-or /login as a bearer token. A write that repeats an `Idempotency-Key` header is only made once. A
-refusal has an `error` code and a `message`.
+or /login as a bearer token. A write that repeats an `Idempotency-Key` header is only made once. If
+its reply was too large to keep, the repeat gets 409 `already_done`. A refusal has an `error` code and a `message`.
 
 | Who | Route | Takes | Does |
 |-|-|-|-|
@@ -93,7 +93,8 @@ Where the proofs stop:
 
 - They trust Stet's store and its indexes, and sign-in to say who's calling and in what role.
 - The proof about matches shows that they stay right if they start right, as they do on a new
-  server, and if the clock isn't set back. Nothing checks that of data from an older version.
+  server, and if the clock isn't set back. Nothing checks that of data from an older version, whose
+  reports keep their old match until a dispatcher changes a trip that fits them.
 - They don't say that a request is accepted, that the right trip, stop and time are read from it, or
   that the reply sends what was worked out. Tests cover those.
 

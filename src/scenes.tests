@@ -23,14 +23,15 @@ pub fn at(minute: Int) -> Moment {
 // `wait` drops fractions of a millisecond, so this adds one to be sure that the minute has begun.
 pub fn wait_until(minute: Int) { wait(at(minute) - Clock.now() + 1ms) }
 
-// A trip that calls at a stop for each letter of `stops`, two minutes apart.
-pub data Run { id: Text, route: Text, stops: Text, leaves: Int }
+// A trip that calls at a stop for each letter of `stops`, `gap` minutes apart.
+pub data Run { id: Text, route: Text, stops: Text, leaves: Int, gap: Int = 2 }
 
 pub fn block_json(id: Str, bus: Str, runs: [Run]) -> Text {
   trips = runs.map(run => {
     var calls = List<Text>()
     for index, stop in run.stops.char_list() {
-      calls.push(json.object().put("stop", "{stop}").put("at", at(run.leaves + 2 * index)).finish())
+      due = at(run.leaves + run.gap * index)
+      calls.push(json.object().put("stop", "{stop}").put("at", due).finish())
     }
 
     "\{\"id\":\"{run.id}\",\"route\":\"{run.route}\",\"calls\":[{calls.join(",")}]}"
@@ -60,6 +61,11 @@ pub fn tell_roughly(rider: TestClient, kind: Str, stop: Str, minute: Int, slack:
 pub fn delay(dispatcher: TestClient, trip: Str, stop: Str, minutes: Int) -> Reply {
   body = json.object().put("trip", trip).put("from_stop", stop).put("minutes_late", minutes)
   dispatcher.post("/delays", body.finish())
+}
+
+pub fn hold(dispatcher: TestClient, trip: Str, stop: Str, minutes: Int) -> Reply {
+  body = json.object().put("trip", trip).put("from_stop", stop).put("minutes_late", minutes)
+  dispatcher.post("/delays", body.put("held", true).finish())
 }
 
 // Each move is a trip, a stop and a bus.

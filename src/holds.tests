@@ -21,15 +21,9 @@ fn verdict(admin: TestClient, posted: Reply) -> Text {
   "{post.at("status").text()}{buses.join("")}"
 }
 
-fn minute_of(time: json.Node) -> Int { (time.decode<Moment>() - at(0)) / 1m }
-
 // Returns the minutes at which 101 arrives at and leaves each stop.
 fn stays(admin: TestClient) -> Text {
-  calls = json.parse(admin.get("/blocks/a").json_at("trips.0.calls"))
-  calls.root()
-    .items()
-    .map(it => "{minute_of(it.at("arrives"))}-{minute_of(it.at("expected"))}")
-    .join(" ")
+  scenes.stays_in(admin.get("/blocks/a")).map(((from, until)) => "{from}-{until}").join(" ")
 }
 
 test "what's seen during a hold is uncertain on the bus behind, until the hold is replaced"

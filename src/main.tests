@@ -56,6 +56,7 @@ type Action =
   | crowding(rider: Pick, stop: Pick, ago: Ago, slack: Pick)
   | fault(rider: Pick, stop: Pick, ago: Ago, slack: Pick, kind: Pick)
   | delay(run: Pick, call: Pick, minutes: Pick)
+  | hold(run: Pick, call: Pick, minutes: Pick)
   | swap(move: Move, ago: Ago)
   | two_moves(first: Move, second: Move, ago: Ago)
   | repair(bus: Pick, ago: Ago, kind: Pick)
@@ -151,19 +152,24 @@ fn Trial.swap(edit self, moves: [Move], ago: Ago) {
   if status != 200 { @model = before }
 }
 
-fn Trial.delay(edit self, run_pick: Pick, call_pick: Pick, minutes: Int) {
+fn Trial.delay(edit self, run_pick: Pick, call_pick: Pick, minutes_pick: Pick, held: Bool) {
+  minutes = delays[minutes_pick % delays.size]
   (run, call, fields) = place(run_pick, call_pick)
   is_known = @model.published.has(model.runs[run].block)
-  status = @admin.post("/delays", "\{{fields},\"minutes_late\":{minutes}}").status()
-  expect status == if is_known { 200 } else { 422 }
-  if is_known { @model.delays.push(model.Delay { run, call, minutes }) }
+  reply = @admin.post("/delays", "\{{fields},\"minutes_late\":{minutes},\"held\":{held}}")
+  expect reply.status() == if is_known { 200 } else { 422 }
+  if not is_known { return }
+
+  @model.delays.push(model.Delay { run, call, minutes, held })
+  expect scenes.stays_in(reply) == @model.stays(model.runs[run].block)
 }
 
 fn Trial.act(edit self, action: Action) {
   match action {
     :crowding(rider, stop, ago, slack) => @post("packed", rider, stop, ago, slack)
     :fault(rider, stop, ago, slack, kind) => @post(faults[kind % 3], rider, stop, ago, slack)
-    :delay(run, call, minutes) => @delay(run, call, delays[minutes % delays.size])
+    :delay(run, call, minutes) => @delay(run, call, minutes, held: false)
+    :hold(run, call, minutes) => @delay(run, call, minutes, held: true)
     :swap(move, ago) => @swap([move], ago)
     :two_moves(first, second, ago) => @swap([first, second], ago)
     :repair(pick, ago, kind_pick) => {
@@ -192,7 +198,7 @@ fn served_board(stop: Char) -> List<Text> {
   reply = json.parse(anonymous().get("/stops/{stop}/buses?limit=20").body)
   var lines = List<Text>()
   for bus in reply.at("buses").items() {
-    minute = (bus.at("expected").decode<Moment>() - at(0)).seconds() / 60
+    minute = scenes.minute_of(bus.at("expected"))
     var line = "{minute} {bus.at("trip").text()} {bus.at("bus").text()}"
     for it in bus.at("conditions").items() {
       line.add(" {it.at("kind").text()}/{it.at("status").text()}")

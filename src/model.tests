@@ -28,7 +28,7 @@ pub data Post {
   final: List<(Int, Int, Text)>? = none,
 }
 
-pub data Delay { run: Int, call: Int, minutes: Int }
+pub data Delay { run: Int, call: Int, minutes: Int, held: Bool }
 data Swap { run: Int, call: Int, bus: Text, at: Int }
 pub data Repair { bus: Text, kind: Text, at: Int }
 
@@ -63,6 +63,22 @@ fn Model.lateness(self, run: Int, call: Int) -> Int {
 fn Model.expected(self, run: Int, call: Int) -> Int {
   own = runs[run].leaves + 2 * call + @lateness(run, call)
   if call == last_call(run) { own } else { min(own, @expected(run, call + 1)) }
+}
+
+fn Model.arrives(self, run: Int, call: Int) -> Int {
+  leaves = @expected(run, call)
+  said = @delays.last_where(it => it.run == run and it.call <= call) else return leaves
+  if said.call != call or not said.held { return leaves }
+
+  // It takes the usual two minutes from the stop before, or comes from its last trip.
+  if call > 0 { return min(@expected(run, call - 1) + 2, leaves) }
+  min(runs[run].leaves + @lateness(run, -1), leaves)
+}
+
+// Returns when a block's bus arrives at and leaves each call.
+pub fn Model.stays(self, block: Str) -> List<(Int, Int)> {
+  calls = @all_calls().filter(((run, _)) => runs[run].block == block)
+  calls.map(((run, call)) => (@arrives(run, call), @expected(run, call)))
 }
 
 fn Swap.covers(self, run: Int, call: Int) -> Bool {
@@ -125,7 +141,8 @@ fn Model.explanations(self, post: Post) -> List<(Int, Int, Text)> {
   var found = List<(Int, Int, Text)>()
   for (run, call) in @all_calls() {
     if runs[run].route != "7" or stop_of(run, call) != post.stop { continue }
-    if (@expected(run, call) - post.seen).abs() > post.slack { continue }
+    nearest = post.seen.clamp(@arrives(run, call), @expected(run, call))
+    if (nearest - post.seen).abs() > post.slack { continue }
 
     // A swap that's dated the very minute that the rider may have looked comes after that.
     for minute in post.seen - post.slack - 1..=post.posted {

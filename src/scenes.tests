@@ -20,6 +20,8 @@ pub fn at(minute: Int) -> Moment {
   (time.parse("2027-03-01T09:00:00Z") else panic("it's a valid time")) + 1m * minute
 }
 
+pub fn minute_of(sent: json.Node) -> Int { (sent.decode<Moment>() - at(0)) / 1m }
+
 // `wait` drops fractions of a millisecond, so this adds one to be sure that the minute has begun.
 pub fn wait_until(minute: Int) { wait(at(minute) - Clock.now() + 1ms) }
 
@@ -66,6 +68,19 @@ pub fn delay(dispatcher: TestClient, trip: Str, stop: Str, minutes: Int) -> Repl
 pub fn hold(dispatcher: TestClient, trip: Str, stop: Str, minutes: Int) -> Reply {
   body = json.object().put("trip", trip).put("from_stop", stop).put("minutes_late", minutes)
   dispatcher.post("/delays", body.put("held", true).finish())
+}
+
+// Returns the minutes at which the bus arrives at and leaves each call in a block's view.
+pub fn stays_in(block: Reply) -> List<(Int, Int)> {
+  view = json.parse(block.body)
+  var stays = List<(Int, Int)>()
+  for trip in view.at("trips").items() {
+    for call in trip.at("calls").items() {
+      stays.push((minute_of(call.at("arrives")), minute_of(call.at("expected"))))
+    }
+  }
+
+  stays
 }
 
 // Each move is a trip, a stop and a bus.

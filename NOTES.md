@@ -1,11 +1,6 @@
 # Notes
 
 ## Open questions about the spec
-- **How is a bus that's held at a stop reported?** A stop has one time, for both arriving and
-  leaving, so neither way is right. A delay from that stop unmatches the reports from when the bus
-  arrived. A delay from the next stop keeps them, but what's seen later in the hold matches no bus,
-  or is confirmed on the one behind. Name the next stop for now. With two times for a stop, those
-  later reports would be uncertain on both.
 - **Who may post?** Anyone can sign up, and a dispatcher can't ban a rider or remove reports in
   bulk. One address is limited, but about 17,000 open reports on one trip of a very busy route, or
   50,000 on an ordinary one, get its delays refused. Boards slow down too. Verified riders would
@@ -32,7 +27,8 @@
   times. There is no weekly calendar, and a single trip can't be canceled.
 
 ## What must always hold
-1. A report that could describe two buses is uncertain on both, and confirms neither.
+1. A report that could describe two buses is uncertain on both, and confirms neither, even if one
+   of them is held at the stop.
 2. My report is matched with every bus that fits what I said, and no other, even if the delay is
    only reported after I post.
 3. I'm only told that a bus is packed for a few stops after it was seen, and never on its next trip.
@@ -41,6 +37,7 @@
 6. Only dispatchers change timetables, delays, buses and repairs. No other rider can change or
    remove my report, or learn that it's mine.
 7. A report that was accepted isn't lost in a crash, and a retry doesn't post it twice.
+8. Marking a delay as held never loses a report a bus that the same delay, unmarked, would give it.
 
 ## Other rules that a user would notice
 Reports
@@ -72,6 +69,12 @@ Delays
   trip. If a bus makes up time, it's no longer due at the stops behind it.
 - Lateness carries over to the block's next trips, less each layover, until a stop that has its own
   report. It does so even after a swap, so report a delay of 0 if a fresh bus starts on time.
+- A held bus arrives as late as it was at the stop before, or at a trip's first stop as late as the
+  previous trip made it, but never after it leaves. A report fits the call if its window touches any
+  moment from arrival to leaving, ends included.
+- Boards, later stops and the test for a bus in two places go by a held bus's leaving time.
+- A later delay from a held stop, or an earlier stop of its trip, replaces the hold. One from
+  farther along leaves it, though making up time can cut it short. A trip may have several holds.
 
 Swaps and repairs
 - A swap lasts to the end of the block, and overrides one that was planned for later in it.

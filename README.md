@@ -44,7 +44,7 @@ its reply was too large to keep, the repeat gets 409 `already_done`. A refusal h
 | | `POST /logout`, `DELETE /me` | `password`, to delete ten minutes or more after logging in | Ends the session, or the account |
 | Dispatcher | `POST /blocks` | `id`, `bus`, `trips: [{id, route, calls: [{stop, at}]}]` | Publishes a block, which is one vehicle's day |
 | | `GET`, `DELETE /blocks/:id` | | Shows its expected times and buses, or withdraws it |
-| | `POST /delays` | `trip`, `from_stop`, `visit?`, `minutes_late` | Makes a trip late from the first stop that it reaches late |
+| | `POST /delays` | `trip`, `from_stop`, `visit?`, `minutes_late`, `held?` (false) | Makes a trip late from the first stop that it reaches late, or if `held`, from the stop where it waits |
 | | `POST /swaps` | `moves: [{trip, from_stop, visit?, bus}]`, `at?` | Gives the rest of a block to another bus. Two moves exchange a pair |
 | | `GET /buses/:id` | | Shows a physical bus's faults |
 | | `POST /buses/:id/repairs` | `kind`, `at?` | Clears that kind of fault |
@@ -54,6 +54,8 @@ A `kind` is `packed`, `ramp_broken`, `announcements_broken` or `air_conditioning
 counts from 1, and is for a trip that calls at a stop twice. `at` is for something that's entered
 after it happened. A condition has its `kind`, a `status` of `confirmed` or `uncertain`, the number
 of riders that it's `confirmed_by`, a `report_count`, and up to five of its `reports`.
+A call's `expected` time is when the bus leaves. In a block's view it also has `arrives`, which is
+the same unless the bus is held there.
 
 ## What's proved
 
@@ -62,7 +64,8 @@ For every route and job, including any that's added later:
 - For 12 hours after the sighting, a report is matched with every stored call that fits its route,
   stop and time, and with every bus that was down to reach or leave that call from the earliest
   that the rider may have looked until they posted. It's matched with nothing else. After that, its
-  match never changes. Saying a rougher time, or posting later, never loses a report a bus.
+  match never changes. Saying a rougher time, or posting later, never loses a report a bus. A held
+  bus fits from when it arrives until it leaves.
 - Only a dispatcher changes a trip that hasn't expired, or records a repair. A repair is never
   undone, or dated in the future.
 - No rider forges or rewrites another's report. Only its rider or a dispatcher removes one before
@@ -85,6 +88,11 @@ Of the functions that the routes call:
   and buses are as they were. If its schedule is in order, the trip is exactly as late as the
   dispatcher said from that stop on, no trip's times run backward, and no call is over an hour early
   or 12 hours late.
+- A delay ends just the holds from its stop on in its trip, and each bus that's still held arrives
+  when NOTES.md says. Marking a delay as held changes only that call's arrival, and never loses a
+  report a bus that the same delay, unmarked, would give it.
+- An open report is uncertain, and is about both buses, if two buses on different trips were each
+  at its stop at some moment of its window, held or not.
 - Given the reports that apply to a bus, its conditions are the same whoever posted them, except
   that `confirmed_by` counts each rider once. A rider who asks for another's report gets the same
   refusal as for one that doesn't exist.

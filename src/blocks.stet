@@ -22,7 +22,14 @@ data NewCall is Json { stop: Name, at: Moment }
 data NewTrip is Json { id: Name, route: Name, calls: NewCalls }
 data NewBlock is Json { id: Name, bus: Name, trips: NewTrips }
 
-pub data CallView is Json { stop: Text, bus: Text, scheduled: Moment, expected: Moment }
+pub data CallView is Json {
+  stop: Text,
+  bus: Text,
+  scheduled: Moment,
+  arrives: Moment,
+  expected: Moment,
+}
+
 pub data TripView is Json { id: Text, route: Text, calls: List<CallView> }
 pub data BlockView { id: Text, trips: List<TripView> }
 pub BlockView is Json
@@ -35,7 +42,13 @@ fn trip_view(trip: Trip) -> TripView {
   var calls = List<CallView>()
   for index, call in trip.calls {
     Call { stop, scheduled, expected, .. } = call
-    calls.push(CallView { stop, bus: trip.bus_at(index), scheduled, expected })
+    calls.push(CallView {
+      stop,
+      bus: trip.bus_at(index),
+      scheduled,
+      arrives: call.arrives(),
+      expected,
+    })
   }
 
   TripView { id: trip.id, route: trip.route, calls }

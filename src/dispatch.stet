@@ -44,6 +44,7 @@ data NewDelay is Json {
   from_stop: Name,
   visit: Visit? = none,
   minutes_late: MinutesLate,
+  held: Bool = false,
 }
 
 fn report_delay(caller: Staff<Text>, request: Request, new: NewDelay) -> Response {
@@ -51,6 +52,7 @@ fn report_delay(caller: Staff<Text>, request: Request, new: NewDelay) -> Respons
     (id, place) = locate(state, new.trip, new.from_stop, new.visit)
     var block = state.block(id)
     timetable.report_delay(edit block, place, new.minutes_late)
+    if new.held { timetable.mark_held(edit block, place) }
     rematching.save_block(edit state, id, block, tx.now)
     http.json_of(200, blocks.view(state, id))
   })

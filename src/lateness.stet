@@ -20,6 +20,7 @@ spec fn has_same_reports(calls: [Call], others: [Call]) -> Bool {
     call.stop == others[at].stop
       and call.scheduled == others[at].scheduled
       and call.reported == others[at].reported
+      and (call.held_from is none) == (others[at].held_from is none)
   }
 }
 
@@ -76,6 +77,31 @@ spec fn is_worked_out(calls: [Call], bus_is_free: Moment) -> Bool {
   every at, call in calls {
     own = own_time(calls, at, bus_is_free)
     call.expected == if at == calls.size - 1 { own } else { min(own, calls[at + 1].expected) }
+  }
+}
+
+// Whether a held bus arrives as late as it was at the stop before, or as it had to start, but never
+// after it leaves. Any other arrives as it leaves.
+spec fn arrives_as_late_as_before(calls: [Call], bus_is_free: Moment) -> Bool {
+  every at, call in calls {
+    late = if at == 0 {
+      max(bus_is_free - call.scheduled, 0s)
+    } else {
+      calls[at - 1].expected - calls[at - 1].scheduled
+    }
+
+    call.arrives()
+      == if call.held_from is none {
+        call.expected
+      } else {
+        min(call.scheduled + late, call.expected)
+      }
+  }
+}
+
+spec fn has_right_arrivals(block: [Trip]) -> Bool {
+  every index, trip in block {
+    arrives_as_late_as_before(trip.calls, bus_is_free_for(block, index))
   }
 }
 

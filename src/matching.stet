@@ -1,7 +1,7 @@
 // Works out which buses a report could be about. It never picks the likeliest: every bus that fits
 // stays a candidate.
 import ./report { Candidate, Report, Sighting }
-import ./timetable { Trip }
+import ./timetable { MinutesLate, Place, Trip }
 
 pub fn candidates(report: Report, trips: [Trip]) -> List<Candidate> {
   // No bus that fits is left out.
@@ -50,7 +50,7 @@ pub spec fn fits(sighting: Sighting, trip: Trip, index: Int) -> Bool {
   0 <= index < trip.calls.size
     and trip.route == sighting.route
     and trip.calls[index].stop == sighting.stop
-    and trip.calls[index].expected - sighting.seen_at <= 1m * sighting.give_or_take_minutes
+    and trip.calls[index].arrives() - sighting.seen_at <= 1m * sighting.give_or_take_minutes
     and sighting.seen_at - trip.calls[index].expected <= 1m * sighting.give_or_take_minutes
 }
 
@@ -105,4 +105,68 @@ pub proof fn rougher_time_loses_no_bus(
   claim if explains(report, trip, seen) {
     explains(Report { ..report, sighting: rough }, trip, seen)
   }
+}
+
+// Marking a delay as held loses a report no bus that the same delay, unmarked, would give it.
+pub fn holding_loses_no_bus(
+  take block: List<Trip>,
+  place: Place,
+  minutes: MinutesLate,
+  report: Report,
+  seen: Candidate,
+) -> ProofOnly<Bool> {
+  claim result
+
+  timetable.report_delay(edit block, place, minutes)
+  var held = copy block
+  timetable.mark_held(edit held, place)
+  proof_only(
+    every index,
+    trip in block {
+      if explains(report, trip, seen) { explains(report, held[index], seen) }
+    },
+  )
+}
+
+// A report that could describe two buses is uncertain, however long either was held at the stop.
+pub proof fn two_buses_leave_a_doubt(
+  post: Report,
+  one: Trip,
+  one_call: Size,
+  other: Trip,
+  other_call: Size,
+) {
+  require is_there_for(post.sighting, one, one_call), is_there_for(post.sighting, other, other_call)
+  require every seen: Candidate {
+    if explains(post, one, seen) or explains(post, other, seen) { post.candidates.has(seen) }
+  }
+
+  spec first = Candidate {
+    trip: one.id,
+    call: one_call,
+    bus: one.bus_as_of(one_call, post.posted_at),
+  }
+
+  spec second = Candidate {
+    trip: other.id,
+    call: other_call,
+    bus: other.bus_as_of(other_call, post.posted_at),
+  }
+
+  require post.sighting.seen_at <= post.posted_at,
+    first.trip != second.trip,
+    first.bus != second.bus
+
+  claim post.candidates.has(first) and post.candidates.has(second)
+  claim post.match_status() is :uncertain
+}
+
+// Whether the bus is at the rider's stop at some moment when they may have looked.
+pub spec fn is_there_for(sighting: Sighting, trip: Trip, index: Int) -> Bool {
+  trip.route == sighting.route
+    and trip.calls.get(index) is some(call)
+    and call.stop == sighting.stop
+    and any time: Moment {
+      sighting.earliest() <= time <= sighting.latest() and call.arrives() <= time <= call.expected
+    }
 }

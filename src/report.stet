@@ -28,28 +28,33 @@ pub fn Sighting.earliest(self) -> Moment { @seen_at - 1m * @give_or_take_minutes
 pub fn Sighting.latest(self) -> Moment { @seen_at + 1m * @give_or_take_minutes }
 
 pub fn Sighting.could_be_at(self, call: Call) -> Bool {
-  @earliest() <= call.expected <= @latest() and call.stop == @stop
+  @earliest() <= call.expected and call.arrives() <= @latest() and call.stop == @stop
 }
 
 // Reports and trips are indexed by ten-minute slots, so that each can find the other. A range of
 // exact times would do as well, but a proof can't tell which rows it has.
 pub fn slot_of(time: Moment) -> Int { (time - Moment.epoch()) / 10m }
 
-// Returns the slots that the rider's window touches.
-pub fn Sighting.slots(self) -> List<Int> {
+// Returns the slots that a period touches.
+pub fn slots_between(from: Moment, until: Moment) -> List<Int> {
   claim every time: Moment {
-    if @earliest() <= time <= @latest() { result.has(slot_of(time)) }
+    if from <= time <= until { result.has(slot_of(time)) }
   }
 
   var slots = List<Int>()
-  for slot in slot_of(@earliest())..slot_of(@latest()) + 1 {
-    invariant every earlier in slot_of(@earliest())..slot { slots.has(earlier) }
+  for slot in slot_of(from)..slot_of(until) + 1 {
+    invariant every earlier in slot_of(from)..slot { slots.has(earlier) }
 
     slots.push(slot)
   }
 
   slots
 }
+
+pub fn Sighting.slots(self) -> List<Int> { slots_between(@earliest(), @latest()) }
+
+// If the sighting could be at this call, the first moment at which both were at the stop.
+pub spec fn Sighting.meets(self, call: Call) -> Moment { max(@earliest(), call.arrives()) }
 
 // One thing that the rider may have seen: this bus, at the call with this index on this trip.
 pub data Candidate { trip: Text, call: Size, bus: Text }

@@ -4,7 +4,7 @@ import server/store
 import ./access
 import ./matching
 import ./reach
-import ./report { Candidate, Kind, Report, Sighting, slot_of }
+import ./report { Candidate, Kind, Report, Sighting, slot_of, slots_between }
 import ./timetable { Call, Name, Trip }
 
 // A trip's block, and its position in that block.
@@ -16,14 +16,18 @@ pub data TripIndexes {
   departure: store.Index<(Text, Moment)>,  // by stop
   route_departure: store.Index<(Text, Text, Moment)>,  // by stop and route
   route_end: store.Index<(Text, Text, Moment)>,  // likewise, for a trip's last call
-  on_road: store.Index<(Text, Int)>,  // by route, and each slot in which it makes a call
+  on_road: store.Index<(Text, Int)>,  // by route, and each slot in which it's at a stop
   duty: store.Index<(Text, Moment)>,  // by bus, and when it leaves the trip
   expiry: store.Due,  // has only the first trip of each block
 }
 
 pub TripIndexes is store.Indexes<TripKey, Trip> {
   fn add_keys(edit self, key: TripKey, trip: Trip) {
-    claim every call in trip.calls { @on_road.has((trip.route, slot_of(call.expected))) }
+    claim every call in trip.calls {
+      every time: Moment {
+        if call.arrives() <= time <= call.expected { @on_road.has((trip.route, slot_of(time))) }
+      }
+    }
 
     if key.1 == 0 { @expiry.add(trip.kept_until) }
     @id.add_unique(trip.id)
@@ -35,13 +39,25 @@ pub TripIndexes is store.Indexes<TripKey, Trip> {
       @route_departure.add((call.stop, trip.route, call.expected))
     }
 
-    for index, call in trip.calls {
-      slot = slot_of(call.expected)
-      if index == 0 or slot != slot_of(trip.calls[index - 1].expected) {
-        @on_road.add((trip.route, slot))
-      }
+    slots = slots_at_stops(trip)
+    for index, slot in slots {
+      invariant every done in slots[..index] { @on_road.has((trip.route, done)) }
+
+      @on_road.add((trip.route, slot))
     }
   }
+}
+
+fn slots_at_stops(trip: Trip) -> List<Int> {
+  claim every call in trip.calls {
+    every time: Moment {
+      if call.arrives() <= time <= call.expected { result.has(slot_of(time)) }
+    }
+  }
+
+  var slots = trip.calls.flat_map(call => slots_between(call.arrives(), call.expected))
+  slots.dedup()
+  slots
 }
 
 pub data ReportIndexes {
@@ -173,7 +189,7 @@ fn State.trips_near(self, sighting: Sighting) -> List<Trip> {
     invariant every key: TripKey, at: Size {
       if @trips.row(key) is some(trip)
           and matching.fits(sighting, trip, at)
-          and slots[..index].has(slot_of(trip.calls[at].expected)) {
+          and slots[..index].has(slot_of(sighting.meets(trip.calls[at]))) {
         keys.has(key)
       }
     }
@@ -191,11 +207,12 @@ fn State.trips_near(self, sighting: Sighting) -> List<Trip> {
 }
 
 fn State.trips_on_road(self, route: Name, slot: Int) -> List<TripKey> {
-  claim every key: TripKey, at: Size {
+  claim every key: TripKey, at: Size, time: Moment {
     if @trips.row(key) is some(trip)
         and trip.route == route
         and at < trip.calls.size
-        and slot_of(trip.calls[at].expected) == slot {
+        and trip.calls[at].arrives() <= time <= trip.calls[at].expected
+        and slot_of(time) == slot {
       result.has(key)
     }
   }
@@ -225,8 +242,37 @@ pub fn State.reports_near(self, route: Name, call: Call) -> List<Text> {
     }
   }
 
-  var ids =
-    @reports.all_with_key(it => it.sighting, (route, call.stop, slot_of(call.expected))).keys()
+  var ids = List<Text>()
+  slots = slots_between(call.arrives(), call.expected)
+  for index, slot in slots {
+    invariant every id: Text {
+      if @reports.row(id) is some(post)
+          and post.sighting.route == route
+          and post.sighting.could_be_at(call)
+          and slots[..index].has(slot_of(post.sighting.meets(call))) {
+        ids.has(id)
+      }
+    }
+
+    ids += @reports.all_with_key(it => it.sighting, (route, call.stop, slot)).keys()
+  }
+
+  prove every id: Text {
+    if @reports.row(id) is some(post) and post.sighting.could_be_at(call) {
+      slots.has(slot_of(post.sighting.meets(call)))
+    }
+  }
+
+  ids.sort()
+  ids.dedup()
+  prove every id: Text {
+    if @reports.row(id) is some(post)
+        and post.sighting.route == route
+        and post.sighting.could_be_at(call) {
+      ids.has(id)
+    }
+  }
+
   ids.retain(id => @reports.read(id, post => post.sighting.could_be_at(call)) == some(true))
   ids
 }

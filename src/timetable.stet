@@ -19,9 +19,12 @@ pub type MinutesLate = Int where -60 <= it <= 720
 pub data Call {
   stop: Name,
   scheduled: Moment,
-  expected: Moment,
+  expected: Moment,               // when the bus leaves
   reported: MinutesLate? = none,  // a dispatcher's word that the delay is this from here on
+  held_from: Moment? = none,      // if the bus waits here, when it could get here
 }
+
+pub fn Call.arrives(self) -> Moment { min(@held_from else @expected, @expected) }
 
 // Another bus runs the trip from the call with this index on. The change was made at `since`.
 // Each trip that it covers has a copy, and `start` is where in the block the first of those begins.
@@ -72,7 +75,7 @@ pub fn Trip.last_call(self) -> Call { @calls[@calls.size - 1] }
 pub data Place { trip: Size, call: Size }
 
 // Records that a trip is this late from a place on. That replaces what was said about the rest of
-// the trip.
+// the trip, including any holds.
 pub fn report_delay(edit block: List<Trip>, from: Place, minutes: MinutesLate) {
   claim block.size == (old block).size
   claim every index, trip in block { has_same_plan(trip, (old block)[index]) }
@@ -90,6 +93,16 @@ pub fn report_delay(edit block: List<Trip>, from: Place, minutes: MinutesLate) {
         }
     }
   }
+
+  claim every index, trip in block {
+    every at, call in trip.calls {
+      (call.held_from is not none)
+        == ((index != from.trip or at < from.call)
+          and (old block)[index].calls.get(at)?.held_from is not none)
+    }
+  }
+
+  claim has_right_arrivals(block)
 
   // Every expected time follows from what has been said.
   claim every index, trip in block { is_worked_out(trip.calls, bus_is_free_for(block, index)) }
@@ -128,15 +141,51 @@ fn note_delay(edit calls: [Call], from: Size, minutes: MinutesLate) {
       == if at < from {
         (old calls)[at]
       } else {
-        Call { ..(old calls)[at], reported: if at == from { minutes } else { none } }
+        Call {
+          ..(old calls)[at],
+          reported: if at == from { minutes } else { none },
+          held_from: none,
+        }
       }
   }
 
   for index, edit call in calls {
     if index >= from {
       call.reported = if index == from { minutes } else { none }
+      call.held_from = none
     }
   }
+}
+
+// Records that the bus waits at this place, where a delay has just been reported.
+pub fn mark_held(edit block: List<Trip>, place: Place) {
+  claim block.size == (old block).size
+  claim every index, trip in block {
+    has_same_plan(trip, (old block)[index]) and every at, call in trip.calls {
+      was = (old block)[index].calls[at]
+      if index == place.trip and at == place.call {
+        call.held_from is not none and call == Call { ..was, held_from: call.held_from }
+      } else {
+        call == was
+      }
+    }
+  }
+
+  claim if has_right_arrivals(old block) { has_right_arrivals(block) }
+
+  bus_is_free = if place.trip == 0 {
+    block[0].calls[0].scheduled
+  } else {
+    block[place.trip - 1].last_call().expected
+  }
+
+  held_from = earliest_arrival(block[place.trip].calls, place.call, bus_is_free)
+  block[place.trip].calls[place.call].held_from = held_from
+}
+
+fn earliest_arrival(calls: [Call], at: Size, bus_is_free: Moment) -> Moment {
+  if at == 0 { return max(calls[0].scheduled, bus_is_free) }
+  calls[at].scheduled + (calls[at - 1].expected - calls[at - 1].scheduled)
 }
 
 fn work_out_block(edit block: List<Trip>) {
@@ -147,6 +196,7 @@ fn work_out_block(edit block: List<Trip>) {
   }
 
   claim every index, trip in block { is_worked_out(trip.calls, bus_is_free_for(block, index)) }
+  claim has_right_arrivals(block)
 
   var bus_is_free = block[0].calls[0].scheduled
   for index in 0..block.size {
@@ -163,6 +213,7 @@ fn work_out_times(edit calls: [Call], bus_is_free: Moment) {
   require calls.size > 0
   claim has_same_reports(calls, old calls)
   claim is_worked_out(calls, bus_is_free)
+  claim arrives_as_late_as_before(calls, bus_is_free)
 
   var delay = max(bus_is_free - calls[0].scheduled, 0s)
   for index, edit call in calls {
@@ -185,6 +236,13 @@ fn work_out_times(edit calls: [Call], bus_is_free: Moment) {
     }
 
     calls[index - 1].expected = min(calls[index - 1].expected, calls[index].expected)
+  }
+
+  // A hold stays when an earlier trip is delayed, but the bus may then get to it at another time.
+  for index in 0..calls.size {
+    if calls[index].held_from is not none {
+      calls[index].held_from = earliest_arrival(calls, index, bus_is_free)
+    }
   }
 }
 

@@ -61,3 +61,34 @@ test "buses that took over in turn each keep their calls, whichever swap is ente
     expect some(trip.bus_at(call)) == so_far.last()
   }
 }
+
+// Returns the second trip's times, after each of these (trip, call, minutes late, whether held).
+fn stays_after(delays: [(Size, Size, MinutesLate, Bool)]) -> Text {
+  var block = three_trips()
+  for (trip, call, late, is_held) in delays {
+    report_delay(edit block, Place { trip, call }, late)
+    if is_held { mark_held(edit block, Place { trip, call }) }
+  }
+
+  block[1].calls
+    .map(call => "{(call.arrives() - minute(0)) / 1m}-{(call.expected - minute(0)) / 1m}")
+    .join(" ")
+}
+
+test "a bus gets to a hold as late as its last trip made it, whichever is entered first" {
+  expect stays_after([(1, 0, 8, true)]) == "10-18 20-20 22-22 24-24"
+  expect stays_after([(0, 3, 9, false), (1, 0, 8, true)]) == "15-18 20-20 22-22 24-24"
+  expect stays_after([(1, 0, 8, true), (0, 3, 9, false)]) == "15-18 20-20 22-22 24-24"
+  expect stays_after([(1, 1, 8, true), (0, 3, 9, false)]) == "15-15 17-20 22-22 24-24"
+  expect stays_after([(1, 0, 8, true), (0, 3, 30, false)]) == "18-18 20-20 22-22 24-24"
+}
+
+test "a trip may have several holds, and a delay replaces those from its stop on" {
+  expect stays_after([(1, 0, 5, true), (1, 2, 9, true)]) == "10-15 17-17 19-23 25-25"
+  expect stays_after([(1, 0, 5, true), (1, 2, 9, true), (1, 1, 6, false)])
+    == "10-15 18-18 20-20 22-22"
+}
+
+test "a bus that makes up time farther along has left its hold by then" {
+  expect stays_after([(1, 1, 20, true), (1, 3, 1, false)]) == "10-10 12-17 17-17 17-17"
+}

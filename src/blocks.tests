@@ -70,3 +70,37 @@ test "once a match is final, crowding still holds its block, but a fault doesn't
     expect admin.get("/buses/102").text_at("faults.0.status") == "confirmed"
   })
 }
+
+fn listed_ids(page: scenarios.Reply) -> List<Text> {
+  List.filled_by(page.int_at("reports.size"), index => page.text_at("reports.{index}.id"))
+}
+
+test "a dispatcher finds the reports that hold a wrong block, and takes it back" with scenarios {
+  with_server(() => {
+    (admin, ann, bob) = (log_in("admin"), sign_up("ann"), sign_up("bob"))
+    first = Run { id: "first", route: "7", stops: "AB", leaves: 0, gap: 10 }
+    _ = scenes.publish(admin, "a", "101", [first, Run { ..first, id: "second", leaves: 60 }])
+    scenes.wait_until(20)
+    anns = scenes.tell(ann, "packed", "A", 0).text_at("id")
+    bobs = scenes.tell(bob, "ramp_broken", "A", 2).text_at("id")
+    expect scenes.tell(ann, "packed", "A", 20).text_at("status") == "unmatched"
+
+    whole = admin.get("/blocks/a/reports")
+    expect whole.status() == 200 and listed_ids(whole) == [bobs, anns]
+    expect whole.json_at("reports.0") == bob.get("/reports").json_at("reports.0")
+    page = admin.get("/blocks/a/reports?limit=1")
+    expect listed_ids(page) == [bobs]
+    expect listed_ids(admin.get("/blocks/a/reports?limit=1&from={page.text_at("next")}")) == [anns]
+
+    expect [ann, anonymous()].map(who => who.get("/blocks/a/reports").status()) == [403, 401]
+    expect [ann, admin].map(who => who.get("/blocks/ghost/reports").status()) == [403, 404]
+
+    for id in [bobs, anns] {
+      expect is_refused(admin.delete("/blocks/a"), 409, "has_reports")
+      expect admin.delete("/reports/{id}").status() == 204
+    }
+
+    expect admin.get("/blocks/a/reports").body == `{"reports":[]}`
+    expect admin.delete("/blocks/a").status() == 204
+  })
+}

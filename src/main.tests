@@ -105,7 +105,7 @@ fn Trial.publish(edit self, block: Str) {
 }
 
 fn Trial.withdraw_block(edit self, block: Str) {
-  is_held = @model.has_reports(block)
+  is_held = not @model.reports_on(block).is_empty()
   expect @admin.delete("/blocks/{block}").status() == if is_held { 409 } else { 204 }
   if not is_held { @model.withdraw_block(block) }
 }
@@ -223,6 +223,18 @@ fn served_verdicts(rider: TestClient) -> List<Text> {
   lines.reversed()
 }
 
+// Returns the ids on all the pages of a block's reports, or none if there is no such block.
+fn served_reports_on(admin: TestClient, block: Str) -> List<Text>? {
+  var ids = List<Text>(), from = ""
+  loop {
+    reply = admin.get("/blocks/{block}/reports?limit=2&from={from}")
+    if reply.status() == 404 { return none }
+    page = json.parse(reply.body)
+    for post in page.at("reports").items() { ids.push(post.at("id").text()) }
+    from = page.at("next").opt_text() else return ids
+  }
+}
+
 // Takes one action a minute, and compares the server with the model after each.
 fn run_trial(actions: [Action]) {
   with_server(() => {
@@ -245,6 +257,15 @@ fn run_trial(actions: [Action]) {
       for rider in trial.riders {
         own = trial.model.posts.filter(post => post.rider == rider.name)
         expect served_verdicts(rider) == own.map(post => trial.model.verdict(post))
+      }
+
+      for block in block_ids {
+        expect served_reports_on(trial.admin, block)
+          == if trial.model.published.has(block) {
+            some(trial.model.reports_on(block))
+          } else {
+            none
+          }
       }
     }
   })

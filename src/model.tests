@@ -122,11 +122,14 @@ pub fn Model.settle(edit self, now: Int) {
   }
 }
 
-pub fn Model.has_reports(self, block: Str) -> Bool {
-  @posts.any(post => {
+// Returns the ids of the posts that keep a block from being withdrawn, newest first.
+pub fn Model.reports_on(self, block: Str) -> List<Text> {
+  found = @posts.filter(post => {
     (post.kind == "packed" or post.final is none)
       and @explanations(post).any(it => runs[it.0].block == block)
   })
+
+  found.map(post => post.id).reversed()
 }
 
 pub fn Model.withdraw_block(edit self, block: Str) {

@@ -11,9 +11,6 @@
 - **Does a swap cover stops that the bus passed long before?** If a swap at 09:35 names the stop of
   09:00, a fault from 09:00 that's posted after 09:35 is uncertain on both buses, in case the swap
   was entered late with no `at`. Trusting the swap's time would confirm it on the old bus.
-- **How is a wrong block taken back once riders report on it?** Those reports have to be removed
-  first, and a dispatcher can't list them. One that no board quotes holds the block for up to a day.
-  A forced withdrawal could match them again, but might confirm them on another bus.
 - **What confirms a report?** Here one report that fits only one bus is confirmed, and a board says
   how many different riders confirm it. If it should take two riders, clients can use that count.
 - **How rough is "roughly when", and how many are "some stops"?** Five minutes either way, unless
@@ -38,6 +35,8 @@
    remove my report, or learn that it's mine.
 7. A report that was accepted isn't lost in a crash, and a retry doesn't post it twice.
 8. Marking a delay as held never loses a report a bus that the same delay, unmarked, would give it.
+9. Once I've removed all the reports that a block lists, it can be withdrawn, if nothing else has
+   changed.
 
 ## Other rules that a user would notice
 Reports
@@ -97,5 +96,6 @@ Blocks
   with no slash, backslash or ASCII control character, and isn't "." or "..". Stored blocks and
   trips can't share ids, so put the date in.
 - A block can't be withdrawn while a crowding report, or a fault whose match isn't final, is on it.
+  It lists exactly those reports to dispatchers, each once, with the last one posted first.
 - A block is removed 72 hours after its scheduled end, and a report 24 hours after it's posted. A
   fault's report stays until it's cleared on every bus that it may be about, and up to a day more.

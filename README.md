@@ -44,6 +44,7 @@ its reply was too large to keep, the repeat gets 409 `already_done`. A refusal h
 | | `POST /logout`, `DELETE /me` | `password`, to delete ten minutes or more after logging in | Ends the session, or the account |
 | Dispatcher | `POST /blocks` | `id`, `bus`, `trips: [{id, route, calls: [{stop, at}]}]` | Publishes a block, which is one vehicle's day |
 | | `GET`, `DELETE /blocks/:id` | | Shows its expected times and buses, or withdraws it |
+| | `GET /blocks/:id/reports` | `from?`, `limit?` | Lists the reports that stop its withdrawal, as `GET /reports` does, naming no rider |
 | | `POST /delays` | `trip`, `from_stop`, `visit?`, `minutes_late`, `held?` (false) | Makes a trip late from the first stop that it reaches late, or if `held`, from the stop where it waits |
 | | `POST /swaps` | `moves: [{trip, from_stop, visit?, bus}]`, `at?` | Gives the rest of a block to another bus. Two moves exchange a pair |
 | | `GET /buses/:id` | | Shows a physical bus's faults |
@@ -93,6 +94,8 @@ Of the functions that the routes call:
   report a bus that the same delay, unmarked, would give it.
 - An open report is uncertain, and is about both buses, if two buses on different trips were each
   at its stop at some moment of its window, held or not.
+- A block's withdrawal is refused just if a report is found for its list. Once those reports are
+  removed it can be withdrawn, then or later, if nothing else has changed.
 - Given the reports that apply to a bus, its conditions are the same whoever posted them, except
   that `confirmed_by` counts each rider once. A rider who asks for another's report gets the same
   refusal as for one that doesn't exist.
@@ -118,6 +121,7 @@ These are only tested:
 - which departures a board lists, and each condition's `report_count` and choice of quotes
 - on a trip with a newer swap from farther along, the calls that a late swap takes over, and which
   bus was where after its date
+- the order and the pages of a block's list of reports
 - a dispatcher's view of a block or a bus, and the time that's saved for a repair
 - that a bus isn't put in two places, and that crowding holds its block after its match is final
 - who can read what, and that no other reply tells whose a report is. Those tests run a scene twice,

@@ -104,3 +104,35 @@ test "a dispatcher finds the reports that hold a wrong block, and takes it back"
     expect admin.delete("/blocks/a").status() == 204
   })
 }
+
+test "a block's cursor outlasts its report, and any other cursor gets the first page"
+    with scenarios {
+  scenes.with_two_buses(admin => {
+    // Each of these fits both blocks.
+    ann = sign_up("ann")
+    ids = List
+      .filled_by(3, _ => scenes.tell_roughly(ann, "packed", "A", 0, 30).text_at("id"))
+      .reversed()
+    next = admin.get("/blocks/a/reports?limit=2").text_at("next")
+    for other in [next, ann.get("/reports?limit=2").text_at("next"), "junk"] {
+      expect listed_ids(admin.get("/blocks/b/reports?from={other}")) == ids
+    }
+
+    for id in ids[..2] { _ = admin.delete("/reports/{id}") }
+    expect listed_ids(admin.get("/blocks/a/reports?from={next}")) == [ids[2]]
+  })
+}
+
+test "a block's list names no rider" with scenarios {
+  scenes.with_two_buses(admin => {
+    joined = anonymous().post("/join", `{"name":"annabel","password":"a long password"}`)
+    rider = scenarios.as_user("annabel").with_login(joined)
+    for _ in 0..2 { _ = scenes.tell(rider, "packed", "A", 0) }
+
+    dee = sign_up("dee")
+    _ = admin.put("/dispatchers/dee", "")
+    page = dee.get("/blocks/a/reports?limit=1")
+    expect page.int_at("reports.size") == 1
+    expect not page.contains("annabel") and not page.contains(joined.text_at("id"))
+  })
+}

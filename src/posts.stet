@@ -1,11 +1,14 @@
 // The routes by which riders post reports, see what became of them, and withdraw them.
+// Dispatchers find and remove reports here too.
 import error
 import json { Json }
-import server/http { Created, Request, Response, SignedIn }
+import server/http { Created, Request, Response, SignedIn, Staff }
 import server/rate
+import server/store
 import server/verbs { Verbs }
 import ./access
 import ./recent
+import ./rematching
 import ./report { Kind, Match, Note, Report, Sighting, Slack }
 import ./retention
 import ./state { database, State }
@@ -22,6 +25,7 @@ pub fn add_routes(edit router: http.Router<Text>) {
   router.read("GET /reports", list)
   router.read("GET /reports/:id", show)
   router.write("DELETE /reports/:id", withdraw)
+  router.read("GET /blocks/:id/reports", list_for_block)
 }
 
 data CandidateView is Json { trip: Text, bus: Text }
@@ -128,6 +132,30 @@ fn list(caller: SignedIn<Text>, request: Request, wanted: Wanted) -> ReportsView
   database.read(request, state => {
     own = state.reports.all_by(it => it.rider).under(caller.id).reversed()
     page = own.page(wanted.from, wanted.limit, (id, post) => view(id, post))
+    ReportsView { reports: page.items, next: page.next }
+  })
+}
+
+// Lists the reports that keep a block from being withdrawn, newest first.
+fn list_for_block(_: Staff<Text>, request: Request, id: Name, wanted: Wanted) -> ReportsView {
+  now = Clock.now()
+  database.read(request, state => {
+    if not state.trips.has((id, 0)) { fail error.not_found() }
+
+    // No index has just these reports, so a scratch table orders them and makes the cursors.
+    var found: store.Table<(Text, Moment, Text), Text> = store.Table()
+    for report_id in rematching.reports_on_block(state, id, now) {
+      posted_at =
+        state.reports.read(report_id, post => post.posted_at) else panic("it was just found")
+
+      // allow(lost-edit): this table is only for paging
+      found.insert((id, posted_at, report_id), report_id)
+    }
+
+    page = found.all().under(id).reversed().page(wanted.from, wanted.limit, (_, report_id) => {
+      state.reports.read(report_id, post => view(report_id, post))
+    })
+
     ReportsView { reports: page.items, next: page.next }
   })
 }

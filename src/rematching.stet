@@ -124,31 +124,91 @@ pub spec fn is_rematched(
 // Removes a block, unless a report depends on it. Returns whether it did.
 pub fn withdraw_block(edit state: State, id: Str, now: Moment) -> Bool {
   claim if (old state).is_all_matched(now) { state.is_all_matched(now) }
+  claim result == not any report_id: Text { holds_block(old state, report_id, id, now) }
 
-  trips = state.trips.all().under(id).values()
-  if trips.any(trip => has_reports(state, trip, now)) { return false }
+  for trip in trips_of(state, id) {
+    if reports_on_trip(state, trip, now).first() is some(found) {
+      prove holds_block(state, found, id, now)
+      return false
+    }
+  }
+
+  prove every report_id: Text { not holds_block(state, report_id, id, now) }
+  prove every report_id: Text, key: TripKey, seen: Candidate {
+    if state.reports.row(report_id) is some(post)
+        and not post.is_settled(now)
+        and post.candidates.has(seen)
+        and key.0 == id
+        and state.trips.row(key) is some(trip) {
+      not matching.explains(post, trip, seen)
+    }
+  }
+
   _ = state.trips.remove_range(:under(id))
   true
 }
 
-// Returns whether a report depends on this trip. A fault whose match is final needs only its bus.
-fn has_reports(state: State, trip: Trip, now: Moment) -> Bool {
-  claim every id: Text, seen: Candidate {
-    if state.reports.row(id) is some(post)
-        and not post.is_settled(now)
-        and post.candidates.has(seen)
-        and matching.explains(post, trip, seen) {
-      result
-    }
+// Returns the ids of the reports that keep a block from being withdrawn.
+pub fn reports_on_block(state: State, id: Str, now: Moment) -> Set<Text> {
+  claim every report_id: Text {
+    result.has(report_id) == holds_block(state, report_id, id, now)
   }
 
-  if state.reports.count_by(it => it.crowded_trip, trip.id) > 0 { return true }
+  Set.of(trips_of(state, id).flat_map(trip => reports_on_trip(state, trip, now)))
+}
+
+fn trips_of(state: State, block_id: Str) -> List<Trip> {
+  claim every trip: Trip {
+    result.has(trip)
+      == any key: TripKey { key.0 == block_id and state.trips.row(key) == some(trip) }
+  }
+
+  state.trips.all().under(block_id).values()
+}
+
+pub spec fn holds_block(state: State, report_id: Text, block_id: Str, now: Moment) -> Bool {
+  state.reports.row(report_id) is some(post) and any key: TripKey {
+    key.0 == block_id and state.trips.row(key) is some(trip) and depends_on(post, trip, now)
+  }
+}
+
+// A fault whose match is final needs only its bus.
+spec fn depends_on(post: Report, trip: Trip, now: Moment) -> Bool {
+  (any seen in post.candidates { seen.trip == trip.id })
+    and (post.kind is :packed
+      or (now < post.sighting.seen_at + 12h
+        and any index: Size { matching.fits(post.sighting, trip, index) }))
+}
+
+// An id may come twice.
+fn reports_on_trip(state: State, trip: Trip, now: Moment) -> List<Text> {
+  claim every id: Text {
+    result.has(id) == (state.reports.row(id) is some(post) and depends_on(post, trip, now))
+  }
+
   var near = Set<Text>()
   add_reports_near(edit near, state, trip)
-  near.any(id => {
+  open = near.keys().filter(id => {
     post = state.reports.get(id) else panic("an index only has stored rows")
     not post.is_settled(now) and post.candidates.any(seen => seen.trip == trip.id)
   })
+
+  open + state.reports.all_with_key(it => it.crowded_trip, trip.id).keys()
+}
+
+// Once the reports that a block lists are removed, it can be withdrawn, then or at any later time.
+pub fn removing_its_reports_frees_a_block(
+  edit state: State,
+  id: Str,
+  listed_at: Moment,
+  now: Moment,
+) -> ProofOnly<Bool> {
+  require listed_at <= now
+  claim result
+
+  for report_id in reports_on_block(state, id, listed_at).keys() { state.reports.remove(report_id) }
+  is_withdrawn = withdraw_block(edit state, id, now)
+  proof_only(is_withdrawn)
 }
 
 fn add_reports_near(edit ids: Set<Text>, state: State, trip: Trip) {
@@ -159,6 +219,13 @@ fn add_reports_near(edit ids: Set<Text>, state: State, trip: Trip) {
   claim every id: Text, index: Size {
     if state.reports.row(id) is some(post) and matching.fits(post.sighting, trip, index) {
       ids.has(id)
+    }
+  }
+
+  claim every id: Text {
+    if ids.has(id) and not (old ids).has(id) {
+      state.reports.row(id) is some(post)
+        and any index: Size { matching.fits(post.sighting, trip, index) }
     }
   }
 

@@ -80,6 +80,12 @@ pub ReportIndexes is store.Indexes<Text, Report> {
       if post.kind is :packed { @crowded_trip.has(seen.trip) } else { @faulty_bus.has(seen.bus) }
     }
 
+    claim every trip: Text {
+      if @crowded_trip.has(trip) and not (old @crowded_trip).has(trip) {
+        post.kind is :packed and any seen in post.candidates { seen.trip == trip }
+      }
+    }
+
     @review.add(post.kept_until)
     @rider.add((post.rider, post.posted_at))
     for slot in post.sighting.slots() {
@@ -235,11 +241,10 @@ fn State.trip_if_near(self, key: TripKey, sighting: Sighting) -> Trip? {
 // Returns the ids of the reports that could be about this call.
 pub fn State.reports_near(self, route: Name, call: Call) -> List<Text> {
   claim every id: Text {
-    if @reports.row(id) is some(post)
+    result.has(id)
+      == (@reports.row(id) is some(post)
         and post.sighting.route == route
-        and post.sighting.could_be_at(call) {
-      result.has(id)
-    }
+        and post.sighting.could_be_at(call))
   }
 
   var ids = List<Text>()
@@ -273,7 +278,12 @@ pub fn State.reports_near(self, route: Name, call: Call) -> List<Text> {
     }
   }
 
-  ids.retain(id => @reports.read(id, post => post.sighting.could_be_at(call)) == some(true))
+  ids.retain(
+    id => @reports.read(
+      id,
+      post => post.sighting.route == route and post.sighting.could_be_at(call),
+    ) == some(true)
+  )
   ids
 }
 

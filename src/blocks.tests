@@ -136,3 +136,18 @@ test "a block's list names no rider" with scenarios {
     expect not page.contains("annabel") and not page.contains(joined.text_at("id"))
   })
 }
+
+test "an id that only looks different from `..` is refused in the same way" with scenarios {
+  with_server(() => {
+    (admin, id) = (log_in("admin"), each("..;", ".;", "..;x"))
+    as_block = scenes.publish(admin, id, "101", [outbound])
+    expect as_block.status() == 400
+    expect as_block.body == scenes.publish(admin, "..", "101", [outbound]).body
+    as_bus = scenes.publish(admin, "b", id, [outbound])
+    expect as_bus.status() == 400
+    expect as_bus.body == scenes.publish(admin, "b", "..", [outbound]).body
+
+    expect scenes.publish(admin, "a;b", "101", [outbound]).status() == 201
+    expect admin.get("/blocks/a;b").text_at("id") == "a;b"
+  })
+}

@@ -151,3 +151,30 @@ test "an id that only looks different from `..` is refused in the same way" with
     expect admin.get("/blocks/a;b").text_at("id") == "a;b"
   })
 }
+
+// What a URL's reader may treat specially. The last is what it puts for bytes that it can't decode.
+const id_pieces: List<Text> = ["", ".", "..", ";", "x", " ", "%2e", "?", "#", "/", "\u{fffd}"]
+
+test "an id is accepted just if a URL can reach it, wherever it's first given" with scenarios {
+  set_time_limit(5m)
+  first = id_pieces[each(1..id_pieces.size)]
+  scenes.with_two_buses(admin => {
+    for id in id_pieces.flat_map(second => id_pieces.map(third => "{first}{second}{third}")) {
+      segment = id.percent_encode()
+      if anonymous().get("/stops/{segment}/buses").status() == 200 {
+        expect scenes.publish(admin, id, id, [Run { ..outbound, id, route: id }]).status() == 201
+        expect admin.get("/blocks/{segment}").text_at("id") == id
+        expect admin.get("/blocks/{segment}/reports").status() == 200
+        expect scenes.repair(admin, segment, "ramp_broken").text_at("id") == id
+        expect admin.delete("/blocks/{segment}").status() == 204
+      } else {
+        for field in ["block", "bus 1", outbound.id[..], outbound.route[..], "B"] {
+          body = block_json("block", "bus 1", [outbound]).replace(json.quote(field), json.quote(id))
+          expect is_refused(admin.post("/blocks", body), 400, "bad_request")
+        }
+
+        expect is_refused(scenes.swap_buses(admin, [("first", "B", id)]), 400, "bad_request")
+      }
+    }
+  })
+}

@@ -95,6 +95,8 @@ Blocks
 - A block has up to 100 trips, each of 2 to 200 calls, in order of time. An id has 1 to 64 bytes,
   with no slash, backslash or ASCII control character, and isn't "." or "..". Stored blocks and
   trips can't share ids, so put the date in.
+- Each id in a new block, and a swap's bus, has to be reachable by URL. So no part of it that
+  semicolons set off is "." or "..", and it isn't U+FFFD alone. Such ids in older data stay.
 - A block can't be withdrawn while a crowding report, or a fault whose match isn't final, is on it.
   It lists exactly those reports to dispatchers, each once, with the last one posted first.
 - A block is removed 72 hours after its scheduled end, and a report 24 hours after it's posted. A

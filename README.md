@@ -33,6 +33,7 @@ The board shows bus 101 on route 9, with `"kind":"ramp_broken","status":"confirm
 Bodies are JSON, times are RFC 3339, and a field marked ? may be left out. Send the token from /join
 or /login as a bearer token. A write that repeats an `Idempotency-Key` header is only made once. If
 its reply was too large to keep, the repeat gets 409 `already_done`. A refusal has an `error` code and a `message`.
+Percent-encode an id in a path, including any `;`.
 
 | Who | Route | Takes | Does |
 |-|-|-|-|

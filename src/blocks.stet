@@ -7,7 +7,7 @@ import ./fleet
 import ./rematching
 import ./retention
 import ./state { database, State }
-import ./timetable { Call, Name, Trip }
+import ./timetable { Call, Name, NewName, Trip }
 
 pub fn add_routes(edit router: http.Router<Text>) {
   router.with(http.Options { max_body: 4 << 20 }, group => group.write("POST /blocks", publish))
@@ -18,9 +18,9 @@ pub fn add_routes(edit router: http.Router<Text>) {
 type NewCalls = List<NewCall> where 2 <= it.size <= 200
 type NewTrips = List<NewTrip> where 1 <= it.size <= 100
 
-data NewCall is Json { stop: Name, at: Moment }
-data NewTrip is Json { id: Name, route: Name, calls: NewCalls }
-data NewBlock is Json { id: Name, bus: Name, trips: NewTrips }
+data NewCall is Json { stop: NewName, at: Moment }
+data NewTrip is Json { id: NewName, route: NewName, calls: NewCalls }
+data NewBlock is Json { id: NewName, bus: NewName, trips: NewTrips }
 
 pub data CallView is Json {
   stop: Text,

@@ -9,7 +9,7 @@ import ./recent
 import ./rematching
 import ./state { database, State }
 import ./swaps
-import ./timetable { MinutesLate, Name, Place }
+import ./timetable { MinutesLate, Name, NewName, Place }
 
 pub fn add_routes(edit router: http.Router<Text>) {
   router.write("POST /delays", report_delay)
@@ -58,7 +58,7 @@ fn report_delay(caller: Staff<Text>, request: Request, new: NewDelay) -> Respons
   })
 }
 
-data Move is Json { trip: Name, from_stop: Name, visit: Visit? = none, bus: Name }
+data Move is Json { trip: Name, from_stop: Name, visit: Visit? = none, bus: NewName }
 type Moves = List<Move> where 1 <= it.size <= 4
 
 // One move brings in a spare bus, and two exchange a pair. `at` is for a swap that's entered late.

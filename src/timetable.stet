@@ -12,6 +12,16 @@ fn is_name(text: Str) -> Bool {
     and text.bytes.all(byte => byte >= ' ' and byte != 127 and byte != '/' and byte != '\\')
 }
 
+// An id that's about to be stored. Older data may have Names that no URL reaches.
+pub type NewName = Name
+  where is_reachable(it), "must have 1 to 64 bytes, and no slash or control character"
+
+// The router takes a semicolon to end a dot segment, even if it's escaped. It takes U+FFFD alone
+// for a segment that it couldn't decode.
+fn is_reachable(name: Str) -> Bool {
+  name != "\u{fffd}" and name.split(';').all(piece => piece != "." and piece != "..")
+}
+
 // A bus that runs early has a negative delay.
 pub type MinutesLate = Int where -60 <= it <= 720
 

@@ -178,3 +178,17 @@ test "an id is accepted just if a URL can reach it, wherever it's first given" w
     }
   })
 }
+
+// Publishes a block whose one trip calls at A and B at these times.
+fn publish_between(admin: scenarios.TestClient, from: Str, until: Str) -> scenarios.Reply {
+  body = block_json("b", "101", [Run { ..outbound, stops: "AB" }])
+  admin.post("/blocks", body.replace("{scenes.at(10)}", from).replace("{scenes.at(12)}", until))
+}
+
+test "a block has to end before the year 9999" with scenarios {
+  with_server(() => {
+    (admin, from) = (log_in("admin"), "9998-12-31T23:00:00Z")
+    expect is_refused(publish_between(admin, from, "9999-01-01T00:00:00Z"), 422, "out_of_range")
+    expect publish_between(admin, from, "9998-12-31T23:59:00Z").status() == 201
+  })
+}

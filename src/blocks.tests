@@ -1,3 +1,4 @@
+import time
 import server/scenarios { anonymous, kill, start }
 import ./scenes { Run, block_json, is_refused, log_in, sign_up, with_server }
 
@@ -190,5 +191,40 @@ test "a block has to end before the year 9999" with scenarios {
     (admin, from) = (log_in("admin"), "9998-12-31T23:00:00Z")
     expect is_refused(publish_between(admin, from, "9999-01-01T00:00:00Z"), 422, "out_of_range")
     expect publish_between(admin, from, "9998-12-31T23:59:00Z").status() == 201
+  })
+}
+
+test "a block with a time outside the years 0001 to 9998 in UTC is refused, however it's written"
+    with scenarios {
+  with_server(() => {
+    (admin, today) = (log_in("admin"), "{scenes.at(0)}")
+    for outside in [
+      "-000001-06-01T00:00:00Z",
+      "0000-12-31T23:59:59.999999Z",
+      "0001-01-01T00:59:59+01:00",
+      "9998-12-31T23:00:00-01:00",
+      "+010000-01-01T00:00:00Z",
+    ] {
+      expect is_refused(publish_between(admin, outside, today), 422, "out_of_range")
+      expect is_refused(publish_between(admin, today, outside), 422, "out_of_range")
+    }
+  })
+}
+
+test "the widest block's times are all RFC 3339, however it's delayed" with scenarios {
+  (from, until) = each(
+    ("0001-01-01T00:00:00Z", "9998-12-31T23:59:59.999999Z"),
+    ("0000-12-31T23:00:00-01:00", "9999-01-01T00:59:59+01:00"),
+  )
+
+  with_server(() => {
+    admin = log_in("admin")
+    expect publish_between(admin, from, until).status() == 201
+    view = scenes.hold(admin, outbound.id, each("A", "B"), each(-60, 720))
+    for call in 0..2 {
+      for field in ["scheduled", "arrives", "expected"] {
+        expect time.parse(view.text_at("trips.0.calls.{call}.{field}")) is not none
+      }
+    }
   })
 }

@@ -95,6 +95,8 @@ Blocks
 - A block has up to 100 trips, each of 2 to 200 calls, in order of time. An id has 1 to 64 bytes,
   with no slash, backslash or ASCII control character, and isn't "." or "..". Stored blocks and
   trips can't share ids, so put the date in.
+- A block with a time outside the years 0001 to 9998 in UTC gets 422 `out_of_range`, even if it's also
+  out of order. One that's already stored stays.
 - Each id in a new block, and a swap's bus, has to be reachable by URL. So no part of it that
   semicolons set off is "." or "..", and it isn't U+FFFD alone. Such ids in older data stay.
 - A block can't be withdrawn while a crowding report, or a fault whose match isn't final, is on it.

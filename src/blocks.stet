@@ -61,6 +61,12 @@ fn show(_: Staff<Text>, request: Request, id: Name) -> BlockView {
   })
 }
 
+// RFC 3339 has a year to spare at each end, so no delay takes a call beyond what it can write.
+const year_1 = Moment.from_seconds(-62_135_596_800)
+const year_9999 = Moment.from_seconds(253_370_764_800)
+
+fn is_in_range(time: Moment) -> Bool { year_1 <= time < year_9999 }
+
 fn publish(caller: Staff<Text>, request: Request, new: NewBlock) -> Response {
   final_calls = new.trips[new.trips.size - 1].calls
   kept_until = final_calls[final_calls.size - 1].at + retention.block_life
@@ -68,6 +74,10 @@ fn publish(caller: Staff<Text>, request: Request, new: NewBlock) -> Response {
     calls = trip.calls.map(call => Call { stop: call.stop, scheduled: call.at, expected: call.at })
     Trip { id: trip.id, route: trip.route, planned_bus: new.bus, calls, kept_until }
   })
+
+  if block.any(trip => trip.calls.any(call => not is_in_range(call.scheduled))) {
+    fail error.new(422, "the times must be in the years 0001 to 9998", code: "out_of_range")
+  }
 
   error.check(timetable.is_in_order(block), "the times must be in order", code: "out_of_order")
   ids = Set.of(block.map(trip => trip.id))

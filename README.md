@@ -82,10 +82,10 @@ Of the functions that the routes call:
   confirmed condition.
 - Crowding applies to exactly the next five stops of a trip on which it may have been seen.
 - A fault applies to exactly the buses that it may be about, on any trip, until each is repaired.
-- Each move of a swap gives the rest of its block to the new bus, on each trip that has no newer
-  swap from farther along. A call whose bus came from such a swap keeps it, unless an older version
-  saved that swap. A swap changes the buses of no stored report, unless it's dated before that
-  report was posted.
+- Each move of a swap gives the new bus every call in the rest of its block, except those that a
+  newer swap from farther along covers, or a swap that overrides that one. A call whose bus came
+  from such a newer swap keeps it, unless an older version saved that swap. A swap changes the buses
+  of no stored report, unless it's dated before that report was posted.
 - After a delay, a block's expected times are those that NOTES.md describes, and its stops, schedule
   and buses are as they were. If its schedule is in order, the trip is exactly as late as the
   dispatcher said from that stop on, no trip's times run backward, and no call is over an hour early
@@ -120,8 +120,8 @@ note that's erased belongs to the rider who's leaving.
 These are only tested:
 
 - which departures a board lists, and each condition's `report_count` and choice of quotes
-- on a trip with a newer swap from farther along, the calls that a late swap takes over, and which
-  bus was where after its date
+- at the calls that are excepted above for a late swap, which bus was there after its date, and the
+  bus of one whose own swap is older
 - the order and the pages of a block's list of reports
 - a dispatcher's view of a block or a bus, and the time that's saved for a repair
 - that a bus isn't put in two places, and that crowding holds its block after its match is final

@@ -168,3 +168,18 @@ test "correcting a swap's time leaves a bus that took over after the true time" 
     expect board("X") == "third"
   })
 }
+
+test "a late swap overrides an older one from farther along, as far as a newer one" with scenarios {
+  scenes.with_server(() => {
+    admin = scenes.log_in("admin")
+    run = scenes.Run { id: "first", route: "7", stops: "ABCDEF", leaves: 0, gap: 5 }
+    _ = scenes.publish(admin, "a", "101", [run])
+    wait_until(20)
+    for (stop, bus, minute) in [("C", "103", 0), ("E", "104", 9), ("B", "102", 3)] {
+      expect swap_buses(admin, [("first", stop, bus)], minute).status() == 200
+    }
+
+    block = json.decode<blocks.BlockView>(admin.get("/blocks/a").body)
+    expect block.trips[0].calls.map(call => call.bus).join(" ") == "101 102 102 102 104 104"
+  })
+}

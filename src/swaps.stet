@@ -16,12 +16,18 @@ pub fn save_move(edit state: State, id: Str, from: Place, bus: Name, since: Mome
 
   claim if succeeds { only_rematches(old state, state, now) }
 
-  // The new bus is saved as running the rest of the block, unless it has since been relieved.
+  // The new bus is saved as running the rest of the block, as far as where it was relieved.
   claim if succeeds {
     every position in 0..(old state).block(id).size {
       every call: Size {
         if (position, call) >= (from.trip, from.call)
-            and not timetable.is_relieved((old state).block(id)[position], position, from, since) {
+            and not timetable.is_relieved(
+              (old state).block(id)[position],
+              position,
+              call,
+              from,
+              since,
+            ) {
           state.trips.row((id, position)) is some(trip) and trip.bus_at(call) == bus
         }
       }

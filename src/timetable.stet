@@ -304,12 +304,12 @@ pub fn swap_bus(edit block: List<Trip>, from: Place, bus: Name, since: Moment) {
   claim block.size == (old block).size
   claim every index, trip in block { trip == Trip { ..(old block)[index], swaps: trip.swaps } }
 
-  // The new bus runs nothing before that place, and the rest of the block unless it was relieved.
+  // The new bus runs nothing before that place, and the rest of the block until it was relieved.
   claim every index in 0..block.size {
     every call: Size {
       if (index, call) < (from.trip, from.call) {
         block[index].bus_at(call) == (old block)[index].bus_at(call)
-      } else if not is_relieved((old block)[index], index, from, since) {
+      } else if not is_relieved((old block)[index], index, call, from, since) {
         block[index].bus_at(call) == bus
       }
     }
@@ -320,7 +320,7 @@ pub fn swap_bus(edit block: List<Trip>, from: Place, bus: Name, since: Moment) {
     every call: Size, time: Moment {
       if time <= since or (index, call) < (from.trip, from.call) {
         block[index].bus_as_of(call, time) == (old block)[index].bus_as_of(call, time)
-      } else if not is_relieved((old block)[index], index, from, since) {
+      } else if not is_relieved((old block)[index], index, call, from, since) {
         block[index].bus_as_of(call, time) == bus
       }
     }
@@ -345,12 +345,14 @@ pub fn swap_bus(edit block: List<Trip>, from: Place, bus: Name, since: Moment) {
   }
 }
 
-// Whether the trip at this index has a swap that's newer, and starts farther along than `from`.
-pub spec fn is_relieved(trip: Trip, index: Int, from: Place, since: Moment) -> Bool {
-  any other in trip.swaps {
+// Whether a swap that's newer, and starts farther along than `from`, covers this call of the trip
+// at this index, or is overridden by one that does.
+pub spec fn is_relieved(trip: Trip, index: Int, call: Int, from: Place, since: Moment) -> Bool {
+  any position, other in trip.swaps {
     other.since > since
       and (other.from_call > (if index == from.trip { from.call } else { 0 })
         or (other.start is some(start) and (start.trip, start.call) > (from.trip, from.call)))
+      and any later in position..trip.swaps.size { trip.swaps[later].from_call <= call }
   }
 }
 
@@ -370,6 +372,20 @@ fn Trip.add_swap(edit self, take change: Swap) {
     other => other.since > change.since and other.starts_beyond(change)
   ) {
     @swaps == old @swaps + [change]
+  }
+
+  claim every call: Size {
+    is_kept = any position, other in old @swaps {
+      other.since > change.since
+        and other.starts_beyond(change)
+        and any later in position..(old @swaps).size { (old @swaps)[later].from_call <= call }
+    }
+
+    if call >= change.from_call and not is_kept {
+      @bus_at(call) == change.bus and every time: Moment {
+        if time > change.since { @bus_as_of(call, time) == change.bus }
+      }
+    }
   }
 
   claim every call: Size {

@@ -62,6 +62,23 @@ test "buses that took over in turn each keep their calls, whichever swap is ente
   }
 }
 
+// One of the block's 12 calls, counting from 0, and one of a few minutes, so that some of them tie.
+type Position = Int where 0 <= it <= 11
+type Date = Int where 0 <= it <= 5
+
+test "a swap takes each call before the start of a newer one, whatever was planned there" (
+  swaps: [(Position, Date); 6],
+) {
+  var block = three_trips()
+  for index, (start, date) in swaps {
+    swap_bus(edit block, Place { trip: start / 4, call: start % 4 }, "{index}", minute(date))
+    newer = swaps[..index].filter(other => other.0 > start and other.1 > date)
+    for n in start..(newer.map(other => Int(other.0)).min() else 12) {
+      expect block[n / 4].bus_at(n % 4) == "{index}"
+    }
+  }
+}
+
 // Returns the second trip's times, after each of these (trip, call, minutes late, whether held).
 fn stays_after(delays: [(Size, Size, MinutesLate, Bool)]) -> Text {
   var block = three_trips()

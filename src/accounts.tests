@@ -75,3 +75,23 @@ test "whatever two admins do at once, one of them is left to appoint dispatchers
     expect staying == if chosen.any(request => request.1 == "/me") { 1 } else { 2 }
   })
 }
+
+test "only another admin lets an admin leave, however many dispatchers and riders there are"
+    with scenarios {
+  (has_deputy, dispatchers, riders) = (each(false, true), each(0..=2), each(0..=2))
+  with_server(() => {
+    if has_deputy {
+      scenarios.start(["ADMIN_NAME=deputy", "ADMIN_PASSWORD=deputy password"])
+    }
+
+    admin = scenes.log_in("admin")
+    others = List.filled_by(dispatchers + riders, n => sign_up("member{n}"))
+    for n in 0..dispatchers {
+      expect admin.put("/dispatchers/member{n}", "").status() == 204
+    }
+
+    if has_deputy { expect scenes.log_in("deputy").delete("/me").status() == 204 }
+    expect is_refused(admin.delete("/me"), 409, "last_admin")
+    for other in others { expect other.delete("/me").status() == 204 }
+  })
+}

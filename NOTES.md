@@ -1,27 +1,9 @@
 # Notes
 
 ## Open questions about the spec
-- **Who may post?** Anyone can sign up, and a dispatcher can't ban a rider or remove reports in
-  bulk. One address is limited, but about 17,000 open reports on one trip of a very busy route, or
-  50,000 on an ordinary one, get its delays refused. Boards slow down too. Verified riders would
-  close that.
-- **Does a repair clear a report that may be from after it?** It goes by the time that the rider
-  gave. So "about 09:00" is cleared by a repair at 09:01, even if it's posted later and the bus only
-  came at 09:03. Showing it would also bring back faults that really were mended.
-- **Does a swap cover stops that the bus passed long before?** If a swap at 09:35 names the stop of
-  09:00, a fault from 09:00 that's posted after 09:35 is uncertain on both buses, in case the swap
-  was entered late with no `at`. Trusting the swap's time would confirm it on the old bus.
-- **What confirms a report?** Here one report that fits only one bus is confirmed, and a board says
-  how many different riders confirm it. If it should take two riders, clients can use that count.
-- **How rough is "roughly when", and how many are "some stops"?** Five minutes either way, unless
-  the rider says otherwise, and five stops.
-- **How much may a board hint at who posted?** `confirmed_by` tells whether two reports share a
-  rider. And a note vanishes when its rider leaves. Anyone who knows their name can tell when that
-  is, since /join then accepts it, and so learn which report was theirs. That's against rule 6.
-  Keeping notes would stop it, but a rider would then have to withdraw a report to erase its words.
-- **Who clears a fault?** Only a dispatcher. Riders can't report that a ramp works again.
-- **Where do timetables come from?** Dispatchers publish each vehicle's day with full dates and
-  times. There is no weekly calendar, and a single trip can't be canceled.
+- **Should a swap that has been corrected still stop a late one?** Enter C to 103 at 09:10, correct
+  that to 09:00, and then enter B to 102 at 09:03. Bus 103 keeps C and the stops after it, though 102
+  would take them if the mistake had never been entered. For now, enter 102 again from C.
 
 ## What must always hold
 1. A report that could describe two buses is uncertain on both, and confirms neither, even if one
@@ -32,7 +14,8 @@
 4. I'm told about a broken ramp wherever that bus goes next, until it's cleared or withdrawn.
 5. When buses are swapped, a fault stays with the physical bus.
 6. Only dispatchers change timetables, delays, buses and repairs. No other rider can change or
-   remove my report, or learn that it's mine.
+   remove my report, or learn that it's mine. There's one exception: if I leave, someone who knows my
+   name may link it to a note that vanishes.
 7. A report that was accepted isn't lost in a crash, and a retry doesn't post it twice.
 8. Marking a delay as held never loses a report a bus that the same delay, unmarked, would give it.
 9. Once I've removed all the reports that a block lists, it can be withdrawn, if nothing else has
@@ -40,6 +23,7 @@
 
 ## Other rules that a user would notice
 Reports
+- One report that fits only one bus is confirmed, with no need for a second rider.
 - A report's time may be up to 12 hours ago. One up to two minutes ahead is taken as now. The same
   goes for the `at` of a swap or a repair.
 - A report that fits no bus is kept and shown nowhere. One whose route never calls at its stop in
@@ -56,6 +40,7 @@ Reports
 - When a rider deletes their account, their notes are erased and their reports stay.
 
 Accounts
+- Anyone can sign up. A dispatcher can't ban a rider, or remove reports in bulk.
 - The last admin can't delete their account. To add another, start the server with a new ADMIN_NAME.
 
 Boards
@@ -78,20 +63,27 @@ Delays
 Swaps and repairs
 - A swap lasts to the end of the block, and overrides one that was planned for later in it.
 - A swap that's entered late only lasts until the stop of a newer one, farther along, that's still
-  in force. It overrides a newer one that covers its own stop, which is how to correct a mistake.
+  in force or was corrected from beyond the late one's stop. It overrides a newer one that covers
+  its own stop, which is how to correct a mistake.
 - Crowding stays with the trip, since the passengers change buses too.
 - A fault that's posted after a swap is uncertain on both buses if it was seen where they changed
   in the middle of a trip, or if it may have been seen before the swap, given the rider's slack, at
   a stop that the swap covers. After several swaps, it's uncertain on each bus that was down to
   reach or leave the stop from the earliest that the rider may have looked until they posted.
+- A swap covers its stop even if the bus passed it long before. If a swap at 09:35 names the stop of
+  09:00, a fault from 09:00 that's posted after 09:35 is uncertain on both buses.
 - A block or a swap is refused if its bus would be on two blocks at a time that's still to come. A
   delay is never refused for that.
 - A swap has at most 4 moves, and a trip at most 100 swaps.
-- A repair clears what was seen up to its time, even if that's posted later.
+- A repair clears what was seen up to its time, even if that's posted later. It goes by the time
+  that the rider gave, so "about 09:00" is cleared by a repair at 09:01, even if the bus came at 09:03.
+- Only a dispatcher clears a fault. Riders can't report that a ramp works again.
 - Swaps, repairs and reports are compared by the server's clock. If it's set back, then until it
   catches up, what's entered counts as older than what came before.
 
 Blocks
+- Dispatchers publish each vehicle's day with full dates and times. There is no weekly calendar, and
+  a single trip can't be canceled.
 - A block has up to 100 trips, each of 2 to 200 calls, in order of time. An id has 1 to 64 bytes,
   with no slash, backslash or ASCII control character, and isn't "." or "..". Stored blocks and
   trips can't share ids, so put the date in.

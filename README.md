@@ -59,6 +59,14 @@ of riders that it's `confirmed_by`, a `report_count`, and up to five of its `rep
 A call's `expected` time is when the bus leaves. In a block's view it also has `arrives`, which is
 the same unless the bus is held there.
 
+## Limits
+
+- Many addresses can flood a route. Sign-up is open, and a dispatcher can't ban a rider or remove
+  reports in bulk. One address is limited, but an estimated 17,000 open reports on one trip of a very
+  busy route, or 50,000 on an ordinary one, get its delays refused. Boards slow down too.
+- Someone who knows a rider's name may link it to a note that vanishes. A rider's notes are erased
+  when they leave, and /join accepts their name again from then on.
+
 ## What's proved
 
 For every route and job, including any that's added later:
@@ -126,10 +134,13 @@ These are only tested:
 - a dispatcher's view of a block or a bus, and the time that's saved for a repair
 - that a bus isn't put in two places, and that crowding holds its block after its match is final
 - who can read what, and that no other reply tells whose a report is. Those tests run a scene twice,
-  with different riders, and compare all that the others are sent. Timing isn't compared.
+  with different riders, and compare all that the others are sent. Timing isn't compared, and
+  Limits, above, has the one exception.
 - that an admin is always left
+- that a URL reaches each new id, and that a new block's times stay within RFC 3339
 - quotas and other limits, erasing notes, when cleanup happens, and crashes, retries and races
 
 One test compares every board and report with a plain model over generated days, with late and
-withdrawn blocks, withdrawn reports, swaps of two moves, and matches that become final. test/run.py
-runs the largest inputs through the built server, and floods a busy route from one address.
+withdrawn blocks, withdrawn reports, holds, swaps of two moves, and matches that become final. It
+compares each block's list of reports too. test/run.py runs the largest inputs through the built
+server, and floods a busy route from one address.

@@ -91,6 +91,17 @@ def ramps():
     }
 
 
+def reports_on(block_id, admin):
+    """Returns the reports on all the pages of a block's list."""
+    reports, cursor = [], ""
+    while cursor is not None:
+        path = f"/blocks/{name(block_id)}/reports?limit=200&from={cursor}"
+        page = call(200, "GET", path, token=admin)
+        reports += page["reports"]
+        cursor = page.get("next")
+    return reports
+
+
 def flood_a_busy_route(admin):
     """Posts from one address until it's refused, and then checks that the route still works."""
     for bus in range(60):
@@ -123,6 +134,12 @@ try:
     for index in range(RIDERS):
         post_a_days_reports(f"rider{index}")
     assert ramps() == {"bus0": [("uncertain", 0)], "bus1": [("uncertain", 0)]}
+
+    # The longest hold moves all 20,000 calls, and leaves the bus only the reports from its stop.
+    held = {"trip": name("b1.0"), "from_stop": name("s0"), "minutes_late": 720, "held": True}
+    assert len(reports_on("b1", admin)) == RIDERS * 100
+    call(200, "POST", "/delays", held, admin)
+    assert len(reports_on("b1", admin)) == RIDERS
 
     # This moves all 20,000 calls of a block, and leaves one bus for every report.
     start_of_day = {"trip": name("b1.0"), "from_stop": name("s0")}

@@ -262,12 +262,6 @@ pub fn State.reports_near(self, route: Name, call: Call) -> List<Text> {
     ids += @reports.all_with_key(it => it.sighting, (route, call.stop, slot)).keys()
   }
 
-  prove every id: Text {
-    if @reports.row(id) is some(post) and post.sighting.could_be_at(call) {
-      slots.has(slot_of(post.sighting.meets(call)))
-    }
-  }
-
   ids.sort()
   ids.dedup()
   prove every id: Text {

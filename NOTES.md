@@ -2,8 +2,8 @@
 
 ## Open questions about the spec
 - **Should a swap that has been corrected still stop a late one?** Enter C to 103 at 09:10, correct
-  that to 09:00, and then enter B to 102 at 09:03. Bus 103 keeps C and the stops after it, though 102
-  would take them if the mistake had never been entered. For now, enter 102 again from C.
+  that to 09:00, and then enter B to 102 at 09:03. Bus 103 keeps C and the stops after it, though
+  102 would take them if the mistake had never been entered. For now, enter 102 again from C.
 
 ## What must always hold
 1. A report that could describe two buses is uncertain on both, and confirms neither, even if one
@@ -14,8 +14,8 @@
 4. I'm told about a broken ramp wherever that bus goes next, until it's cleared or withdrawn.
 5. When buses are swapped, a fault stays with the physical bus.
 6. Only dispatchers change timetables, delays, buses and repairs. No other rider can change or
-   remove my report, or learn that it's mine. There's one exception: if I leave, someone who knows my
-   name may link it to a note that vanishes.
+   remove my report, or learn that it's mine. There's one exception: if I leave, someone who knows
+   my name may link it to a note that vanishes.
 7. A report that was accepted isn't lost in a crash, and a retry doesn't post it twice.
 8. Marking a delay as held never loses a report a bus that the same delay, unmarked, would give it.
 9. Once I've removed all the reports that a block lists, it can be withdrawn, if nothing else has
@@ -76,7 +76,8 @@ Swaps and repairs
   delay is never refused for that.
 - A swap has at most 4 moves, and a trip at most 100 swaps.
 - A repair clears what was seen up to its time, even if that's posted later. It goes by the time
-  that the rider gave, so "about 09:00" is cleared by a repair at 09:01, even if the bus came at 09:03.
+  that the rider gave, so "about 09:00" is cleared by a repair at 09:01, even if the bus came at
+  09:03.
 - Only a dispatcher clears a fault. Riders can't report that a ramp works again.
 - Swaps, repairs and reports are compared by the server's clock. If it's set back, then until it
   catches up, what's entered counts as older than what came before.
@@ -87,8 +88,8 @@ Blocks
 - A block has up to 100 trips, each of 2 to 200 calls, in order of time. An id has 1 to 64 bytes,
   with no slash, backslash or ASCII control character, and isn't "." or "..". Stored blocks and
   trips can't share ids, so put the date in.
-- A block with a time outside the years 0001 to 9998 in UTC gets 422 `out_of_range`, even if it's also
-  out of order. One that's already stored stays.
+- A block with a time outside the years 0001 to 9998 in UTC gets 422 `out_of_range`, even if it's
+  also out of order. One that's already stored stays.
 - Each id in a new block, and a swap's bus, has to be reachable by URL. So no part of it that
   semicolons set off is "." or "..", and it isn't U+FFFD alone. Such ids in older data stay.
 - A block can't be withdrawn while a crowding report, or a fault whose match isn't final, is on it.

@@ -62,8 +62,8 @@ the same unless the bus is held there.
 ## Limits
 
 - Many addresses can flood a route. Sign-up is open, and a dispatcher can't ban a rider or remove
-  reports in bulk. One address is limited, but an estimated 17,000 open reports on one trip of a very
-  busy route, or 50,000 on an ordinary one, get its delays refused. Boards slow down too.
+  reports in bulk. One address is limited, but an estimated 17,000 open reports on one trip of a
+  very busy route, or 50,000 on an ordinary one, get its delays refused. Boards slow down too.
 - Someone who knows a rider's name may link it to a note that vanishes. A rider's notes are erased
   when they leave, and /join accepts their name again from then on.
 

@@ -120,12 +120,11 @@ pub fn holding_loses_no_bus(
   timetable.report_delay(edit block, place, minutes)
   var held = copy block
   timetable.mark_held(edit held, place)
-  proof_only(
-    every index,
-    trip in block {
-      if explains(report, trip, seen) { explains(report, held[index], seen) }
-    },
-  )
+  spec is_kept = every index, trip in block {
+    if explains(report, trip, seen) { explains(report, held[index], seen) }
+  }
+
+  proof_only(is_kept)
 }
 
 // A report that could describe two buses is uncertain, however long either was held at the stop.

@@ -104,6 +104,7 @@ pub fn report_delay(edit block: List<Trip>, from: Place, minutes: MinutesLate) {
     }
   }
 
+  // So do the holds there, and no others.
   claim every index, trip in block {
     every at, call in trip.calls {
       (call.held_from is not none)

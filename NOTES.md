@@ -1,9 +1,7 @@
 # Notes
 
 ## Open questions about the spec
-- **Should a swap that has been corrected still stop a late one?** Enter C to 103 at 09:10, correct
-  that to 09:00, and then enter B to 102 at 09:03. Bus 103 keeps C and the stops after it, though
-  102 would take them if the mistake had never been entered. For now, enter 102 again from C.
+None.
 
 ## What must always hold
 1. A report that could describe two buses is uncertain on both, and confirms neither, even if one
@@ -20,16 +18,23 @@
 8. Marking a delay as held never loses a report a bus that the same delay, unmarked, would give it.
 9. Once I've removed all the reports that a block lists, it can be withdrawn, if nothing else has
    changed.
+10. If my bus is late by no more than its allowance, and what the dispatchers and I said is true, my
+    report is never confirmed on another bus.
+11. A report keeps every bus that it would have with no allowance, and a board's `buses` lists the
+    same ones.
+12. Setting an allowance never changes the match of a report that was seen at or before its `at`.
 
 ## Other rules that a user would notice
 Reports
 - One report that fits only one bus is confirmed, with no need for a second rider.
 - A report's time may be up to 12 hours ago. One up to two minutes ahead is taken as now. The same
-  goes for the `at` of a swap or a repair.
+  goes for the `at` of a swap, a repair, an allowance or a departure.
+- A report fits a call if its window touches any moment from `arrives` to `latest`, ends included.
+  A bus that fits only by its allowance is a candidate like any other.
 - A report that fits no bus is kept and shown nowhere. One whose route never calls at its stop in
   the stored timetables is refused.
-- Delays, new blocks and backdated swaps can change a report's match for 12 hours after the bus was
-  seen. Then it's final.
+- Delays, departures, new blocks, and backdated swaps and allowances can change a report's match for
+  12 hours after the bus was seen. Then it's final.
 - Only dispatchers' facts narrow a match. Another rider's report, or a repair of one candidate,
   never does.
 - Where a bus ends one trip and starts another, a fault can be identified though crowding is
@@ -44,7 +49,10 @@ Accounts
 - The last admin can't delete their account. To add another, start the server with a new ADMIN_NAME.
 
 Boards
-- A bus is listed until a minute after its expected time, and not at its trip's last stop.
+- A bus is in `buses` until a minute after its expected time, and then in `overdue` until a minute
+  after its `latest`. It's in neither at its trip's last stop.
+- `overdue` is in the order of `buses`, and `route` filters it. `limit` doesn't, but it keeps only
+  the 20 with the latest expected times.
 - Crowding isn't shown at the stop where it was seen.
 - A condition quotes its confirmed reports first, and then the newest.
 
@@ -54,17 +62,32 @@ Delays
 - Lateness carries over to the block's next trips, less each layover, until a stop that has its own
   report. It does so even after a swap, so report a delay of 0 if a fresh bus starts on time.
 - A held bus arrives as late as it was at the stop before, or at a trip's first stop as late as the
-  previous trip made it, but never after it leaves. A report fits the call if its window touches any
-  moment from arrival to leaving, ends included.
+  previous trip made it, but never after it leaves.
 - Boards, later stops and the test for a bus in two places go by a held bus's leaving time.
 - A later delay from a held stop, or an earlier stop of its trip, replaces the hold. One from
   farther along leaves it, though making up time can cut it short. A trip may have several holds.
+
+Allowances and departures
+- A route's allowance is 0 to 30 minutes, and starts at 0. One is in force from its `at` on, that
+  moment included, and replaces what was said about those times. Earlier times keep theirs.
+- It lasts until it's changed, and covers blocks that are published later. While no stored trip has
+  the route it's kept, but reading or setting it gets 404.
+- A call's `latest` is its expected time, plus its route's allowance at that expected time.
+  Allowances don't add up along a trip or a block. Carried-over lateness and the test for a bus in
+  two places go by expected times.
+- A departure cuts the `latest` of its call, and of each earlier one of its trip, to its `at`, but
+  never to before that call's expected time. It moves no expected time, and still counts if the
+  allowance is changed afterward.
+- Another departure for the same call replaces it. A later delay from that stop, or an earlier stop
+  of its trip, cancels it. One from farther along, or on another trip, leaves it.
 
 Swaps and repairs
 - A swap lasts to the end of the block, and overrides one that was planned for later in it.
 - A swap that's entered late only lasts until the stop of a newer one, farther along, that's still
   in force or was corrected from beyond the late one's stop. It overrides a newer one that covers
   its own stop, which is how to correct a mistake.
+- So a swap that has been corrected still stops a late one. Enter C to 103 at 09:10, correct that to
+  09:00, and then enter B to 102 at 09:03: bus 103 keeps C. To give it to 102, enter 102 from C.
 - Crowding stays with the trip, since the passengers change buses too.
 - A fault that's posted after a swap is uncertain on both buses if it was seen where they changed
   in the middle of a trip, or if it may have been seen before the swap, given the rider's slack, at

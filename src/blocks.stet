@@ -3,6 +3,7 @@ import error
 import json { Json }
 import server/http { Created, Request, Response, Staff }
 import server/verbs { Verbs }
+import ./allowance { Allowance }
 import ./fleet
 import ./rematching
 import ./retention
@@ -28,6 +29,7 @@ pub data CallView is Json {
   scheduled: Moment,
   arrives: Moment,
   expected: Moment,
+  latest: Moment,
 }
 
 pub data TripView is Json { id: Text, route: Text, calls: List<CallView> }
@@ -35,10 +37,10 @@ pub data BlockView { id: Text, trips: List<TripView> }
 pub BlockView is Json
 
 pub fn view(state: State, id: Str) -> BlockView {
-  BlockView { id, trips: state.block(id).map(trip => trip_view(trip)) }
+  BlockView { id, trips: state.block(id).map(trip => trip_view(trip, state.allowance(trip.route))) }
 }
 
-fn trip_view(trip: Trip) -> TripView {
+fn trip_view(trip: Trip, allowance: Allowance) -> TripView {
   var calls = List<CallView>()
   for index, call in trip.calls {
     Call { stop, scheduled, expected, .. } = call
@@ -48,6 +50,7 @@ fn trip_view(trip: Trip) -> TripView {
       scheduled,
       arrives: call.arrives(),
       expected,
+      latest: trip.latest_at(index, allowance),
     })
   }
 

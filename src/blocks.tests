@@ -222,7 +222,7 @@ test "the widest block's times are all RFC 3339, however it's delayed" with scen
     expect publish_between(admin, from, until).status() == 201
     view = scenes.hold(admin, outbound.id, each("A", "B"), each(-60, 720))
     for call in 0..2 {
-      for field in ["scheduled", "arrives", "expected"] {
+      for field in ["scheduled", "arrives", "expected", "latest"] {
         expect time.parse(view.text_at("trips.0.calls.{call}.{field}")) is not none
       }
     }

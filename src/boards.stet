@@ -22,6 +22,7 @@ data BusView is Json {
   bus: Text,
   scheduled: Moment,
   expected: Moment,
+  latest: Moment,
   conditions: List<Condition>,
 }
 
@@ -80,6 +81,7 @@ fn view(state: State, trip: Trip, index: Int) -> BusView {
     bus: departure.bus,
     scheduled: call.scheduled,
     expected: call.expected,
+    latest: trip.latest_at(index, state.allowance(trip.route)),
     conditions: conditions.on_departure(state, departure),
   }
 }

@@ -77,6 +77,7 @@ test "a board says where a bus is going, how late it is, and what was said of it
         bus: "101",
         scheduled: scenes.at(8),
         expected: scenes.at(11),
+        latest: scenes.at(11),
         conditions: [
           Condition {
             kind: :packed,

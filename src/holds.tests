@@ -1,25 +1,6 @@
 // A bus that's held at a stop can be seen there from when it arrives until it leaves.
-import json
-import server/scenarios { Reply, TestClient }
-import ./scenes { Run, at, board, delay, hold, publish, sign_up, tell, wait_until }
-
-// Bus 101 calls at A to D from 09:00, ten minutes apart, and 102 runs ten minutes behind it.
-fn with_bus_behind(scene: fn(TestClient)) {
-  scenes.with_server(() => {
-    admin = scenes.log_in("admin")
-    first = Run { id: "first", route: "7", stops: "ABCD", leaves: 0, gap: 10 }
-    _ = publish(admin, "a", "101", [first])
-    _ = publish(admin, "b", "102", [Run { ..first, id: "second", leaves: 10 }])
-    scene(admin)
-  })
-}
-
-// Returns a report's status and buses as they are now.
-fn verdict(admin: TestClient, posted: Reply) -> Text {
-  post = json.parse(admin.get("/reports/{posted.text_at("id")}").body)
-  buses = post.at("candidates").items().map(it => " {it.at("bus").text()}")
-  "{post.at("status").text()}{buses.join("")}"
-}
+import server/scenarios { TestClient }
+import ./scenes { at, board, delay, hold, sign_up, tell, verdict, wait_until, with_bus_behind }
 
 // Returns the minutes at which 101 arrives at and leaves each stop.
 fn stays(admin: TestClient) -> Text {

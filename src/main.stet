@@ -17,6 +17,7 @@ import ./buses
 import ./dispatch
 import ./posts
 import ./retention
+import ./routes
 import ./state { database }
 
 fn add_routes(edit router: http.Router<Text>) {
@@ -29,6 +30,7 @@ fn add_routes(edit router: http.Router<Text>) {
   router.with(http.Options { cpu: 2s }, group => {
     blocks.add_routes(edit group)
     dispatch.add_routes(edit group)
+    routes.add_routes(edit group)
   })
 
   retention.add_jobs(edit router)

@@ -17,6 +17,7 @@ fn set_up_customer(name: Str) -> Customer {
   run = Run { id: "trip-{tag}", route: "7", stops: "ABC", leaves: 0 }
   _ = scenes.publish(admin, "block-{tag}", "bus-{tag}", [run])
   _ = scenes.delay(admin, run.id, "B", 1)
+  _ = scenes.allow(admin, 2)
   _ = scenes.swap_buses(admin, [(run.id, "B", "spare-{tag}")])
   repair = json.object().put("kind", "ramp_broken").put("at", scenes.at(-5)).finish()
   _ = admin.post("/buses/bus-{tag}/repairs", repair)
@@ -32,7 +33,7 @@ fn set_up_customer(name: Str) -> Customer {
     people: [rider],
     leavers: [(spare, spare.new_request("POST", "/logout", ""))],
     staff: [admin],
-    staff_only: ["/blocks/*", "/delays", "/swaps", "/buses/*", "/dispatchers/*"],
+    staff_only: ["/blocks/*", "/delays", "/swaps", "/buses/*", "/routes/*", "/dispatchers/*"],
   }
 }
 

@@ -83,6 +83,24 @@ pub fn stays_in(block: Reply) -> List<(Int, Int)> {
   stays
 }
 
+// Returns one of the times of each call in a block's view, in minutes.
+pub fn minutes_in(block: Reply, field: Str) -> List<Int> {
+  view = json.parse(block.body)
+  var minutes = List<Int>()
+  for trip in view.at("trips").items() {
+    minutes += trip.at("calls").items().map(call => minute_of(call.at(field)))
+  }
+
+  minutes
+}
+
+// Sets a route's allowance.
+pub fn allow(dispatcher: TestClient, minutes: Int, since: Int? = none, route: Str = "7") -> Reply {
+  var body = json.object().put("minutes", minutes)
+  if since is some(minute) { body = body.put("at", at(minute)) }
+  dispatcher.put("/routes/{route}/allowance", body.finish())
+}
+
 // Each move is a trip, a stop and a bus.
 pub fn swap_buses(dispatcher: TestClient, moves: [(Str, Str, Str)], minute: Int? = none) -> Reply {
   items = moves.map(((trip, stop, bus)) => {
@@ -132,3 +150,32 @@ pub fn with_two_buses(scene: fn(TestClient)) {
     scene(admin)
   })
 }
+
+// Bus 101 calls at A to D from 09:00, ten minutes apart, and 102 runs ten minutes behind it.
+pub fn with_bus_behind(scene: fn(TestClient)) {
+  with_server(() => {
+    admin = log_in("admin")
+    first = Run { id: "first", route: "7", stops: "ABCD", leaves: 0, gap: 10 }
+    _ = publish(admin, "a", "101", [first])
+    _ = publish(admin, "b", "102", [Run { ..first, id: "second", leaves: 10 }])
+    scene(admin)
+  })
+}
+
+// Returns a report's status and buses as they are now.
+pub fn verdict(admin: TestClient, posted: Reply) -> Text {
+  post = json.parse(admin.get("/reports/{posted.text_at("id")}").body)
+  buses = post.at("candidates").items().map(it => " {it.at("bus").text()}")
+  "{post.at("status").text()}{buses.join("")}"
+}
+
+// The same buses, on a route that has had an allowance of 8 minutes since 08:00.
+pub fn with_allowance_of_8(scene: fn(TestClient)) {
+  with_bus_behind(admin => {
+    expect allow(admin, 8, -60).status() == 200
+    scene(admin)
+  })
+}
+
+// Returns the `latest` of each of bus 101's calls, in minutes.
+pub fn latest(admin: TestClient) -> List<Int> { minutes_in(admin.get("/blocks/a"), "latest") }

@@ -2,6 +2,7 @@
 import server/saved_state { Tx }
 import server/store
 import ./access
+import ./allowance { Allowance }
 import ./matching
 import ./reach
 import ./report { Candidate, Kind, Report, Sighting, slot_of, slots_between }
@@ -106,6 +107,9 @@ pub type State {
 
   // When each bus last had each kind of fault repaired, by the bus and the name of the kind.
   pub repairs: store.Table<(Text, Text), Moment> = store.Table(),
+
+  // By route. One is kept even while its route has no trips.
+  pub allowances: store.Table<Text, Allowance> = store.Table(),
 }
 
 pub State is store.Tables
@@ -121,6 +125,8 @@ pub fn State.block(self, id: Str) -> List<Trip> {
   while @trips.get((id, block.size)) is some(trip) { block.push(trip) }
   block
 }
+
+pub fn State.allowance(self, route: Str) -> Allowance { @allowances.get(route) else Allowance {} }
 
 pub fn State.repaired(self, bus: Str, kind: Kind) -> Moment? { @repairs.get((bus, kind.name)) }
 
@@ -296,7 +302,8 @@ pub State is saved_state.Stored {
   keeps_members = true
 
   fn rules(before: State, after: State, edit tx: Tx) {
-    State { reports, trips, repairs } = after  // A new table won't compile until it's listed here.
+    // A new table won't compile until it's listed here.
+    State { reports, trips, repairs, allowances } = after
     is_dispatcher = access.is_dispatcher(tx)
 
     trips_allowed = trips.all_changes(before.trips, (_, was, now) => {
@@ -310,6 +317,11 @@ pub State is saved_state.Stored {
     repairs_allowed = repairs.all_changes(before.repairs, (_, _, _) => is_dispatcher)
     kept_repairs_allowed = tx.keeps_rule("only a dispatcher clears a fault", repairs_allowed)
     proved require kept_repairs_allowed
+
+    allowances_allowed = allowances.all_changes(before.allowances, (_, _, _) => is_dispatcher)
+    kept_allowances_allowed =
+      tx.keeps_rule("only a dispatcher changes an allowance", allowances_allowed)
+    proved require kept_allowances_allowed
 
     reports_allowed =
       reports.all_changes(before.reports, (_, was, now) => may_change(before, tx, was, now))

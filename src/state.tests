@@ -55,6 +55,11 @@ test "only a dispatcher clears a fault" {
   expect is_allowed(user, state => state.repairs.put(key, Moment.epoch())) == (user == "dee")
 }
 
+test "only a dispatcher changes an allowance" {
+  user = each("dee", "ann", "")
+  expect is_allowed(user, state => state.allowances.put("7", Allowance {})) == (user == "dee")
+}
+
 test "only its rider or a dispatcher removes a report, and only its rider erases its note" {
   user = each("dee", "ann", "bo", "")
   expect is_allowed(user, state => state.reports.remove("r")) == (user == "ann" or user == "dee")

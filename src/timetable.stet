@@ -2,6 +2,8 @@
 // after another.
 part lateness
 
+import ./allowance { Allowance }
+
 // The id of a route, a stop, a trip, a block or a bus. It has to fit in one segment of a URL.
 pub type Name = Text where is_name(it), "must have 1 to 64 bytes, and no slash or control character"
 
@@ -80,6 +82,12 @@ pub fn is_in_order(block: [Trip]) -> Bool {
 pub fn Trip.departures(self) -> [Call] { @calls[..@calls.size - 1] }
 
 pub fn Trip.last_call(self) -> Call { @calls[@calls.size - 1] }
+
+// Returns the last moment at which the bus may be at this call, given its route's allowance.
+pub fn Trip.latest_at(self, call: Size, allowance: Allowance) -> Moment {
+  expected = @calls[call].expected
+  expected + 1m * allowance.minutes_at(expected)
+}
 
 // A place in a vehicle's day: the index of a trip in its block, and of a call in that trip.
 pub data Place { trip: Size, call: Size }

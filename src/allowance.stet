@@ -17,6 +17,13 @@ pub fn Allowance.minutes_at(self, time: Moment) -> Minutes {
 // No change is dated in the future, so the last one is in force.
 pub fn Allowance.present_minutes(self) -> Minutes { @changes.last()?.minutes else 0 }
 
+// No bus of the route has ever been allowed more than this. It tells a search how far back to look.
+pub fn Allowance.bound(self) -> Duration {
+  claim every time: Moment { 1m * @minutes_at(time) <= result }
+
+  if @changes.is_empty() { 0s } else { 1m * max_minutes }
+}
+
 // Replaces what was said about the times from `since` on.
 pub fn Allowance.set(edit self, minutes: Minutes, since: Moment) {
   claim every time: Moment {

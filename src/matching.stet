@@ -1,36 +1,38 @@
 // Works out which buses a report could be about. It never picks the likeliest: every bus that fits
 // stays a candidate.
+import ./allowance { Allowance }
 import ./report { Candidate, Report, Sighting }
 import ./timetable { MinutesLate, Place, Trip }
 
-pub fn candidates(report: Report, trips: [Trip]) -> List<Candidate> {
+// Here and below, the allowance is that of the report's route.
+pub fn candidates(report: Report, trips: [Trip], allowance: Allowance) -> List<Candidate> {
   // No bus that fits is left out.
   claim every trip in trips {
     every seen: Candidate {
-      if explains(report, trip, seen) { result.has(seen) }
+      if explains(report, trip, allowance, seen) { result.has(seen) }
     }
   }
 
   // Nothing else is put in.
   claim every seen in result {
-    any trip in trips { explains(report, trip, seen) }
+    any trip in trips { explains(report, trip, allowance, seen) }
   }
 
-  trips.flat_map(trip => candidates_on(report, trip))
+  trips.flat_map(trip => candidates_on(report, trip, allowance))
 }
 
-fn candidates_on(report: Report, trip: Trip) -> List<Candidate> {
-  claim every seen: Candidate { result.has(seen) == explains(report, trip, seen) }
+fn candidates_on(report: Report, trip: Trip, allowance: Allowance) -> List<Candidate> {
+  claim every seen: Candidate { result.has(seen) == explains(report, trip, allowance, seen) }
 
   sighting = report.sighting
   var found = List<Candidate>()
   if trip.route != sighting.route { return found }
-  for index, call in trip.calls {
+  for index in 0..trip.calls.size {
     invariant every seen: Candidate {
-      found.has(seen) == (seen.call < index and explains(report, trip, seen))
+      found.has(seen) == (seen.call < index and explains(report, trip, allowance, seen))
     }
 
-    if sighting.could_be_at(call) {
+    if could_be_at(sighting, trip, allowance, index) {
       buses = buses_seen(report, trip, index)
       found += buses.map(bus => Candidate { trip: trip.id, call: index, bus })
     }
@@ -39,19 +41,38 @@ fn candidates_on(report: Report, trip: Trip) -> List<Candidate> {
   found
 }
 
+// Returns whether the sighting could be at any of the trip's calls.
+pub fn is_near(sighting: Sighting, trip: Trip, allowance: Allowance) -> Bool {
+  claim every index: Size {
+    if fits(sighting, trip, allowance, index) { result }
+  }
+
+  for index in 0..trip.calls.size {
+    if could_be_at(sighting, trip, allowance, index) { return true }
+  }
+
+  false
+}
+
+// Most calls are at another stop, so this sees to that before it works out a latest time.
+fn could_be_at(sighting: Sighting, trip: Trip, allowance: Allowance, index: Size) -> Bool {
+  call = trip.calls[index]
+  call.stop == sighting.stop and sighting.could_be_at(call, trip.latest_at(index, allowance))
+}
+
 // Whether the candidate is a call of this trip that fits the report, and a bus that was there.
-pub spec fn explains(report: Report, trip: Trip, seen: Candidate) -> Bool {
+pub spec fn explains(report: Report, trip: Trip, allowance: Allowance, seen: Candidate) -> Bool {
   seen.trip == trip.id
-    and fits(report.sighting, trip, seen.call)
+    and fits(report.sighting, trip, allowance, seen.call)
     and may_have_seen(report, trip, seen.call, seen.bus)
 }
 
-pub spec fn fits(sighting: Sighting, trip: Trip, index: Int) -> Bool {
+pub spec fn fits(sighting: Sighting, trip: Trip, allowance: Allowance, index: Int) -> Bool {
   0 <= index < trip.calls.size
     and trip.route == sighting.route
     and trip.calls[index].stop == sighting.stop
     and trip.calls[index].arrives() - sighting.seen_at <= 1m * sighting.give_or_take_minutes
-    and sighting.seen_at - trip.calls[index].expected <= 1m * sighting.give_or_take_minutes
+    and sighting.seen_at - trip.latest_at(index, allowance) <= 1m * sighting.give_or_take_minutes
 }
 
 // The rider's time is rough, so they may have looked at any time from the start of their window
@@ -83,11 +104,12 @@ pub proof fn posting_later_loses_no_bus(
   report: Report,
   later: Moment,
   trip: Trip,
+  allowance: Allowance,
   seen: Candidate,
 ) {
   require report.posted_at <= later
-  claim if explains(report, trip, seen) {
-    explains(Report { ..report, posted_at: later }, trip, seen)
+  claim if explains(report, trip, allowance, seen) {
+    explains(Report { ..report, posted_at: later }, trip, allowance, seen)
   }
 }
 
@@ -97,13 +119,14 @@ pub proof fn rougher_time_loses_no_bus(
   report: Report,
   rough: Sighting,
   trip: Trip,
+  allowance: Allowance,
   seen: Candidate,
 ) {
   require rough.route == report.sighting.route and rough.stop == report.sighting.stop
   require rough.earliest() <= report.sighting.earliest()
   require report.sighting.latest() <= rough.latest()
-  claim if explains(report, trip, seen) {
-    explains(Report { ..report, sighting: rough }, trip, seen)
+  claim if explains(report, trip, allowance, seen) {
+    explains(Report { ..report, sighting: rough }, trip, allowance, seen)
   }
 }
 
@@ -112,6 +135,7 @@ pub fn holding_loses_no_bus(
   take block: List<Trip>,
   place: Place,
   minutes: MinutesLate,
+  allowance: Allowance,
   report: Report,
   seen: Candidate,
 ) -> ProofOnly<Bool> {
@@ -121,7 +145,7 @@ pub fn holding_loses_no_bus(
   var held = copy block
   timetable.mark_held(edit held, place)
   spec is_kept = every index, trip in block {
-    if explains(report, trip, seen) { explains(report, held[index], seen) }
+    if explains(report, trip, allowance, seen) { explains(report, held[index], allowance, seen) }
   }
 
   proof_only(is_kept)
@@ -130,14 +154,18 @@ pub fn holding_loses_no_bus(
 // A report that could describe two buses is uncertain, however long either was held at the stop.
 pub proof fn two_buses_leave_a_doubt(
   post: Report,
+  allowance: Allowance,
   one: Trip,
   one_call: Size,
   other: Trip,
   other_call: Size,
 ) {
-  require is_there_for(post.sighting, one, one_call), is_there_for(post.sighting, other, other_call)
+  require is_there_for(post.sighting, one, allowance, one_call)
+  require is_there_for(post.sighting, other, allowance, other_call)
   require every seen: Candidate {
-    if explains(post, one, seen) or explains(post, other, seen) { post.candidates.has(seen) }
+    if explains(post, one, allowance, seen) or explains(post, other, allowance, seen) {
+      post.candidates.has(seen)
+    }
   }
 
   spec first = Candidate {
@@ -160,12 +188,13 @@ pub proof fn two_buses_leave_a_doubt(
   claim post.match_status() is :uncertain
 }
 
-// Whether the bus is at the rider's stop at some moment when they may have looked.
-pub spec fn is_there_for(sighting: Sighting, trip: Trip, index: Int) -> Bool {
+// Whether the bus may be at the rider's stop at some moment when they may have looked.
+pub spec fn is_there_for(sighting: Sighting, trip: Trip, allowance: Allowance, index: Int) -> Bool {
   trip.route == sighting.route
     and trip.calls.get(index) is some(call)
     and call.stop == sighting.stop
     and any time: Moment {
-      sighting.earliest() <= time <= sighting.latest() and call.arrives() <= time <= call.expected
+      sighting.earliest() <= time <= sighting.latest()
+        and call.arrives() <= time <= trip.latest_at(index, allowance)
     }
 }

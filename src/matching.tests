@@ -1,20 +1,23 @@
 import ./samples { candidate, seen, trip }
 
+// Returns the candidates on a route that has no allowance.
+fn on_time(post: Report, trips: [Trip]) -> List<Candidate> { candidates(post, trips, Allowance {}) }
+
 fn matched(take post: Report, trips: [Trip]) -> Report {
-  post.candidates = candidates(post, trips)
+  post.candidates = on_time(post, trips)
   post
 }
 
 test "a bus fits up to the edges of the rider's window, and no farther" {
   trips = [trip("t", "101", "ABC", 10)]
-  expect candidates(seen(:packed, "B", each(7, 12, 17)), trips) == [candidate("t", 1, "101")]
+  expect on_time(seen(:packed, "B", each(7, 12, 17)), trips) == [candidate("t", 1, "101")]
   expect matched(seen(:packed, "B", each(6, 18)), trips).match_status() == :unmatched
   expect matched(seen(:packed, "B", 12, slack: 0), trips).match_status() == :identified
 }
 
 test "a bus on another route, or at another stop, doesn't fit" {
   trips = [Trip { ..trip("t", "101", "ABC", 10), route: "9" }, trip("u", "102", "ADC", 10)]
-  expect candidates(seen(:packed, "B", 12), trips) == []
+  expect on_time(seen(:packed, "B", 12), trips) == []
 }
 
 test "both of two buses are kept, even if one is much nearer in time" {
@@ -33,8 +36,8 @@ test "where a bus turns around, its fault is identified but its crowding isn't" 
 test "a swap between a sighting and its post leaves both buses possible" {
   var block: List<Trip> = [trip("t", "101", "ABC", 10)]
   timetable.swap_bus(edit block, timetable.Place { trip: 0, call: 0 }, "102", samples.minute(9))
-  expect candidates(seen(:ramp_broken, "A", 9), block) == [candidate("t", 0, "101")]
-  expect candidates(seen(:ramp_broken, "A", 10, slack: 0), block) == [candidate("t", 0, "102")]
+  expect on_time(seen(:ramp_broken, "A", 9), block) == [candidate("t", 0, "101")]
+  expect on_time(seen(:ramp_broken, "A", 10, slack: 0), block) == [candidate("t", 0, "102")]
 
   late = Report { ..seen(:ramp_broken, "A", 8), posted_at: samples.minute(11) }
   expect matched(late, block).match_status() == :uncertain
@@ -43,7 +46,7 @@ test "a swap between a sighting and its post leaves both buses possible" {
 test "the old bus is possible until a rider's whole window is after the swap" {
   var block: List<Trip> = [trip("t", "101", "ABC", 10)]
   timetable.swap_bus(edit block, timetable.Place { trip: 0, call: 0 }, "102", samples.minute(9))
-  buses = [13, 14, 15].map(at => candidates(seen(:ramp_broken, "B", at), block).map(it => it.bus))
+  buses = [13, 14, 15].map(at => on_time(seen(:ramp_broken, "B", at), block).map(it => it.bus))
   expect buses.map(found => found.join(" ")) == ["101 102", "101 102", "102"]
 }
 
@@ -56,7 +59,7 @@ fn buses_after(swaps: [(Size, Str, Int)]) -> Text {
   }
 
   post = Report { ..seen(:ramp_broken, "B", 12, slack: 0), posted_at: samples.minute(16) }
-  candidates(post, block).map(each => each.bus).sorted().join(" ")
+  on_time(post, block).map(each => each.bus).sorted().join(" ")
 }
 
 test "a second swap before the post doesn't hide a bus that the rider may have seen" {

@@ -1,8 +1,9 @@
 // Keeps reports matched as the facts change. A rider often posts before a dispatcher has heard
 // that the bus is late.
+import ./allowance { Allowance, Minutes }
 import ./matching
 import ./report { Candidate, Report }
-import ./state { is_explained, is_matched, State, TripKey, Trips }
+import ./state { Allowances, is_explained, is_matched, State, TripKey, Trips }
 import ./timetable { Trip }
 
 // Saves a block's trips, and matches again each report that they could fit, or could before.
@@ -19,7 +20,7 @@ pub fn save_block(edit state: State, id: Str, block: [Trip], now: Moment) {
 
   claim every report_id: Text {
     (before, after) = ((old state).reports.row(report_id), state.reports.row(report_id))
-    after == before or is_rematched(before, after, state.trips, true, now)
+    after == before or is_rematched(before, after, state.trips, state.allowances, true, now)
   }
 
   affected = put_trips(edit state, id, block)
@@ -41,7 +42,8 @@ fn put_trips(edit state: State, id: Str, block: [Trip]) -> Set<Text> {
   claim every report_id: Text {
     if state.reports.row(report_id) is some(post) and not result.has(report_id) {
       every seen: Candidate {
-        is_explained(state.trips, post, seen) == is_explained((old state).trips, post, seen)
+        is_explained(state.trips, state.allowances, post, seen)
+          == is_explained((old state).trips, (old state).allowances, post, seen)
       }
     }
   }
@@ -65,7 +67,8 @@ fn put_trip(edit state: State, key: TripKey, trip: Trip, edit affected: Set<Text
   claim every id: Text {
     if state.reports.row(id) is some(post) and not affected.has(id) {
       every seen: Candidate {
-        is_explained(state.trips, post, seen) == is_explained((old state).trips, post, seen)
+        is_explained(state.trips, state.allowances, post, seen)
+          == is_explained((old state).trips, (old state).allowances, post, seen)
       }
     }
   }
@@ -77,10 +80,29 @@ fn put_trip(edit state: State, key: TripKey, trip: Trip, edit affected: Set<Text
   state.trips.put(key, trip)
 }
 
+// Sets a route's allowance, and matches again each report that it may matter to. It only moves the
+// latest time of a call that's expected from `since` on, and a window that has begun by then
+// reaches such a call with any allowance or with none.
+pub fn save_allowance(edit state: State, route: Str, minutes: Minutes, since: Moment, now: Moment) {
+  claim if (old state).is_all_matched(now) { state.is_all_matched(now) }
+
+  var changed = state.allowance(route)
+  changed.set(minutes, since)
+  state.allowances.put(route, changed)
+  match_again(edit state, state.reports_after(route, since), now)
+}
+
 fn match_again(edit state: State, ids: [Text], now: Moment) {
   claim identical(state, State { ..old state, reports: state.reports })
   claim every id: Text {
-    is_rematched((old state).reports.row(id), state.reports.row(id), state.trips, ids.has(id), now)
+    is_rematched(
+      (old state).reports.row(id),
+      state.reports.row(id),
+      state.trips,
+      state.allowances,
+      ids.has(id),
+      now,
+    )
   }
 
   for done, id in ids {
@@ -89,6 +111,7 @@ fn match_again(edit state: State, ids: [Text], now: Moment) {
         (old state).reports.row(other),
         state.reports.row(other),
         state.trips,
+        state.allowances,
         ids[..done].has(other),
         now,
       )
@@ -109,13 +132,14 @@ pub spec fn is_rematched(
   before: Report?,
   after: Report?,
   trips: Trips,
+  allowances: Allowances,
   is_due: Bool,
   now: Moment,
 ) -> Bool {
   if before is some(was) and is_due and not was.is_settled(now) {
     after is some(post)
       and post == Report { ..was, candidates: post.candidates }
-      and is_matched(trips, post)
+      and is_matched(trips, allowances, post)
   } else {
     after == before
   }
@@ -140,7 +164,7 @@ pub fn withdraw_block(edit state: State, id: Str, now: Moment) -> Bool {
         and post.candidates.has(seen)
         and key.0 == id
         and state.trips.row(key) is some(trip) {
-      not matching.explains(post, trip, seen)
+      not matching.explains(post, trip, state.allowance(trip.route), seen)
     }
   }
 
@@ -168,22 +192,26 @@ fn trips_of(state: State, block_id: Str) -> List<Trip> {
 
 pub spec fn holds_block(state: State, report_id: Text, block_id: Str, now: Moment) -> Bool {
   state.reports.row(report_id) is some(post) and any key: TripKey {
-    key.0 == block_id and state.trips.row(key) is some(trip) and depends_on(post, trip, now)
+    key.0 == block_id
+      and state.trips.row(key) is some(trip)
+      and depends_on(post, trip, state.allowance(trip.route), now)
   }
 }
 
 // A fault whose match is final needs only its bus.
-spec fn depends_on(post: Report, trip: Trip, now: Moment) -> Bool {
+spec fn depends_on(post: Report, trip: Trip, allowance: Allowance, now: Moment) -> Bool {
   (any seen in post.candidates { seen.trip == trip.id })
     and (post.kind is :packed
       or (now < post.sighting.seen_at + 12h
-        and any index: Size { matching.fits(post.sighting, trip, index) }))
+        and any index: Size { matching.fits(post.sighting, trip, allowance, index) }))
 }
 
 // An id may come twice.
 fn reports_on_trip(state: State, trip: Trip, now: Moment) -> List<Text> {
   claim every id: Text {
-    result.has(id) == (state.reports.row(id) is some(post) and depends_on(post, trip, now))
+    result.has(id)
+      == (state.reports.row(id) is some(post)
+        and depends_on(post, trip, state.allowance(trip.route), now))
   }
 
   var near = Set<Text>()
@@ -217,17 +245,22 @@ fn add_reports_near(edit ids: Set<Text>, state: State, trip: Trip) {
   }
 
   claim every id: Text, index: Size {
-    if state.reports.row(id) is some(post) and matching.fits(post.sighting, trip, index) {
+    if state.reports.row(id) is some(post)
+        and matching.fits(post.sighting, trip, state.allowance(trip.route), index) {
       ids.has(id)
     }
   }
 
   claim every id: Text {
     if ids.has(id) and not (old ids).has(id) {
-      state.reports.row(id) is some(post)
-        and any index: Size { matching.fits(post.sighting, trip, index) }
+      state.reports.row(id) is some(post) and any index: Size {
+        matching.fits(post.sighting, trip, state.allowance(trip.route), index)
+      }
     }
   }
 
-  for call in trip.calls { ids.extend(state.reports_near(trip.route, call)) }
+  allowance = state.allowance(trip.route)
+  for index, call in trip.calls {
+    ids.extend(state.reports_near(trip.route, call, trip.latest_at(index, allowance)))
+  }
 }

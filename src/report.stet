@@ -27,8 +27,9 @@ pub data Sighting { route: Name, stop: Name, seen_at: Moment, give_or_take_minut
 pub fn Sighting.earliest(self) -> Moment { @seen_at - 1m * @give_or_take_minutes }
 pub fn Sighting.latest(self) -> Moment { @seen_at + 1m * @give_or_take_minutes }
 
-pub fn Sighting.could_be_at(self, call: Call) -> Bool {
-  @earliest() <= call.expected and call.arrives() <= @latest() and call.stop == @stop
+// `until` is the call's latest time.
+pub fn Sighting.could_be_at(self, call: Call, until: Moment) -> Bool {
+  @earliest() <= until and call.arrives() <= @latest() and call.stop == @stop
 }
 
 // Reports and trips are indexed by ten-minute slots, so that each can find the other. A range of

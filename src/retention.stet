@@ -2,6 +2,7 @@
 import server/http
 import server/jobs
 import server/saved_state { Tx }
+import ./allowance
 import ./report
 import ./state { database, State, TripKey }
 
@@ -21,7 +22,7 @@ fn drop_block(edit state: State, edit tx: Tx, first_trip: TripKey) {
   trips = state.trips.all().under(first_trip.0).values()
   if trips.any(trip => trip.kept_until > tx.now) { panic("a block's trips are all due together") }
 
-  last_fit = tx.now - report.open_for - 1m * report.max_slack
+  last_fit = tx.now - report.open_for - 1m * (report.max_slack + allowance.max_minutes)
   if trips.any(trip => trip.calls.any(call => call.expected > last_fit)) {
     panic("a block is kept until no open report can fit it")
   }

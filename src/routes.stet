@@ -5,6 +5,7 @@ import server/http { Request, Response, Staff }
 import server/verbs { Verbs }
 import ./allowance { Minutes }
 import ./recent
+import ./rematching
 import ./state { database, State }
 import ./timetable { Name }
 
@@ -42,9 +43,8 @@ fn set_allowance(
 ) -> Response {
   database.write(request, caller, (state, tx) => {
     check_known(state, route)
-    var changed = state.allowance(route)
-    changed.set(new.minutes, recent.time_or_now(new.at, tx.now))
-    state.allowances.put(route, changed)
+    since = recent.time_or_now(new.at, tx.now)
+    rematching.save_allowance(edit state, route, new.minutes, since, tx.now)
     http.json_of(200, view(state, route))
   })
 }

@@ -1,7 +1,7 @@
 // A route's allowance, through the whole server.
 import server/scenarios { TestClient, anonymous }
 import ./scenes { Run, allow, at, is_refused, latest, publish, sign_up, wait_until }
-import ./scenes { with_allowance_of_8, with_bus_behind }
+import ./scenes { anns_report, bobs_report, verdict, with_allowance_of_8, with_bus_behind }
 
 fn minutes_on(admin: TestClient, route: Str) -> Int {
   admin.get("/routes/{route}/allowance").int_at("minutes")
@@ -45,5 +45,86 @@ test "an allowance isn't carried over, and doesn't keep a bus from another block
     delayed = scenes.delay(admin, "out", "B", 1)
     expect scenes.minutes_in(delayed, "expected") == [30, 41, 41, 51]
     expect scenes.minutes_in(delayed, "latest") == [38, 49, 49, 59]
+  })
+}
+
+test "an allowance changes earlier reports only if it's dated back" with scenarios {
+  with_bus_behind(admin => {
+    (anns, bobs) = (anns_report(), bobs_report())
+    expect verdict(admin, anns) == "identified 102" and verdict(admin, bobs) == "unmatched"
+
+    wait_until(18)
+    _ = allow(admin, 8)
+    expect verdict(admin, anns) == "identified 102" and verdict(admin, bobs) == "unmatched"
+    expect latest(admin) == [0, 10, 28, 38]
+
+    _ = allow(admin, 8, 10)
+    expect verdict(admin, anns) == "uncertain 101 102" and verdict(admin, bobs) == "identified 101"
+    expect latest(admin) == [0, 18, 28, 38]
+  })
+}
+
+test "a report fits from a call's expected time to its latest, and no farther" with scenarios {
+  with_allowance_of_8(admin => {
+    wait_until(40)
+    ann = sign_up("ann")
+    posts = [10, 18, 28, 9, 19, 29].map(seen => scenes.tell_roughly(ann, "packed", "B", seen, 0))
+    expect posts.map(posted => verdict(admin, posted)) == [
+      "identified 101", "identified 101", "identified 102", "unmatched", "unmatched", "unmatched",
+    ]
+  })
+}
+
+test "lowering an allowance leaves the times before it alone" with scenarios {
+  with_allowance_of_8(admin => {
+    bobs = bobs_report()
+    wait_until(26)
+    _ = allow(admin, 0, 25)
+    expect verdict(admin, bobs) == "identified 101" and minutes_on(admin, "7") == 0
+    expect latest(admin) == [8, 18, 28, 30]
+
+    delayed = scenes.delay(admin, "first", "C", 5)
+    expect scenes.minutes_in(delayed, "expected")[2] == 25 and latest(admin)[2] == 25
+
+    _ = allow(admin, 3, 0)
+    expect verdict(admin, bobs) == "unmatched" and latest(admin) == [3, 13, 28, 38]
+  })
+}
+
+test "a report holds a block by its allowance, which outlasts its route's blocks" with scenarios {
+  with_allowance_of_8(admin => {
+    id = bobs_report().text_at("id")
+    expect admin.get("/blocks/a/reports").text_at("reports.0.id") == id
+    expect is_refused(admin.delete("/blocks/a"), 409, "has_reports")
+
+    expect scenes.log_in("bob").delete("/reports/{id}").status() == 204
+    expect admin.delete("/blocks/a").status() == 204 and admin.delete("/blocks/b").status() == 204
+    scenarios.kill()
+    scenarios.start([])
+    expect admin.get("/routes/7/allowance").status() == 404 and allow(admin, 1).status() == 404
+
+    published = publish(admin, "c", "103", [
+      Run { id: "out", route: "7", stops: "AB", leaves: 60, gap: 10 },
+      Run { id: "on", route: "9", stops: "BE", leaves: 72, gap: 8 },
+    ])
+    expect scenes.minutes_in(published, "latest") == [68, 78, 72, 80]
+    expect minutes_on(admin, "7") == 8 and minutes_on(admin, "9") == 0
+  })
+}
+
+test "the longest allowance reaches the roughest report, whichever news comes last" with scenarios {
+  with_bus_behind(admin => {
+    wait_until(91)
+    (ann, order) = (sign_up("ann"), each([0, 1, 2], [1, 2, 0], [2, 0, 1]))
+    var posts = List<scenarios.Reply>()
+    for step in order {
+      match step {
+        0 => posts = [90, 91].map(seen => scenes.tell_roughly(ann, "ramp_broken", "A", seen, 30))
+        1 => _ = allow(admin, 30, 30)
+        else => _ = scenes.delay(admin, "first", "A", 30)
+      }
+    }
+
+    expect posts.map(posted => verdict(admin, posted)) == ["identified 101", "unmatched"]
   })
 }

@@ -177,5 +177,16 @@ pub fn with_allowance_of_8(scene: fn(TestClient)) {
   })
 }
 
+// At 09:17, Ann reports a broken ramp at B, give or take five minutes, or Bob, give or take one.
+pub fn anns_report() -> Reply {
+  wait_until(17)
+  tell(sign_up("ann"), "ramp_broken", "B", 17)
+}
+
+pub fn bobs_report() -> Reply {
+  wait_until(17)
+  tell_roughly(sign_up("bob"), "ramp_broken", "B", 17, 1)
+}
+
 // Returns the `latest` of each of bus 101's calls, in minutes.
 pub fn latest(admin: TestClient) -> List<Int> { minutes_in(admin.get("/blocks/a"), "latest") }

@@ -64,6 +64,7 @@ fn slots_at_stops(trip: Trip) -> List<Int> {
 pub data ReportIndexes {
   rider: store.Index<(Text, Moment)>,        // and when it was posted
   sighting: store.Index<(Text, Text, Int)>,  // by route, stop and each slot of its window
+  route: store.Index<Text>,
   crowded_trip: store.Index<Text>,
   faulty_bus: store.Index<Text>,
   review: store.Due,
@@ -77,6 +78,7 @@ pub ReportIndexes is store.Indexes<Text, Report> {
       }
     }
 
+    claim @route.has(post.sighting.route)
     claim every seen in post.candidates {
       if post.kind is :packed { @crowded_trip.has(seen.trip) } else { @faulty_bus.has(seen.bus) }
     }
@@ -89,6 +91,7 @@ pub ReportIndexes is store.Indexes<Text, Report> {
 
     @review.add(post.kept_until)
     @rider.add((post.rider, post.posted_at))
+    @route.add(post.sighting.route)
     for slot in post.sighting.slots() {
       @sighting.add((post.sighting.route, post.sighting.stop, slot))
     }
@@ -100,6 +103,7 @@ pub ReportIndexes is store.Indexes<Text, Report> {
 }
 
 pub type Trips = store.Table<TripKey, Trip, store.InMemory, TripIndexes>
+pub type Allowances = store.Table<Text, Allowance>
 
 pub type State {
   pub reports: store.Table<Text, Report, store.InMemory, ReportIndexes> = store.Table(),
@@ -152,28 +156,39 @@ pub fn State.serves(self, route: Str, stop: Str) -> Bool {
 
 // Returns a report's candidates among all the stored trips.
 pub fn State.candidates_for(self, post: Report) -> List<Candidate> {
-  claim every seen: Candidate { result.has(seen) == is_explained(@trips, post, seen) }
+  claim every seen: Candidate {
+    result.has(seen) == is_explained(@trips, @allowances, post, seen)
+  }
 
-  matching.candidates(post, @trips_near(post.sighting))
+  allowance = @allowance(post.sighting.route)
+  matching.candidates(post, @trips_near(post.sighting, allowance), allowance)
 }
 
 // Whether some stored trip has this call, which fits the report, and this bus was there.
-pub spec fn is_explained(trips: Trips, post: Report, seen: Candidate) -> Bool {
+pub spec fn is_explained(
+  trips: Trips,
+  allowances: Allowances,
+  post: Report,
+  seen: Candidate,
+) -> Bool {
+  allowance = allowances.row(post.sighting.route) else Allowance {}
   any key: TripKey {
-    trips.row(key) is some(trip) and matching.explains(post, trip, seen)
+    trips.row(key) is some(trip) and matching.explains(post, trip, allowance, seen)
   }
 }
 
 // Whether the report has every bus that fits it, and no other.
-pub spec fn is_matched(trips: Trips, post: Report) -> Bool {
-  every seen: Candidate { post.candidates.has(seen) == is_explained(trips, post, seen) }
+pub spec fn is_matched(trips: Trips, allowances: Allowances, post: Report) -> Bool {
+  every seen: Candidate {
+    post.candidates.has(seen) == is_explained(trips, allowances, post, seen)
+  }
 }
 
 // Whether that's so of every report whose match isn't final.
 pub spec fn State.is_all_matched(self, now: Moment) -> Bool {
   every id: Text {
     if @reports.row(id) is some(post) and now < post.sighting.seen_at + 12h {
-      is_matched(@trips, post)
+      is_matched(@trips, @allowances, post)
     }
   }
 }
@@ -185,23 +200,27 @@ pub proof fn stays_matched_between_changes(state: State, now: Moment, later: Mom
   claim if state.is_all_matched(now) and now <= later { state.is_all_matched(later) }
 }
 
-// Returns the trips of the sighting's route that are expected at its stop within its window.
-fn State.trips_near(self, sighting: Sighting) -> List<Trip> {
+// Returns the trips of the sighting's route that may be at its stop within its window.
+fn State.trips_near(self, sighting: Sighting, allowance: Allowance) -> List<Trip> {
   claim every key: TripKey, index: Size {
-    if @trips.row(key) is some(trip) and matching.fits(sighting, trip, index) { result.has(trip) }
+    if @trips.row(key) is some(trip) and matching.fits(sighting, trip, allowance, index) {
+      result.has(trip)
+    }
   }
 
   claim every trip in result {
     any key: TripKey { @trips.row(key) == some(trip) }
   }
 
+  // The index has expected times, and a bus that was expected before the window may be late.
+  from = sighting.earliest() - allowance.bound()
   var keys = List<TripKey>()
-  slots = sighting.slots()
+  slots = slots_between(from, sighting.latest())
   for index, slot in slots {
     invariant every key: TripKey, at: Size {
       if @trips.row(key) is some(trip)
-          and matching.fits(sighting, trip, at)
-          and slots[..index].has(slot_of(sighting.meets(trip.calls[at]))) {
+          and matching.fits(sighting, trip, allowance, at)
+          and slots[..index].has(slot_of(max(from, trip.calls[at].arrives()))) {
         keys.has(key)
       }
     }
@@ -212,10 +231,12 @@ fn State.trips_near(self, sighting: Sighting) -> List<Trip> {
   keys.sort()
   keys.dedup()
   prove every key: TripKey, at: Size {
-    if @trips.row(key) is some(trip) and matching.fits(sighting, trip, at) { keys.has(key) }
+    if @trips.row(key) is some(trip) and matching.fits(sighting, trip, allowance, at) {
+      keys.has(key)
+    }
   }
 
-  keys.filter_map(key => @trip_if_near(key, sighting))
+  keys.filter_map(key => @trip_if_near(key, sighting, allowance))
 }
 
 fn State.trips_on_road(self, route: Name, slot: Int) -> List<TripKey> {
@@ -233,33 +254,36 @@ fn State.trips_on_road(self, route: Name, slot: Int) -> List<TripKey> {
 }
 
 // Most of a route's trips are elsewhere on it, so this looks before it copies one.
-fn State.trip_if_near(self, key: TripKey, sighting: Sighting) -> Trip? {
+fn State.trip_if_near(self, key: TripKey, sighting: Sighting, allowance: Allowance) -> Trip? {
   claim result is none or result == @trips.row(key)
   claim every at: Size {
-    if @trips.row(key) is some(trip) and matching.fits(sighting, trip, at) { result is not none }
+    if @trips.row(key) is some(trip) and matching.fits(sighting, trip, allowance, at) {
+      result is not none
+    }
   }
 
-  is_near = @trips.read(key, trip => trip.calls.any(call => sighting.could_be_at(call)))
+  is_near = @trips.read(key, trip => matching.is_near(sighting, trip, allowance))
     else panic("an index only has stored rows")
   if is_near { @trips.get(key) } else { none }
 }
 
-// Returns the ids of the reports that could be about this call.
-pub fn State.reports_near(self, route: Name, call: Call) -> List<Text> {
+// Returns the ids of the reports that could be about this call, whose latest time is `until`.
+pub fn State.reports_near(self, route: Name, call: Call, until: Moment) -> List<Text> {
+  require call.arrives() <= until
   claim every id: Text {
     result.has(id)
       == (@reports.row(id) is some(post)
         and post.sighting.route == route
-        and post.sighting.could_be_at(call))
+        and post.sighting.could_be_at(call, until))
   }
 
   var ids = List<Text>()
-  slots = slots_between(call.arrives(), call.expected)
+  slots = slots_between(call.arrives(), until)
   for index, slot in slots {
     invariant every id: Text {
       if @reports.row(id) is some(post)
           and post.sighting.route == route
-          and post.sighting.could_be_at(call)
+          and post.sighting.could_be_at(call, until)
           and slots[..index].has(slot_of(post.sighting.meets(call))) {
         ids.has(id)
       }
@@ -273,7 +297,7 @@ pub fn State.reports_near(self, route: Name, call: Call) -> List<Text> {
   prove every id: Text {
     if @reports.row(id) is some(post)
         and post.sighting.route == route
-        and post.sighting.could_be_at(call) {
+        and post.sighting.could_be_at(call, until) {
       ids.has(id)
     }
   }
@@ -281,10 +305,25 @@ pub fn State.reports_near(self, route: Name, call: Call) -> List<Text> {
   ids.retain(
     id => @reports.read(
       id,
-      post => post.sighting.route == route and post.sighting.could_be_at(call),
+      post => post.sighting.route == route and post.sighting.could_be_at(call, until),
     ) == some(true)
   )
   ids
+}
+
+// Returns the ids of a route's reports whose whole window is after this time.
+pub fn State.reports_after(self, route: Str, time: Moment) -> List<Text> {
+  claim every id: Text {
+    result.has(id)
+      == (@reports.row(id) is some(post)
+        and post.sighting.route == route
+        and post.sighting.earliest() > time)
+  }
+
+  @reports.all_with_key(it => it.route, route).keys().filter(id => {
+    @reports.read(id, post => post.sighting.route == route and post.sighting.earliest() > time)
+      == some(true)
+  })
 }
 
 // A rider who leaves takes their own words along. Their reports stay, since the ramp is still

@@ -44,7 +44,8 @@ pub fn save_move(edit state: State, id: Str, from: Place, bus: Name, since: Mome
 
   prove every post: Report, seen: Candidate {
     if post.posted_at <= since {
-      is_explained(state.trips, post, seen) == is_explained((old state).trips, post, seen)
+      is_explained(state.trips, state.allowances, post, seen)
+        == is_explained((old state).trips, (old state).allowances, post, seen)
     }
   }
 }

@@ -13,6 +13,7 @@ import ./timetable { MinutesLate, Name, NewName, Place }
 
 pub fn add_routes(edit router: http.Router<Text>) {
   router.write("POST /delays", report_delay)
+  router.write("POST /departures", report_departure)
   router.write("POST /swaps", make_swap)
 }
 
@@ -53,6 +54,19 @@ fn report_delay(caller: Staff<Text>, request: Request, new: NewDelay) -> Respons
     var block = state.block(id)
     timetable.report_delay(edit block, place, new.minutes_late)
     if new.held { timetable.mark_held(edit block, place) }
+    rematching.save_block(edit state, id, block, tx.now)
+    http.json_of(200, blocks.view(state, id))
+  })
+}
+
+data NewDeparture is Json { trip: Name, from_stop: Name, visit: Visit? = none, at: Moment? = none }
+
+fn report_departure(caller: Staff<Text>, request: Request, new: NewDeparture) -> Response {
+  database.write(request, caller, (state, tx) => {
+    left_by = recent.time_or_now(new.at, tx.now)
+    (id, place) = locate(state, new.trip, new.from_stop, new.visit)
+    var block = state.block(id)
+    block[place.trip].note_departure(place.call, left_by)
     rematching.save_block(edit state, id, block, tx.now)
     http.json_of(200, blocks.view(state, id))
   })

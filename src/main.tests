@@ -18,6 +18,7 @@ fn set_up_customer(name: Str) -> Customer {
   _ = scenes.publish(admin, "block-{tag}", "bus-{tag}", [run])
   _ = scenes.delay(admin, run.id, "B", 1)
   _ = scenes.allow(admin, 2)
+  _ = scenes.depart(admin, run.id, "A")
   _ = scenes.swap_buses(admin, [(run.id, "B", "spare-{tag}")])
   repair = json.object().put("kind", "ramp_broken").put("at", scenes.at(-5)).finish()
   _ = admin.post("/buses/bus-{tag}/repairs", repair)
@@ -33,7 +34,9 @@ fn set_up_customer(name: Str) -> Customer {
     people: [rider],
     leavers: [(spare, spare.new_request("POST", "/logout", ""))],
     staff: [admin],
-    staff_only: ["/blocks/*", "/delays", "/swaps", "/buses/*", "/routes/*", "/dispatchers/*"],
+    staff_only: [
+      "/blocks/*", "/delays", "/departures", "/swaps", "/buses/*", "/routes/*", "/dispatchers/*",
+    ],
   }
 }
 

@@ -70,6 +70,12 @@ pub fn hold(dispatcher: TestClient, trip: Str, stop: Str, minutes: Int) -> Reply
   dispatcher.post("/delays", body.put("held", true).finish())
 }
 
+pub fn depart(dispatcher: TestClient, trip: Str, stop: Str, by: Int? = none) -> Reply {
+  var body = json.object().put("trip", trip).put("from_stop", stop)
+  if by is some(minute) { body = body.put("at", at(minute)) }
+  dispatcher.post("/departures", body.finish())
+}
+
 // Returns the minutes at which the bus arrives at and leaves each call in a block's view.
 pub fn stays_in(block: Reply) -> List<(Int, Int)> {
   view = json.parse(block.body)

@@ -51,6 +51,9 @@ fn Swap.starts_beyond(self, other: Swap) -> Bool {
       and (mine.trip, mine.call) > (theirs.trip, theirs.call))
 }
 
+// A dispatcher's word that the bus had left the call with this index by a time.
+pub data Departed { call: Size, by: Moment }
+
 // Each swap overrides those that are before it in the list.
 pub data Trip {
   id: Name,
@@ -58,6 +61,7 @@ pub data Trip {
   planned_bus: Name,
   calls: List<Call>,
   swaps: List<Swap> = [],
+  departed: List<Departed> = [],
   kept_until: Moment,  // the same for each trip of a block
 } where calls.size >= 2
 
@@ -86,14 +90,25 @@ pub fn Trip.last_call(self) -> Call { @calls[@calls.size - 1] }
 // Returns the last moment at which the bus may be at this call, given its route's allowance.
 pub fn Trip.latest_at(self, call: Size, allowance: Allowance) -> Moment {
   expected = @calls[call].expected
-  expected + 1m * allowance.minutes_at(expected)
+  var latest = expected + 1m * allowance.minutes_at(expected)
+  for left in @departed {
+    if left.call >= call { latest = min(latest, left.by) }
+  }
+
+  max(latest, expected)
+}
+
+// Replaces any departure that was entered for the same call.
+pub fn Trip.note_departure(edit self, call: Size, by: Moment) {
+  @departed.retain(other => other.call != call)
+  @departed.push(Departed { call, by })
 }
 
 // A place in a vehicle's day: the index of a trip in its block, and of a call in that trip.
 pub data Place { trip: Size, call: Size }
 
 // Records that a trip is this late from a place on. That replaces what was said about the rest of
-// the trip, including any holds.
+// the trip, including any holds and departures.
 pub fn report_delay(edit block: List<Trip>, from: Place, minutes: MinutesLate) {
   claim block.size == (old block).size
   claim every index, trip in block { has_same_plan(trip, (old block)[index]) }
@@ -139,6 +154,7 @@ pub fn report_delay(edit block: List<Trip>, from: Place, minutes: MinutesLate) {
   }
 
   note_delay(edit block[from.trip].calls, from.call, minutes)
+  block[from.trip].departed.retain(left => left.call < from.call)
   work_out_block(edit block)
   proof last_report_is_exact(
     block[from.trip].calls,

@@ -2,6 +2,7 @@
 import json { Json }
 import server/http { Anyone, Request }
 import server/verbs { Verbs }
+import ./allowance
 import ./conditions { Condition }
 import ./reach { Departure }
 import ./state { database, State, TripKey }
@@ -9,6 +10,8 @@ import ./timetable { Name, Trip }
 
 // A bus stays on the board a little past its time, since it may still be at the stop.
 const grace = 1m
+
+const max_overdue = 20
 
 pub fn add_routes(edit router: http.Router<Text>) { router.read("GET /stops/:stop/buses", show) }
 
@@ -26,15 +29,21 @@ data BusView is Json {
   conditions: List<Condition>,
 }
 
-data BoardView is Json { stop: Text, buses: List<BusView> }
+data BoardView is Json { stop: Text, buses: List<BusView>, overdue: List<BusView> }
 
 fn show(_: Anyone, request: Request, stop: Name, wanted: Wanted) -> BoardView {
-  since = Clock.now() - grace
-  database.read(request, state => {
-    buses =
-      next_departures(state, stop, wanted, since).map(((trip, index)) => view(state, trip, index))
-    BoardView { stop, buses }
-  })
+  now = Clock.now()
+  database.read(request, state => board_at(state, stop, wanted, now))
+}
+
+fn board_at(state: State, stop: Str, wanted: Wanted, now: Moment) -> BoardView {
+  next = next_departures(state, stop, wanted, now - grace)
+  overdue = overdue_departures(state, stop, wanted.route, now - grace)
+  BoardView {
+    stop,
+    buses: next.map(((trip, index)) => view(state, trip, index)),
+    overdue: overdue.map(((trip, index)) => view(state, trip, index)),
+  }
 }
 
 // Returns each departure as a trip and the index of its call, soonest first.
@@ -61,6 +70,45 @@ fn next_trips(state: State, stop: Str, wanted: Wanted, since: Moment) -> List<Tr
 
   at_stop = state.trips.all_by(it => it.departure).under(stop)
   at_stop.from((stop, since)).limit(wanted.limit).keys()
+}
+
+// Returns the departures that were expected before `since` but may still come, in the same form.
+fn overdue_departures(state: State, stop: Str, route: Name?, since: Moment) -> List<(Trip, Int)> {
+  // A busy stop has many, so no trip is copied until it's chosen.
+  var found = List<(Moment, TripKey, Int)>()
+  for key in Set.of(recent_trips(state, stop, route, since)) {
+    calls = state.trips.read(key, trip => overdue_calls(state, trip, stop, since))
+      else panic("an index only has stored rows")
+    for (expected, index) in calls { found.push((expected, key, index)) }
+  }
+
+  found.sort_by(((expected, _, _)) => expected)
+  found.last_items(max_overdue)
+    .map(((_, key, index)) => { (state.trips.get(key) else panic("it was just read"), index) })
+}
+
+// Returns each call's expected time and its index.
+fn overdue_calls(state: State, trip: Trip, stop: Str, since: Moment) -> List<(Moment, Int)> {
+  allowed = state.allowance(trip.route)
+  var found = List<(Moment, Int)>()
+  for index, call in trip.departures() {
+    if call.stop == stop and call.expected < since <= trip.latest_at(index, allowed) {
+      found.push((call.expected, index))
+    }
+  }
+
+  found
+}
+
+// Returns the trips that were expected before `since`, by no more than the longest allowance.
+fn recent_trips(state: State, stop: Str, route: Name?, since: Moment) -> List<TripKey> {
+  from = since - 1m * allowance.max_minutes
+  if route is some(name) {
+    on_route = state.trips.all_by(it => it.route_departure)
+    return on_route.from((stop, name, from)).before((stop, name, since)).keys()
+  }
+
+  state.trips.all_by(it => it.departure).from((stop, from)).before((stop, since)).keys()
 }
 
 fn view(state: State, trip: Trip, index: Int) -> BusView {

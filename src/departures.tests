@@ -1,4 +1,5 @@
 // A dispatcher's word that a bus has left a stop cuts its allowance short.
+import tasks
 import server/scenarios { TestClient }
 import ./scenes { anns_report, delay, depart, is_refused, latest, verdict, wait_until }
 import ./scenes { with_allowance_of_8 }
@@ -84,5 +85,23 @@ test "only a dispatcher enters a departure, of a known call, at a recent time" w
     expect is_refused(depart(admin, "ghost", "B"), 422, "unknown_trip")
     expect depart(scenes.sign_up("ann"), "first", "B").status() == 403
     expect latest(admin) == [8, 18, 28, 38]
+  })
+}
+
+test "reports, an allowance and a departure that arrive together agree, in any order"
+    with scenarios {
+  scenes.with_bus_behind(admin => {
+    riders = [scenes.sign_up("ann"), scenes.sign_up("bo")]
+    wait_until(17)
+    replies = simulate(only: [], () => tasks.map_index(4, i => match i {
+      0 => scenes.tell_roughly(riders[0], "packed", "B", 13, 1)
+      1 => scenes.tell_roughly(riders[1], "packed", "B", 17, 3)
+      2 => scenes.allow(admin, 8, 0)
+      else => depart(admin, "first", "B", 12)
+    }))
+
+    expect replies.map(reply => reply.status()) == [201, 201, 200, 200]
+    expect verdict(admin, replies[0]) == "identified 101"
+    expect verdict(admin, replies[1]) == "identified 102"
   })
 }

@@ -61,6 +61,8 @@ type Action =
   | fault(rider: Pick, stop: Pick, ago: Ago, slack: Pick, kind: Pick)
   | delay(run: Pick, call: Pick, minutes: Pick)
   | hold(run: Pick, call: Pick, minutes: Pick)
+  | allow(route: Pick, minutes: Pick, ago: Pick)
+  | depart(run: Pick, call: Pick, ago: Ago)
   | swap(move: Move, ago: Ago)
   | two_moves(first: Move, second: Move, ago: Ago)
   | repair(bus: Pick, ago: Ago, kind: Pick)
@@ -74,6 +76,7 @@ const fleet_ids: List<Text> = ["101", "102", "103", "spare"]
 const block_ids: List<Text> = ["d", "c", "b", "a"]
 const faults: List<Text> = ["ramp_broken", "ramp_broken", "announcements_broken"]
 const slacks = [0, 1, 2, 3, 4, 5, 6, 15, 30]
+const allowances = [8, 0, 1, 2, 3, 5, 12, 30]
 const delays = [0, 1, 2, 3, 4, 5, 6, 7, 8, 9, -1, -2, -3, -20, 20, 30, 45, 720]
 
 // The server, and the model that it should agree with.
@@ -164,8 +167,26 @@ fn Trial.delay(edit self, run_pick: Pick, call_pick: Pick, minutes_pick: Pick, h
   expect reply.status() == if is_known { 200 } else { 422 }
   if not is_known { return }
 
-  @model.delays.push(model.Delay { run, call, minutes, held })
+  @model.delay(run, call, minutes, held)
   expect scenes.stays_in(reply) == @model.stays(model.runs[run].block)
+}
+
+fn Trial.allow(edit self, route_pick: Pick, minutes_pick: Pick, ago: Pick) {
+  route = if route_pick % 4 == 3 { "9" } else { "7" }
+  (minutes, since) = (allowances[minutes_pick % allowances.size], @now - ago)
+  is_known = @model.has_route(route)
+  expect scenes.allow(@admin, minutes, since, route).status() == if is_known { 200 } else { 404 }
+  if is_known {
+    @model.allowances.push(model.Allowed { route, minutes, at: since })
+  }
+}
+
+fn Trial.depart(edit self, run_pick: Pick, call_pick: Pick, ago: Ago) {
+  (run, call, fields) = place(run_pick, call_pick)
+  is_known = @model.published.has(model.runs[run].block)
+  reply = @admin.post("/departures", "\{{fields},\"at\":\"{at(@now - ago)}\"}")
+  expect reply.status() == if is_known { 200 } else { 422 }
+  if is_known { @model.depart(run, call, @now - ago) }
 }
 
 fn Trial.act(edit self, action: Action) {
@@ -174,6 +195,8 @@ fn Trial.act(edit self, action: Action) {
     :fault(rider, stop, ago, slack, kind) => @post(faults[kind % 3], rider, stop, ago, slack)
     :delay(run, call, minutes) => @delay(run, call, minutes, held: false)
     :hold(run, call, minutes) => @delay(run, call, minutes, held: true)
+    :allow(route, minutes, ago) => @allow(route, minutes, ago)
+    :depart(run, call, ago) => @depart(run, call, ago)
     :swap(move, ago) => @swap([move], ago)
     :two_moves(first, second, ago) => @swap([first, second], ago)
     :repair(pick, ago, kind_pick) => {
@@ -201,15 +224,17 @@ fn Trial.act(edit self, action: Action) {
 fn served_board(stop: Char) -> List<Text> {
   reply = json.parse(anonymous().get("/stops/{stop}/buses?limit=20").body)
   var lines = List<Text>()
-  for bus in reply.at("buses").items() {
-    minute = scenes.minute_of(bus.at("expected"))
-    var line = "{minute} {bus.at("trip").text()} {bus.at("bus").text()}"
-    for it in bus.at("conditions").items() {
-      line.add(" {it.at("kind").text()}/{it.at("status").text()}")
-      line.add("/{it.at("confirmed_by").int()}/{it.at("report_count").int()}")
-    }
+  for list in ["buses", "overdue"] {
+    for bus in reply.at(list).items() {
+      (minute, latest) = (scenes.minute_of(bus.at("expected")), scenes.minute_of(bus.at("latest")))
+      var line = "{list} {minute}-{latest} {bus.at("trip").text()} {bus.at("bus").text()}"
+      for it in bus.at("conditions").items() {
+        line.add(" {it.at("kind").text()}/{it.at("status").text()}")
+        line.add("/{it.at("confirmed_by").int()}/{it.at("report_count").int()}")
+      }
 
-    lines.push(line)
+      lines.push(line)
+    }
   }
 
   lines.sorted()
@@ -263,6 +288,11 @@ fn run_trial(actions: [Action]) {
         expect served_verdicts(rider) == own.map(post => trial.model.verdict(post))
       }
 
+      for block in trial.model.published {
+        expect scenes.minutes_in(trial.admin.get("/blocks/{block}"), "latest")
+          == trial.model.latest_times(block)
+      }
+
       for block in block_ids {
         expect served_reports_on(trial.admin, block)
           == if trial.model.published.has(block) {
@@ -278,4 +308,12 @@ fn run_trial(actions: [Action]) {
 test "every board and report agrees with the plain model" (actions: [Action; 28]) with scenarios {
   set_time_limit(5m)
   run_trial(actions)
+}
+
+test "they agree on a day that starts with an allowance" (minutes: Pick, actions: [Action; 28])
+    with scenarios {
+  set_time_limit(5m)
+  var day: List<Action> = [:allow(route: 0, minutes, ago: 1)]
+  day.extend(actions)
+  run_trial(day)
 }

@@ -28,7 +28,9 @@ pub data Post {
   final: List<(Int, Int, Text)>? = none,
 }
 
-pub data Delay { run: Int, call: Int, minutes: Int, held: Bool }
+data Delay { run: Int, call: Int, minutes: Int, held: Bool }
+pub data Allowed { route: Text, minutes: Int, at: Int }
+data Left { run: Int, call: Int, at: Int }
 data Swap { run: Int, call: Int, bus: Text, at: Int }
 pub data Repair { bus: Text, kind: Text, at: Int }
 
@@ -36,6 +38,8 @@ pub data Model {
   published: Set<Text> = Set(),
   posts: List<Post> = [],
   delays: List<Delay> = [],
+  allowances: List<Allowed> = [],
+  departures: List<Left> = [],
   swaps: List<Swap> = [],
   repairs: List<Repair> = [],
 }
@@ -53,6 +57,15 @@ fn Model.all_calls(self) -> List<(Int, Int)> {
 
 fn stop_of(run: Int, call: Int) -> Char { Char(runs[run].stops[call]) }
 fn last_call(run: Int) -> Int { runs[run].stops.size - 1 }
+
+pub fn Model.delay(edit self, run: Int, call: Int, minutes: Int, held: Bool) {
+  @delays.push(Delay { run, call, minutes, held })
+  @departures.retain(it => not (it.run == run and call <= it.call))
+}
+
+pub fn Model.depart(edit self, run: Int, call: Int, at: Int) {
+  @departures.push(Left { run, call, at })
+}
 
 fn Model.lateness(self, run: Int, call: Int) -> Int {
   if @delays.last_where(it => it.run == run and it.call <= call) is some(it) { return it.minutes }
@@ -79,6 +92,27 @@ fn Model.arrives(self, run: Int, call: Int) -> Int {
 pub fn Model.stays(self, block: Str) -> List<(Int, Int)> {
   calls = @all_calls().filter(((run, _)) => runs[run].block == block)
   calls.map(((run, call)) => (@arrives(run, call), @expected(run, call)))
+}
+
+fn Model.latest(self, run: Int, call: Int) -> Int {
+  expected = @expected(run, call)
+  allowed = @allowances.last_where(it => it.route == runs[run].route and it.at <= expected)
+  var latest = expected + (allowed?.minutes else 0)
+  for later in call..=last_call(run) {
+    left = @departures.last_where(it => it.run == run and it.call == later) else continue
+    if latest > left.at { latest = max(left.at, expected) }
+  }
+
+  latest
+}
+
+pub fn Model.latest_times(self, block: Str) -> List<Int> {
+  calls = @all_calls().filter(((run, _)) => runs[run].block == block)
+  calls.map(((run, call)) => @latest(run, call))
+}
+
+pub fn Model.has_route(self, route: Str) -> Bool {
+  @all_calls().any(((run, _)) => runs[run].route == route)
 }
 
 fn Swap.covers(self, run: Int, call: Int) -> Bool {
@@ -135,6 +169,7 @@ pub fn Model.reports_on(self, block: Str) -> List<Text> {
 pub fn Model.withdraw_block(edit self, block: Str) {
   _ = @published.swap_remove(block)
   @delays.retain(it => runs[it.run].block != block)
+  @departures.retain(it => runs[it.run].block != block)
   @swaps.retain(it => runs[it.run].block != block)
 }
 
@@ -144,7 +179,7 @@ fn Model.explanations(self, post: Post) -> List<(Int, Int, Text)> {
   var found = List<(Int, Int, Text)>()
   for (run, call) in @all_calls() {
     if runs[run].route != "7" or stop_of(run, call) != post.stop { continue }
-    nearest = post.seen.clamp(@arrives(run, call), @expected(run, call))
+    nearest = post.seen.clamp(@arrives(run, call), @latest(run, call))
     if (nearest - post.seen).abs() > post.slack { continue }
 
     // A swap that's dated the very minute that the rider may have looked comes after that.
@@ -183,16 +218,17 @@ fn Model.describe(self, kind: Str, run: Int, call: Int, bus: Str) -> Text {
   if shown == 0 { "" } else { " {kind}/{status}/{sure.size}/{shown}" }
 }
 
-// Returns a line for each departure, sorted.
+// Returns a line for each departure, sorted. No stop has enough of them to fill either list.
 pub fn Model.board(self, stop: Char, now: Int) -> List<Text> {
   var lines = List<Text>()
   for (run, call) in @all_calls() {
-    time = @expected(run, call)
-    if stop_of(run, call) != stop or call == last_call(run) or time < now { continue }
+    if stop_of(run, call) != stop or call == last_call(run) { continue }
+    (time, latest) = (@expected(run, call), @latest(run, call))
+    list = if time >= now { "buses" } else if latest >= now { "overdue" } else { continue }
     bus = @bus(run, call, now)
     conditions =
       ["packed", "ramp_broken", "announcements_broken"].map(kind => @describe(kind, run, call, bus))
-    lines.push("{time} {runs[run].id} {bus}{conditions.join("")}")
+    lines.push("{list} {time}-{latest} {runs[run].id} {bus}{conditions.join("")}")
   }
 
   lines.sorted()

@@ -2,7 +2,7 @@
 // proofs use this file.
 part of timetable
 
-// Whether the trips differ only in their delays.
+// Whether the trips differ only in their delays and departures.
 pub spec fn has_same_plan(trip: Trip, other: Trip) -> Bool {
   trip.id == other.id
     and trip.route == other.route
@@ -103,6 +103,15 @@ spec fn has_right_arrivals(block: [Trip]) -> Bool {
   every index, trip in block {
     arrives_as_late_as_before(trip.calls, bus_is_free_for(block, index))
   }
+}
+
+// Whether a bus may not have left a call before this time. It may be as late as its allowance at
+// the expected time, unless a dispatcher has said that it had left there, or a stop farther along.
+pub spec fn may_be_there_until(trip: Trip, call: Int, allowance: Allowance, time: Moment) -> Bool {
+  trip.calls.get(call)?.expected is some(expected)
+    and (time <= expected
+      or (time - expected <= 1m * allowance.minutes_at(expected)
+        and every left in trip.departed { left.call < call or time <= left.by }))
 }
 
 // Whether no call is due before the one behind it, or is over an hour early or 12 hours late.

@@ -80,15 +80,47 @@ fn put_trip(edit state: State, key: TripKey, trip: Trip, edit affected: Set<Text
   state.trips.put(key, trip)
 }
 
-// Sets a route's allowance, and matches again each report that it may matter to. It only moves the
-// latest time of a call that's expected from `since` on, and a window that has begun by then
-// reaches such a call with any allowance or with none.
+// Sets a route's allowance, and matches again each report that it may matter to.
 pub fn save_allowance(edit state: State, route: Str, minutes: Minutes, since: Moment, now: Moment) {
   claim if (old state).is_all_matched(now) { state.is_all_matched(now) }
+  claim every other: Text, time: Moment {
+    state.allowance(other).minutes_at(time)
+      == if other == route and time >= since {
+        minutes
+      } else {
+        (old state).allowance(other).minutes_at(time)
+      }
+  }
+
+  // No trip changes, so each board's `buses` lists the same ones.
+  claim identical(state.trips, (old state).trips)
+
+  // Nor does any report that was seen by then.
+  claim every id: Text {
+    if (old state).reports.row(id) is some(post) and post.sighting.seen_at <= since {
+      state.reports.row(id) == some(post)
+    }
+  }
 
   var changed = state.allowance(route)
   changed.set(minutes, since)
   state.allowances.put(route, changed)
+  prove every post: Report, seen: Candidate {
+    if post.sighting.route != route or post.sighting.earliest() <= since {
+      is_explained(state.trips, state.allowances, post, seen)
+        == is_explained(state.trips, (old state).allowances, post, seen)
+    }
+  } by {
+    if post.sighting.earliest() <= since {
+      matching.later_allowance_has_no_say(
+        post,
+        state.allowance(route),
+        (old state).allowance(route),
+        since,
+      )
+    }
+  }
+
   match_again(edit state, state.reports_after(route, since), now)
 }
 
@@ -261,6 +293,14 @@ fn add_reports_near(edit ids: Set<Text>, state: State, trip: Trip) {
 
   allowance = state.allowance(trip.route)
   for index, call in trip.calls {
+    invariant every id: Text, done: Size {
+      if done < index
+          and state.reports.row(id) is some(post)
+          and matching.fits(post.sighting, trip, allowance, done) {
+        ids.has(id)
+      }
+    }
+
     ids.extend(state.reports_near(trip.route, call, trip.latest_at(index, allowance)))
   }
 }

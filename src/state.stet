@@ -200,6 +200,36 @@ pub proof fn stays_matched_between_changes(state: State, now: Moment, later: Mom
   claim if state.is_all_matched(now) and now <= later { state.is_all_matched(later) }
 }
 
+// A rider sees a bus at some time in their window. It's late by no more than its allowance, and no
+// dispatcher has wrongly said that it had gone. Their report is then confirmed on no other bus.
+pub proof fn late_bus_is_never_mistaken(
+  state: State,
+  post: Report,
+  key: TripKey,
+  trip: Trip,
+  call: Size,
+  time: Moment,
+) {
+  require is_matched(state.trips, state.allowances, post), state.trips.row(key) == some(trip)
+  require call < trip.calls.size
+
+  spec (said, at_stop) = (post.sighting, trip.calls[call])
+  spec allowed = 1m * state.allowance(trip.route).minutes_at(at_stop.expected)
+
+  require said.route == trip.route and said.stop == at_stop.stop
+  require said.earliest() <= time <= said.latest() and time <= post.posted_at
+  require at_stop.arrives() <= time <= at_stop.expected + allowed
+  require every left in trip.departed { left.call < call or time <= left.by }
+
+  spec bus = trip.bus_as_of(call, time)
+  claim post.candidates.has(Candidate { trip: trip.id, call, bus })
+  claim every shown: reach.Departure, repaired: Moment? {
+    if reach.standing(post, shown, repaired) == some(:confirmed) {
+      if post.kind is :packed { shown.trip == trip.id } else { shown.bus == bus }
+    }
+  }
+}
+
 // Returns the trips of the sighting's route that may be at its stop within its window.
 fn State.trips_near(self, sighting: Sighting, allowance: Allowance) -> List<Trip> {
   claim every key: TripKey, index: Size {
@@ -220,12 +250,21 @@ fn State.trips_near(self, sighting: Sighting, allowance: Allowance) -> List<Trip
     invariant every key: TripKey, at: Size {
       if @trips.row(key) is some(trip)
           and matching.fits(sighting, trip, allowance, at)
-          and slots[..index].has(slot_of(max(from, trip.calls[at].arrives()))) {
+          and slots[..index].has(slot_of(first_moment_at(trip.calls[at], from))) {
         keys.has(key)
       }
     }
 
-    keys += @trips_on_road(sighting.route, slot)
+    on_road = @trips_on_road(sighting.route, slot)
+    prove every key: TripKey, at: Size {
+      if @trips.row(key) is some(trip)
+          and matching.fits(sighting, trip, allowance, at)
+          and slot_of(first_moment_at(trip.calls[at], from)) == slot {
+        on_road.has(key)
+      }
+    }
+
+    keys += on_road
   }
 
   keys.sort()
@@ -238,6 +277,10 @@ fn State.trips_near(self, sighting: Sighting, allowance: Allowance) -> List<Trip
 
   keys.filter_map(key => @trip_if_near(key, sighting, allowance))
 }
+
+// If the bus isn't expected to have left this call by `from`, the first moment since then that it's
+// there.
+spec fn first_moment_at(call: Call, from: Moment) -> Moment { max(from, call.arrives()) }
 
 fn State.trips_on_road(self, route: Name, slot: Int) -> List<TripKey> {
   claim every key: TripKey, at: Size, time: Moment {

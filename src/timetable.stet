@@ -89,6 +89,13 @@ pub fn Trip.last_call(self) -> Call { @calls[@calls.size - 1] }
 
 // Returns the last moment at which the bus may be at this call, given its route's allowance.
 pub fn Trip.latest_at(self, call: Size, allowance: Allowance) -> Moment {
+  require call < @calls.size
+  claim every time: Moment {
+    (time <= result) == may_be_there_until(self, call, allowance, time)
+  }
+
+  claim @calls[call].expected <= result <= @calls[call].expected + allowance.bound()
+
   expected = @calls[call].expected
   var latest = expected + 1m * allowance.minutes_at(expected)
   for left in @departed {
@@ -100,6 +107,11 @@ pub fn Trip.latest_at(self, call: Size, allowance: Allowance) -> Moment {
 
 // Replaces any departure that was entered for the same call.
 pub fn Trip.note_departure(edit self, call: Size, by: Moment) {
+  claim self == Trip { ..old self, departed: @departed }
+  claim every left: Departed {
+    @departed.has(left) == if left.call == call { left.by == by } else { (old @departed).has(left) }
+  }
+
   @departed.retain(other => other.call != call)
   @departed.push(Departed { call, by })
 }
@@ -133,6 +145,14 @@ pub fn report_delay(edit block: List<Trip>, from: Place, minutes: MinutesLate) {
       (call.held_from is not none)
         == ((index != from.trip or at < from.call)
           and (old block)[index].calls.get(at)?.held_from is not none)
+    }
+  }
+
+  // The same goes for departures.
+  claim every index, trip in block {
+    every left: Departed {
+      trip.departed.has(left)
+        == ((index != from.trip or left.call < from.call) and (old block)[index].departed.has(left))
     }
   }
 
@@ -206,6 +226,7 @@ pub fn mark_held(edit block: List<Trip>, place: Place) {
     }
   }
 
+  claim every index, trip in block { trip.departed == (old block)[index].departed }
   claim if has_right_arrivals(old block) { has_right_arrivals(block) }
 
   bus_is_free = if place.trip == 0 {
@@ -228,6 +249,7 @@ fn work_out_block(edit block: List<Trip>) {
   claim every index, trip in block {
     has_same_plan(trip, (old block)[index])
       and has_same_reports(trip.calls, (old block)[index].calls)
+      and trip.departed == (old block)[index].departed
   }
 
   claim every index, trip in block { is_worked_out(trip.calls, bus_is_free_for(block, index)) }

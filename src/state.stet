@@ -255,16 +255,7 @@ fn State.trips_near(self, sighting: Sighting, allowance: Allowance) -> List<Trip
       }
     }
 
-    on_road = @trips_on_road(sighting.route, slot)
-    prove every key: TripKey, at: Size {
-      if @trips.row(key) is some(trip)
-          and matching.fits(sighting, trip, allowance, at)
-          and slot_of(first_moment_at(trip.calls[at], from)) == slot {
-        on_road.has(key)
-      }
-    }
-
-    keys += on_road
+    keys += @trips_on_road(sighting.route, slot)
   }
 
   keys.sort()

@@ -102,6 +102,23 @@ def reports_on(block_id, admin):
     return reports
 
 
+def allow_for_lateness(admin):
+    """Dates the longest allowance back over two blocks, cuts it short for one, and takes it away."""
+    allowance = f"/routes/{name('7')}/allowance"
+    call(200, "PUT", allowance, {"minutes": 30, "at": at(-700)}, admin)
+    board = f"/stops/{name('s1')}/buses"
+    assert {bus["trip"] for bus in call(200, "GET", board)["overdue"]} >= {name("b0.0"), name("b1.0")}
+
+    left = {"trip": name("b1.0"), "from_stop": name("s199"), "at": at(-700)}
+    calls = call(200, "POST", "/departures", left, admin)["trips"][0]["calls"]
+    assert all(each["latest"] == each["expected"] for each in calls)
+    overdue = {bus["trip"] for bus in call(200, "GET", board)["overdue"]}
+    assert name("b0.0") in overdue and name("b1.0") not in overdue
+
+    call(200, "PUT", allowance, {"minutes": 0, "at": at(-700)}, admin)
+    assert call(200, "GET", board)["overdue"] == []
+
+
 def flood_a_busy_route(admin):
     """Posts from one address until it's refused, and then checks that the route still works."""
     for bus in range(60):
@@ -122,6 +139,7 @@ def flood_a_busy_route(admin):
             break
 
     call(200, "POST", "/delays", {"trip": "f30", "from_stop": "f0", "minutes_late": 45}, admin)
+    call(200, "PUT", "/routes/busy/allowance", {"minutes": 30, "at": at(-700)}, admin)
     buses = call(200, "GET", "/stops/f100/buses?limit=20")["buses"]
     assert buses[0]["conditions"][0]["kind"] == "ramp_broken"
 
@@ -134,6 +152,7 @@ try:
     for index in range(RIDERS):
         post_a_days_reports(f"rider{index}")
     assert ramps() == {"bus0": [("uncertain", 0)], "bus1": [("uncertain", 0)]}
+    allow_for_lateness(admin)
 
     # The longest hold moves all 20,000 calls, and leaves the bus only the reports from its stop.
     held = {"trip": name("b1.0"), "from_stop": name("s0"), "minutes_late": 720, "held": True}

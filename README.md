@@ -37,7 +37,7 @@ Percent-encode an id in a path, including any `;`.
 
 | Who | Route | Takes | Does |
 |-|-|-|-|
-| Anyone | `GET /stops/:stop/buses` | `route?`, `limit?` (3, up to 20) | Lists the next buses, and each one's conditions |
+| Anyone | `GET /stops/:stop/buses` | `route?`, `limit?` (3, up to 20) | Lists the next `buses`, those that are `overdue`, and each one's conditions |
 | | `POST /join`, `POST /login` | `name`, `password` | Returns a token |
 | Rider | `POST /reports` | `kind`, `route`, `stop`, `seen_at?` (now), `give_or_take_minutes?` (5, up to 30), `note?` | Returns its `candidates`, and a `status` of `identified`, `uncertain` or `unmatched` |
 | | `GET /reports` | `from?` (the last page's `next`), `limit?` | Lists their own reports |
@@ -47,6 +47,8 @@ Percent-encode an id in a path, including any `;`.
 | | `GET`, `DELETE /blocks/:id` | | Shows its expected times and buses, or withdraws it |
 | | `GET /blocks/:id/reports` | `from?`, `limit?` | Lists the reports that stop its withdrawal, as `GET /reports` does, naming no rider |
 | | `POST /delays` | `trip`, `from_stop`, `visit?`, `minutes_late`, `held?` (false) | Makes a trip late from the first stop that it reaches late, or if `held`, from the stop where it waits |
+| | `POST /departures` | `trip`, `from_stop`, `visit?`, `at?` | Says that the bus had left that stop by then |
+| | `PUT`, `GET /routes/:route/allowance` | `minutes` (0 to 30) and `at?`, to set it | Sets or shows how much later than expected the route's buses may be |
 | | `POST /swaps` | `moves: [{trip, from_stop, visit?, bus}]`, `at?` | Gives the rest of a block to another bus. Two moves exchange a pair |
 | | `GET /buses/:id` | | Shows a physical bus's faults |
 | | `POST /buses/:id/repairs` | `kind`, `at?` | Clears that kind of fault |
@@ -59,11 +61,24 @@ of riders that it's `confirmed_by`, a `report_count`, and up to five of its `rep
 A call's `expected` time is when the bus leaves. In a block's view it also has `arrives`, which is
 the same unless the bus is held there.
 
+## Buses that are a little late
+
+A route's allowance covers lateness that nobody has reported. Each call has a `latest`, on boards and
+in a block's view, which is its expected time plus the allowance. A report fits the call until then,
+and a board keeps the bus in `overdue` until a minute after. A bus that's later still needs a delay.
+
+An allowance makes more reports uncertain on a frequent route, since the bus ahead may fit too. A
+rider who posts as the bus comes should send one minute of slack, as `"give_or_take_minutes": 1`.
+A dispatcher can settle a doubt by asking the driver and entering a departure, which cuts `latest`.
+
 ## Limits
 
 - Many addresses can flood a route. Sign-up is open, and a dispatcher can't ban a rider or remove
   reports in bulk. One address is limited, but an estimated 17,000 open reports on one trip of a
   very busy route, or 50,000 on an ordinary one, get its delays refused. Boards slow down too.
+  A long allowance can halve those numbers. One that's dated back matches all of the route's later
+  reports again, and is refused at an estimated 6,000 on a very busy route, or 60,000 on an ordinary
+  one. It can still be set from now on.
 - Someone who knows a rider's name may link it to a note that vanishes. A rider's notes are erased
   when they leave, and /join accepts their name again from then on.
 
@@ -74,10 +89,13 @@ For every route and job, including any that's added later:
 - For 12 hours after the sighting, a report is matched with every stored call that fits its route,
   stop and time, and with every bus that was down to reach or leave that call from the earliest
   that the rider may have looked until they posted. It's matched with nothing else. After that, its
-  match never changes. Saying a rougher time, or posting later, never loses a report a bus. A held
-  bus fits from when it arrives until it leaves.
-- Only a dispatcher changes a trip that hasn't expired, or records a repair. A repair is never
-  undone, or dated in the future.
+  match never changes. Saying a rougher time, or posting later, never loses a report a bus. A call
+  fits from when the bus arrives until its `latest`.
+- Until its match is final, a report isn't confirmed on another bus if the rider's own was late by
+  no more than its allowance, and what the rider and the dispatchers said is true. It also has every
+  bus that it would have with no allowance.
+- Only a dispatcher changes an allowance or a trip that hasn't expired, or records a repair. A
+  repair is never undone, or dated in the future.
 - No rider forges or rewrites another's report. Only its rider or a dispatcher removes one before
   it's due for cleanup, or while it's an open fault.
 
@@ -101,6 +119,12 @@ Of the functions that the routes call:
 - A delay ends just the holds from its stop on in its trip, and each bus that's still held arrives
   when NOTES.md says. Marking a delay as held changes only that call's arrival, and never loses a
   report a bus that the same delay, unmarked, would give it.
+- A call's `latest` is its expected time plus the allowance at that time, cut by each departure from
+  there or farther along its trip, but never to before the expected time. A departure replaces just
+  the one for its own call, and changes nothing else on its trip. A delay cancels just those from
+  its stop on in its trip.
+- Setting an allowance changes it for just that route, from its `at` on. It changes no trip, and no
+  stored report that was seen at or before its `at`.
 - An open report is uncertain, and is about both buses, if two buses on different trips were each
   at its stop at some moment of its window, held or not.
 - A block's withdrawal is refused just if a report is found for its list. Once those reports are
@@ -120,18 +144,19 @@ Where the proofs stop:
 
 ## What's checked at run time, or only tested
 
-The rules in the first list are also checked at every saved change, except for which buses an open
-report is matched with. Their proofs rely on three checks that are made at run time: that what
+The rules in the first list are also checked at every saved change, except for those about which
+buses an open report is matched with. Their proofs rely on three checks that are made at run time: that what
 cleanup removes is due, that a block it removes is too old for any open report to fit, and that a
 note that's erased belongs to the rider who's leaving.
 
 These are only tested:
 
-- which departures a board lists, and each condition's `report_count` and choice of quotes
+- which buses a board lists in `buses` and `overdue`, and that an allowance leaves `buses` alone
+- each condition's `report_count` and choice of quotes
 - at the calls that are excepted above for a late swap, which bus was there after its date, and the
   bus of one whose own swap is older
 - the order and the pages of a block's list of reports
-- a dispatcher's view of a block or a bus, and the time that's saved for a repair
+- a dispatcher's view of a block, a bus or an allowance, and the time that's saved for a repair
 - that a bus isn't put in two places, and that crowding holds its block after its match is final
 - who can read what, and that no other reply tells whose a report is. Those tests run a scene twice,
   with different riders, and compare all that the others are sent. Timing isn't compared, and
@@ -141,6 +166,6 @@ These are only tested:
 - quotas and other limits, erasing notes, when cleanup happens, and crashes, retries and races
 
 One test compares every board and report with a plain model over generated days, with late and
-withdrawn blocks, withdrawn reports, holds, swaps of two moves, and matches that become final. It
-compares each block's list of reports too. test/run.py runs the largest inputs through the built
-server, and floods a busy route from one address.
+withdrawn blocks, withdrawn reports, holds, allowances, departures, swaps of two moves, and matches
+that become final. It compares each block's `latest` times and list of reports too. test/run.py runs
+the largest inputs through the built server, and floods a busy route from one address.

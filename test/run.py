@@ -103,11 +103,12 @@ def reports_on(block_id, admin):
 
 
 def allow_for_lateness(admin):
-    """Dates the longest allowance back over two blocks, cuts it short for one, and takes it away."""
+    """Dates the longest allowance back over two blocks, cuts it for one, and takes it away."""
     allowance = f"/routes/{name('7')}/allowance"
     call(200, "PUT", allowance, {"minutes": 30, "at": at(-700)}, admin)
     board = f"/stops/{name('s1')}/buses"
-    assert {bus["trip"] for bus in call(200, "GET", board)["overdue"]} >= {name("b0.0"), name("b1.0")}
+    overdue = {bus["trip"] for bus in call(200, "GET", board)["overdue"]}
+    assert name("b0.0") in overdue and name("b1.0") in overdue
 
     left = {"trip": name("b1.0"), "from_stop": name("s199"), "at": at(-700)}
     calls = call(200, "POST", "/departures", left, admin)["trips"][0]["calls"]

@@ -63,9 +63,9 @@ the same unless the bus is held there.
 
 ## Buses that are a little late
 
-A route's allowance covers lateness that nobody has reported. Each call has a `latest`, on boards and
-in a block's view, which is its expected time plus the allowance. A report fits the call until then,
-and a board keeps the bus in `overdue` until a minute after. A bus that's later still needs a delay.
+A route's allowance covers lateness that nobody has reported. Each call has a `latest`, on boards
+and in a block's view, which is its expected time plus the allowance. A report fits the call until
+then, and a board keeps the bus in `overdue` for a minute more. A later bus still needs a delay.
 
 An allowance makes more reports uncertain on a frequent route, since the bus ahead may fit too. A
 rider who posts as the bus comes should send one minute of slack, as `"give_or_take_minutes": 1`.

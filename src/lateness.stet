@@ -105,7 +105,7 @@ spec fn has_right_arrivals(block: [Trip]) -> Bool {
   }
 }
 
-// Whether a bus may not have left a call before this time. It may be as late as its allowance at
+// Whether a bus may be at a call until this time. It may be late by as much as its allowance at
 // the expected time, unless a dispatcher has said that it had left there, or a stop farther along.
 pub spec fn may_be_there_until(trip: Trip, call: Int, allowance: Allowance, time: Moment) -> Bool {
   trip.calls.get(call)?.expected is some(expected)

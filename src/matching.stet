@@ -54,7 +54,7 @@ pub fn is_near(sighting: Sighting, trip: Trip, allowance: Allowance) -> Bool {
   false
 }
 
-// Most calls are at another stop, so this sees to that before it works out a latest time.
+// Most calls are at another stop, and need no latest time worked out.
 fn could_be_at(sighting: Sighting, trip: Trip, allowance: Allowance, index: Size) -> Bool {
   call = trip.calls[index]
   call.stop == sighting.stop and sighting.could_be_at(call, trip.latest_at(index, allowance))

@@ -92,10 +92,10 @@ pub fn save_allowance(edit state: State, route: Str, minutes: Minutes, since: Mo
       }
   }
 
-  // No trip changes, so each board's `buses` lists the same ones.
+  // No trip changes, and those alone decide which are in a board's `buses`.
   claim identical(state.trips, (old state).trips)
 
-  // Nor does any report that was seen by then.
+  // No report that was seen by then changes.
   claim every id: Text {
     if (old state).reports.row(id) is some(post) and post.sighting.seen_at <= since {
       state.reports.row(id) == some(post)

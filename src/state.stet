@@ -269,8 +269,7 @@ fn State.trips_near(self, sighting: Sighting, allowance: Allowance) -> List<Trip
   keys.filter_map(key => @trip_if_near(key, sighting, allowance))
 }
 
-// If the bus isn't expected to have left this call by `from`, the first moment since then that it's
-// there.
+// For a bus that's expected to leave at or after `from`, the first moment since then at the stop.
 spec fn first_moment_at(call: Call, from: Moment) -> Moment { max(from, call.arrives()) }
 
 fn State.trips_on_road(self, route: Name, slot: Int) -> List<TripKey> {

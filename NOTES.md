@@ -1,7 +1,13 @@
 # Notes
 
 ## Open questions about the spec
-None.
+1. Should a cancellation that's entered late be dated back? It takes no `at`, so it's taken to begin
+   when it's entered. The calls before that count as made, so that a fault that was seen on them
+   stays with its bus (rules 1, 4 and 10). If the trip never ran, those calls still cast doubt.
+2. Should a report that was posted before a cancellation keep a call that was still to come? It
+   doesn't, as the bus won't make that call. So if a ramp is reported at 08:57 on the 09:00 bus, and
+   the trip is canceled at 08:58, the report loses that bus. If the bus really was there, the
+   dispatcher can say so, with a delay of -3.
 
 ## What must always hold
 1. A report that could describe two buses is uncertain on both, and confirms neither, even if one
@@ -23,6 +29,10 @@ None.
 11. A report keeps every bus that it would have with no allowance, and a board's `buses` lists the
     same ones.
 12. Setting an allowance never changes the match of a report that was seen at or before its `at`.
+13. I'm never shown a canceled trip on a board.
+14. Canceling a trip changes no other trip's times or bus.
+15. Once a trip is put back, each report whose match isn't final has the buses that it would have if
+    the trip had never been canceled.
 
 ## Other rules that a user would notice
 Reports
@@ -30,11 +40,11 @@ Reports
 - A report's time may be up to 12 hours ago. One up to two minutes ahead is taken as now. The same
   goes for the `at` of a swap, a repair, an allowance or a departure.
 - A report fits a call if its window touches any moment from `arrives` to `latest`, ends included.
-  A bus that fits only by its allowance is a candidate like any other.
+  A bus that fits only by its allowance is a candidate like any other. A canceled trip fits less.
 - A report that fits no bus is kept and shown nowhere. One whose route never calls at its stop in
   the stored timetables is refused.
-- Delays, departures, new blocks, and backdated swaps and allowances can change a report's match for
-  12 hours after the bus was seen. Then it's final.
+- Delays, departures, new blocks, canceling a trip or putting it back, and backdated swaps and
+  allowances can change a report's match for 12 hours after the bus was seen. Then it's final.
 - Only dispatchers' facts narrow a match. Another rider's report, or a repair of one candidate,
   never does.
 - Where a bus ends one trip and starts another, a fault can be identified though crowding is
@@ -81,6 +91,19 @@ Allowances and departures
 - Another departure for the same call replaces it. A later delay from that stop, or an earlier stop
   of its trip, cancels it. One from farther along, or on another trip, leaves it.
 
+Cancellations
+- A trip is canceled from the moment that the dispatcher says so. Repeating that keeps the first
+  moment, and putting the trip back forgets it.
+- A canceled trip takes up none of the places in `buses` or `overdue`.
+- No report fits a call that the bus hadn't reached by that moment. It had reached one if the call's
+  `arrives` is at or before it, or a departure from there or farther along is dated before it. A
+  delay or a departure that's entered afterward counts too.
+- A call that the bus had reached still fits, but its allowance ends at that moment. A bus that was
+  being held there fits until its expected time.
+- A canceled trip keeps its id and its times, `latest` included. It takes delays, departures and
+  swaps, and none puts it back. It counts for carried-over lateness, for the test for a bus in two
+  places, and for whether a route exists or calls at a stop.
+
 Swaps and repairs
 - A swap lasts to the end of the block, and overrides one that was planned for later in it.
 - A swap that's entered late only lasts until the stop of a newer one, farther along, that's still
@@ -106,8 +129,7 @@ Swaps and repairs
   catches up, what's entered counts as older than what came before.
 
 Blocks
-- Dispatchers publish each vehicle's day with full dates and times. There is no weekly calendar, and
-  a single trip can't be canceled.
+- Dispatchers publish each vehicle's day with full dates and times. There is no weekly calendar.
 - A block has up to 100 trips, each of 2 to 200 calls, in order of time. An id has 1 to 64 bytes,
   with no slash, backslash or ASCII control character, and isn't "." or "..". Stored blocks and
   trips can't share ids, so put the date in.

@@ -32,7 +32,7 @@ pub data CallView is Json {
   latest: Moment,
 }
 
-pub data TripView is Json { id: Text, route: Text, calls: List<CallView> }
+pub data TripView is Json { id: Text, route: Text, canceled: Bool, calls: List<CallView> }
 pub data BlockView { id: Text, trips: List<TripView> }
 pub BlockView is Json
 
@@ -54,7 +54,7 @@ fn trip_view(trip: Trip, allowance: Allowance) -> TripView {
     })
   }
 
-  TripView { id: trip.id, route: trip.route, calls }
+  TripView { id: trip.id, route: trip.route, canceled: trip.is_canceled(), calls }
 }
 
 fn show(_: Staff<Text>, request: Request, id: Name) -> BlockView {

@@ -15,6 +15,8 @@ pub fn add_routes(edit router: http.Router<Text>) {
   router.write("POST /delays", report_delay)
   router.write("POST /departures", report_departure)
   router.write("POST /swaps", make_swap)
+  router.write("PUT /trips/:id/cancellation", cancel_trip)
+  router.write("DELETE /trips/:id/cancellation", put_trip_back)
 }
 
 // Which of a trip's visits to a stop is meant, counting from 1. Only a loop needs it.
@@ -69,6 +71,27 @@ fn report_departure(caller: Staff<Text>, request: Request, new: NewDeparture) ->
     block[place.trip].note_departure(place.call, left_by)
     rematching.save_block(edit state, id, block, tx.now)
     http.json_of(200, blocks.view(state, id))
+  })
+}
+
+fn cancel_trip(caller: Staff<Text>, request: Request, id: Name) -> Response {
+  set_canceled(caller, request, id, is_canceled: true)
+}
+
+fn put_trip_back(caller: Staff<Text>, request: Request, id: Name) -> Response {
+  set_canceled(caller, request, id, is_canceled: false)
+}
+
+fn set_canceled(
+  caller: Staff<Text>,
+  request: Request,
+  trip_id: Str,
+  is_canceled: Bool,
+) -> Response {
+  database.write(request, caller, (state, tx) => {
+    (key, _) = error.found(state.trips.find(it => it.id, trip_id))
+    rematching.save_cancellation(edit state, key, is_canceled, tx.now)
+    http.json_of(200, blocks.view(state, key.0))
   })
 }
 

@@ -19,6 +19,8 @@ fn set_up_customer(name: Str) -> Customer {
   _ = scenes.delay(admin, run.id, "B", 1)
   _ = scenes.allow(admin, 2)
   _ = scenes.depart(admin, run.id, "A")
+  _ = scenes.cancel(admin, run.id)
+  _ = scenes.put_back(admin, run.id)
   _ = scenes.swap_buses(admin, [(run.id, "B", "spare-{tag}")])
   repair = json.object().put("kind", "ramp_broken").put("at", scenes.at(-5)).finish()
   _ = admin.post("/buses/bus-{tag}/repairs", repair)
@@ -36,6 +38,7 @@ fn set_up_customer(name: Str) -> Customer {
     staff: [admin],
     staff_only: [
       "/blocks/*", "/delays", "/departures", "/swaps", "/buses/*", "/routes/*", "/dispatchers/*",
+      "/trips/*",
     ],
   }
 }

@@ -80,6 +80,15 @@ fn put_trip(edit state: State, key: TripKey, trip: Trip, edit affected: Set<Text
   state.trips.put(key, trip)
 }
 
+// Cancels a stored trip or puts it back, and matches again each report that it may matter to.
+pub fn save_cancellation(edit state: State, key: TripKey, is_canceled: Bool, now: Moment) {
+  var trip = state.trips.get(key) else panic("the trip is stored")
+  trip.set_canceled(is_canceled, now)
+  var affected = Set<Text>()
+  put_trip(edit state, key, trip, edit affected)
+  match_again(edit state, affected.keys(), now)
+}
+
 // Sets a route's allowance, and matches again each report that it may matter to.
 pub fn save_allowance(edit state: State, route: Str, minutes: Minutes, since: Moment, now: Moment) {
   claim if (old state).is_all_matched(now) { state.is_all_matched(now) }

@@ -76,6 +76,25 @@ pub fn depart(dispatcher: TestClient, trip: Str, stop: Str, by: Int? = none) -> 
   dispatcher.post("/departures", body.finish())
 }
 
+pub fn cancel(dispatcher: TestClient, trip: Str) -> Reply {
+  dispatcher.put("/trips/{trip}/cancellation", "")
+}
+
+pub fn put_back(dispatcher: TestClient, trip: Str) -> Reply {
+  dispatcher.delete("/trips/{trip}/cancellation")
+}
+
+// Returns the ids of the canceled trips in a block's view.
+pub fn canceled_in(block: Reply) -> List<Text> {
+  view = json.parse(block.body)
+  var ids = List<Text>()
+  for trip in view.at("trips").items() {
+    if trip.at("canceled").bool() { ids.push(trip.at("id").text()) }
+  }
+
+  ids
+}
+
 // Returns the minutes at which the bus arrives at and leaves each call in a block's view.
 pub fn stays_in(block: Reply) -> List<(Int, Int)> {
   view = json.parse(block.body)

@@ -62,8 +62,16 @@ pub data Trip {
   calls: List<Call>,
   swaps: List<Swap> = [],
   departed: List<Departed> = [],
+  canceled_at: Moment? = none,
   kept_until: Moment,  // the same for each trip of a block
 } where calls.size >= 2
+
+pub fn Trip.is_canceled(self) -> Bool { @canceled_at is not none }
+
+// Cancels the trip or puts it back. Canceling it again keeps the first time.
+pub fn Trip.set_canceled(edit self, is_canceled: Bool, now: Moment) {
+  @canceled_at = if is_canceled { @canceled_at else now } else { none }
+}
 
 // Returns whether time never runs backward, within a trip or from one trip to the next.
 pub fn is_in_order(block: [Trip]) -> Bool {

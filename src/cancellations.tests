@@ -1,4 +1,5 @@
 // A dispatcher can drop one trip of a block, and put it back.
+import json
 import server/scenarios { TestClient, anonymous }
 import ./scenes { Run, cancel, canceled_in, delay, is_refused, publish, put_back }
 
@@ -21,6 +22,17 @@ fn with_three_trips(scene: fn(TestClient)) {
     wait_until(850)
     scene(admin)
   })
+}
+
+// Returns one list of a stop's board in short, as in "102 on 7b at 920".
+fn listed(list: Str, stop: Str, query: Str = "") -> Text {
+  reply = json.parse(anonymous().get("/stops/{stop}/buses?{query}").body)
+  lines = reply.at(list).items().map(bus => {
+    minute = scenes.minute_of(bus.at("expected"))
+    "{bus.at("bus").text()} on {bus.at("trip").text()} at {(8 + minute / 60) * 100 + minute % 60}"
+  })
+
+  lines.join(", ")
 }
 
 test "canceling a trip changes only its mark in the block, and putting it back undoes that"
@@ -62,9 +74,42 @@ test "a canceled trip takes delays, departures and swaps, and still needs its bu
     expect scenes.swap_buses(admin, [("7a", "B", "103")]).status() == 200
     expect scenes.depart(admin, "7a", "A").status() == 200
     expect canceled_in(admin.get("/blocks/a")) == ["7a"]
+    expect listed("buses", "D") == "103 on 9a at 950" and listed("buses", "B") == "102 on 7b at 920"
 
     extra = Run { id: "extra", route: "1", stops: "XY", leaves: clock(935), gap: 10 }
     expect is_refused(publish(admin, "c", "103", [extra]), 409, "bus_in_use")
     expect is_refused(publish(admin, "c", "104", [Run { ..extra, id: "7a" }]), 409, "trip_exists")
+  })
+}
+
+test "a canceled trip is on no board, and takes up none of its places" with scenarios {
+  with_three_trips(admin => {
+    query = each("limit=1", "limit=1&route=7")
+    _ = cancel(admin, "7a")
+    expect listed("buses", "B", query) == "102 on 7b at 920"
+    expect listed("buses", "D") == "101 on 9a at 940"
+    wait_until(913)
+    expect listed("overdue", "B", query) == ""
+
+    _ = put_back(admin, "7a")
+    expect listed("overdue", "B", query) == "101 on 7a at 910"
+    expect listed("buses", "C", query) == "101 on 7a at 920"
+
+    // It's the same for a trip that's under way.
+    _ = cancel(admin, "7a")
+    expect listed("overdue", "B", query) == "" and listed("buses", "C", query) == "102 on 7b at 930"
+  })
+}
+
+test "a route whose only trip is canceled still exists, and calls at its stops" with scenarios {
+  with_three_trips(admin => {
+    _ = cancel(admin, "9a")
+    wait_until(935)
+    expect listed("buses", "D") == "" and listed("overdue", "D") == ""
+    expect admin.get("/routes/9/allowance").status() == 200
+
+    wait_until(940)
+    body = json.object().put("kind", "ramp_broken").put("route", "9").put("stop", each("D", "E"))
+    expect scenes.sign_up("ann").post("/reports", body.finish()).status() == 201
   })
 }

@@ -16,7 +16,7 @@ pub data TripIndexes {
   id: store.Index<Text>,
   departure: store.Index<(Text, Moment)>,  // by stop
   route_departure: store.Index<(Text, Text, Moment)>,  // by stop and route
-  route_end: store.Index<(Text, Text, Moment)>,  // likewise, for a trip's last call
+  no_boarding: store.Index<(Text, Text, Moment)>,  // likewise, for each call that isn't a departure
   on_road: store.Index<(Text, Int)>,  // by route, and each slot in which it's at a stop
   duty: store.Index<(Text, Moment)>,  // by bus, and when it leaves the trip
   expiry: store.Due,  // has only the first trip of each block
@@ -33,8 +33,10 @@ pub TripIndexes is store.Indexes<TripKey, Trip> {
     if key.1 == 0 { @expiry.add(trip.kept_until) }
     @id.add_unique(trip.id)
     for duty in trip.duties() { @duty.add((duty.bus, duty.until)) }
-    last = trip.last_call()
-    @route_end.add((last.stop, trip.route, last.expected))
+    for call in trip.calls[trip.departures().size..] {
+      @no_boarding.add((call.stop, trip.route, call.expected))
+    }
+
     for call in trip.departures() {
       @departure.add((call.stop, call.expected))
       @route_departure.add((call.stop, trip.route, call.expected))
@@ -151,7 +153,7 @@ pub fn State.is_open_fault(self, post: Report) -> Bool {
 // Returns whether any stored trip of this route calls at this stop.
 pub fn State.serves(self, route: Str, stop: Str) -> Bool {
   @trips.all_by(it => it.route_departure).under((stop, route)).count() > 0
-    or @trips.all_by(it => it.route_end).under((stop, route)).count() > 0
+    or @trips.all_by(it => it.no_boarding).under((stop, route)).count() > 0
 }
 
 // Returns a report's candidates among all the stored trips.

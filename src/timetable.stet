@@ -90,8 +90,11 @@ pub fn is_in_order(block: [Trip]) -> Bool {
   true
 }
 
-// Returns the calls at which someone can board, which is all but the last.
-pub fn Trip.departures(self) -> [Call] { @calls[..@calls.size - 1] }
+// Returns the calls at which someone can board, which is all but the last. A canceled trip has
+// none.
+pub fn Trip.departures(self) -> [Call] {
+  @calls[..if @is_canceled() { 0 } else { @calls.size - 1 }]
+}
 
 pub fn Trip.last_call(self) -> Call { @calls[@calls.size - 1] }
 

@@ -1,7 +1,8 @@
 // A dispatcher can drop one trip of a block, and put it back.
 import json
-import server/scenarios { TestClient, anonymous }
-import ./scenes { Run, cancel, canceled_in, delay, is_refused, publish, put_back }
+import tasks
+import server/scenarios { Reply, TestClient, anonymous }
+import ./scenes { Run, board, cancel, canceled_in, delay, is_refused, publish, put_back, verdict }
 
 // Turns a time of day, such as 850 for 08:50, into a scene's minute. These scenes are an hour
 // behind the others, so that they start at 08:00.
@@ -33,6 +34,19 @@ fn listed(list: Str, stop: Str, query: Str = "") -> Text {
   })
 
   lines.join(", ")
+}
+
+// A new rider reports a broken ramp on route 7, as they see it.
+fn ramp_report(rider: Str, stop: Str, time: Int, slack: Int = 5) -> Reply {
+  wait_until(time)
+  scenes.tell_roughly(scenes.sign_up(rider), "ramp_broken", stop, clock(time), slack)
+}
+
+fn anns_report() -> Reply { ramp_report("ann", "B", 917) }
+fn bobs_report() -> Reply { ramp_report("bob", "B", 917, slack: 1) }
+
+fn confirmed_by(stop: Str) -> Int {
+  anonymous().get("/stops/{stop}/buses").int_at("buses.0.conditions.0.confirmed_by")
 }
 
 test "canceling a trip changes only its mark in the block, and putting it back undoes that"
@@ -110,6 +124,148 @@ test "a route whose only trip is canceled still exists, and calls at its stops" 
 
     wait_until(940)
     body = json.object().put("kind", "ramp_broken").put("route", "9").put("stop", each("D", "E"))
-    expect scenes.sign_up("ann").post("/reports", body.finish()).status() == 201
+    posted = scenes.sign_up("ann").post("/reports", body.finish())
+    expect posted.status() == 201 and posted.text_at("status") == "unmatched"
+  })
+}
+
+test "a canceled trip casts no doubt, and no report holds its block" with scenarios {
+  with_three_trips(admin => {
+    _ = cancel(admin, "7a")
+    expect verdict(admin, anns_report()) == "identified 102"
+    expect verdict(admin, bobs_report()) == "unmatched"
+
+    wait_until(918)
+    expect board("C") == "102 ramp_broken" and confirmed_by("C") == 1
+    expect admin.get("/blocks/a/reports").int_at("reports.size") == 0
+    expect admin.delete("/blocks/a").status() == 204
+  })
+}
+
+test "putting a trip back matches the open reports again" with scenarios {
+  with_three_trips(admin => {
+    _ = cancel(admin, "7a")
+    (anns, bobs) = (anns_report(), bobs_report())
+    wait_until(918)
+    _ = put_back(admin, "7a")
+    expect verdict(admin, anns) == "uncertain 101 102" and verdict(admin, bobs) == "identified 101"
+    expect listed("buses", "C") == "101 on 7a at 920, 102 on 7b at 930"
+    expect board("C") == "101 ramp_broken, 102 ramp_broken?" and confirmed_by("C") == 1
+  })
+}
+
+test "putting a trip back leaves a match that's final" with scenarios {
+  with_three_trips(admin => {
+    _ = cancel(admin, "7a")
+    anns = anns_report()
+    time = each(2116, 2117)
+    wait_until(time)
+    expect put_back(admin, "7a").status() == 200
+    expect verdict(admin, anns) == if time == 2116 { "uncertain 101 102" } else { "identified 102" }
+  })
+}
+
+test "a cancellation keeps its first time, through a repeat and a restart" with scenarios {
+  with_three_trips(admin => {
+    wait_until(905)
+    _ = cancel(admin, "7a")
+    expect board("B") == "102"
+    anns = anns_report()
+    expect verdict(admin, anns) == "identified 102"
+
+    wait_until(918)
+    expect cancel(admin, "7a").status() == 200
+    scenarios.kill()
+    scenarios.start([])
+    expect canceled_in(admin.get("/blocks/a")) == ["7a"] and board("C") == "102 ramp_broken"
+    expect verdict(admin, anns) == "identified 102"
+
+    // Once it has been put back, a cancellation is a new one.
+    _ = [put_back(admin, "7a"), cancel(admin, "7a")]
+    expect verdict(admin, anns) == "uncertain 101 102"
+  })
+}
+
+test "a fault that was seen before a cancellation stays with its bus" with scenarios {
+  with_three_trips(admin => {
+    early = ramp_report("ann", "A", 901)
+    wait_until(905)
+    _ = cancel(admin, "7a")
+    expect verdict(admin, early) == "identified 101" and board("D") == "101 ramp_broken"
+    expect is_refused(admin.delete("/blocks/a"), 409, "has_reports")
+
+    // So does one that's only posted afterward.
+    wait_until(920)
+    late = scenes.tell(scenes.sign_up("bob"), "ramp_broken", "A", clock(900))
+    expect verdict(admin, late) == "identified 101" and confirmed_by("D") == 2
+  })
+}
+
+test "a cancellation settles a doubt only if the bus hadn't reached the stop" with scenarios {
+  with_three_trips(admin => {
+    anns = anns_report()
+    wait_until(918)
+    (trip, outcome) = each(("7a", "uncertain 101 102"), ("7b", "identified 101"))
+    _ = cancel(admin, trip)
+    expect verdict(admin, anns) == outcome
+  })
+}
+
+test "a cancellation ends the allowance at a stop that the bus had reached" with scenarios {
+  with_three_trips(admin => {
+    (time, outcome) = each((911, "identified 102"), (912, "uncertain 101 102"))
+    wait_until(time)
+    reply = cancel(admin, "7a")
+    expect scenes.minutes_in(reply, "latest")[1] == clock(918)
+    expect verdict(admin, anns_report()) == outcome
+  })
+}
+
+test "a bus that's held at a stop when its trip is canceled may still be seen there"
+    with scenarios {
+  with_three_trips(admin => {
+    _ = scenes.hold(admin, "7a", "B", 12)
+    (time, outcome) = each((909, "identified 102"), (911, "uncertain 101 102"))
+    wait_until(time)
+    _ = cancel(admin, "7a")
+    expect verdict(admin, ramp_report("ann", "B", 921, slack: 1)) == outcome
+    expect verdict(admin, ramp_report("bob", "B", 924, slack: 1)) == "identified 102"
+  })
+}
+
+test "a bus that was early keeps a call, if a dispatcher says that it had been there"
+    with scenarios {
+  with_three_trips(admin => {
+    posted = ramp_report("ann", "B", 907)
+    wait_until(908)
+    _ = cancel(admin, "7a")
+    _ = [scenes.depart(admin, "7a", "A", clock(901)), scenes.depart(admin, "7a", "B")]
+    expect verdict(admin, posted) == "unmatched"
+
+    _ = match each(0..3) {
+      0 => delay(admin, "7a", "B", -3)
+      1 => scenes.depart(admin, "7a", "B", clock(907))
+      else => scenes.depart(admin, "7a", "C", clock(907))
+    }
+
+    expect verdict(admin, posted) == "identified 101"
+  })
+}
+
+test "reports, a cancellation and a trip that's put back agree, in any order" with scenarios {
+  with_three_trips(admin => {
+    _ = cancel(admin, "7a")
+    riders = [scenes.sign_up("ann"), scenes.sign_up("bob")]
+    wait_until(917)
+    replies = simulate(only: [], () => tasks.map_index(4, i => match i {
+      0 => scenes.tell(riders[0], "ramp_broken", "B", clock(917))
+      1 => scenes.tell(riders[1], "packed", "B", clock(917))
+      2 => put_back(admin, "7a")
+      else => cancel(admin, "7b")
+    }))
+
+    expect replies.map(reply => reply.status()) == [201, 201, 200, 200]
+    expect replies[..2].all(posted => verdict(admin, posted) == "identified 101")
+    expect board("C") == "101 packed ramp_broken"
   })
 }

@@ -57,7 +57,9 @@ pub fn is_near(sighting: Sighting, trip: Trip, allowance: Allowance) -> Bool {
 // Most calls are at another stop, and need no latest time worked out.
 fn could_be_at(sighting: Sighting, trip: Trip, allowance: Allowance, index: Size) -> Bool {
   call = trip.calls[index]
-  call.stop == sighting.stop and sighting.could_be_at(call, trip.latest_at(index, allowance))
+  call.stop == sighting.stop
+    and trip.visible_until(index, allowance) is some(until)
+    and sighting.could_be_at(call, until)
 }
 
 // Whether the candidate is a call of this trip that fits the report, and a bus that was there.
@@ -73,6 +75,11 @@ pub spec fn fits(sighting: Sighting, trip: Trip, allowance: Allowance, index: In
     and trip.calls[index].stop == sighting.stop
     and trip.calls[index].arrives() - sighting.seen_at <= 1m * sighting.give_or_take_minutes
     and sighting.seen_at - trip.latest_at(index, allowance) <= 1m * sighting.give_or_take_minutes
+    and not timetable.is_called_off(
+      trip,
+      index,
+      sighting.seen_at - 1m * sighting.give_or_take_minutes,
+    )
 }
 
 // The rider's time is rough, so they may have looked at any time from the start of their window

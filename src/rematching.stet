@@ -310,6 +310,7 @@ fn add_reports_near(edit ids: Set<Text>, state: State, trip: Trip) {
       }
     }
 
-    ids.extend(state.reports_near(trip.route, call, trip.latest_at(index, allowance)))
+    until = trip.visible_until(index, allowance) else continue
+    ids.extend(state.reports_near(trip.route, call, until))
   }
 }

@@ -302,7 +302,7 @@ fn State.trip_if_near(self, key: TripKey, sighting: Sighting, allowance: Allowan
   if is_near { @trips.get(key) } else { none }
 }
 
-// Returns the ids of the reports that could be about this call, whose latest time is `until`.
+// Returns the ids of the reports that could be about this call, whose bus may be seen until then.
 pub fn State.reports_near(self, route: Name, call: Call, until: Moment) -> List<Text> {
   require call.arrives() <= until
   claim every id: Text {

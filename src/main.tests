@@ -66,6 +66,8 @@ type Action =
   | hold(run: Pick, call: Pick, minutes: Pick)
   | allow(route: Pick, minutes: Pick, ago: Pick)
   | depart(run: Pick, call: Pick, ago: Ago)
+  | cancel(run: Pick)
+  | put_back(run: Pick)
   | swap(move: Move, ago: Ago)
   | two_moves(first: Move, second: Move, ago: Ago)
   | repair(bus: Pick, ago: Ago, kind: Pick)
@@ -192,6 +194,27 @@ fn Trial.depart(edit self, run_pick: Pick, call_pick: Pick, ago: Ago) {
   if is_known { @model.depart(run, call, @now - ago) }
 }
 
+fn Trial.cancel(edit self, run_pick: Pick) {
+  run = run_pick % model.runs.size
+  is_known = @model.published.has(model.runs[run].block)
+  expect scenes.cancel(@admin, model.runs[run].id).status() == if is_known { 200 } else { 404 }
+  if is_known { @model.cancel(run, @now) }
+}
+
+// Most picks are of a trip that's canceled, if there is one.
+fn Trial.put_back(edit self, run_pick: Pick) {
+  canceled = @model.canceled.keys()
+  run = if run_pick < 30 and not canceled.is_empty() {
+    canceled[run_pick % canceled.size]
+  } else {
+    run_pick % model.runs.size
+  }
+
+  is_known = @model.published.has(model.runs[run].block)
+  expect scenes.put_back(@admin, model.runs[run].id).status() == if is_known { 200 } else { 404 }
+  @model.put_back(run)
+}
+
 fn Trial.act(edit self, action: Action) {
   match action {
     :crowding(rider, stop, ago, slack) => @post("packed", rider, stop, ago, slack)
@@ -200,6 +223,8 @@ fn Trial.act(edit self, action: Action) {
     :hold(run, call, minutes) => @delay(run, call, minutes, held: true)
     :allow(route, minutes, ago) => @allow(route, minutes, ago)
     :depart(run, call, ago) => @depart(run, call, ago)
+    :cancel(run) => @cancel(run)
+    :put_back(run) => @put_back(run)
     :swap(move, ago) => @swap([move], ago)
     :two_moves(first, second, ago) => @swap([first, second], ago)
     :repair(pick, ago, kind_pick) => {
@@ -292,8 +317,9 @@ fn run_trial(actions: [Action]) {
       }
 
       for block in trial.model.published {
-        expect scenes.minutes_in(trial.admin.get("/blocks/{block}"), "latest")
-          == trial.model.latest_times(block)
+        shown = trial.admin.get("/blocks/{block}")
+        expect scenes.minutes_in(shown, "latest") == trial.model.latest_times(block)
+        expect scenes.canceled_in(shown) == trial.model.canceled_in(block)
       }
 
       for block in block_ids {
@@ -318,5 +344,27 @@ test "they agree on a day that starts with an allowance" (minutes: Pick, actions
   set_time_limit(5m)
   var day: List<Action> = [:allow(route: 0, minutes, ago: 1)]
   day.extend(actions)
+  run_trial(day)
+}
+
+// Few generated days have reports that a canceled trip would fit, so this one adds some.
+test "they agree on a day when a trip is canceled" (
+  minutes: Pick,
+  before: [Action; 6],
+  lead: Pick,
+  run: Pick,
+  stop_picks: [Pick; 4],
+  after: [Action; 12],
+) with scenarios {
+  set_time_limit(5m)
+  var day: List<Action> = [:allow(route: 0, minutes, ago: 1)]
+  day.extend(before[..lead % 7])
+  day.push(:cancel(run))
+  for stop in stop_picks {
+    day.push(:fault(rider: 0, stop, ago: 0, slack: stop, kind: 0))
+  }
+
+  day.extend(after)
+  day.push(:put_back(0))
   run_trial(day)
 }

@@ -40,6 +40,7 @@ pub data Model {
   delays: List<Delay> = [],
   allowances: List<Allowed> = [],
   departures: List<Left> = [],
+  canceled: Map<Int, Int> = Map(),  // when, by run
   swaps: List<Swap> = [],
   repairs: List<Repair> = [],
 }
@@ -65,6 +66,29 @@ pub fn Model.delay(edit self, run: Int, call: Int, minutes: Int, held: Bool) {
 
 pub fn Model.depart(edit self, run: Int, call: Int, at: Int) {
   @departures.push(Left { run, call, at })
+}
+
+pub fn Model.cancel(edit self, run: Int, now: Int) {
+  if not @canceled.has(run) { @canceled[run] = now }
+}
+
+pub fn Model.put_back(edit self, run: Int) { _ = @canceled.swap_remove(run) }
+
+pub fn Model.canceled_in(self, block: Str) -> List<Text> {
+  found = @canceled.keys().sorted().filter(run => runs[run].block == block)
+  found.map(run => runs[run].id)
+}
+
+// Whether a cancellation means that the bus wasn't at a call in this minute.
+fn Model.is_dropped(self, run: Int, call: Int, minute: Int) -> Bool {
+  canceled = @canceled.get(run) else return false
+  if @arrives(run, call) <= canceled { return minute > canceled and minute > @expected(run, call) }
+  for later in call..=last_call(run) {
+    left = @departures.last_where(it => it.run == run and it.call == later) else continue
+    if left.at <= canceled { return minute > @expected(run, call) }
+  }
+
+  true
 }
 
 fn Model.lateness(self, run: Int, call: Int) -> Int {
@@ -170,6 +194,7 @@ pub fn Model.withdraw_block(edit self, block: Str) {
   _ = @published.swap_remove(block)
   @delays.retain(it => runs[it.run].block != block)
   @departures.retain(it => runs[it.run].block != block)
+  @canceled.retain((run, _) => runs[run].block != block)
   @swaps.retain(it => runs[it.run].block != block)
 }
 
@@ -179,8 +204,14 @@ fn Model.explanations(self, post: Post) -> List<(Int, Int, Text)> {
   var found = List<(Int, Int, Text)>()
   for (run, call) in @all_calls() {
     if runs[run].route != "7" or stop_of(run, call) != post.stop { continue }
-    nearest = post.seen.clamp(@arrives(run, call), @latest(run, call))
-    if (nearest - post.seen).abs() > post.slack { continue }
+    var fits = false
+    for minute in @arrives(run, call)..=@latest(run, call) {
+      if (minute - post.seen).abs() <= post.slack and not @is_dropped(run, call, minute) {
+        fits = true
+      }
+    }
+
+    if not fits { continue }
 
     // A swap that's dated the very minute that the rider may have looked comes after that.
     for minute in post.seen - post.slack - 1..=post.posted {
@@ -222,7 +253,7 @@ fn Model.describe(self, kind: Str, run: Int, call: Int, bus: Str) -> Text {
 pub fn Model.board(self, stop: Char, now: Int) -> List<Text> {
   var lines = List<Text>()
   for (run, call) in @all_calls() {
-    if stop_of(run, call) != stop or call == last_call(run) { continue }
+    if stop_of(run, call) != stop or call == last_call(run) or @canceled.has(run) { continue }
     (time, latest) = (@expected(run, call), @latest(run, call))
     list = if time >= now { "buses" } else if latest >= now { "overdue" } else { continue }
     bus = @bus(run, call, now)

@@ -120,6 +120,21 @@ def allow_for_lateness(admin):
     assert call(200, "GET", board)["overdue"] == []
 
 
+def cancel_a_blocks_trips(admin):
+    """Cancels each trip of a block, and puts it back. The first has been run, and has reports."""
+    paths = [f"/trips/{name(f'b1.{trip}')}/cancellation" for trip in range(100)]
+    for path in paths:
+        trips = call(200, "PUT", path, token=admin)["trips"]
+    assert all(trip["canceled"] for trip in trips)
+    assert ramps() == {"bus0": [("uncertain", 0)]}
+    assert len(reports_on("b1", admin)) == RIDERS * 100
+
+    for path in paths:
+        trips = call(200, "DELETE", path, token=admin)["trips"]
+    assert not any(trip["canceled"] for trip in trips)
+    assert ramps() == {"bus0": [("uncertain", 0)], "bus1": [("uncertain", 0)]}
+
+
 def flood_a_busy_route(admin):
     """Posts from one address until it's refused, and then checks that the route still works."""
     for bus in range(60):
@@ -141,6 +156,8 @@ def flood_a_busy_route(admin):
 
     call(200, "POST", "/delays", {"trip": "f30", "from_stop": "f0", "minutes_late": 45}, admin)
     call(200, "PUT", "/routes/busy/allowance", {"minutes": 30, "at": at(-700)}, admin)
+    call(200, "PUT", "/trips/f31/cancellation", token=admin)
+    call(200, "DELETE", "/trips/f31/cancellation", token=admin)
     buses = call(200, "GET", "/stops/f100/buses?limit=20")["buses"]
     assert buses[0]["conditions"][0]["kind"] == "ramp_broken"
 
@@ -154,6 +171,7 @@ try:
         post_a_days_reports(f"rider{index}")
     assert ramps() == {"bus0": [("uncertain", 0)], "bus1": [("uncertain", 0)]}
     allow_for_lateness(admin)
+    cancel_a_blocks_trips(admin)
 
     # The longest hold moves all 20,000 calls, and leaves the bus only the reports from its stop.
     held = {"trip": name("b1.0"), "from_stop": name("s0"), "minutes_late": 720, "held": True}

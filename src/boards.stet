@@ -37,6 +37,13 @@ fn show(_: Anyone, request: Request, stop: Name, wanted: Wanted) -> BoardView {
 }
 
 fn board_at(state: State, stop: Str, wanted: Wanted, now: Moment) -> BoardView {
+  // Neither list shows a canceled trip.
+  claim every bus in result.buses + result.overdue {
+    any key: TripKey {
+      state.trips.row(key) is some(trip) and trip.id == bus.trip and trip.canceled_at is none
+    }
+  }
+
   next = next_departures(state, stop, wanted, now - grace)
   overdue = overdue_departures(state, stop, wanted.route, now - grace)
   BoardView {
@@ -46,12 +53,22 @@ fn board_at(state: State, stop: Str, wanted: Wanted, now: Moment) -> BoardView {
   }
 }
 
+spec fn is_running(state: State, trip: Trip) -> Bool {
+  trip.canceled_at is none and any key: TripKey { state.trips.row(key) == some(trip) }
+}
+
 // Returns each departure as a trip and the index of its call, soonest first.
 fn next_departures(state: State, stop: Str, wanted: Wanted, since: Moment) -> List<(Trip, Int)> {
+  claim every departure in result { is_running(state, departure.0) }
+
   var found = List<(Trip, Int)>()
   for key in Set.of(next_trips(state, stop, wanted, since)) {
+    invariant every departure in found { is_running(state, departure.0) }
+
     trip = state.trips.get(key) else panic("an index only has stored rows")
     for index, call in trip.departures() {
+      invariant every departure in found { is_running(state, departure.0) }
+
       if call.stop == stop and call.expected >= since { found.push((trip, index)) }
     }
   }
@@ -74,12 +91,20 @@ fn next_trips(state: State, stop: Str, wanted: Wanted, since: Moment) -> List<Tr
 
 // Returns the departures that were expected before `since` but may still come, in the same form.
 fn overdue_departures(state: State, stop: Str, route: Name?, since: Moment) -> List<(Trip, Int)> {
+  claim every departure in result { is_running(state, departure.0) }
+
   // A busy stop has many, so no trip is copied until it's chosen.
   var found = List<(Moment, TripKey, Int)>()
   for key in Set.of(recent_trips(state, stop, route, since)) {
+    invariant every it in found { state.trips.row(it.1)?.canceled_at is none }
+
     calls = state.trips.read(key, trip => overdue_calls(state, trip, stop, since))
       else panic("an index only has stored rows")
-    for (expected, index) in calls { found.push((expected, key, index)) }
+    for (expected, index) in calls {
+      invariant every it in found { state.trips.row(it.1)?.canceled_at is none }
+
+      found.push((expected, key, index))
+    }
   }
 
   found.sort_by(((expected, _, _)) => expected)
@@ -89,6 +114,8 @@ fn overdue_departures(state: State, stop: Str, route: Name?, since: Moment) -> L
 
 // Returns each call's expected time and its index.
 fn overdue_calls(state: State, trip: Trip, stop: Str, since: Moment) -> List<(Moment, Int)> {
+  claim if trip.canceled_at is not none { result.is_empty() }
+
   allowed = state.allowance(trip.route)
   var found = List<(Moment, Int)>()
   for index, call in trip.departures() {

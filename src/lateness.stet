@@ -8,6 +8,7 @@ pub spec fn has_same_plan(trip: Trip, other: Trip) -> Bool {
     and trip.route == other.route
     and trip.planned_bus == other.planned_bus
     and trip.swaps == other.swaps
+    and trip.canceled_at == other.canceled_at
     and trip.kept_until == other.kept_until
     and trip.calls.size == other.calls.size
     and every at, call in trip.calls {

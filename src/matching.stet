@@ -149,6 +149,30 @@ pub proof fn allowance_loses_no_bus(
   }
 }
 
+// A cancellation takes no call from a report if the rider may have seen the bus there by then. So
+// it doesn't hide a fault that was really seen, or confirm it on another bus.
+pub proof fn canceling_keeps_what_was_seen(
+  report: Report,
+  trip: Trip,
+  allowance: Allowance,
+  seen: Candidate,
+  canceled_at: Moment,
+) {
+  require explains(report, trip, allowance, seen)
+  require report.sighting.earliest() <= canceled_at
+  require trip.calls.get(seen.call) is some(call) and call.arrives() <= canceled_at
+  claim explains(report, Trip { ..trip, canceled_at }, allowance, seen)
+}
+
+// A trip that's canceled before its bus has reached any stop is matched with no report.
+pub proof fn dropped_trip_casts_no_doubt(report: Report, trip: Trip, allowance: Allowance) {
+  require trip.canceled_at is some(time)
+    and (every call in trip.calls { time < call.arrives() })
+    and every left in trip.departed { time <= left.by }
+
+  claim every seen: Candidate { not explains(report, trip, allowance, seen) }
+}
+
 // A window that has begun by `since` reaches a call that's expected from then on with any allowance
 // or with none. So only the allowance before that time matters to it.
 pub proof fn later_allowance_has_no_say(
@@ -233,5 +257,6 @@ pub spec fn is_there_for(sighting: Sighting, trip: Trip, allowance: Allowance, i
     and any time: Moment {
       sighting.earliest() <= time <= sighting.latest()
         and call.arrives() <= time <= trip.latest_at(index, allowance)
+        and not timetable.is_called_off(trip, index, time)
     }
 }

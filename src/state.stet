@@ -203,7 +203,8 @@ pub proof fn stays_matched_between_changes(state: State, now: Moment, later: Mom
 }
 
 // A rider sees a bus at some time in their window. It's late by no more than its allowance, and no
-// dispatcher has wrongly said that it had gone. Their report is then confirmed on no other bus.
+// dispatcher has wrongly said that it had gone, or canceled its trip before then. Their report is
+// then confirmed on no other bus.
 pub proof fn late_bus_is_never_mistaken(
   state: State,
   post: Report,
@@ -222,6 +223,7 @@ pub proof fn late_bus_is_never_mistaken(
   require said.earliest() <= time <= said.latest() and time <= post.posted_at
   require at_stop.arrives() <= time <= at_stop.expected + allowed
   require every left in trip.departed { left.call < call or time <= left.by }
+  require time <= (trip.canceled_at else time)
 
   spec bus = trip.bus_as_of(call, time)
   claim post.candidates.has(Candidate { trip: trip.id, call, bus })

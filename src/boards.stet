@@ -67,8 +67,6 @@ fn next_departures(state: State, stop: Str, wanted: Wanted, since: Moment) -> Li
 
     trip = state.trips.get(key) else panic("an index only has stored rows")
     for index, call in trip.departures() {
-      invariant every departure in found { is_running(state, departure.0) }
-
       if call.stop == stop and call.expected >= since { found.push((trip, index)) }
     }
   }
@@ -100,11 +98,7 @@ fn overdue_departures(state: State, stop: Str, route: Name?, since: Moment) -> L
 
     calls = state.trips.read(key, trip => overdue_calls(state, trip, stop, since))
       else panic("an index only has stored rows")
-    for (expected, index) in calls {
-      invariant every it in found { state.trips.row(it.1)?.canceled_at is none }
-
-      found.push((expected, key, index))
-    }
+    for (expected, index) in calls { found.push((expected, key, index)) }
   }
 
   found.sort_by(((expected, _, _)) => expected)

@@ -40,7 +40,7 @@ Reports
 - A report's time may be up to 12 hours ago. One up to two minutes ahead is taken as now. The same
   goes for the `at` of a swap, a repair, an allowance or a departure.
 - A report fits a call if its window touches any moment from `arrives` to `latest`, ends included.
-  A bus that fits only by its allowance is a candidate like any other. A canceled trip fits less.
+  A bus that fits only by its allowance is a candidate like any other. Canceled trips are below.
 - A report that fits no bus is kept and shown nowhere. One whose route never calls at its stop in
   the stored timetables is refused.
 - Delays, departures, new blocks, canceling a trip or putting it back, and backdated swaps and

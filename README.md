@@ -48,6 +48,7 @@ Percent-encode an id in a path, including any `;`.
 | | `GET /blocks/:id/reports` | `from?`, `limit?` | Lists the reports that stop its withdrawal, as `GET /reports` does, naming no rider |
 | | `POST /delays` | `trip`, `from_stop`, `visit?`, `minutes_late`, `held?` (false) | Makes a trip late from the first stop that it reaches late, or if `held`, from the stop where it waits |
 | | `POST /departures` | `trip`, `from_stop`, `visit?`, `at?` | Says that the bus had left that stop by then |
+| | `PUT`, `DELETE /trips/:id/cancellation` | | Cancels one trip, or puts it back. Returns the block, in which each trip has `canceled` |
 | | `PUT`, `GET /routes/:route/allowance` | `minutes` (0 to 30) and `at?`, to set it | Sets or shows how much later than expected the route's buses may be |
 | | `POST /swaps` | `moves: [{trip, from_stop, visit?, bus}]`, `at?` | Gives the rest of a block to another bus. Two moves exchange a pair |
 | | `GET /buses/:id` | | Shows a physical bus's faults |
@@ -71,6 +72,14 @@ An allowance makes more reports uncertain on a frequent route, since the bus ahe
 rider who posts as the bus comes should send one minute of slack, as `"give_or_take_minutes": 1`.
 A dispatcher can settle a doubt by asking the driver and entering a departure, which cuts `latest`.
 
+## Canceled trips
+
+A canceled trip leaves the boards, and no report is matched with a call that its bus won't now make.
+The calls that it had already reached still count, so a ramp that was reported there follows the bus
+to its next trip. So cancel a trip before it's due to start, if you can: a cancellation can't be
+dated back. If the bus was running early, enter that as a delay or a departure, or a report from the
+stop that it reached early loses its bus.
+
 ## Limits
 
 - Many addresses can flood a route. Sign-up is open, and a dispatcher can't ban a rider or remove
@@ -90,10 +99,11 @@ For every route and job, including any that's added later:
   stop and time, and with every bus that was down to reach or leave that call from the earliest
   that the rider may have looked until they posted. It's matched with nothing else. After that, its
   match never changes. Saying a rougher time, or posting later, never loses a report a bus. A call
-  fits from when the bus arrives until its `latest`.
+  fits from when the bus arrives until its `latest`, or on a canceled trip, as NOTES.md says.
 - Until its match is final, a report isn't confirmed on another bus if the rider's own was late by
   no more than its allowance, and what the rider and the dispatchers said is true. It also has every
-  bus that it would have with no allowance.
+  bus that it would have with no allowance. A cancellation is true if the bus wasn't seen on that
+  trip afterward.
 - Only a dispatcher changes an allowance or a trip that hasn't expired, or records a repair. A
   repair is never undone, or dated in the future.
 - No rider forges or rewrites another's report. Only its rider or a dispatcher removes one before
@@ -125,8 +135,15 @@ Of the functions that the routes call:
   its stop on in its trip.
 - Setting an allowance changes it for just that route, from its `at` on. It changes no trip, and no
   stored report that was seen at or before its `at`.
+- Neither of a board's lists has a canceled trip.
+- Canceling a trip, or putting it back, changes no other trip, and nothing else about its own.
+  Repeating either changes no trip or report. No delay, departure or swap puts a trip back.
+- A trip that's canceled before its bus has reached any stop fits no report. A report keeps a call
+  if the bus had arrived there, and the report's window had begun, when the trip was canceled.
+- Once a trip is put back, each open report has the buses that it would have with the same
+  timetable and allowances, and that trip never canceled.
 - An open report is uncertain, and is about both buses, if two buses on different trips were each
-  at its stop at some moment of its window, held or not.
+  at its stop at some moment of its window, held or not, and no cancellation rules that out.
 - A block's withdrawal is refused just if a report is found for its list. Once those reports are
   removed it can be withdrawn, then or later, if nothing else has changed.
 - Given the reports that apply to a bus, its conditions are the same whoever posted them, except
@@ -151,7 +168,9 @@ note that's erased belongs to the rider who's leaving.
 
 These are only tested:
 
-- which buses a board lists in `buses` and `overdue`, and that an allowance leaves `buses` alone
+- which of the other trips a board lists in `buses` and `overdue`, that a canceled one takes up no
+  place there, and that an allowance leaves `buses` alone
+- that a canceled trip still counts for whether a route exists or calls at a stop
 - each condition's `report_count` and choice of quotes
 - at the calls that are excepted above for a late swap, which bus was there after its date, and the
   bus of one whose own swap is older
@@ -166,6 +185,7 @@ These are only tested:
 - quotas and other limits, erasing notes, when cleanup happens, and crashes, retries and races
 
 One test compares every board and report with a plain model over generated days, with late and
-withdrawn blocks, withdrawn reports, holds, allowances, departures, swaps of two moves, and matches
-that become final. It compares each block's `latest` times and list of reports too. test/run.py runs
-the largest inputs through the built server, and floods a busy route from one address.
+withdrawn blocks, withdrawn reports, holds, allowances, departures, trips that are canceled and put
+back, swaps of two moves, and matches that become final. It compares each block's `latest` times,
+canceled trips and list of reports too. test/run.py runs the largest inputs through the built
+server, and floods a busy route from one address.

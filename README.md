@@ -93,66 +93,90 @@ stop that it reached early loses its bus.
 
 ## What's proved
 
+A report is *open* for 12 hours after the sighting, and then its match is final. Its *window* is the
+time that the rider gave, plus or minus their slack.
+
+The proofs only know where a bus is from the timetable and what dispatchers have entered. They take
+it to be at a stop from that call's `arrives` until its `latest`, or less if the trip is canceled.
+So they don't cover a bus that's early with no delay entered, or one that's waiting at its first stop
+before the trip is due. A report about such a bus can miss it and be confirmed on another, and
+canceling its trip can have the same effect. REVIEWS.md has an example.
+
 For every route and job, including any that's added later:
 
-- For 12 hours after the sighting, a report is matched with every stored call that fits its route,
-  stop and time, and with every bus that was down to reach or leave that call from the earliest
-  that the rider may have looked until they posted. It's matched with nothing else. After that, its
-  match never changes. Saying a rougher time, or posting later, never loses a report a bus. A call
-  fits from when the bus arrives until its `latest`, or on a canceled trip, as NOTES.md says.
-- Until its match is final, a report isn't confirmed on another bus if the rider's own was late by
-  no more than its allowance, and what the rider and the dispatchers said is true. It also has every
-  bus that it would have with no allowance. A cancellation is true if the bus wasn't seen on that
-  trip afterward.
+- An open report is matched with every stored call that fits its route, stop and window, and no
+  other. Its buses are those that were down to reach or leave those calls, at any time from the
+  start of its window until it was posted.
+- A final match never changes.
+- Giving a rougher time, posting later, or the route's having an allowance never loses a report a
+  bus.
+- An open report isn't confirmed on another bus if the rider saw their own between its `arrives` and
+  the end of its allowance. That needs what the rider and the dispatchers said to be true, and the
+  trip not to have been canceled before the rider saw it.
 - Only a dispatcher changes an allowance or a trip that hasn't expired, or records a repair. A
   repair is never undone, or dated in the future.
-- No rider forges or rewrites another's report. Only its rider or a dispatcher removes one before
-  it's due for cleanup, or while it's an open fault.
+- No rider forges or rewrites another's report. Only its rider or a dispatcher removes one, until
+  it's due for cleanup. A fault isn't cleaned up while a bus still shows it.
 
-Of the functions that the routes call:
+The rest is proved of the functions that the routes call.
 
+Boards
 - A bus on a board shows each kind of condition for which a stored report applies to it, and no
   other. The condition is confirmed just if one of those reports is.
-- A report that's confirmed on one bus is shown on no other. For crowding, read "trip" for "bus". A
-  report that's uncertain or unmatched is confirmed nowhere, and uncertain reports never add up to a
-  confirmed condition.
 - Crowding applies to exactly the next five stops of a trip on which it may have been seen.
 - A fault applies to exactly the buses that it may be about, on any trip, until each is repaired.
-- Each move of a swap gives the new bus every call in the rest of its block, except those that a
-  newer swap from farther along covers, or a swap that overrides that one. A call whose bus came
-  from such a newer swap keeps it, unless an older version saved that swap. A swap changes the buses
-  of no stored report, unless it's dated before that report was posted.
+- An open report whose window fits two buses on different trips is uncertain, and is about both,
+  even if one of them is held.
+- A report that's uncertain or unmatched is confirmed nowhere, and uncertain reports never add up to
+  a confirmed condition.
+- A fault that's confirmed on one bus is shown on no other. Crowding that's confirmed on one trip is
+  shown on no other.
+
+Swaps
+- A swap gives the new bus the rest of the block. For one that's entered late, that's proved only up
+  to where a newer swap from farther along applies. The newer swap keeps the calls that it had,
+  unless an older version saved it.
+- A swap doesn't change a stored report's buses, unless it's dated before that report was posted.
+
+Delays, departures and allowances
 - After a delay, a block's expected times are those that NOTES.md describes, and its stops, schedule
-  and buses are as they were. If its schedule is in order, the trip is exactly as late as the
+  and buses are as they were. If the schedule is in order, the trip is exactly as late as the
   dispatcher said from that stop on, no trip's times run backward, and no call is over an hour early
   or 12 hours late.
-- A delay ends just the holds from its stop on in its trip, and each bus that's still held arrives
-  when NOTES.md says. Marking a delay as held changes only that call's arrival, and never loses a
-  report a bus that the same delay, unmarked, would give it.
-- A call's `latest` is its expected time plus the allowance at that time, cut by each departure from
-  there or farther along its trip, but never to before the expected time. A departure replaces just
-  the one for its own call, and changes nothing else on its trip. A delay cancels just those from
-  its stop on in its trip.
+- A delay ends its trip's holds and departures from its stop on, and no others. Each bus that's
+  still held arrives when NOTES.md says.
+- Marking a delay as held changes only that call's arrival, and never loses a report a bus.
+- A call's `latest` is its expected time plus the allowance at that time. A departure from there or
+  farther along the trip cuts it, but never to before the expected time.
+- A departure replaces the one for its own call, and changes nothing else on its trip.
 - Setting an allowance changes it for just that route, from its `at` on. It changes no trip, and no
   stored report that was seen at or before its `at`.
+
+Cancellations
 - Neither of a board's lists has a canceled trip.
 - Canceling a trip, or putting it back, changes no other trip, and nothing else about its own.
   Repeating either changes no trip or report. No delay, departure or swap puts a trip back.
-- A trip that's canceled before its bus has reached any stop fits no report. A report keeps a call
-  if the bus had arrived there, and the report's window had begun, when the trip was canceled.
+- A trip fits no report if it was canceled before it was due at any stop, and no departure is dated
+  before that. This goes by its present times, which a later delay can move.
+- A report keeps a call if, when the trip was canceled, the call's `arrives` had come and the
+  report's window had begun.
 - Once a trip is put back, each open report has the buses that it would have with the same
   timetable and allowances, and that trip never canceled.
-- An open report is uncertain, and is about both buses, if two buses on different trips were each
-  at its stop at some moment of its window, held or not, and no cancellation rules that out.
-- A block's withdrawal is refused just if a report is found for its list. Once those reports are
-  removed it can be withdrawn, then or later, if nothing else has changed.
+
+Withdrawing a block
+- It's refused just if a report is found for the block's list. Once those reports are removed it can
+  be withdrawn, then or later, if nothing else has changed.
+
+Privacy
 - Given the reports that apply to a bus, its conditions are the same whoever posted them, except
-  that `confirmed_by` counts each rider once. A rider who asks for another's report gets the same
-  refusal as for one that doesn't exist.
+  that `confirmed_by` counts each rider once.
+- A rider who asks to see another's report gets the same refusal as for one that doesn't exist.
 
 Where the proofs stop:
 
 - They trust Stet's store and its indexes, and sign-in to say who's calling and in what role.
+- The rules about who may change what use the same checks as the routes do for "a dispatcher" and
+  "the report's own rider". Those checks, in src/access.stet, are only tested.
 - The proof about matches shows that they stay right if they start right, as they do on a new
   server, and if the clock isn't set back. Nothing checks that of data from an older version, whose
   reports keep their old match until a dispatcher changes a trip that fits them.
@@ -161,10 +185,10 @@ Where the proofs stop:
 
 ## What's checked at run time, or only tested
 
-The rules in the first list are also checked at every saved change, except for those about which
-buses an open report is matched with. Their proofs rely on three checks that are made at run time: that what
-cleanup removes is due, that a block it removes is too old for any open report to fit, and that a
-note that's erased belongs to the rider who's leaving.
+The rules for every route and job are also checked at every saved change, except for those about
+which buses an open report is matched with. Their proofs rely on three checks that are made at run
+time: that what cleanup removes is due, that a block it removes is too old for any open report to
+fit, and that a note that's erased belongs to the rider who's leaving.
 
 These are only tested:
 
@@ -172,8 +196,8 @@ These are only tested:
   place there, and that an allowance leaves `buses` alone
 - that a canceled trip still counts for whether a route exists or calls at a stop
 - each condition's `report_count` and choice of quotes
-- at the calls that are excepted above for a late swap, which bus was there after its date, and the
-  bus of one whose own swap is older
+- where a late swap meets a newer one from farther along, which bus was down for the farther calls
+  after the late one's date, and which has any of them that the newer swap no longer had
 - the order and the pages of a block's list of reports
 - a dispatcher's view of a block, a bus or an allowance, and the time that's saved for a repair
 - that a bus isn't put in two places, and that crowding holds its block after its match is final

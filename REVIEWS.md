@@ -68,3 +68,67 @@ README.md or NOTES.md names each of these, and each was seen on the built server
   changes each took under 0.4 s.
 - In a simulation, four days' downtime: the blocks and the crowding expired, and the ramp stayed
   with its bus until it was repaired.
+
+## 2027-01-09, at 4ee1eae (a second look)
+
+No new bug, and eight more gaps for the owner to decide. No code has changed since the review above,
+so its bug and its gaps still stand.
+
+### For the owner to decide
+
+Each was seen on the built server, except for 6, which was in a simulation. Bus 101 has 7a (route 7:
+A 09:00, B 09:10, C 09:20, D 09:30) and then 9a (route 9: D 09:40, E 09:50, F 10:00). Bus 102 has 7b,
+ten minutes behind 7a. Reports are of a broken ramp. The first three follow NOTES.md's finer rules,
+but confirm it on the wrong bus though nobody said anything false, which reads against rule 10.
+
+1. **Lateness carries over to a spare that starts on time.** Trip 7a is 30 late from A, so 9a is
+   swapped to 103 from D. It's then expected at 10:00, though 103 leaves at 09:40. A report at D at
+   09:40 is confirmed on the route 9 bus of 09:36. A delay of 0 mends it, if someone remembers.
+2. **A departure before the expected time is accepted, and the bus stays due.** Trip 7a is 10 late
+   from A, and makes that up. The dispatcher enters that it left C by 09:20. At 09:21, C's board
+   still has it coming at 09:30, and a report at C at 09:20 is confirmed on the bus of 09:16.
+3. **Ending a hold with a plain delay erases the wait.** Trip 7a is held at B for 20 minutes, and a
+   report there at 09:18 is uncertain on 101 and 102. The bus leaves at 09:27, and the dispatcher
+   enters 17 from B, without `held`. The report is then confirmed on 102. The same happens if they
+   only now get round to entering that it was 2 late from A.
+4. **An old delay outweighs a newer one on the trip before.** Trip 9a is 2 late from D, and then 7a
+   is 40 late from B. Bus 101 reaches D at 10:10, but D's board has it leaving at 09:42.
+5. **Swaps that are all true can get 200 and undo each other.** In each of these, 104 should end up
+   with 9a, and 103 does, so the boards would show the wrong bus's faults:
+   - One request has the moves 9a from D to 104, and 7a from B to 103. The other order works.
+     Nothing says that the order of `moves` matters.
+   - B goes to 104 at 09:15, and then the swap before it, B to 103 at 09:10, is entered late.
+   - Release 9ae4c92 or an older one saved a swap of 7a from C to 104. After the upgrade, the swap
+     before it, B to 103, is entered late. Bus 104 keeps the rest of 7a, but loses 9a.
+6. **A repair can hide a real fault for good.** One that's entered for the wrong bus can't be taken
+   back, and posting the same sighting again shows nothing. And after a repair at 09:19, with the
+   clock then set back to 09:10, a new report gets 201 and `identified`, and is never shown.
+7. **One address can flood the boards, given days.** README.md's Limits says that it takes many. But
+   an address may post 14,400 reports a day, and faults stay until they're repaired. I posted such
+   totals from several addresses, as rough faults on a route of 20 buses. A board with `limit=20`
+   took 0.3 s at 15,000 and 1.4 s at 60,000. There, with 32 readers, 9 of 42 reads got 500 or 504.
+8. **Nobody can remove an admin, or change a password.** Restarting with a new ADMIN_PASSWORD leaves
+   the old one working. A second admin gets 403 for dismissing the first. So an admin who has left
+   the company keeps all of their rights, unless their account is deleted with their own login.
+
+Two smaller things touch on privacy. A report's public `id` begins with the moment that it was
+posted, whatever its `seen_at`. And after a rider leaves, a dispatcher who repeats an earlier repair
+under its `Idempotency-Key` is sent the erased note again.
+
+### What was tried, and found right
+
+- Late swaps that cross newer ones: 400 days of two to six swaps and exchanges at different stops,
+  with true times, entered in any order and sometimes twice. Every call's bus, and the buses of
+  3,200 reports, agreed with where the buses had really been.
+- Data from five older releases, one for each earlier layout, after a clean stop and after a kill.
+  The views, sessions, roles and idempotency keys were kept, and no trip was canceled. Swaps, delays
+  and cancellations then worked, but for the last case of 5. Each old release refused to start on
+  data with a cancellation, and left it whole.
+- A disk that takes no more, with DATA reached through a link. Posts got 507, and after a restart
+  and retries, none was lost or doubled.
+- The limit for one address, from 16 callers at once, and behind a proxy with a forged
+  X-Forwarded-For or many addresses of one IPv6 network. Each got just 600.
+- Unknown, repeated and null fields, times with no zone, odd queries and odd riders' names.
+- A report whose match became final as the server ran, and README.md's example.
+- In a simulation, the clock set five days ahead and back. That removed the day's blocks, but the
+  ramp showed again once its block was published again.

@@ -1,0 +1,92 @@
+// A bus that starts a trip where it ended the last one can be seen there in between.
+import json
+import server/scenarios { Reply, TestClient }
+import ./scenes { Run, at, board, delay, sign_up, stays_in, verdict, wait_until, with_layovers }
+
+// Reports a broken ramp on route 9 at D.
+fn tell_at_d(rider: TestClient, minute: Int, slack: Int = 5) -> Reply {
+  body = json.object().put("kind", "ramp_broken").put("route", "9").put("stop", "D")
+  rider.post(
+    "/reports",
+    body.put("seen_at", at(minute)).put("give_or_take_minutes", slack).finish(),
+  )
+}
+
+// Returns the minutes at which 101 arrives at and leaves the first stops of 9a and 9c.
+fn waits(admin: TestClient) -> List<(Int, Int)> {
+  stays = stays_in(admin.get("/blocks/a"))
+  [stays[4], stays[6]]
+}
+
+test "what's seen on a waiting bus is uncertain on it and another, even if its trip is canceled"
+    with scenarios {
+  with_layovers(scene: admin => {
+    wait_until(33)
+    posted = tell_at_d(sign_up("ann"), 33)
+    expect verdict(admin, posted) == "uncertain 101 105"
+    expect waits(admin) == [(30, 40), (50, 60)]
+
+    wait_until(38)
+    _ = scenes.cancel(admin, "9a")
+    expect verdict(admin, posted) == "uncertain 101 105"
+    expect board("E") == "105 ramp_broken?, 101 ramp_broken?"
+    due = admin.get("/stops/E/buses")
+    expect [0, 1].map(bus => due.text_at("buses.{bus}.expected")) == ["{at(42)}", "{at(60)}"]
+  })
+}
+
+test "a report fits a wait from end to end, and a delay makes the wait longer" with scenarios {
+  with_layovers(scene: admin => {
+    wait_until(41)
+    ann = sign_up("ann")
+    posts = [29, 30, 40, 41].map(seen => tell_at_d(ann, seen, slack: 0))
+    expect posts.map(posted => verdict(admin, posted))
+      == ["unmatched", "identified 101", "identified 101", "unmatched"]
+
+    _ = delay(admin, "9a", "D", 40)
+    expect waits(admin) == [(30, 80), (90, 90)]
+    expect posts.map(posted => verdict(admin, posted))
+      == ["unmatched", "identified 101", "identified 101", "identified 101"]
+  })
+}
+
+test "a wait begins when the trip before is expected to end" with scenarios {
+  with_layovers(scene: admin => {
+    for (minutes, wait) in [(5, (35, 40)), (15, (45, 45)), (-5, (25, 40)), (-25, (10, 40))] {
+      _ = delay(admin, "7a", "B", minutes)
+      expect waits(admin)[0] == wait
+    }
+  })
+}
+
+test "a wait begins at most 30 minutes ahead, and only where the trip before ends" with scenarios {
+  scenes.with_server(() => {
+    admin = scenes.log_in("admin")
+    runs = [("PQ", 0), ("QR", 120), ("PQ", 140)].map(((stops, leaves)) => {
+      Run { id: "at {leaves}", route: "7", stops, leaves, gap: 10 }
+    })
+
+    expect stays_in(scenes.publish(admin, "a", "101", runs))
+      == [(0, 0), (10, 10), (90, 120), (130, 130), (140, 140), (150, 150)]
+
+    // A bus that leaves even earlier than that doesn't arrive after it leaves.
+    expect stays_in(delay(admin, "at 120", "Q", -45))[2] == (75, 75)
+  })
+}
+
+test "a hold, a swap, a cancellation or a restart doesn't move a wait" with scenarios {
+  with_layovers(scene: admin => {
+    match each(0..5) {
+      0 => expect scenes.hold(admin, "9a", "D", 0).status() == 200
+      1 => expect scenes.swap_buses(admin, [("9a", "D", "104")]).status() == 200
+      2 => expect scenes.cancel(admin, "7a").status() == 200
+      3 => expect scenes.cancel(admin, "9a").status() == 200
+      else => {
+        scenarios.kill()
+        scenarios.start([])
+      }
+    }
+
+    expect waits(admin) == [(30, 40), (50, 60)]
+  })
+}

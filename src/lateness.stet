@@ -81,9 +81,16 @@ spec fn is_worked_out(calls: [Call], bus_is_free: Moment) -> Bool {
   }
 }
 
-// Whether a held bus arrives as late as it was at the stop before, or as it had to start, but never
-// after it leaves. Any other arrives as it leaves.
-spec fn arrives_as_late_as_before(calls: [Call], bus_is_free: Moment) -> Bool {
+// Whether the trip at this index starts at the stop where the one before it ends.
+pub spec fn starts_where_last_ended(block: [Trip], index: Int) -> Bool {
+  0 < index < block.size
+    and block[index].calls[0].stop == block[index - 1].calls[block[index - 1].calls.size - 1].stop
+}
+
+// Whether a bus that waits for its trip arrives when it's free, but at most 30 minutes ahead of the
+// schedule, and a held bus arrives as late as it was at the stop before, or as it had to start.
+// Neither arrives after it leaves, and any other arrives as it leaves.
+spec fn arrives_when_it_can(calls: [Call], bus_is_free: Moment, is_waiting: Bool) -> Bool {
   every at, call in calls {
     late = if at == 0 {
       max(bus_is_free - call.scheduled, 0s)
@@ -92,7 +99,9 @@ spec fn arrives_as_late_as_before(calls: [Call], bus_is_free: Moment) -> Bool {
     }
 
     call.arrives()
-      == if call.held_from is none {
+      == if at == 0 and is_waiting {
+        min(max(bus_is_free, call.scheduled - 30m), call.expected)
+      } else if call.held_from is none {
         call.expected
       } else {
         min(call.scheduled + late, call.expected)
@@ -100,9 +109,13 @@ spec fn arrives_as_late_as_before(calls: [Call], bus_is_free: Moment) -> Bool {
   }
 }
 
-spec fn has_right_arrivals(block: [Trip]) -> Bool {
+pub spec fn has_right_arrivals(block: [Trip]) -> Bool {
   every index, trip in block {
-    arrives_as_late_as_before(trip.calls, bus_is_free_for(block, index))
+    arrives_when_it_can(
+      trip.calls,
+      bus_is_free_for(block, index),
+      starts_where_last_ended(block, index),
+    )
   }
 }
 

@@ -318,6 +318,7 @@ fn run_trial(actions: [Action]) {
 
       for block in trial.model.published {
         shown = trial.admin.get("/blocks/{block}")
+        expect scenes.stays_in(shown) == trial.model.stays(block)
         expect scenes.minutes_in(shown, "latest") == trial.model.latest_times(block)
         expect scenes.canceled_in(shown) == trial.model.canceled_in(block)
       }

@@ -249,6 +249,27 @@ pub proof fn two_buses_leave_a_doubt(
   claim post.match_status() is :uncertain
 }
 
+// So that covers a bus that's waiting between trips: it's there for whoever may have looked after
+// it ended one, and before it left on the next, from 30 minutes before that one's scheduled start.
+pub proof fn waiting_bus_is_there(
+  sighting: Sighting,
+  block: [Trip],
+  index: Size,
+  allowance: Allowance,
+  time: Moment,
+) {
+  require timetable.has_right_arrivals(block), 0 < index < block.size
+
+  spec (trip, ended, start) = (block[index], block[index - 1].last_call(), block[index].calls[0])
+
+  require sighting.route == trip.route and sighting.stop == start.stop and start.stop == ended.stop
+  require sighting.earliest() <= time <= sighting.latest()
+  require max(ended.expected, start.scheduled - 30m) <= time <= start.expected
+  require max(ended.expected, start.scheduled - 30m) <= (trip.canceled_at else time)
+
+  claim is_there_for(sighting, trip, allowance, 0)
+}
+
 // Whether the bus may be at the rider's stop at some moment when they may have looked.
 pub spec fn is_there_for(sighting: Sighting, trip: Trip, allowance: Allowance, index: Int) -> Bool {
   trip.route == sighting.route

@@ -59,6 +59,12 @@ fn Model.all_calls(self) -> List<(Int, Int)> {
 fn stop_of(run: Int, call: Int) -> Char { Char(runs[run].stops[call]) }
 fn last_call(run: Int) -> Int { runs[run].stops.size - 1 }
 
+fn is_turnaround(run: Int) -> Bool {
+  run > 0
+    and runs[run - 1].block == runs[run].block
+    and stop_of(run - 1, last_call(run - 1)) == stop_of(run, 0)
+}
+
 pub fn Model.delay(edit self, run: Int, call: Int, minutes: Int, held: Bool) {
   @delays.push(Delay { run, call, minutes, held })
   @departures.retain(it => not (it.run == run and call <= it.call))
@@ -104,6 +110,10 @@ fn Model.expected(self, run: Int, call: Int) -> Int {
 
 fn Model.arrives(self, run: Int, call: Int) -> Int {
   leaves = @expected(run, call)
+  if call == 0 and is_turnaround(run) {
+    return min(max(@expected(run - 1, last_call(run - 1)), runs[run].leaves - 30), leaves)
+  }
+
   said = @delays.last_where(it => it.run == run and it.call <= call) else return leaves
   if said.call != call or not said.held { return leaves }
 

@@ -8,6 +8,10 @@ import ./timetable { Trip }
 
 // Saves a block's trips, and matches again each report that they could fit, or could before.
 pub fn save_block(edit state: State, id: Str, block: [Trip], now: Moment) {
+  // Only a block that an older version saved may lack its waits between trips.
+  proved require timetable.has_right_arrivals(block)
+    or not timetable.has_right_arrivals(state.block(id))
+
   claim if (old state).is_all_matched(now) { state.is_all_matched(now) }
   claim every key: TripKey {
     state.trips.row(key)

@@ -300,7 +300,7 @@ fn work_out_times(edit calls: [Call], bus_is_free: Moment) {
   require calls.size > 0
   claim has_same_reports(calls, old calls)
   claim is_worked_out(calls, bus_is_free)
-  claim arrives_as_late_as_before(calls, bus_is_free)
+  claim arrives_when_it_can(calls, bus_is_free, is_waiting: false)
 
   var delay = max(bus_is_free - calls[0].scheduled, 0s)
   for index, edit call in calls {

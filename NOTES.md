@@ -11,7 +11,7 @@
 
 ## What must always hold
 1. A report that could describe two buses is uncertain on both, and confirms neither, even if one
-   of them is held at the stop.
+   of them is held at the stop, or is waiting there between trips.
 2. My report is matched with every bus that fits what I said, and no other, even if the delay is
    only reported after I post.
 3. I'm only told that a bus is packed for a few stops after it was seen, and never on its next trip.
@@ -71,8 +71,13 @@ Delays
   trip. If a bus makes up time, it's no longer due at the stops behind it.
 - Lateness carries over to the block's next trips, less each layover, until a stop that has its own
   report. It does so even after a swap, so report a delay of 0 if a fresh bus starts on time.
-- A held bus arrives as late as it was at the stop before, or at a trip's first stop as late as the
-  previous trip made it, but never after it leaves.
+- If a trip starts at the stop where its block's previous trip ends, the bus waits there. It arrives
+  when that trip is expected to end, but at most 30 minutes before the call's scheduled time, and
+  never after it leaves. Marking it held, a swap or a cancellation doesn't move that time.
+- Reports fit a wait as they fit a hold, and go by the bus that's down to leave. A block that an
+  older version saved gains its waits at its next delay.
+- Any other held bus arrives as late as it was at the stop before, or at a trip's first stop as late
+  as the previous trip made it, but never after it leaves.
 - Boards, later stops and the test for a bus in two places go by a held bus's leaving time.
 - A later delay from a held stop, or an earlier stop of its trip, replaces the hold. One from
   farther along leaves it, though making up time can cut it short. A trip may have several holds.

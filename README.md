@@ -60,7 +60,9 @@ counts from 1, and is for a trip that calls at a stop twice. `at` is for somethi
 after it happened. A condition has its `kind`, a `status` of `confirmed` or `uncertain`, the number
 of riders that it's `confirmed_by`, a `report_count`, and up to five of its `reports`.
 A call's `expected` time is when the bus leaves. In a block's view it also has `arrives`, which is
-the same unless the bus is held there.
+the same unless the bus is held there, or is waiting to start a trip where its last one ended. Such
+a wait begins when that trip is expected to end, and at most 30 minutes before the scheduled start.
+A report fits the whole of a hold or a wait.
 
 ## Buses that are a little late
 

@@ -73,7 +73,7 @@ fn is_in_range(time: Moment) -> Bool { year_1 <= time < year_9999 }
 fn publish(caller: Staff<Text>, request: Request, new: NewBlock) -> Response {
   final_calls = new.trips[new.trips.size - 1].calls
   kept_until = final_calls[final_calls.size - 1].at + retention.block_life
-  block = new.trips.map(trip => {
+  var block = new.trips.map(trip => {
     calls = trip.calls.map(call => Call { stop: call.stop, scheduled: call.at, expected: call.at })
     Trip { id: trip.id, route: trip.route, planned_bus: new.bus, calls, kept_until }
   })
@@ -85,6 +85,7 @@ fn publish(caller: Staff<Text>, request: Request, new: NewBlock) -> Response {
   error.check(timetable.is_in_order(block), "the times must be in order", code: "out_of_order")
   ids = Set.of(block.map(trip => trip.id))
   error.check(ids.size == block.size, "each trip needs its own id", code: "repeated_trip")
+  timetable.work_out_block(edit block)
   database.write(request, caller, (state, tx) => {
     if state.trips.count_under(new.id) > 0 {
       fail error.conflict("there is already a block with that id", code: "block_exists")

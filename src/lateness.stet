@@ -16,12 +16,14 @@ pub spec fn has_same_plan(trip: Trip, other: Trip) -> Bool {
     }
 }
 
-spec fn has_same_reports(calls: [Call], others: [Call]) -> Bool {
+// Whether the delays and the holds are the same, but for a wait at the first stop.
+spec fn has_same_reports(calls: [Call], others: [Call], is_waiting: Bool) -> Bool {
   calls.size == others.size and every at, call in calls {
     call.stop == others[at].stop
       and call.scheduled == others[at].scheduled
       and call.reported == others[at].reported
-      and (call.held_from is none) == (others[at].held_from is none)
+      and (call.held_from is not none)
+        == (others[at].held_from is not none or (at == 0 and is_waiting))
   }
 }
 

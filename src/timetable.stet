@@ -27,13 +27,16 @@ fn is_reachable(name: Str) -> Bool {
 // A bus that runs early has a negative delay.
 pub type MinutesLate = Int where -60 <= it <= 720
 
+// How long before a trip's scheduled start its bus may be seen waiting for it.
+const max_wait = 30m
+
 // A trip's visit to one stop. A trip that runs in a loop may call at a stop more than once.
 pub data Call {
   stop: Name,
   scheduled: Moment,
   expected: Moment,               // when the bus leaves
   reported: MinutesLate? = none,  // a dispatcher's word that the delay is this from here on
-  held_from: Moment? = none,      // if the bus waits here, when it could get here
+  held_from: Moment? = none,      // if the bus is held or between trips, when it could get here
 }
 
 pub fn Call.arrives(self) -> Moment { min(@held_from else @expected, @expected) }
@@ -169,12 +172,13 @@ pub fn report_delay(edit block: List<Trip>, from: Place, minutes: MinutesLate) {
     }
   }
 
-  // So do the holds there, and no others.
+  // So do the holds there, and no others. A wait between trips is stored as a hold that never ends.
   claim every index, trip in block {
     every at, call in trip.calls {
       (call.held_from is not none)
-        == ((index != from.trip or at < from.call)
-          and (old block)[index].calls.get(at)?.held_from is not none)
+        == ((at == 0 and starts_where_last_ended(block, index))
+          or ((index != from.trip or at < from.call)
+            and (old block)[index].calls.get(at)?.held_from is not none))
     }
   }
 
@@ -259,6 +263,9 @@ pub fn mark_held(edit block: List<Trip>, place: Place) {
   claim every index, trip in block { trip.departed == (old block)[index].departed }
   claim if has_right_arrivals(old block) { has_right_arrivals(block) }
 
+  // A bus that's between trips is waiting there already.
+  if block[place.trip].calls[place.call].held_from is not none { return }
+
   bus_is_free = if place.trip == 0 {
     block[0].calls[0].scheduled
   } else {
@@ -274,11 +281,16 @@ fn earliest_arrival(calls: [Call], at: Size, bus_is_free: Moment) -> Moment {
   calls[at].scheduled + (calls[at - 1].expected - calls[at - 1].scheduled)
 }
 
-fn work_out_block(edit block: List<Trip>) {
+// Works out when the bus arrives at and leaves each call, from the schedule and the delays.
+pub fn work_out_block(edit block: List<Trip>) {
   claim block.size == (old block).size
   claim every index, trip in block {
     has_same_plan(trip, (old block)[index])
-      and has_same_reports(trip.calls, (old block)[index].calls)
+      and has_same_reports(
+        trip.calls,
+        (old block)[index].calls,
+        starts_where_last_ended(block, index),
+      )
       and trip.departed == (old block)[index].departed
   }
 
@@ -289,18 +301,19 @@ fn work_out_block(edit block: List<Trip>) {
   for index in 0..block.size {
     invariant bus_is_free == bus_is_free_for(block, index)
 
-    work_out_times(edit block[index].calls, bus_is_free)
+    is_waiting = index > 0 and block[index].calls[0].stop == block[index - 1].last_call().stop
+    work_out_times(edit block[index].calls, bus_is_free, is_waiting)
     bus_is_free = block[index].last_call().expected
   }
 }
 
 // A trip starts late if its layover doesn't absorb the last trip's delay, unless a dispatcher has
-// said otherwise.
-fn work_out_times(edit calls: [Call], bus_is_free: Moment) {
+// said otherwise. `is_waiting` says that the bus spends that layover at this trip's first stop.
+fn work_out_times(edit calls: [Call], bus_is_free: Moment, is_waiting: Bool) {
   require calls.size > 0
-  claim has_same_reports(calls, old calls)
+  claim has_same_reports(calls, old calls, is_waiting)
   claim is_worked_out(calls, bus_is_free)
-  claim arrives_when_it_can(calls, bus_is_free, is_waiting: false)
+  claim arrives_when_it_can(calls, bus_is_free, is_waiting)
 
   var delay = max(bus_is_free - calls[0].scheduled, 0s)
   for index, edit call in calls {
@@ -330,6 +343,10 @@ fn work_out_times(edit calls: [Call], bus_is_free: Moment) {
     if calls[index].held_from is not none {
       calls[index].held_from = earliest_arrival(calls, index, bus_is_free)
     }
+  }
+
+  if is_waiting {
+    calls[0].held_from = max(bus_is_free, calls[0].scheduled - max_wait)
   }
 }
 

@@ -201,6 +201,26 @@ test "a fault that was seen before a cancellation stays with its bus" with scena
   })
 }
 
+test "a report whose window had begun keeps a call that was still to come" with scenarios {
+  scenes.with_layovers(shift: clock(900), scene: admin => {
+    posted = ramp_report("ann", "A", 857)
+    expect verdict(admin, posted) == "identified 101"
+    wait_until(858)
+    _ = cancel(admin, "7a")
+    expect verdict(admin, posted) == "identified 101"
+    expect listed("buses", "D") == "105 on 9b at 932, 101 on 9a at 940"
+    expect board("D") == "105, 101 ramp_broken"
+    expect anonymous().get("/stops/D/buses").int_at("buses.1.conditions.0.confirmed_by") == 1
+    expect is_refused(admin.delete("/blocks/a"), 409, "has_reports")
+
+    // It's the same for one that's posted afterward.
+    wait_until(904)
+    bob = scenes.sign_up("bob")
+    posts = [903, 904].map(seen => scenes.tell(bob, "ramp_broken", "A", clock(seen)))
+    expect posts.map(it => verdict(admin, it)) == ["identified 101", "unmatched"]
+  })
+}
+
 test "a cancellation settles a doubt only if the bus hadn't reached the stop" with scenarios {
   with_three_trips(admin => {
     anns = anns_report()

@@ -149,8 +149,8 @@ pub proof fn allowance_loses_no_bus(
   }
 }
 
-// A cancellation takes no call from a report if the rider may have seen the bus there by then. So
-// it doesn't hide a fault that was really seen, or confirm it on another bus.
+// A cancellation has no say in a report whose window had begun, whenever that's posted. So it
+// doesn't hide a fault that was really seen, or confirm it on another bus.
 pub proof fn canceling_keeps_what_was_seen(
   report: Report,
   trip: Trip,
@@ -158,10 +158,9 @@ pub proof fn canceling_keeps_what_was_seen(
   seen: Candidate,
   canceled_at: Moment,
 ) {
-  require explains(report, trip, allowance, seen)
   require report.sighting.earliest() <= canceled_at
-  require trip.calls.get(seen.call) is some(call) and call.arrives() <= canceled_at
   claim explains(report, Trip { ..trip, canceled_at }, allowance, seen)
+    == explains(report, Trip { ..trip, canceled_at: none }, allowance, seen)
 }
 
 // A trip that's canceled before its bus has reached any stop is matched with no report.

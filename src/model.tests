@@ -214,9 +214,11 @@ fn Model.explanations(self, post: Post) -> List<(Int, Int, Text)> {
   var found = List<(Int, Int, Text)>()
   for (run, call) in @all_calls() {
     if runs[run].route != "7" or stop_of(run, call) != post.stop { continue }
+    is_exempt = @canceled.get(run) is some(canceled) and post.seen - post.slack <= canceled
     var fits = false
     for minute in @arrives(run, call)..=@latest(run, call) {
-      if (minute - post.seen).abs() <= post.slack and not @is_dropped(run, call, minute) {
+      if (minute - post.seen).abs() <= post.slack
+          and (is_exempt or not @is_dropped(run, call, minute)) {
         fits = true
       }
     }

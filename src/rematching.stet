@@ -108,6 +108,16 @@ pub fn save_cancellation(edit state: State, key: TripKey, is_canceled: Bool, now
       },
     })
 
+  // Canceling leaves each stored report whose window had begun with the buses that it had.
+  claim if is_canceled and (old state).is_all_matched(now) {
+    every id: Text, seen: Candidate {
+      if (old state).reports.row(id) is some(was) and was.sighting.earliest() <= now {
+        state.reports.row(id) is some(post)
+          and post.candidates.has(seen) == was.candidates.has(seen)
+      }
+    }
+  }
+
   // A repeat changes nothing.
   claim if (old state).trips.row(key) is some(was) and was.is_canceled() == is_canceled {
     every id: Text { state.reports.row(id) == (old state).reports.row(id) }

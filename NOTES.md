@@ -1,13 +1,7 @@
 # Notes
 
 ## Open questions about the spec
-1. Should a cancellation that's entered late be dated back? It takes no `at`, so it's taken to begin
-   when it's entered. The calls before that count as made, so that a fault that was seen on them
-   stays with its bus (rules 1, 4 and 10). If the trip never ran, those calls still cast doubt.
-2. Should a report that was posted before a cancellation keep a call that was still to come? It
-   doesn't, as the bus won't make that call. So if a ramp is reported at 08:57 on the 09:00 bus, and
-   the trip is canceled at 08:58, the report loses that bus. If the bus really was there, the
-   dispatcher can say so, with a delay of -3.
+None.
 
 ## What must always hold
 1. A report that could describe two buses is uncertain on both, and confirms neither, even if one
@@ -33,6 +27,7 @@
 14. Canceling a trip changes no other trip's times or bus.
 15. Once a trip is put back, each report whose match isn't final has the buses that it would have if
     the trip had never been canceled.
+16. Canceling a trip never takes a bus from a report whose window had begun.
 
 ## Other rules that a user would notice
 Reports
@@ -97,14 +92,16 @@ Allowances and departures
   of its trip, cancels it. One from farther along, or on another trip, leaves it.
 
 Cancellations
-- A trip is canceled from the moment that the dispatcher says so. Repeating that keeps the first
-  moment, and putting the trip back forgets it.
+- A trip is canceled from the moment that the dispatcher says so, which can't be dated back.
+  Repeating that keeps the first moment, and putting the trip back forgets it.
 - A canceled trip takes up none of the places in `buses` or `overdue`.
-- No report fits a call that the bus hadn't reached by that moment. It had reached one if the call's
-  `arrives` is at or before it, or a departure from there or farther along is dated before it. A
-  delay or a departure that's entered afterward counts too.
-- A call that the bus had reached still fits, but its allowance ends at that moment. A bus that was
-  being held there fits until its expected time.
+- A report whose window begins at or before that moment is matched as if the trip weren't canceled,
+  even if it's posted afterward.
+- No other report fits a call that the bus hadn't reached by that moment. It had reached one if the
+  call's `arrives` is at or before it, or a departure from there or farther along is dated before
+  it. A delay or a departure that's entered afterward counts too.
+- A call that the bus had reached still fits those reports, but its allowance ends at that moment. A
+  bus that was held there, or was waiting to start the trip, fits until its expected time.
 - A canceled trip keeps its id and its times, `latest` included. It takes delays, departures and
   swaps, and none puts it back. It counts for carried-over lateness, for the test for a bus in two
   places, and for whether a route exists or calls at a stop.

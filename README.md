@@ -76,11 +76,10 @@ A dispatcher can settle a doubt by asking the driver and entering a departure, w
 
 ## Canceled trips
 
-A canceled trip leaves the boards, and no report is matched with a call that its bus won't now make.
-The calls that it had already reached still count, so a ramp that was reported there follows the bus
-to its next trip. So cancel a trip before it's due to start, if you can: a cancellation can't be
-dated back. If the bus was running early, enter that as a delay or a departure, or a report from the
-stop that it reached early loses its bus.
+A canceled trip leaves the boards. A report whose window had begun by then is matched as if the trip
+weren't canceled, so a ramp that was reported on it follows the bus to its next trip. A later report
+only fits a call where the bus was being held or was waiting. So cancel a trip well before it's due
+to start, if you can: a cancellation can't be dated back.
 
 ## Limits
 
@@ -158,10 +157,10 @@ Cancellations
 - Neither of a board's lists has a canceled trip.
 - Canceling a trip, or putting it back, changes no other trip, and nothing else about its own.
   Repeating either changes no trip or report. No delay, departure or swap puts a trip back.
-- A trip fits no report if it was canceled before it was due at any stop, and no departure is dated
-  before that. This goes by its present times, which a later delay can move.
-- A report keeps a call if, when the trip was canceled, the call's `arrives` had come and the
-  report's window had begun.
+- A report whose window had begun when a trip was canceled is matched as if it hadn't been, and
+  canceling it leaves each such stored report with the same buses.
+- A trip fits no other report if it was canceled before its bus was due to arrive at any stop, and
+  no departure is dated before that. This goes by its present times, which a later delay can move.
 - Once a trip is put back, each open report has the buses that it would have with the same
   timetable and allowances, and that trip never canceled.
 

@@ -221,13 +221,21 @@ test "a report whose window had begun keeps a call that was still to come" with 
   })
 }
 
-test "a cancellation settles a doubt only if the bus hadn't reached the stop" with scenarios {
+test "a cancellation settles no doubt about a report that was already posted" with scenarios {
   with_three_trips(admin => {
     anns = anns_report()
     wait_until(918)
-    (trip, outcome) = each(("7a", "uncertain 101 102"), ("7b", "identified 101"))
-    _ = cancel(admin, trip)
-    expect verdict(admin, anns) == outcome
+    _ = cancel(admin, each("7a", "7b"))
+    expect verdict(admin, anns) == "uncertain 101 102"
+  })
+}
+
+test "a call that was still to come is dropped only for a window that begins later" with scenarios {
+  with_three_trips(admin => {
+    (time, outcome) = each((911, "identified 101"), (912, "uncertain 101 102"))
+    wait_until(time)
+    _ = cancel(admin, "7b")
+    expect verdict(admin, anns_report()) == outcome
   })
 }
 
@@ -256,18 +264,11 @@ test "a bus that's held at a stop when its trip is canceled may still be seen th
 test "a bus that was early keeps a call, if a dispatcher says that it had been there"
     with scenarios {
   with_three_trips(admin => {
-    posted = ramp_report("ann", "B", 907)
+    posted = ramp_report("ann", "B", 907, slack: 1)
     wait_until(908)
     _ = cancel(admin, "7a")
-    _ = [scenes.depart(admin, "7a", "A", clock(901)), scenes.depart(admin, "7a", "B")]
     expect verdict(admin, posted) == "unmatched"
-
-    _ = match each(0..3) {
-      0 => delay(admin, "7a", "B", -3)
-      1 => scenes.depart(admin, "7a", "B", clock(907))
-      else => scenes.depart(admin, "7a", "C", clock(907))
-    }
-
+    _ = delay(admin, "7a", "B", -3)
     expect verdict(admin, posted) == "identified 101"
   })
 }
@@ -285,7 +286,7 @@ test "reports, a cancellation and a trip that's put back agree, in any order" wi
     }))
 
     expect replies.map(reply => reply.status()) == [201, 201, 200, 200]
-    expect replies[..2].all(posted => verdict(admin, posted) == "identified 101")
-    expect board("C") == "101 packed ramp_broken"
+    expect replies[..2].all(posted => verdict(admin, posted) == "uncertain 101 102")
+    expect board("C") == "101 packed? ramp_broken?"
   })
 }

@@ -130,14 +130,15 @@ pub spec fn may_be_there_until(trip: Trip, call: Int, allowance: Allowance, time
         and every left in trip.departed { left.call < call or time <= left.by }))
 }
 
-// Whether a cancellation keeps the bus from being at a call from this time on. Either the bus
-// hadn't got there by then, or it had, and is no longer due there.
+// Whether an earlier cancellation keeps the bus from being at a call from this time on. Either the
+// bus hadn't got there by then, or it had, and is no longer due there.
 pub spec fn is_called_off(trip: Trip, call: Int, time: Moment) -> Bool {
   trip.canceled_at is some(canceled)
+    and canceled < time
     and trip.calls.get(call) is some(at_stop)
     and ((canceled < at_stop.arrives()
         and every left in trip.departed { left.call < call or canceled <= left.by })
-      or (canceled < time and at_stop.expected < time))
+      or at_stop.expected < time)
 }
 
 // Whether no call is due before the one behind it, or is over an hour early or 12 hours late.

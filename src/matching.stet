@@ -57,9 +57,7 @@ pub fn is_near(sighting: Sighting, trip: Trip, allowance: Allowance) -> Bool {
 // Most calls are at another stop, and need no latest time worked out.
 fn could_be_at(sighting: Sighting, trip: Trip, allowance: Allowance, index: Size) -> Bool {
   call = trip.calls[index]
-  call.stop == sighting.stop
-    and trip.visible_until(index, allowance) is some(until)
-    and sighting.could_be_at(call, until)
+  call.stop == sighting.stop and sighting.could_be_at(call, trip.visible_until(index, allowance))
 }
 
 // Whether the candidate is a call of this trip that fits the report, and a bus that was there.
@@ -163,9 +161,11 @@ pub proof fn canceling_keeps_what_was_seen(
     == explains(report, Trip { ..trip, canceled_at: none }, allowance, seen)
 }
 
-// A trip that's canceled before its bus has reached any stop is matched with no report.
+// A trip that's canceled before its bus has reached any stop is matched with no report whose window
+// begins after that.
 pub proof fn dropped_trip_casts_no_doubt(report: Report, trip: Trip, allowance: Allowance) {
   require trip.canceled_at is some(time)
+    and time < report.sighting.earliest()
     and (every call in trip.calls { time < call.arrives() })
     and every left in trip.departed { time <= left.by }
 

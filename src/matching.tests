@@ -33,6 +33,24 @@ test "where a bus turns around, its fault is identified but its crowding isn't" 
   expect matched(seen(:packed, "C", 15), trips).match_status() == :uncertain
 }
 
+test "a window that begins at a cancellation fits a call still to come, and a later one doesn't" {
+  trips = [Trip { ..trip("t", "101", "ABC", 10), canceled_at: samples.minute(8) }]
+  expect on_time(seen(:ramp_broken, "B", each(7, 13)), trips) == [candidate("t", 1, "101")]
+  expect on_time(seen(:ramp_broken, "B", each(6, 14)), trips) == []
+}
+
+test "a canceled trip had reached a call if it had left there, or a stop farther along" {
+  (call, by, buses) = each((0, 7, 0), (1, 8, 0), (1, 7, 1), (2, 7, 1))
+  departed = timetable.Departed { call, by: samples.minute(by) }
+  left = Trip {
+    ..trip("t", "101", "ABC", 10),
+    canceled_at: samples.minute(8),
+    departed: [departed],
+  }
+
+  expect on_time(seen(:ramp_broken, "B", 14), [left]).size == buses
+}
+
 test "a swap between a sighting and its post leaves both buses possible" {
   var block: List<Trip> = [trip("t", "101", "ABC", 10)]
   timetable.swap_bus(edit block, timetable.Place { trip: 0, call: 0 }, "102", samples.minute(9))

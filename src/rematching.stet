@@ -386,7 +386,6 @@ fn add_reports_near(edit ids: Set<Text>, state: State, trip: Trip) {
       }
     }
 
-    until = trip.visible_until(index, allowance) else continue
-    ids.extend(state.reports_near(trip.route, call, until))
+    ids.extend(state.reports_near(trip.route, call, trip.visible_until(index, allowance)))
   }
 }

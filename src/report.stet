@@ -27,7 +27,7 @@ pub data Sighting { route: Name, stop: Name, seen_at: Moment, give_or_take_minut
 pub fn Sighting.earliest(self) -> Moment { @seen_at - 1m * @give_or_take_minutes }
 pub fn Sighting.latest(self) -> Moment { @seen_at + 1m * @give_or_take_minutes }
 
-// `until` is the last moment at which the bus may be seen there.
+// `until` is the last moment at which the window may begin.
 pub fn Sighting.could_be_at(self, call: Call, until: Moment) -> Bool {
   @earliest() <= until and call.arrives() <= @latest() and call.stop == @stop
 }

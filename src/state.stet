@@ -304,9 +304,8 @@ fn State.trip_if_near(self, key: TripKey, sighting: Sighting, allowance: Allowan
   if is_near { @trips.get(key) } else { none }
 }
 
-// Returns the ids of the reports that could be about this call, whose bus may be seen until then.
+// Returns the ids of the reports that could be about this call, and whose windows begin by `until`.
 pub fn State.reports_near(self, route: Name, call: Call, until: Moment) -> List<Text> {
-  require call.arrives() <= until
   claim every id: Text {
     result.has(id)
       == (@reports.row(id) is some(post)
@@ -315,7 +314,7 @@ pub fn State.reports_near(self, route: Name, call: Call, until: Moment) -> List<
   }
 
   var ids = List<Text>()
-  slots = slots_between(call.arrives(), until)
+  slots = slots_between(call.arrives(), max(call.arrives(), until))
   for index, slot in slots {
     invariant every id: Text {
       if @reports.row(id) is some(post)

@@ -119,23 +119,20 @@ pub fn Trip.latest_at(self, call: Size, allowance: Allowance) -> Moment {
   max(latest, expected)
 }
 
-// Returns the last moment at which a rider may see the bus at this call, or none if the trip was
-// canceled before the bus got there.
-pub fn Trip.visible_until(self, call: Size, allowance: Allowance) -> Moment? {
+// Returns the last moment at which a rider's window may begin, and still fit this call. That's
+// before the bus arrives, if the trip was canceled before it got there.
+pub fn Trip.visible_until(self, call: Size, allowance: Allowance) -> Moment {
   require call < @calls.size
   claim every time: Moment {
-    (result is some(until) and time <= until)
+    (time <= result)
       == (time <= @latest_at(call, allowance) and not is_called_off(self, call, time))
   }
-
-  claim if result is some(until) { until >= @calls[call].expected }
 
   latest = @latest_at(call, allowance)
   canceled_at = @canceled_at else return latest
   has_reached = @calls[call].arrives() <= canceled_at
     or @departed.any(left => left.call >= call and left.by < canceled_at)
-  if not has_reached { return none }
-  min(latest, max(canceled_at, @calls[call].expected))
+  min(latest, if has_reached { max(canceled_at, @calls[call].expected) } else { canceled_at })
 }
 
 // Replaces any departure that was entered for the same call.

@@ -37,6 +37,34 @@ test "what's seen during a hold is uncertain on the bus behind, until the hold i
   })
 }
 
+test "a new leaving time keeps a hold, unless the dispatcher says that it isn't one"
+    with scenarios {
+  with_bus_behind(admin => {
+    wait_until(12)
+    _ = hold(admin, "first", "B", 20)
+    wait_until(18)
+    posted = tell(sign_up("ann"), "ramp_broken", "B", 18)
+    expect verdict(admin, posted) == "uncertain 101 102"
+
+    wait_until(27)
+    _ = delay(admin, "first", "B", 17)
+    expect verdict(admin, posted) == "uncertain 101 102" and stays(admin) == "0-0 10-27 37-37 47-47"
+    _ = hold(admin, "first", "B", 17, held: false)
+    expect verdict(admin, posted) == "identified 102" and stays(admin) == "0-0 27-27 37-37 47-47"
+    _ = delay(admin, "first", "B", 18)
+    expect stays(admin) == "0-0 28-28 38-38 48-48"
+  })
+}
+
+test "`held` may be left out, but can't be null" with scenarios {
+  with_bus_behind(admin => {
+    body = `{"trip":"first","from_stop":"B","visit":null,"minutes_late":5,"held":null}`
+    reply = admin.post("/delays", body)
+    expect scenes.is_refused(reply, 400, "bad_request") and reply.text_at("field") == "held"
+    expect admin.post("/delays", body.replace(`,"held":null`, "")).status() == 200
+  })
+}
+
 test "a report fits a hold if its window touches either end, even after a crash" with scenarios {
   with_bus_behind(admin => {
     _ = hold(admin, "first", "B", 20)

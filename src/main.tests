@@ -62,7 +62,7 @@ data Move { run: Pick, call: Pick, bus: Pick }
 type Action =
   | crowding(rider: Pick, stop: Pick, ago: Ago, slack: Pick)
   | fault(rider: Pick, stop: Pick, ago: Ago, slack: Pick, kind: Pick)
-  | delay(run: Pick, call: Pick, minutes: Pick)
+  | delay(run: Pick, call: Pick, minutes: Pick, held: Bool?)
   | hold(run: Pick, call: Pick, minutes: Pick)
   | allow(route: Pick, minutes: Pick, ago: Pick)
   | depart(run: Pick, call: Pick, ago: Ago)
@@ -164,11 +164,12 @@ fn Trial.swap(edit self, moves: [Move], ago: Ago) {
   if status != 200 { @model = before }
 }
 
-fn Trial.delay(edit self, run_pick: Pick, call_pick: Pick, minutes_pick: Pick, held: Bool) {
+fn Trial.delay(edit self, run_pick: Pick, call_pick: Pick, minutes_pick: Pick, held: Bool?) {
   minutes = delays[minutes_pick % delays.size]
   (run, call, fields) = place(run_pick, call_pick)
   is_known = @model.published.has(model.runs[run].block)
-  reply = @admin.post("/delays", "\{{fields},\"minutes_late\":{minutes},\"held\":{held}}")
+  mark = if held is some(is_held) { ",\"held\":{is_held}" } else { "" }
+  reply = @admin.post("/delays", "\{{fields},\"minutes_late\":{minutes}{mark}}")
   expect reply.status() == if is_known { 200 } else { 422 }
   if not is_known { return }
 
@@ -219,7 +220,7 @@ fn Trial.act(edit self, action: Action) {
   match action {
     :crowding(rider, stop, ago, slack) => @post("packed", rider, stop, ago, slack)
     :fault(rider, stop, ago, slack, kind) => @post(faults[kind % 3], rider, stop, ago, slack)
-    :delay(run, call, minutes) => @delay(run, call, minutes, held: false)
+    :delay(run, call, minutes, held) => @delay(run, call, minutes, held)
     :hold(run, call, minutes) => @delay(run, call, minutes, held: true)
     :allow(route, minutes, ago) => @allow(route, minutes, ago)
     :depart(run, call, ago) => @depart(run, call, ago)
@@ -367,5 +368,23 @@ test "they agree on a day when a trip is canceled" (
 
   day.extend(after)
   day.push(:put_back(0))
+  run_trial(day)
+}
+
+// Nor do many have a second delay at a held stop, or next to one. This tries each kind of those.
+test "they agree on a day when a hold is changed" (run: Pick, call: Pick, minutes: [Pick; 3])
+    with scenarios {
+  set_time_limit(5m)
+  marks: List<Bool?> = [none, true, false]
+  var day = List<Action>()
+  for index, step in [0, 1, 39] {
+    for held in marks {
+      day.push(:hold(run, call, minutes: 14))
+      day.push(:delay(run, call: (call + step) % 40, minutes: minutes[index], held))
+    }
+
+    day.push(:fault(rider: 0, stop: call, ago: 0, slack: minutes[index], kind: 0))
+  }
+
   run_trial(day)
 }

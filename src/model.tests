@@ -65,8 +65,8 @@ fn is_turnaround(run: Int) -> Bool {
     and stop_of(run - 1, last_call(run - 1)) == stop_of(run, 0)
 }
 
-pub fn Model.delay(edit self, run: Int, call: Int, minutes: Int, held: Bool) {
-  @delays.push(Delay { run, call, minutes, held })
+pub fn Model.delay(edit self, run: Int, call: Int, minutes: Int, held: Bool?) {
+  @delays.push(Delay { run, call, minutes, held: held else @is_held(run, call) })
   @departures.retain(it => not (it.run == run and call <= it.call))
 }
 
@@ -108,14 +108,18 @@ fn Model.expected(self, run: Int, call: Int) -> Int {
   if call == last_call(run) { own } else { min(own, @expected(run, call + 1)) }
 }
 
+fn Model.is_held(self, run: Int, call: Int) -> Bool {
+  said = @delays.last_where(it => it.run == run and it.call <= call) else return false
+  said.call == call and said.held
+}
+
 fn Model.arrives(self, run: Int, call: Int) -> Int {
   leaves = @expected(run, call)
   if call == 0 and is_turnaround(run) {
     return min(max(@expected(run - 1, last_call(run - 1)), runs[run].leaves - 30), leaves)
   }
 
-  said = @delays.last_where(it => it.run == run and it.call <= call) else return leaves
-  if said.call != call or not said.held { return leaves }
+  if not @is_held(run, call) { return leaves }
 
   // It takes the usual two minutes from the stop before, or comes from its last trip.
   if call > 0 { return min(@expected(run, call - 1) + 2, leaves) }

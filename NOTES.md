@@ -74,8 +74,9 @@ Delays
 - Any other held bus arrives as late as it was at the stop before, or at a trip's first stop as late
   as the previous trip made it, but never after it leaves.
 - Boards, later stops and the test for a bus in two places go by a held bus's leaving time.
-- A later delay from a held stop, or an earlier stop of its trip, replaces the hold. One from
-  farther along leaves it, though making up time can cut it short. A trip may have several holds.
+- A later delay from a held stop keeps the hold, with the new leaving time, unless its `held` is
+  false. One from an earlier stop of its trip ends the hold. One from farther along leaves it,
+  though making up time can cut it short. A trip may have several holds.
 
 Allowances and departures
 - A route's allowance is 0 to 30 minutes, and starts at 0. One is in force from its `at` on, that

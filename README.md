@@ -46,7 +46,7 @@ Percent-encode an id in a path, including any `;`.
 | Dispatcher | `POST /blocks` | `id`, `bus`, `trips: [{id, route, calls: [{stop, at}]}]` | Publishes a block, which is one vehicle's day |
 | | `GET`, `DELETE /blocks/:id` | | Shows its expected times and buses, or withdraws it |
 | | `GET /blocks/:id/reports` | `from?`, `limit?` | Lists the reports that stop its withdrawal, as `GET /reports` does, naming no rider |
-| | `POST /delays` | `trip`, `from_stop`, `visit?`, `minutes_late`, `held?` (false) | Makes a trip late from the first stop that it reaches late, or if `held`, from the stop where it waits |
+| | `POST /delays` | `trip`, `from_stop`, `visit?`, `minutes_late`, `held?` | Makes a trip late from the first stop that it reaches late, or if `held`, from the stop where it waits. Leaving out `held` keeps any hold at that stop |
 | | `POST /departures` | `trip`, `from_stop`, `visit?`, `at?` | Says that the bus had left that stop by then |
 | | `PUT`, `DELETE /trips/:id/cancellation` | | Cancels one trip, or puts it back. Returns the block, in which each trip has `canceled` |
 | | `PUT`, `GET /routes/:route/allowance` | `minutes` (0 to 30) and `at?`, to set it | Sets or shows how much later than expected the route's buses may be |
@@ -144,9 +144,10 @@ Delays, departures and allowances
   and buses are as they were. If the schedule is in order, the trip is exactly as late as the
   dispatcher said from that stop on, no trip's times run backward, and no call is over an hour early
   or 12 hours late.
-- A delay ends its trip's holds and departures from its stop on, and no others. Each bus that's
-  still held arrives when NOTES.md says.
-- Marking a delay as held changes only that call's arrival, and never loses a report a bus.
+- A delay ends its trip's departures from its stop on, and its holds beyond that stop, and no
+  others. A hold at its own stop ends just if `held` is false. Each bus that's still held, or is
+  waiting between trips, arrives when NOTES.md says.
+- Marking a delay as held changes at most that call's arrival, and never loses a report a bus.
 - A call's `latest` is its expected time plus the allowance at that time. A departure from there or
   farther along the trip cuts it, but never to before the expected time.
 - A departure replaces the one for its own call, and changes nothing else on its trip.

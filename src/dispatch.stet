@@ -47,15 +47,20 @@ data NewDelay is Json {
   from_stop: Name,
   visit: Visit? = none,
   minutes_late: MinutesLate,
-  held: Bool = false,
+  held: Bool?? = none,  // It may be left out, but not null.
 }
 
 fn report_delay(caller: Staff<Text>, request: Request, new: NewDelay) -> Response {
+  held: Bool? = if new.held is some(sent) {
+    error.check_field("held", sent, "is null")
+  } else {
+    none
+  }
+
   database.write(request, caller, (state, tx) => {
     (id, place) = locate(state, new.trip, new.from_stop, new.visit)
     var block = state.block(id)
-    timetable.report_delay(edit block, place, new.minutes_late)
-    if new.held { timetable.mark_held(edit block, place) }
+    timetable.enter_delay(edit block, place, new.minutes_late, held)
     rematching.save_block(edit state, id, block, tx.now)
     http.json_of(200, blocks.view(state, id))
   })

@@ -31,7 +31,7 @@ test "what's seen during a hold is uncertain on the bus behind, until the hold i
     expect stays(admin) == "0-0 10-30 50-50 60-60"
     expect verdict(admin, anns) == "identified 101" and verdict(admin, bobs) == "uncertain 101 102"
 
-    _ = delay(admin, "first", "B", 20)
+    _ = hold(admin, "first", "B", 20, held: false)
     expect stays(admin) == "0-0 30-30 40-40 50-50"
     expect verdict(admin, anns) == "unmatched" and verdict(admin, bobs) == "identified 102"
   })
@@ -100,7 +100,7 @@ test "a report from the middle of the longest hold fits it, whichever is entered
     expect verdict(admin, earlier) == "identified 101" and verdict(admin, later) == "identified 101"
     expect scenes.is_refused(admin.delete("/blocks/a"), 409, "has_reports")
 
-    _ = delay(admin, "first", "A", 720)
+    _ = hold(admin, "first", "A", 720, held: false)
     expect verdict(admin, earlier) == "unmatched" and verdict(admin, later) == "unmatched"
   })
 }

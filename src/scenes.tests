@@ -65,7 +65,13 @@ pub fn delay(dispatcher: TestClient, trip: Str, stop: Str, minutes: Int) -> Repl
   dispatcher.post("/delays", body.finish())
 }
 
-pub fn hold(dispatcher: TestClient, trip: Str, stop: Str, minutes: Int, held: Bool = true) -> Reply {
+pub fn hold(
+  dispatcher: TestClient,
+  trip: Str,
+  stop: Str,
+  minutes: Int,
+  held: Bool = true,
+) -> Reply {
   body = json.object().put("trip", trip).put("from_stop", stop).put("minutes_late", minutes)
   dispatcher.post("/delays", body.put("held", held).finish())
 }

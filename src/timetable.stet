@@ -149,6 +149,20 @@ pub fn Trip.note_departure(edit self, call: Size, by: Moment) {
 // A place in a vehicle's day: the index of a trip in its block, and of a call in that trip.
 pub data Place { trip: Size, call: Size }
 
+// Records a delay, and whether the bus is held where it begins. If that isn't said, a hold there
+// stays.
+pub fn enter_delay(edit block: List<Trip>, from: Place, minutes: MinutesLate, held: Bool?) {
+  claim has_right_arrivals(block)
+  claim (block[from.trip].calls[from.call].held_from is not none)
+    == ((from.call == 0 and starts_where_last_ended(block, from.trip))
+      or held == some(true)
+      or (held is none and (old block)[from.trip].calls[from.call].held_from is not none))
+
+  was_held = block[from.trip].calls[from.call].held_from is not none
+  report_delay(edit block, from, minutes)
+  if held else was_held { mark_held(edit block, from) }
+}
+
 // Records that a trip is this late from a place on. That replaces what was said about the rest of
 // the trip, including any holds and departures.
 pub fn report_delay(edit block: List<Trip>, from: Place, minutes: MinutesLate) {

@@ -28,6 +28,32 @@ test "a departure settles a doubt, and another for the same call replaces it" wi
   })
 }
 
+test "a bus can't have left before it's expected, so a delay comes first" with scenarios {
+  scenes.with_bus_behind(admin => {
+    before = delay(admin, "first", "A", 10).body
+    wait_until(21)
+    for refusal in [depart(admin, "first", "C", 20), depart(admin, "first", "C")] {
+      expect is_refused(refusal, 422, "before_expected")
+      expect refusal.text_at("message").contains("enter a delay first")
+    }
+
+    expect admin.get("/blocks/a").body == before
+
+    _ = delay(admin, "first", "C", 0)
+    expect depart(admin, "first", "C", 20).status() == 200
+    expect scenes.board("C") == "102"
+    posted = scenes.tell(scenes.sign_up("ann"), "ramp_broken", "C", 20)
+    expect verdict(admin, posted) == "identified 101"
+  })
+}
+
+test "a time that's a little ahead is taken as now, which may be too soon to leave" with scenarios {
+  scenes.with_bus_behind(admin => {
+    wait_until(9)
+    expect is_refused(depart(admin, "first", "B", 10), 422, "before_expected")
+  })
+}
+
 test "a delay from farther along leaves a departure, and one from behind cancels it"
     with scenarios {
   with_allowance_of_8(admin => {

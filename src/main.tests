@@ -187,12 +187,21 @@ fn Trial.allow(edit self, route_pick: Pick, minutes_pick: Pick, ago: Pick) {
   }
 }
 
+// Most picks are of a call that's been due, if there is one.
 fn Trial.depart(edit self, run_pick: Pick, call_pick: Pick, ago: Ago) {
-  (run, call, fields) = place(run_pick, call_pick)
+  past = @model.all_calls().filter(((run, call)) => @model.expected(run, call) <= @now)
+  (run, call, fields) = if run_pick < 30 and not past.is_empty() {
+    chosen = past[call_pick % past.size]
+    place(chosen.0, chosen.1)
+  } else {
+    place(run_pick, call_pick)
+  }
+
   is_known = @model.published.has(model.runs[run].block)
+  is_accepted = is_known and @model.expected(run, call) <= @now - ago
   reply = @admin.post("/departures", "\{{fields},\"at\":\"{at(@now - ago)}\"}")
-  expect reply.status() == if is_known { 200 } else { 422 }
-  if is_known { @model.depart(run, call, @now - ago) }
+  expect reply.status() == if is_accepted { 200 } else { 422 }
+  if is_accepted { @model.depart(run, call, @now - ago) }
 }
 
 fn Trial.cancel(edit self, run_pick: Pick) {

@@ -46,7 +46,7 @@ pub data Model {
 }
 
 // Returns every (run, call) of the blocks that are published.
-fn Model.all_calls(self) -> List<(Int, Int)> {
+pub fn Model.all_calls(self) -> List<(Int, Int)> {
   var calls = List<(Int, Int)>()
   for index, run in runs {
     if not @published.has(run.block) { continue }
@@ -103,7 +103,7 @@ fn Model.lateness(self, run: Int, call: Int) -> Int {
   max(@expected(run - 1, last_call(run - 1)) - runs[run].leaves, 0)
 }
 
-fn Model.expected(self, run: Int, call: Int) -> Int {
+pub fn Model.expected(self, run: Int, call: Int) -> Int {
   own = runs[run].leaves + 2 * call + @lateness(run, call)
   if call == last_call(run) { own } else { min(own, @expected(run, call + 1)) }
 }

@@ -137,6 +137,11 @@ pub fn Trip.visible_until(self, call: Size, allowance: Allowance) -> Moment {
 
 // Replaces any departure that was entered for the same call.
 pub fn Trip.note_departure(edit self, call: Size, by: Moment) {
+  require call < @calls.size
+
+  // The bus is no longer due there after that time, whatever its allowance.
+  claim every allowance: Allowance { @latest_at(call, allowance) <= by }
+
   claim self == Trip { ..old self, departed: @departed }
   claim every left: Departed {
     @departed.has(left) == if left.call == call { left.by == by } else { (old @departed).has(left) }

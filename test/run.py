@@ -180,8 +180,7 @@ try:
     assert len(reports_on("b1", admin)) == RIDERS
 
     # This moves all 20,000 calls of a block, and leaves one bus for every report.
-    start_of_day = {"trip": name("b1.0"), "from_stop": name("s0")}
-    call(200, "POST", "/delays", {**start_of_day, "minutes_late": 30}, admin)
+    call(200, "POST", "/delays", {**held, "minutes_late": 30, "held": False}, admin)
     assert ramps() == {"bus0": [("confirmed", RIDERS)], "bus1": []}
 
     moves = [

@@ -86,6 +86,8 @@ Allowances and departures
 - A call's `latest` is its expected time, plus its route's allowance at that expected time.
   Allowances don't add up along a trip or a block. Carried-over lateness and the test for a bus in
   two places go by expected times.
+- A departure is refused if its time is before its call's expected time. One that's stored stays,
+  even if an older version saved it, or a delay that doesn't cancel it makes its call later.
 - A departure cuts the `latest` of its call, and of each earlier one of its trip, to its `at`, but
   never to before that call's expected time. It moves no expected time, and still counts if the
   allowance is changed afterward.

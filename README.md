@@ -47,7 +47,7 @@ Percent-encode an id in a path, including any `;`.
 | | `GET`, `DELETE /blocks/:id` | | Shows its expected times and buses, or withdraws it |
 | | `GET /blocks/:id/reports` | `from?`, `limit?` | Lists the reports that stop its withdrawal, as `GET /reports` does, naming no rider |
 | | `POST /delays` | `trip`, `from_stop`, `visit?`, `minutes_late`, `held?` | Makes a trip late from the first stop that it reaches late, or if `held`, from the stop where it waits. Leaving out `held` keeps any hold at that stop |
-| | `POST /departures` | `trip`, `from_stop`, `visit?`, `at?` | Says that the bus had left that stop by then |
+| | `POST /departures` | `trip`, `from_stop`, `visit?`, `at?` | Says that the bus had left that stop by then. A time before it's expected to leave gets 422 `before_expected`, so enter a delay first |
 | | `PUT`, `DELETE /trips/:id/cancellation` | | Cancels one trip, or puts it back. Returns the block, in which each trip has `canceled` |
 | | `PUT`, `GET /routes/:route/allowance` | `minutes` (0 to 30) and `at?`, to set it | Sets or shows how much later than expected the route's buses may be |
 | | `POST /swaps` | `moves: [{trip, from_stop, visit?, bus}]`, `at?` | Gives the rest of a block to another bus. Two moves exchange a pair |
@@ -150,7 +150,8 @@ Delays, departures and allowances
 - Marking a delay as held changes at most that call's arrival, and never loses a report a bus.
 - A call's `latest` is its expected time plus the allowance at that time. A departure from there or
   farther along the trip cuts it, but never to before the expected time.
-- A departure replaces the one for its own call, and changes nothing else on its trip.
+- A departure replaces the one for its own call, and changes nothing else on its trip. None is
+  entered with a time before that call's expected time, so the call's `latest` is then no later.
 - Setting an allowance changes it for just that route, from its `at` on. It changes no trip, and no
   stored report that was seen at or before its `at`.
 

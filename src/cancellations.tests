@@ -86,6 +86,7 @@ test "a canceled trip takes delays, departures and swaps, and still needs its bu
     _ = cancel(admin, "7a")
     expect scenes.minutes_in(delay(admin, "7a", "A", 20), "expected")[4] == clock(950)
     expect scenes.swap_buses(admin, [("7a", "B", "103")]).status() == 200
+    wait_until(920)
     expect scenes.depart(admin, "7a", "A").status() == 200
     expect canceled_in(admin.get("/blocks/a")) == ["7a"]
     expect listed("buses", "D") == "103 on 9a at 950" and listed("buses", "B") == "102 on 7b at 920"

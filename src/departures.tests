@@ -18,7 +18,7 @@ test "a departure settles a doubt, and another for the same call replaces it" wi
       ("C", 22, [8, 18, 22, 38], "uncertain 101 102"),
       ("B", 11, [8, 11, 22, 38], "identified 102"),
       ("B", 12, [8, 12, 22, 38], "uncertain 101 102"),
-      ("B", 5, [5, 10, 22, 38], "identified 102"),
+      ("B", 10, [8, 10, 22, 38], "identified 102"),
     ] {
       reply = depart(admin, "first", stop, minute)
       expect reply.status() == 200 and reply.body == admin.get("/blocks/a").body
@@ -72,8 +72,8 @@ test "a delay from farther along leaves a departure, and one from behind cancels
 test "a delay from its own stop cancels a departure, for the calls behind it too" with scenarios {
   with_allowance_of_8(admin => {
     anns = anns_report()
-    _ = depart(admin, "first", "C", 11)
-    expect latest(admin) == [8, 11, 20, 38] and verdict(admin, anns) == "identified 102"
+    _ = [delay(admin, "first", "C", -9), depart(admin, "first", "C", 11)]
+    expect latest(admin) == [8, 11, 11, 29] and verdict(admin, anns) == "identified 102"
     _ = delay(admin, "first", "C", 0)
     expect latest(admin) == [8, 18, 28, 38] and verdict(admin, anns) == "uncertain 101 102"
   })

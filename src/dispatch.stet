@@ -73,6 +73,14 @@ fn report_departure(caller: Staff<Text>, request: Request, new: NewDeparture) ->
     left_by = recent.time_or_now(new.at, tx.now)
     (id, place) = locate(state, new.trip, new.from_stop, new.visit)
     var block = state.block(id)
+    if left_by < block[place.trip].calls[place.call].expected {
+      fail error.new(
+        422,
+        "that's before the bus is expected to leave, so enter a delay first",
+        code: "before_expected",
+      )
+    }
+
     block[place.trip].note_departure(place.call, left_by)
     rematching.save_block(edit state, id, block, tx.now)
     http.json_of(200, blocks.view(state, id))

@@ -138,6 +138,7 @@ pub fn Trip.visible_until(self, call: Size, allowance: Allowance) -> Moment {
 // Replaces any departure that was entered for the same call.
 pub fn Trip.note_departure(edit self, call: Size, by: Moment) {
   require call < @calls.size
+  proved require @calls[call].expected <= by
 
   // The bus is no longer due there after that time, whatever its allowance.
   claim every allowance: Allowance { @latest_at(call, allowance) <= by }

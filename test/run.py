@@ -111,8 +111,11 @@ def allow_for_lateness(admin):
     assert name("b0.0") in overdue and name("b1.0") in overdue
 
     left = {"trip": name("b1.0"), "from_stop": name("s199"), "at": at(-700)}
-    calls = call(200, "POST", "/departures", left, admin)["trips"][0]["calls"]
-    assert all(each["latest"] == each["expected"] for each in calls)
+    assert call(422, "POST", "/departures", left, admin)["error"] == "before_expected"
+    for stop in (199, 150):
+        left = {"trip": name("b1.0"), "from_stop": name(f"s{stop}"), "at": at(-20 + stop / 10)}
+        calls = call(200, "POST", "/departures", left, admin)["trips"][0]["calls"]
+        assert all(each["latest"] == calls[stop]["expected"] for each in calls[: stop + 1])
     overdue = {bus["trip"] for bus in call(200, "GET", board)["overdue"]}
     assert name("b0.0") in overdue and name("b1.0") not in overdue
 

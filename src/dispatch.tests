@@ -108,6 +108,39 @@ test "a block shows which bus leaves each call, after up to four moves" with sce
   })
 }
 
+// Returns the bus that leaves each call of block "a", with a bar between its trips.
+fn buses_on_block(admin: scenarios.TestClient) -> Text {
+  block = json.decode<blocks.BlockView>(admin.get("/blocks/a").body)
+  block.trips.map(trip => trip.calls.map(call => call.bus).join(" ")).join(" | ")
+}
+
+test "a swap's moves take effect in the order of their calls" with scenarios {
+  scenes.with_layovers(scene: admin => {
+    wait_until(5)
+    var moves: List<(Str, Str, Str)> = [("9a", "D", "104"), ("7a", "B", "103")]
+    if each(false, true) { moves.reverse() }
+    expect swap_buses(admin, moves).status() == 200
+    expect buses_on_block(admin) == "101 103 103 103 | 104 104 | 104 104"
+  })
+}
+
+test "two moves from the same call are refused, however the call is named" with scenarios {
+  scenes.with_layovers(scene: admin => {
+    before = admin.get("/blocks/a").body
+    moves = [("7a", "C", "106"), ("7b", "C", "108"), ("7a", "C", each("107", "106"))]
+    expect is_refused(swap_buses(admin, moves), 422, "duplicate_move")
+
+    move = `{"trip":"7a","from_stop":"C","bus":"106"}`
+    body = "\{\"moves\":[{move},{move.replace(`"bus"`, `"visit":1,"bus"`)}]}"
+    expect is_refused(admin.post("/swaps", body), 422, "duplicate_move")
+    expect admin.get("/blocks/a").body == before and board("C") == "101, 102"
+
+    // Where one trip ends and the next begins, there are two calls.
+    expect swap_buses(admin, [("9a", "D", "107"), ("7a", "D", "106")]).status() == 200
+    expect buses_on_block(admin) == "101 101 101 106 | 107 107 | 107 107"
+  })
+}
+
 test "a fault that may have been seen just before a swap isn't confirmed on the new bus"
     with scenarios {
   with_two_buses(admin => {

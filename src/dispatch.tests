@@ -124,6 +124,30 @@ test "a swap's moves take effect in the order of their calls" with scenarios {
   })
 }
 
+// One of the eight calls of block "a", counting from 0.
+type Position = Int where 0 <= it <= 7
+
+test "each call goes to the nearest move at or behind it, however the moves are listed" (
+  earlier: Position,
+  positions: [Position; 4],
+) with scenarios {
+  trips = ["7a", "7a", "7a", "7a", "9a", "9a", "9c", "9c"]
+  stops = ["A", "B", "C", "D", "D", "E", "E", "D"]
+  buses = List.filled_by(8, n => "from-{n}")
+  scenes.with_layovers(scene: admin => {
+    expect swap_buses(admin, [(trips[earlier], stops[earlier], "spare")]).status() == 200
+    starts = Set.of(positions).keys()
+    expect swap_buses(admin, starts.map(n => (trips[n], stops[n], buses[n][..]))).status() == 200
+
+    right = List.filled_by(8, n => {
+      nearest = starts.filter(start => start <= n).max()
+      if nearest is some(start) { buses[start] } else if n >= earlier { "spare" } else { "101" }
+    })
+
+    expect buses_on_block(admin).replace(" |", "") == right.join(" ")
+  })
+}
+
 test "two moves from the same call are refused, however the call is named" with scenarios {
   scenes.with_layovers(scene: admin => {
     before = admin.get("/blocks/a").body

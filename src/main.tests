@@ -142,16 +142,18 @@ fn place(run_pick: Pick, call_pick: Pick) -> (Int, Int, Text) {
 
 fn Trial.swap(edit self, moves: [Move], ago: Ago) {
   before = @model
-  var items = List<Text>(), given = List<(Text, Text)>()
+  var items = List<Text>(), given = List<(Text, Text)>(), made = List<(Int, Int, Text)>()
   for move in moves {
     (run, call, fields) = place(move.run, move.call)
     bus = fleet_ids[move.bus % 4]
     items.push("\{{fields},\"bus\":\"{bus}\"}")
     given.push((model.runs[run].block, bus))
-    @model.swap(run, call, bus, @now - ago)
+    made.push((run, call, bus))
   }
 
-  status = if given.any(((block, _)) => not @model.published.has(block)) {
+  for (run, call, bus) in made.sorted() { @model.swap(run, call, bus, @now - ago) }
+  has_duplicate = Set.of(made.map(((run, call, _)) => (run, call))).size < made.size
+  status = if has_duplicate or given.any(((block, _)) => not @model.published.has(block)) {
     422
   } else if given.any(((block, bus)) => @model.is_double_booked(bus, block, @now)) {
     409

@@ -28,6 +28,7 @@ None.
 15. Once a trip is put back, each report whose match isn't final has the buses that it would have if
     the trip had never been canceled.
 16. Canceling a trip never takes a bus from a report whose window had begun.
+17. The order of a swap's moves never changes which bus runs a call.
 
 ## Other rules that a user would notice
 Reports

@@ -50,7 +50,7 @@ Percent-encode an id in a path, including any `;`.
 | | `POST /departures` | `trip`, `from_stop`, `visit?`, `at?` | Says that the bus had left that stop by then. A time before it's expected to leave gets 422 `before_expected`, so enter a delay first |
 | | `PUT`, `DELETE /trips/:id/cancellation` | | Cancels one trip, or puts it back. Returns the block, in which each trip has `canceled` |
 | | `PUT`, `GET /routes/:route/allowance` | `minutes` (0 to 30) and `at?`, to set it | Sets or shows how much later than expected the route's buses may be |
-| | `POST /swaps` | `moves: [{trip, from_stop, visit?, bus}]`, `at?` | Gives the rest of a block to another bus. Two moves exchange a pair |
+| | `POST /swaps` | `moves: [{trip, from_stop, visit?, bus}]`, `at?` | Gives the rest of a block to another bus. Two moves exchange a pair. Those on one block take effect in the order of their calls, and two from the same call get 422 `duplicate_move` |
 | | `GET /buses/:id` | | Shows a physical bus's faults |
 | | `POST /buses/:id/repairs` | `kind`, `at?` | Clears that kind of fault |
 | Admin | `PUT`, `DELETE /dispatchers/:name` | | Appoints or dismisses a dispatcher. The admin is one too |
@@ -137,6 +137,9 @@ Swaps
 - A swap gives the new bus the rest of the block. For one that's entered late, that's proved only up
   to where a newer swap from farther along applies. The newer swap keeps the calls that it had,
   unless an older version saved it.
+- However a swap's moves are listed, they're put in the same order, which is that of their calls.
+  That fails just if two are from the same call. That the route makes them in that order is only
+  tested.
 - A swap doesn't change a stored report's buses, unless it's dated before that report was posted.
 
 Delays, departures and allowances

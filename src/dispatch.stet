@@ -108,8 +108,8 @@ fn set_canceled(
   })
 }
 
-data Move is Json { trip: Name, from_stop: Name, visit: Visit? = none, bus: NewName }
-type Moves = List<Move> where 1 <= it.size <= 4
+data NewMove is Json { trip: Name, from_stop: Name, visit: Visit? = none, bus: NewName }
+type Moves = List<NewMove> where 1 <= it.size <= 4
 
 // One move brings in a spare bus, and two exchange a pair. `at` is for a swap that's entered late.
 data NewSwap is Json { moves: Moves, at: Moment? = none }
@@ -134,14 +134,19 @@ fn make_moves(edit state: State, new: NewSwap, now: Moment) -> Set<Text> {
   claim if succeeds { swaps.only_rematches(old state, state, now) }
 
   since = recent.time_or_now(new.at, now)
-  var given = List<(Text, Text)>()
-  for move in new.moves {
-    (id, place) = locate(state, move.trip, move.from_stop, move.visit)
-    swaps.save_move(edit state, id, place, move.bus, since, now)
-    given.push((id, move.bus))
+  listed = new.moves.map(move => {
+    (block, from) = locate(state, move.trip, move.from_stop, move.visit)
+    swaps.Move { block, from, bus: move.bus }
+  })
+
+  moves = swaps.in_order_of_calls(listed)
+    else fail error.new(422, "two moves are from the same call", code: "duplicate_move")
+
+  for move in moves {
+    swaps.save_move(edit state, move.block, move.from, move.bus, since, now)
   }
 
   // This waits for the last move, since a bus is on two blocks halfway through an exchange.
-  for (id, bus) in given { fleet.check_bus_is_free(state, bus, id, now) }
-  Set.of(given.map(((id, _)) => id))
+  for move in moves { fleet.check_bus_is_free(state, move.bus, move.block, now) }
+  Set.of(listed.map(move => move.block))
 }

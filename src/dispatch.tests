@@ -73,6 +73,13 @@ test "a swap that's entered late corrects the reports that were posted since" wi
   })
 }
 
+test "a swap's reply has its blocks in the order that they were listed" with scenarios {
+  with_two_buses(admin => {
+    reply = swap_buses(admin, [("second", "A", "101"), ("first", "D", "102")])
+    expect [reply.text_at("blocks.0.id"), reply.text_at("blocks.1.id")] == ["b", "a"]
+  })
+}
+
 test "a swap is made whole or not at all" with scenarios {
   with_two_buses(admin => {
     reply = swap_buses(admin, [("first", "A", "spare"), ("second", "Z", "101")])
@@ -82,7 +89,7 @@ test "a swap is made whole or not at all" with scenarios {
 
 test "a trip takes 100 swaps, and no more" with scenarios {
   with_two_buses(admin => {
-    moves = List.filled(4, ("first"[..], "B"[..], "spare"[..]))
+    moves = ["B", "C", "D", "E"].map(stop => ("first"[..], stop, "spare"[..]))
     for _ in 0..25 { expect swap_buses(admin, moves).status() == 200 }
     expect is_refused(swap_buses(admin, [("first", "C", "101")]), 409, "too_many_swaps")
     expect board("D") == "spare, 102"

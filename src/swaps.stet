@@ -1,4 +1,4 @@
-// Saves a swap, and proves that it moves no earlier report to another bus.
+// Orders and saves a swap's moves, and proves that they move no earlier report to another bus.
 import error
 import ./matching
 import ./rematching
@@ -7,6 +7,38 @@ import ./state { is_explained, State, TripKey, Trips }
 import ./timetable { Name, Place, Trip }
 
 const max_swaps_per_trip = 100
+
+// A bus takes over a block from this place on.
+pub data Move { block: Text, from: Place, bus: Name }
+
+fn Move.start(self) -> (Text, Size, Size) { (@block, @from.trip, @from.call) }
+
+// A move overrides what was planned for later in its block, so a swap's moves have to be made in
+// the order of their calls. Returns none if two are from the same call.
+pub fn in_order_of_calls(moves: [Move]) -> List<Move>? {
+  claim (result is not none) == moves.all_distinct(move => move.start())
+  claim if result is some(ordered) {
+    is_permutation(ordered, moves) and ordered.strictly_sorted((a, b) => a.start() < b.start())
+  }
+
+  ordered = moves.sorted_by(move => move.start())
+  for index in 1..ordered.size {
+    if ordered[index - 1].start() == ordered[index].start() { return none }
+  }
+
+  ordered
+}
+
+// However a swap's moves are listed, the same ones are made in the same order.
+pub proof fn listing_has_no_say(one: [Move], other: [Move]) {
+  require is_permutation(one, other)
+  claim in_order_of_calls(one) == in_order_of_calls(other)
+
+  permutation_distinct(one, other, move => move.start())
+  if in_order_of_calls(one) is some(ours) and in_order_of_calls(other) is some(theirs) {
+    same_members_sorted(ours, theirs, (a, b) => a.start() < b.start())
+  }
+}
 
 // Gives the rest of a block to another bus.
 pub fn save_move(edit state: State, id: Str, from: Place, bus: Name, since: Moment, now: Moment) {

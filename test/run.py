@@ -187,8 +187,8 @@ try:
     assert ramps() == {"bus0": [("confirmed", RIDERS)], "bus1": []}
 
     moves = [
-        {"trip": name(f"b{index}.0"), "from_stop": name("s0"), "bus": bus}
-        for index, bus in [(0, "spare0"), (1, "spare1"), (0, "bus1"), (1, "bus0")]
+        {"trip": name(f"b{index}.0"), "from_stop": name(f"s{stop}"), "bus": bus}
+        for index, stop, bus in [(0, 1, "bus1"), (1, 1, "bus0"), (0, 0, "spare0"), (1, 0, "spare1")]
     ]
     call(200, "POST", "/swaps", {"moves": moves}, admin)
 

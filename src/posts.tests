@@ -137,6 +137,21 @@ test "a note has at most 280 characters" with scenarios {
   })
 }
 
+test "a note may have tabs and line breaks, but no other control character" with scenarios {
+  scenes.with_two_buses(_ => {
+    ann = sign_up("ann")
+    for note in ["a\u{0}b", "\u{1b}[2J", "\u{7f}", "stuck\u{9f}"] {
+      refusal = tell_with_note(ann, note)
+      expect is_refused(refusal, 400, "bad_request") and refusal.text_at("field") == "note"
+    }
+
+    note = "a\tb\r\né"
+    posted = tell_with_note(ann, note)
+    expect posted.status() == 201
+    expect ann.get("/reports/{posted.text_at("id")}").text_at("note") == note
+  })
+}
+
 test "a rider who leaves takes all of their notes, and nobody else's" with scenarios {
   scenes.with_two_buses(admin => {
     (ann, bo) = (sign_up("ann"), sign_up("bo"))

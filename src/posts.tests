@@ -152,6 +152,27 @@ test "a note may have tabs and line breaks, but no other control character" with
   })
 }
 
+// Each control character is below U+0100. The others drawn here may have the same bytes in UTF-8.
+test "a note is refused just if it has a control character, wherever that is" (drawn: [Char; 8])
+    with scenarios {
+  set_time_limit(5m)
+  chars = List.filled_by(256, code => Char(u8(code))) + copy drawn[..]
+  scenes.with_two_buses(_ => {
+    ann = sign_up("ann")
+    for index, char in chars {
+      code = Int(char)
+      is_control = (code <= 31 and code != 9 and code != 10 and code != 13) or 127 <= code <= 159
+      note = "{"é".repeat(index % 3)}{char}{"x".repeat(index % 2)}"
+      reply = tell_with_note(ann, note)
+      expect reply.status() == if is_control { 400 } else { 201 }
+      if not is_control {
+        expect reply.text_at("note") == note
+        _ = ann.delete("/reports/{reply.text_at("id")}")
+      }
+    }
+  })
+}
+
 test "a rider who leaves takes all of their notes, and nobody else's" with scenarios {
   scenes.with_two_buses(admin => {
     (ann, bo) = (sign_up("ann"), sign_up("bo"))

@@ -46,7 +46,8 @@ Reports
 - Where a bus ends one trip and starts another, a fault can be identified though crowding is
   uncertain. On a loop, crowding is confirmed only at the stops that follow both possible calls.
 - A rider may have posted 100 reports in the last 24 hours, not counting withdrawn ones. A note has
-  at most 280 characters, and is public.
+  at most 280 characters, and is public. A new one is refused if it has a character in U+0000–001F
+  or U+007F–009F other than tab, line feed and carriage return. Such notes in older data stay.
 - One address may post 600 reports at once, and gets ten back each minute. Withdrawn ones count.
 - When a rider deletes their account, their notes are erased and their reports stay.
 

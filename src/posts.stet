@@ -9,7 +9,7 @@ import server/verbs { Verbs }
 import ./access
 import ./recent
 import ./rematching
-import ./report { Kind, Match, Note, Report, Sighting, Slack }
+import ./report { Kind, Match, NewNote, Report, Sighting, Slack }
 import ./retention
 import ./state { database, State }
 import ./timetable { Name }
@@ -59,7 +59,7 @@ data NewReport is Json {
   stop: Name,
   seen_at: Moment? = none,
   give_or_take_minutes: Slack = 5,
-  note: Note = "",
+  note: NewNote = "",
 }
 
 // Only a new report counts, so that a phone which keeps retrying doesn't shut out its neighbors.

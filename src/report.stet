@@ -21,6 +21,15 @@ pub const open_for = 12h
 
 pub type Note = Text where it.char_count() <= 280
 
+// A note that's about to be stored. Older data may have Notes with any character.
+pub type NewNote = Note
+  where it.char_list().all(char => is_allowed_in_note(char)),
+    "must have no control character but tabs and line breaks"
+
+fn is_allowed_in_note(char: Char) -> Bool {
+  char is '\t' | '\n' | '\r' or char is not '\u{0}'..='\u{1f}' | '\u{7f}'..='\u{9f}'
+}
+
 // All that a rider knows about the bus.
 pub data Sighting { route: Name, stop: Name, seen_at: Moment, give_or_take_minutes: Slack }
 

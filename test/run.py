@@ -138,6 +138,40 @@ def cancel_a_blocks_trips(admin):
     assert ramps() == {"bus0": [("uncertain", 0)], "bus1": [("uncertain", 0)]}
 
 
+def waits(block):
+    """Returns how many minutes the bus spends at each trip's first stop."""
+    def seconds(text):
+        return datetime.fromisoformat(text.replace("Z", "+00:00")).timestamp()
+
+    starts = [trip["calls"][0] for trip in block["trips"]]
+    return [(seconds(it["expected"]) - seconds(it["arrives"])) / 60 for it in starts]
+
+
+def wait_between_trips(admin):
+    """Publishes the largest block that waits before each later trip, and stretches one wait."""
+    trips = [
+        {
+            "id": name(f"w.{trip}"),
+            "route": name("loop"),
+            "calls": [
+                {"stop": name(f"w{stop % 199}"), "at": at((trip - 1) * 60 + 10 + stop / 10)}
+                for stop in range(200)
+            ],
+        }
+        for trip in range(100)
+    ]
+
+    block = {"id": name("w"), "bus": "waiter", "trips": trips}
+    assert waits(call(201, "POST", "/blocks", block, admin)) == [0] + [30] * 99
+    post = {"kind": "ramp_broken", "route": name("loop"), "stop": name("w0")}
+    assert call(201, "POST", "/reports", post, admin)["status"] == "identified"
+
+    late = {"trip": name("w.1"), "from_stop": name("w0"), "visit": 1, "minutes_late": 720}
+    assert waits(call(200, "POST", "/delays", late, admin))[:3] == [0, 750, 0]
+    call(200, "PUT", f"/trips/{name('w.1')}/cancellation", token=admin)
+    assert call(200, "GET", "/buses/waiter", token=admin)["faults"][0]["status"] == "confirmed"
+
+
 def flood_a_busy_route(admin):
     """Posts from one address until it's refused, and then checks that the route still works."""
     for bus in range(60):
@@ -199,6 +233,7 @@ try:
     assert call(200, "POST", "/buses/bus0/repairs", {"kind": "ramp_broken"}, admin)["faults"] == []
     call(409, "DELETE", f"/blocks/{name('b0')}", token=admin)
     call(204, "DELETE", f"/blocks/{name('b1')}", token=admin)
+    wait_between_trips(admin)
     flood_a_busy_route(admin)
 
     server.terminate()

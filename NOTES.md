@@ -1,7 +1,9 @@
 # Notes
 
 ## Open questions about the spec
-None.
+1. Should crowding fit a wait between trips? It does, like any report. So if a bus turns around on
+   the same route, "packed" from where it pulled in is uncertain on both trips, and the next one
+   shows it as uncertain. That's taken to keep rule 3, since the rider may have meant the next trip.
 
 ## What must always hold
 1. A report that could describe two buses is uncertain on both, and confirms neither, even if one
@@ -19,7 +21,7 @@ None.
 9. Once I've removed all the reports that a block lists, it can be withdrawn, if nothing else has
    changed.
 10. If my bus is late by no more than its allowance, and what the dispatchers and I said is true, my
-    report is never confirmed on another bus.
+    report is never confirmed on another bus. README.md's Limits has the exceptions.
 11. A report keeps every bus that it would have with no allowance, and a board's `buses` lists the
     same ones.
 12. Setting an allowance never changes the match of a report that was seen at or before its `at`.

@@ -83,9 +83,16 @@ to start, if you can: a cancellation can't be dated back.
 
 ## Limits
 
-- Many addresses can flood a route. Sign-up is open, and a dispatcher can't ban a rider or remove
-  reports in bulk. One address is limited, but an estimated 17,000 open reports on one trip of a
-  very busy route, or 50,000 on an ordinary one, get its delays refused. Boards slow down too.
+- A spare inherits the lateness of the bus that it replaces, until a delay of 0 is entered.
+- A trip's own delay outweighs a newer one on the trip before.
+- A bus that's early, or is waiting other than as described above, is found only by the rider's
+  slack. With any of these three, a report can miss its bus and be confirmed on another.
+- A repair can't be taken back.
+- An admin can't be dismissed, or a password changed.
+- Many addresses can flood a route, and so can one address over days. Sign-up is open, and a
+  dispatcher can't ban a rider or remove reports in bulk. An estimated 17,000 open reports on one
+  trip of a very busy route, or 50,000 on an ordinary one, get its delays refused. A flood can also
+  stop cancellations, swaps and departures, and boards slow down too.
   A long allowance can halve those numbers. One that's dated back matches all of the route's later
   reports again, and is refused at an estimated 6,000 on a very busy route, or 60,000 on an ordinary
   one. It can still be set from now on.
@@ -99,9 +106,7 @@ time that the rider gave, plus or minus their slack.
 
 The proofs only know where a bus is from the timetable and what dispatchers have entered. They take
 it to be at a stop from that call's `arrives` until its `latest`, or less if the trip is canceled.
-So they don't cover a bus that's early with no delay entered, or one that's waiting at its first stop
-before the trip is due. A report about such a bus can miss it and be confirmed on another, and
-canceling its trip can have the same effect. REVIEWS.md has an example.
+So they don't cover the first three cases under Limits.
 
 For every route and job, including any that's added later:
 
@@ -127,7 +132,8 @@ Boards
 - Crowding applies to exactly the next five stops of a trip on which it may have been seen.
 - A fault applies to exactly the buses that it may be about, on any trip, until each is repaired.
 - An open report whose window fits two buses on different trips is uncertain, and is about both,
-  even if one of them is held.
+  even if one of them is held, or is waiting between trips. That leaves out a wait that hadn't begun
+  when its trip was canceled, unless the report's window had.
 - A report that's uncertain or unmatched is confirmed nowhere, and uncertain reports never add up to
   a confirmed condition.
 - A fault that's confirmed on one bus is shown on no other. Crowding that's confirmed on one trip is
@@ -150,6 +156,8 @@ Delays, departures and allowances
 - A delay ends its trip's departures from its stop on, and its holds beyond that stop, and no
   others. A hold at its own stop ends just if `held` is false. Each bus that's still held, or is
   waiting between trips, arrives when NOTES.md says.
+- A new block has its waits between trips, as does any block after a delay. No departure, swap or
+  cancellation moves one.
 - Marking a delay as held changes at most that call's arrival, and never loses a report a bus.
 - A call's `latest` is its expected time plus the allowance at that time. A departure from there or
   farther along the trip cuts it, but never to before the expected time.
@@ -185,7 +193,8 @@ Where the proofs stop:
   "the report's own rider". Those checks, in src/access.stet, are only tested.
 - The proof about matches shows that they stay right if they start right, as they do on a new
   server, and if the clock isn't set back. Nothing checks that of data from an older version, whose
-  reports keep their old match until a dispatcher changes a trip that fits them.
+  reports keep their old match until a dispatcher changes a trip that fits them, and whose blocks
+  have no waits until their next delay.
 - They don't say that a request is accepted, that the right trip, stop and time are read from it, or
   that the reply sends what was worked out. Tests cover those.
 
@@ -212,10 +221,11 @@ These are only tested:
   Limits, above, has the one exception.
 - that an admin is always left
 - that a URL reaches each new id, and that a new block's times stay within RFC 3339
+- which characters a new note may have
 - quotas and other limits, erasing notes, when cleanup happens, and crashes, retries and races
 
 One test compares every board and report with a plain model over generated days, with late and
-withdrawn blocks, withdrawn reports, holds, allowances, departures, trips that are canceled and put
-back, swaps of two moves, and matches that become final. It compares each block's `latest` times,
-canceled trips and list of reports too. test/run.py runs the largest inputs through the built
-server, and floods a busy route from one address.
+withdrawn blocks, withdrawn reports, holds, waits, allowances, departures, trips that are canceled
+and put back, swaps of two moves, and matches that become final. It compares each block's arrivals,
+`latest` times, canceled trips and list of reports too. test/run.py runs the largest inputs through
+the built server, and floods a busy route from one address.

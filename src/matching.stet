@@ -248,8 +248,8 @@ pub proof fn two_buses_leave_a_doubt(
   claim post.match_status() is :uncertain
 }
 
-// So that covers a bus that's waiting between trips: it's there for whoever may have looked after
-// it ended one, and before it left on the next, from 30 minutes before that one's scheduled start.
+// A bus that's waiting between trips is there for whoever may have looked during the wait, so
+// `two_buses_leave_a_doubt` covers it. That's so even if the trip is canceled once it's waiting.
 pub proof fn waiting_bus_is_there(
   sighting: Sighting,
   block: [Trip],

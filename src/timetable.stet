@@ -119,8 +119,8 @@ pub fn Trip.latest_at(self, call: Size, allowance: Allowance) -> Moment {
   max(latest, expected)
 }
 
-// Returns the last moment at which a rider's window may begin, and still fit this call. That's
-// before the bus arrives, if the trip was canceled before it got there.
+// Returns the last moment at which a rider's window may begin, and still fit this call. If the
+// trip was canceled before the bus got there, that's the moment of the cancellation.
 pub fn Trip.visible_until(self, call: Size, allowance: Allowance) -> Moment {
   require call < @calls.size
   claim every time: Moment {

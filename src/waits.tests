@@ -90,3 +90,18 @@ test "a hold, a swap, a cancellation or a restart doesn't move a wait" with scen
     expect waits(admin) == [(30, 40), (50, 60)]
   })
 }
+
+test "where a bus turns around, crowding that may be the old trip's isn't confirmed on the next"
+    with scenarios {
+  scenes.with_server(() => {
+    admin = scenes.log_in("admin")
+    out = Run { id: "out", route: "7", stops: "AB", leaves: 0, gap: 10 }
+    _ = scenes.publish(admin, "a", "101", [
+      out,
+      Run { ..out, id: "back", stops: "BCA", leaves: 30 },
+    ])
+    wait_until(10)
+    expect scenes.tell(sign_up("ann"), "packed", "B", 10).text_at("status") == "uncertain"
+    expect board("C") == "101 packed?"
+  })
+}

@@ -34,7 +34,6 @@ pub proof fn listing_has_no_say(one: [Move], other: [Move]) {
   require is_permutation(one, other)
   claim in_order_of_calls(one) == in_order_of_calls(other)
 
-  permutation_distinct(one, other, move => move.start())
   if in_order_of_calls(one) is some(ours) and in_order_of_calls(other) is some(theirs) {
     same_members_sorted(ours, theirs, (a, b) => a.start() < b.start())
   }

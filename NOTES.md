@@ -1,10 +1,5 @@
 # Notes
 
-## Open questions about the spec
-1. Should crowding fit a wait between trips? It does, like any report. So if a bus turns around on
-   the same route, "packed" from where it pulled in is uncertain on both trips, and the next one
-   shows it as uncertain. That's taken to keep rule 3, since the rider may have meant the next trip.
-
 ## What must always hold
 1. A report that could describe two buses is uncertain on both, and confirms neither, even if one
    of them is held at the stop, or is waiting there between trips.
@@ -73,8 +68,9 @@ Delays
 - If a trip starts at the stop where its block's previous trip ends, the bus waits there. It arrives
   when that trip is expected to end, but at most 30 minutes before the call's scheduled time, and
   never after it leaves. Marking it held, a swap or a cancellation doesn't move that time.
-- Reports fit a wait as they fit a hold, and go by the bus that's down to leave. A block that an
-  older version saved gains its waits at its next delay.
+- Reports fit a wait as they fit a hold, and go by the bus that's down to leave. That includes
+  crowding, since a bus can fill up before it leaves. A block that an older version saved gains its
+  waits at its next delay.
 - Any other held bus arrives as late as it was at the stop before, or at a trip's first stop as late
   as the previous trip made it, but never after it leaves.
 - Boards, later stops and the test for a bus in two places go by a held bus's leaving time.

@@ -5,7 +5,7 @@ import server/two_worlds
 import ./scenes { Run, log_in, publish, sign_up, wait_until, with_server }
 
 fn report_on(rider: TestClient, kind: Str, stop: Str) -> Reply {
-  scenes.tell_roughly(rider, kind, stop, 4, 3)
+  scenes.tell(rider, kind, stop, 4, slack: 3)
 }
 
 // At 09:04, a report from A fits bus 101, one from B fits 101 and 102, and one from E fits neither.

@@ -112,7 +112,7 @@ test "a block's cursor outlasts its report, and any other cursor gets the first 
     // Each of these fits both blocks.
     ann = sign_up("ann")
     ids = List
-      .filled_by(3, _ => scenes.tell_roughly(ann, "packed", "A", 0, 30).text_at("id"))
+      .filled_by(3, _ => scenes.tell(ann, "packed", "A", 0, slack: 30).text_at("id"))
       .reversed()
     next = admin.get("/blocks/a/reports?limit=2").text_at("next")
     for other in [next, ann.get("/reports?limit=2").text_at("next"), "junk"] {

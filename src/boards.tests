@@ -56,9 +56,7 @@ test "a bus is listed for a minute past its time, and then makes room" with scen
 test "a board says where a bus is going, how late it is, and what was said of it" with scenarios {
   scenes.with_two_buses(admin => {
     wait_until(5)
-    body = json.object().put("kind", "packed").put("route", "7").put("stop", "B")
-    posted = scenes.sign_up("ann")
-      .post("/reports", body.put("seen_at", scenes.at(4)).put("note", "no seats").finish())
+    posted = scenes.tell(scenes.sign_up("ann"), "packed", "B", 4, note: "no seats")
     _ = scenes.delay(admin, "first", "C", 3)
 
     quote = conditions.Quote {

@@ -39,7 +39,7 @@ fn listed(list: Str, stop: Str, query: Str = "") -> Text {
 // A new rider reports a broken ramp on route 7, as they see it.
 fn ramp_report(rider: Str, stop: Str, time: Int, slack: Int = 5) -> Reply {
   wait_until(time)
-  scenes.tell_roughly(scenes.sign_up(rider), "ramp_broken", stop, clock(time), slack)
+  scenes.tell(scenes.sign_up(rider), "ramp_broken", stop, clock(time), slack)
 }
 
 fn anns_report() -> Reply { ramp_report("ann", "B", 917) }
@@ -124,8 +124,7 @@ test "a route whose only trip is canceled still exists, and calls at its stops" 
     expect admin.get("/routes/9/allowance").status() == 200
 
     wait_until(940)
-    body = json.object().put("kind", "ramp_broken").put("route", "9").put("stop", each("D", "E"))
-    posted = scenes.sign_up("ann").post("/reports", body.finish())
+    posted = scenes.tell(scenes.sign_up("ann"), "ramp_broken", each("D", "E"), route: "9")
     expect posted.status() == 201 and posted.text_at("status") == "unmatched"
   })
 }

@@ -120,8 +120,8 @@ test "reports, an allowance and a departure that arrive together agree, in any o
     riders = [scenes.sign_up("ann"), scenes.sign_up("bo")]
     wait_until(17)
     replies = simulate(only: [], () => tasks.map_index(4, i => match i {
-      0 => scenes.tell_roughly(riders[0], "packed", "B", 13, 1)
-      1 => scenes.tell_roughly(riders[1], "packed", "B", 17, 3)
+      0 => scenes.tell(riders[0], "packed", "B", 13, slack: 1)
+      1 => scenes.tell(riders[1], "packed", "B", 17, slack: 3)
       2 => scenes.allow(admin, 8, 0)
       else => depart(admin, "first", "B", 12)
     }))

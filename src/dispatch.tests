@@ -59,7 +59,7 @@ test "a swap that's entered late corrects the reports that were posted since" wi
     ann = sign_up("ann")
     ids = [("B", 4), ("C", 6), ("D", 8)].map(((stop, minute)) => {
       wait_until(minute)
-      scenes.tell_roughly(ann, "ramp_broken", stop, minute, 0).text_at("id")
+      tell(ann, "ramp_broken", stop, minute, slack: 0).text_at("id")
     })
 
     expect is_refused(swap_buses(admin, [("first", "C", "spare")], 30), 400, "not_recent")
@@ -193,7 +193,7 @@ test "a swap that's entered late doesn't undo a newer one from farther along" wi
     wait_until(9)
     _ = swap_buses(admin, [("first", "E", "third")])
     wait_until(12)
-    _ = scenes.tell_roughly(ann, "ramp_broken", "F", 12, 1)
+    _ = tell(ann, "ramp_broken", "F", 12, slack: 1)
     expect board("X") == "third ramp_broken"
 
     // The dispatcher remembers that another bus had taken over from 101 before that.
@@ -212,7 +212,7 @@ test "a swap that's dated back corrects those at its stop, and leaves the one af
       _ = swap_buses(admin, [("first", stop, bus)])
     }
 
-    posted = scenes.tell_roughly(sign_up("ann"), "ramp_broken", "C", 6, 1)
+    posted = tell(sign_up("ann"), "ramp_broken", "C", 6, slack: 1)
     expect posted.int_at("candidates.size") == 2
     expect swap_buses(admin, [("first", "B", "second")], 3).status() == 200
     expect admin.get("/reports/{posted.text_at("id")}").json_at("candidates")

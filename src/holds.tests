@@ -31,7 +31,7 @@ test "what's seen during a hold is uncertain on the bus behind, until the hold i
     expect stays(admin) == "0-0 10-30 50-50 60-60"
     expect verdict(admin, anns) == "identified 101" and verdict(admin, bobs) == "uncertain 101 102"
 
-    _ = hold(admin, "first", "B", 20, held: false)
+    _ = delay(admin, "first", "B", 20, held: false)
     expect stays(admin) == "0-0 30-30 40-40 50-50"
     expect verdict(admin, anns) == "unmatched" and verdict(admin, bobs) == "identified 102"
   })
@@ -49,7 +49,7 @@ test "a new leaving time keeps a hold, unless the dispatcher says that it isn't 
     wait_until(27)
     _ = delay(admin, "first", "B", 17)
     expect verdict(admin, posted) == "uncertain 101 102" and stays(admin) == "0-0 10-27 37-37 47-47"
-    _ = hold(admin, "first", "B", 17, held: false)
+    _ = delay(admin, "first", "B", 17, held: false)
     expect verdict(admin, posted) == "identified 102" and stays(admin) == "0-0 27-27 37-37 47-47"
     _ = delay(admin, "first", "B", 18)
     expect stays(admin) == "0-0 28-28 38-38 48-48"
@@ -100,7 +100,7 @@ test "a report from the middle of the longest hold fits it, whichever is entered
     expect verdict(admin, earlier) == "identified 101" and verdict(admin, later) == "identified 101"
     expect scenes.is_refused(admin.delete("/blocks/a"), 409, "has_reports")
 
-    _ = hold(admin, "first", "A", 720, held: false)
+    _ = delay(admin, "first", "A", 720, held: false)
     expect verdict(admin, earlier) == "unmatched" and verdict(admin, later) == "unmatched"
   })
 }

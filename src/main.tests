@@ -30,8 +30,7 @@ fn set_up_customer(name: Str) -> Customer {
   ])
   _ = admin.delete("/blocks/extra-{tag}")
 
-  post = json.object().put("kind", "ramp_broken").put("route", "7").put("stop", "A")
-  _ = rider.post("/reports", post.put("note", name).finish())
+  _ = scenes.tell(rider, "ramp_broken", "A", note: name)
   Customer {
     people: [rider],
     leavers: [(spare, spare.new_request("POST", "/logout", ""))],
@@ -90,7 +89,7 @@ data Trial { admin: TestClient, riders: List<TestClient>, model: Model = Model {
 fn Trial.post(edit self, kind: Str, rider: Pick, stop_pick: Pick, ago: Ago, slack_pick: Pick) {
   (who, stop, seen) = (@riders[rider % 2], stops[stop_pick % 8], @now - ago)
   slack = slacks[slack_pick % slacks.size]
-  reply = scenes.tell_roughly(who, kind, "{stop}", seen, slack)
+  reply = scenes.tell(who, kind, "{stop}", seen, slack)
   expect reply.status() == if @model.serves(stop) { 201 } else { 422 }
   if reply.status() != 201 { return }
 

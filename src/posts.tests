@@ -24,9 +24,7 @@ test "a report is answered with the buses that it could be about" with scenarios
     expect two.text_at("status") == "uncertain" and two.int_at("candidates.size") == 2
     expect tell(ann, "packed", "B", 19).text_at("status") == "unmatched"
     expect tell(ann, "ramp_broken", "C", 14).text_at("candidates.0.bus") == "102"
-
-    rough = `{"kind":"packed","route":"7","stop":"B","give_or_take_minutes":10}`
-    expect ann.post("/reports", rough).text_at("candidates.0.bus") == "102"
+    expect tell(ann, "packed", "B", slack: 10).text_at("candidates.0.bus") == "102"
   })
 }
 
@@ -106,7 +104,7 @@ test "its rider or a dispatcher can take a report off the boards" with scenarios
 test "when a rider leaves, their note goes but the fault stays" with scenarios {
   scenes.with_two_buses(admin => {
     ann = sign_up("ann")
-    _ = ann.post("/reports", `{"kind":"ramp_broken","route":"7","stop":"A","note":"it's Ann"}`)
+    _ = tell(ann, "ramp_broken", "A", note: "it's Ann")
     expect admin.get("/stops/X/buses").contains("it's Ann")
     expect ann.delete("/me").status() == 204
     wait(1m)
@@ -125,15 +123,11 @@ test "a dispatcher who isn't the admin can look up and remove a report" with sce
   })
 }
 
-fn tell_with_note(rider: TestClient, note: Str) -> Reply {
-  body = json.object().put("kind", "ramp_broken").put("route", "7").put("stop", "A")
-  rider.post("/reports", body.put("note", note).finish())
-}
-
 test "a note has at most 280 characters" with scenarios {
   scenes.with_two_buses(_ => {
     ann = sign_up("ann")
-    expect [280, 281].map(size => tell_with_note(ann, "é".repeat(size)).status()) == [201, 400]
+    expect [280, 281].map(size => tell(ann, "ramp_broken", "A", note: "é".repeat(size)).status())
+      == [201, 400]
   })
 }
 
@@ -141,12 +135,12 @@ test "a note may have tabs and line breaks, but no other control character" with
   scenes.with_two_buses(_ => {
     ann = sign_up("ann")
     for note in ["a\u{0}b", "\u{1b}[2J", "\u{7f}", "stuck\u{9f}"] {
-      refusal = tell_with_note(ann, note)
+      refusal = tell(ann, "ramp_broken", "A", note: note)
       expect is_refused(refusal, 400, "bad_request") and refusal.text_at("field") == "note"
     }
 
     note = "a\tb\r\né"
-    posted = tell_with_note(ann, note)
+    posted = tell(ann, "ramp_broken", "A", note: note)
     expect posted.status() == 201
     expect ann.get("/reports/{posted.text_at("id")}").text_at("note") == note
   })
@@ -163,7 +157,7 @@ test "a note is refused just if it has a control character, wherever that is" (d
       code = Int(char)
       is_control = (code <= 31 and code != 9 and code != 10 and code != 13) or 127 <= code <= 159
       note = "{"é".repeat(index % 3)}{char}{"x".repeat(index % 2)}"
-      reply = tell_with_note(ann, note)
+      reply = tell(ann, "ramp_broken", "A", note: note)
       expect reply.status() == if is_control { 400 } else { 201 }
       if not is_control {
         expect reply.text_at("note") == note
@@ -176,7 +170,7 @@ test "a note is refused just if it has a control character, wherever that is" (d
 test "a rider who leaves takes all of their notes, and nobody else's" with scenarios {
   scenes.with_two_buses(admin => {
     (ann, bo) = (sign_up("ann"), sign_up("bo"))
-    for who in [ann, bo, ann, ann] { _ = tell_with_note(who, "from {who.name}") }
+    for who in [ann, bo, ann, ann] { _ = tell(who, "ramp_broken", "A", note: "from {who.name}") }
     expect ann.delete("/me").status() == 204
     wait(1m)
     quotes = json.parse(admin.get("/stops/X/buses").json_at("buses.0.conditions.0.reports"))

@@ -86,7 +86,7 @@ test "news reaches a rough report at the very edge of its window" with scenarios
   with_two_buses(admin => {
     ann = sign_up("ann")
     wait_until(100)
-    path = "/reports/{scenes.tell_roughly(ann, "ramp_broken", "A", 100, 30).text_at("id")}"
+    path = "/reports/{tell(ann, "ramp_broken", "A", 100, slack: 30).text_at("id")}"
     (edge, outside) = each((70, 69), (130, 131))
 
     // The first trip is scheduled to leave A at 09:02.

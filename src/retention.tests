@@ -44,8 +44,7 @@ test "a block outlasts its longest delay and the last report on it, and then goe
     _ = scenes.delay(admin, "second", "A", 720)
     seen = 28 + 720 + 30
     wait_until(seen + 719)
-    expect scenes.tell_roughly(sign_up("ann"), "packed", "H", seen, 30).text_at("status")
-      == "identified"
+    expect tell(sign_up("ann"), "packed", "H", seen, slack: 30).text_at("status") == "identified"
 
     wait_until(28 + 72 * 60 - 1)
     expect admin.get("/blocks/b").status() == 200 and stored_rows("reports").size == 0

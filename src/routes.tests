@@ -68,7 +68,7 @@ test "a report fits from a call's expected time to its latest, and no farther" w
   with_allowance_of_8(admin => {
     wait_until(40)
     ann = sign_up("ann")
-    posts = [10, 18, 28, 9, 19, 29].map(seen => scenes.tell_roughly(ann, "packed", "B", seen, 0))
+    posts = [10, 18, 28, 9, 19, 29].map(seen => scenes.tell(ann, "packed", "B", seen, slack: 0))
     expect posts.map(posted => verdict(admin, posted)) == [
       "identified 101", "identified 101", "identified 102", "unmatched", "unmatched", "unmatched",
     ]
@@ -119,7 +119,7 @@ test "the longest allowance reaches the roughest report, whichever news comes la
     var posts = List<scenarios.Reply>()
     for step in order {
       match step {
-        0 => posts = [90, 91].map(seen => scenes.tell_roughly(ann, "ramp_broken", "A", seen, 30))
+        0 => posts = [90, 91].map(seen => scenes.tell(ann, "ramp_broken", "A", seen, slack: 30))
         1 => _ = allow(admin, 30, 30)
         else => _ = scenes.delay(admin, "first", "A", 30)
       }

@@ -46,34 +46,37 @@ pub fn publish(dispatcher: TestClient, id: Str, bus: Str, runs: [Run]) -> Reply 
   dispatcher.post("/blocks", block_json(id, bus, runs))
 }
 
-// Posts a report about route 7.
-pub fn tell(rider: TestClient, kind: Str, stop: Str, minute: Int) -> Reply {
-  body = json.object().put("kind", kind).put("route", "7").put("stop", stop)
-  rider.post("/reports", body.put("seen_at", at(minute)).finish())
+// Posts a report. What isn't given is left out of the body, so that the server's default applies.
+pub fn tell(
+  rider: TestClient,
+  kind: Str,
+  stop: Str,
+  minute: Int? = none,
+  slack: Int? = none,
+  route: Str = "7",
+  note: Str? = none,
+) -> Reply {
+  var body = json.object().put("kind", kind).put("route", route).put("stop", stop)
+  if minute is some(seen) { body = body.put("seen_at", at(seen)) }
+  if slack is some(minutes) { body = body.put("give_or_take_minutes", minutes) }
+  if note is some(text) { body = body.put("note", text) }
+  rider.post("/reports", body.finish())
 }
 
-pub fn tell_roughly(rider: TestClient, kind: Str, stop: Str, minute: Int, slack: Int) -> Reply {
-  body = json.object().put("kind", kind).put("route", "7").put("stop", stop)
-  rider.post(
-    "/reports",
-    body.put("seen_at", at(minute)).put("give_or_take_minutes", slack).finish(),
-  )
-}
-
-pub fn delay(dispatcher: TestClient, trip: Str, stop: Str, minutes: Int) -> Reply {
-  body = json.object().put("trip", trip).put("from_stop", stop).put("minutes_late", minutes)
-  dispatcher.post("/delays", body.finish())
-}
-
-pub fn hold(
+pub fn delay(
   dispatcher: TestClient,
   trip: Str,
   stop: Str,
   minutes: Int,
-  held: Bool = true,
+  held: Bool? = none,
 ) -> Reply {
-  body = json.object().put("trip", trip).put("from_stop", stop).put("minutes_late", minutes)
-  dispatcher.post("/delays", body.put("held", held).finish())
+  var body = json.object().put("trip", trip).put("from_stop", stop).put("minutes_late", minutes)
+  if held is some(is_held) { body = body.put("held", is_held) }
+  dispatcher.post("/delays", body.finish())
+}
+
+pub fn hold(dispatcher: TestClient, trip: Str, stop: Str, minutes: Int) -> Reply {
+  delay(dispatcher, trip, stop, minutes, held: true)
 }
 
 pub fn depart(dispatcher: TestClient, trip: Str, stop: Str, by: Int? = none) -> Reply {
@@ -231,7 +234,7 @@ pub fn anns_report() -> Reply {
 
 pub fn bobs_report() -> Reply {
   wait_until(17)
-  tell_roughly(sign_up("bob"), "ramp_broken", "B", 17, 1)
+  tell(sign_up("bob"), "ramp_broken", "B", 17, slack: 1)
 }
 
 // Returns the `latest` of each of bus 101's calls, in minutes.

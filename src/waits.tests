@@ -1,16 +1,7 @@
 // A bus that starts a trip where it ended the last one can be seen there in between.
-import json
-import server/scenarios { Reply, TestClient }
-import ./scenes { Run, at, board, delay, sign_up, stays_in, verdict, wait_until, with_layovers }
-
-// Reports a broken ramp on route 9 at D.
-fn tell_at_d(rider: TestClient, minute: Int, slack: Int = 5) -> Reply {
-  body = json.object().put("kind", "ramp_broken").put("route", "9").put("stop", "D")
-  rider.post(
-    "/reports",
-    body.put("seen_at", at(minute)).put("give_or_take_minutes", slack).finish(),
-  )
-}
+import server/scenarios { TestClient }
+import ./scenes { Run, at, board, delay, sign_up, stays_in, tell, verdict, wait_until }
+import ./scenes { with_layovers }
 
 // Returns the minutes at which 101 arrives at and leaves the first stops of 9a and 9c.
 fn waits(admin: TestClient) -> List<(Int, Int)> {
@@ -22,7 +13,7 @@ test "what's seen on a waiting bus is uncertain on it and another, even if its t
     with scenarios {
   with_layovers(scene: admin => {
     wait_until(33)
-    posted = tell_at_d(sign_up("ann"), 33)
+    posted = tell(sign_up("ann"), "ramp_broken", "D", 33, route: "9")
     expect verdict(admin, posted) == "uncertain 101 105"
     expect waits(admin) == [(30, 40), (50, 60)]
 
@@ -39,7 +30,7 @@ test "a report fits a wait from end to end, and a delay makes the wait longer" w
   with_layovers(scene: admin => {
     wait_until(41)
     ann = sign_up("ann")
-    posts = [29, 30, 40, 41].map(seen => tell_at_d(ann, seen, slack: 0))
+    posts = [29, 30, 40, 41].map(seen => tell(ann, "ramp_broken", "D", seen, slack: 0, route: "9"))
     expect posts.map(posted => verdict(admin, posted))
       == ["unmatched", "identified 101", "identified 101", "unmatched"]
 
@@ -101,7 +92,7 @@ test "where a bus turns around, crowding that may be the old trip's isn't confir
       Run { ..out, id: "back", stops: "BCA", leaves: 30 },
     ])
     wait_until(10)
-    expect scenes.tell(sign_up("ann"), "packed", "B", 10).text_at("status") == "uncertain"
+    expect tell(sign_up("ann"), "packed", "B", 10).text_at("status") == "uncertain"
     expect board("C") == "101 packed?"
   })
 }

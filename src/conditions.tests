@@ -1,23 +1,8 @@
 import server/scenarios { anonymous }
-import ./scenes { Run, board, log_in, publish, sign_up, tell, wait_until, with_server }
-
-// Starts at 09:08. Bus 101 left A at 09:02, and goes on to route 9. Bus 102 leaves A at 09:10.
-fn with_two_buses(scene: fn()) {
-  with_server(() => {
-    admin = log_in("admin")
-    first = Run { id: "first", route: "7", stops: "ABCDEFGH", leaves: 2 }
-    _ = publish(admin, "a", "101", [
-      first,
-      Run { id: "next", route: "9", stops: "HXY", leaves: 20 },
-    ])
-    _ = publish(admin, "b", "102", [Run { ..first, id: "second", leaves: 10 }])
-    wait_until(8)
-    scene()
-  })
-}
+import ./scenes { board, sign_up, tell, wait_until, with_two_buses }
 
 test "crowding is shown at the next five stops, and then fades" with scenarios {
-  with_two_buses(() => {
+  with_two_buses(headway: 8, begins: 8, _ => {
     _ = tell(sign_up("ann"), "packed", "A", 2)
     expect board("D") == "101 packed, 102"
     expect board("F") == "101 packed, 102"
@@ -26,19 +11,19 @@ test "crowding is shown at the next five stops, and then fades" with scenarios {
 }
 
 test "crowding ends with the trip, but a broken ramp follows the bus" with scenarios {
-  with_two_buses(() => {
+  with_two_buses(headway: 8, begins: 8, _ => {
     ann = sign_up("ann")
     wait_until(12)
     _ = tell(ann, "packed", "F", 12)
     _ = tell(ann, "ramp_broken", "F", 12)
     expect board("G") == "101 packed ramp_broken, 102"
-    expect board("H") == "101 ramp_broken"
+    expect board("H") == "101 ramp_broken, 101 ramp_broken"  // Its next trip passes H twice.
     expect board("X") == "101 ramp_broken"
   })
 }
 
 test "reports that could be about two buses confirm neither, however many" with scenarios {
-  with_two_buses(() => {
+  with_two_buses(headway: 8, begins: 8, _ => {
     for name in ["ann", "bo", "cy"] {
       rider = sign_up(name)
       _ = tell(rider, "packed", "A", 6)
@@ -56,7 +41,7 @@ test "reports that could be about two buses confirm neither, however many" with 
 }
 
 test "a board counts each rider once, names none, and quotes the surest first" with scenarios {
-  with_two_buses(() => {
+  with_two_buses(headway: 8, begins: 8, _ => {
     (ann, bo) = (sign_up("ann"), sign_up("bo"))
     ids = [(ann, 2), (bo, 1), (ann, 3)].map(((who, minute)) => {
       tell(who, "ramp_broken", "A", minute).text_at("id")

@@ -96,6 +96,12 @@ test "a trip takes 100 swaps, and no more" with scenarios {
   })
 }
 
+// Returns the bus that leaves each call of block "a", with a bar between its trips.
+fn buses_on_block(admin: scenarios.TestClient) -> Text {
+  block = json.decode<blocks.BlockView>(admin.get("/blocks/a").body)
+  block.trips.map(trip => trip.calls.map(call => call.bus).join(" ")).join(" | ")
+}
+
 test "a block shows which bus leaves each call, after up to four moves" with scenarios {
   with_two_buses(admin => {
     var moves: List<(Str, Str, Str)> = [
@@ -108,17 +114,8 @@ test "a block shows which bus leaves each call, after up to four moves" with sce
     expect swap_buses(admin, moves).status() == 400
     moves.truncate(4)
     expect swap_buses(admin, moves).status() == 200
-
-    block = json.decode<blocks.BlockView>(admin.get("/blocks/a").body)
-    expect block.trips.map(trip => trip.calls.map(call => call.bus).join(" "))
-      == ["101 b c c e e e e", "e x x x"]
+    expect buses_on_block(admin) == "101 b c c e e e e | e x x x"
   })
-}
-
-// Returns the bus that leaves each call of block "a", with a bar between its trips.
-fn buses_on_block(admin: scenarios.TestClient) -> Text {
-  block = json.decode<blocks.BlockView>(admin.get("/blocks/a").body)
-  block.trips.map(trip => trip.calls.map(call => call.bus).join(" ")).join(" | ")
 }
 
 test "a swap's moves take effect in the order of their calls" with scenarios {
@@ -243,7 +240,6 @@ test "a late swap overrides an older one from farther along, as far as a newer o
       expect swap_buses(admin, [("first", stop, bus)], minute).status() == 200
     }
 
-    block = json.decode<blocks.BlockView>(admin.get("/blocks/a").body)
-    expect block.trips[0].calls.map(call => call.bus).join(" ") == "101 102 102 102 104 104"
+    expect buses_on_block(admin) == "101 102 102 102 104 104"
   })
 }

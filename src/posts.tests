@@ -1,20 +1,9 @@
 import tasks
 import server/scenarios { Reply, TestClient, day, wait }
-import ./scenes { Run, at, is_refused, log_in, publish, sign_up, tell, wait_until, with_server }
-
-// Starts at 09:20. Buses 101 and 102 were at stop B at 09:04 and 09:12.
-fn with_two_buses(scene: fn()) {
-  with_server(() => {
-    admin = log_in("admin")
-    _ = publish(admin, "a", "101", [Run { id: "first", route: "7", stops: "ABC", leaves: 2 }])
-    _ = publish(admin, "b", "102", [Run { id: "second", route: "7", stops: "ABC", leaves: 10 }])
-    wait_until(20)
-    scene()
-  })
-}
+import ./scenes { is_refused, log_in, sign_up, tell, wait_until, with_two_buses }
 
 test "a report is answered with the buses that it could be about" with scenarios {
-  with_two_buses(() => {
+  with_two_buses(headway: 8, begins: 20, _ => {
     ann = sign_up("ann")
     one = tell(ann, "packed", "B", 4)
     expect one.status() == 201 and one.text_at("status") == "identified"
@@ -25,11 +14,14 @@ test "a report is answered with the buses that it could be about" with scenarios
     expect tell(ann, "packed", "B", 19).text_at("status") == "unmatched"
     expect tell(ann, "ramp_broken", "C", 14).text_at("candidates.0.bus") == "102"
     expect tell(ann, "packed", "B", slack: 10).text_at("candidates.0.bus") == "102"
+
+    // Nobody boards route 7 at its last stop, but its buses are seen there.
+    expect tell(ann, "ramp_broken", "H", 16).text_at("candidates.0.bus") == "101"
   })
 }
 
 test "a report about the future, the distant past or the wrong stop is refused" with scenarios {
-  with_two_buses(() => {
+  with_two_buses(headway: 8, begins: 20, _ => {
     ann = sign_up("ann")
     expect is_refused(tell(ann, "packed", "B", 23), 400, "not_recent")
     expect is_refused(tell(ann, "packed", "B", 19 - 12 * 60), 400, "not_recent")
@@ -45,7 +37,7 @@ test "a report about the future, the distant past or the wrong stop is refused" 
 }
 
 test "only its rider and dispatchers can look a report up" with scenarios {
-  with_two_buses(() => {
+  with_two_buses(headway: 8, begins: 20, _ => {
     (ann, bo) = (sign_up("ann"), sign_up("bo"))
     id = tell(ann, "packed", "B", 4).text_at("id")
     expect [ann, log_in("admin"), bo].map(who => who.get("/reports/{id}").status())
@@ -56,7 +48,7 @@ test "only its rider and dispatchers can look a report up" with scenarios {
 }
 
 test "a rider posts at most 100 reports a day, even all at once" with scenarios {
-  with_two_buses(() => {
+  with_two_buses(headway: 8, begins: 20, _ => {
     ann = sign_up("ann")
     for _ in 0..98 { expect tell(ann, "ramp_broken", "B", 4).status() == 201 }
     statuses = tasks.map_index(4, _ => tell(ann, "ramp_broken", "B", 4).status())
@@ -76,7 +68,7 @@ fn tell_once(rider: TestClient, i: Int) -> Reply {
 
 test "whatever fails, an accepted report is kept, and a retry doesn't post it twice"
     with scenarios {
-  with_two_buses(() => {
+  with_two_buses(headway: 8, begins: 20, _ => {
     ann = sign_up("ann")
     replies = simulate(() => tasks.map_index(3, i => tell_once(ann, i)))
     saved = ann.get("/reports")
@@ -90,7 +82,7 @@ test "whatever fails, an accepted report is kept, and a retry doesn't post it tw
 }
 
 test "its rider or a dispatcher can take a report off the boards" with scenarios {
-  scenes.with_two_buses(admin => {
+  with_two_buses(admin => {
     (ann, bo) = (sign_up("ann"), sign_up("bo"))
     wait_until(4)
     path = "/reports/{tell(ann, "ramp_broken", "B", 4).text_at("id")}"
@@ -102,7 +94,7 @@ test "its rider or a dispatcher can take a report off the boards" with scenarios
 }
 
 test "when a rider leaves, their note goes but the fault stays" with scenarios {
-  scenes.with_two_buses(admin => {
+  with_two_buses(admin => {
     ann = sign_up("ann")
     _ = tell(ann, "ramp_broken", "A", note: "it's Ann")
     expect admin.get("/stops/X/buses").contains("it's Ann")
@@ -114,7 +106,7 @@ test "when a rider leaves, their note goes but the fault stays" with scenarios {
 }
 
 test "a dispatcher who isn't the admin can look up and remove a report" with scenarios {
-  scenes.with_two_buses(admin => {
+  with_two_buses(admin => {
     dee = sign_up("dee")
     path = "/reports/{tell(sign_up("ann"), "ramp_broken", "A", 0).text_at("id")}"
     expect dee.get(path).status() == 404 and dee.delete(path).status() == 404
@@ -124,7 +116,7 @@ test "a dispatcher who isn't the admin can look up and remove a report" with sce
 }
 
 test "a note has at most 280 characters" with scenarios {
-  scenes.with_two_buses(_ => {
+  with_two_buses(_ => {
     ann = sign_up("ann")
     expect [280, 281].map(size => tell(ann, "ramp_broken", "A", note: "é".repeat(size)).status())
       == [201, 400]
@@ -132,7 +124,7 @@ test "a note has at most 280 characters" with scenarios {
 }
 
 test "a note may have tabs and line breaks, but no other control character" with scenarios {
-  scenes.with_two_buses(_ => {
+  with_two_buses(_ => {
     ann = sign_up("ann")
     for note in ["a\u{0}b", "\u{1b}[2J", "\u{7f}", "stuck\u{9f}"] {
       refusal = tell(ann, "ramp_broken", "A", note: note)
@@ -151,7 +143,7 @@ test "a note is refused just if it has a control character, wherever that is" (d
     with scenarios {
   set_time_limit(5m)
   chars = List.filled_by(256, code => Char(u8(code))) + copy drawn[..]
-  scenes.with_two_buses(_ => {
+  with_two_buses(_ => {
     ann = sign_up("ann")
     for index, char in chars {
       code = Int(char)
@@ -168,7 +160,7 @@ test "a note is refused just if it has a control character, wherever that is" (d
 }
 
 test "a rider who leaves takes all of their notes, and nobody else's" with scenarios {
-  scenes.with_two_buses(admin => {
+  with_two_buses(admin => {
     (ann, bo) = (sign_up("ann"), sign_up("bo"))
     for who in [ann, bo, ann, ann] { _ = tell(who, "ramp_broken", "A", note: "from {who.name}") }
     expect ann.delete("/me").status() == 204
@@ -208,7 +200,7 @@ test "one address posts 600 reports at once and then ten a minute, however it go
     with scenarios {
   set_time_limit(5m)
   dodge = each(Dodge.all)
-  with_two_buses(() => {
+  with_two_buses(headway: 8, begins: 20, _ => {
     scenarios.start(["STET_BEHIND_PROXY=http"])
     began = Clock.now()
     accepted = flood(dodge, "ann", 650)
@@ -222,7 +214,7 @@ test "one address posts 600 reports at once and then ten a minute, however it go
 
 test "refusals and retries don't use up what an address may post" with scenarios {
   set_time_limit(5m)
-  with_two_buses(() => {
+  with_two_buses(headway: 8, begins: 20, _ => {
     ann = sign_up("ann")
     for _ in 0..610 {
       expect tell_once(ann, 0).status() == 201

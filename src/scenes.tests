@@ -171,8 +171,9 @@ pub fn is_refused(reply: Reply, status: Int, code: Str) -> Bool {
   reply.status() == status and reply.text_at("error") == code
 }
 
-// Buses 101 and 102 leave A at 09:02 and 09:14. Then 101 leaves H on route 9 at 09:20.
-pub fn with_two_buses(scene: fn(TestClient)) {
+// Bus 101 calls at A to H from 09:02, two minutes apart, and then leaves H on route 9 at 09:20.
+// Bus 102 runs `headway` minutes behind it as far as H. The scene begins at the minute `begins`.
+pub fn with_two_buses(headway: Int = 12, begins: Int = 0, scene: fn(TestClient)) {
   with_server(() => {
     admin = log_in("admin")
     first = Run { id: "first", route: "7", stops: "ABCDEFGH", leaves: 2 }
@@ -180,7 +181,8 @@ pub fn with_two_buses(scene: fn(TestClient)) {
       first,
       Run { id: "next", route: "9", stops: "HXHY", leaves: 20 },
     ])
-    _ = publish(admin, "b", "102", [Run { ..first, id: "second", leaves: 14 }])
+    _ = publish(admin, "b", "102", [Run { ..first, id: "second", leaves: 2 + headway }])
+    if begins > 0 { wait_until(begins) }
     scene(admin)
   })
 }

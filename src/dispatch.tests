@@ -119,7 +119,7 @@ test "a block shows which bus leaves each call, after up to four moves" with sce
 }
 
 test "a swap's moves take effect in the order of their calls" with scenarios {
-  scenes.with_layovers(scene: admin => {
+  scenes.with_layovers(admin => {
     wait_until(5)
     var moves: List<(Str, Str, Str)> = [("9a", "D", "104"), ("7a", "B", "103")]
     if each(false, true) { moves.reverse() }
@@ -138,7 +138,7 @@ test "each call goes to the nearest move at or behind it, however the moves are 
   trips = ["7a", "7a", "7a", "7a", "9a", "9a", "9c", "9c"]
   stops = ["A", "B", "C", "D", "D", "E", "E", "D"]
   buses = List.filled_by(8, n => "from-{n}")
-  scenes.with_layovers(scene: admin => {
+  scenes.with_layovers(admin => {
     expect swap_buses(admin, [(trips[earlier], stops[earlier], "spare")]).status() == 200
     starts = Set.of(positions).keys()
     expect swap_buses(admin, starts.map(n => (trips[n], stops[n], buses[n][..]))).status() == 200
@@ -153,7 +153,7 @@ test "each call goes to the nearest move at or behind it, however the moves are 
 }
 
 test "two moves from the same call are refused, however the call is named" with scenarios {
-  scenes.with_layovers(scene: admin => {
+  scenes.with_layovers(admin => {
     before = admin.get("/blocks/a").body
     moves = [("7a", "C", "106"), ("7b", "C", "108"), ("7a", "C", each("107", "106"))]
     expect is_refused(swap_buses(admin, moves), 422, "duplicate_move")

@@ -199,16 +199,18 @@ pub fn with_bus_behind(scene: fn(TestClient)) {
 }
 
 // Bus 101 runs 7a (A 09:00 to D 09:30), 9a (D 09:40, E 09:50) and 9c (E 10:00, D 10:10). Bus 102
-// runs ten minutes behind 7a, and 105 runs route 9 from D at 09:32. `shift` moves all of those.
-pub fn with_layovers(shift: Int = 0, scene: fn(TestClient)) {
+// runs ten minutes behind 7a, and 105 runs route 9 from D at 09:32. The scene begins at the
+// minute `begins`, which may be before 09:00.
+pub fn with_layovers(begins: Int = 0, scene: fn(TestClient)) {
   with_server(() => {
+    scenarios.move_clock(1m * begins)
     admin = log_in("admin")
-    seven = Run { id: "7a", route: "7", stops: "ABCD", leaves: shift, gap: 10 }
-    nine = Run { id: "9a", route: "9", stops: "DE", leaves: shift + 40, gap: 10 }
-    back = Run { ..nine, id: "9c", stops: "ED", leaves: shift + 60 }
+    seven = Run { id: "7a", route: "7", stops: "ABCD", leaves: 0, gap: 10 }
+    nine = Run { id: "9a", route: "9", stops: "DE", leaves: 40, gap: 10 }
+    back = Run { ..nine, id: "9c", stops: "ED", leaves: 60 }
     _ = publish(admin, "a", "101", [seven, nine, back])
-    _ = publish(admin, "b", "102", [Run { ..seven, id: "7b", leaves: shift + 10 }])
-    _ = publish(admin, "c", "105", [Run { ..nine, id: "9b", stops: "DEF", leaves: shift + 32 }])
+    _ = publish(admin, "b", "102", [Run { ..seven, id: "7b", leaves: 10 }])
+    _ = publish(admin, "c", "105", [Run { ..nine, id: "9b", stops: "DEF", leaves: 32 }])
     scene(admin)
   })
 }

@@ -11,7 +11,7 @@ fn waits(admin: TestClient) -> List<(Int, Int)> {
 
 test "what's seen on a waiting bus is uncertain on it and another, even if its trip is canceled"
     with scenarios {
-  with_layovers(scene: admin => {
+  with_layovers(admin => {
     wait_until(33)
     posted = tell(sign_up("ann"), "ramp_broken", "D", 33, route: "9")
     expect verdict(admin, posted) == "uncertain 101 105"
@@ -27,7 +27,7 @@ test "what's seen on a waiting bus is uncertain on it and another, even if its t
 }
 
 test "a report fits a wait from end to end, and a delay makes the wait longer" with scenarios {
-  with_layovers(scene: admin => {
+  with_layovers(admin => {
     wait_until(41)
     ann = sign_up("ann")
     posts = [29, 30, 40, 41].map(seen => tell(ann, "ramp_broken", "D", seen, slack: 0, route: "9"))
@@ -42,7 +42,7 @@ test "a report fits a wait from end to end, and a delay makes the wait longer" w
 }
 
 test "a wait begins when the trip before is expected to end" with scenarios {
-  with_layovers(scene: admin => {
+  with_layovers(admin => {
     for (minutes, wait) in [(5, (35, 40)), (15, (45, 45)), (-5, (25, 40)), (-25, (10, 40))] {
       _ = delay(admin, "7a", "B", minutes)
       expect waits(admin)[0] == wait
@@ -66,7 +66,7 @@ test "a wait begins at most 30 minutes ahead, and only where the trip before end
 }
 
 test "a hold, a swap, a cancellation or a restart doesn't move a wait" with scenarios {
-  with_layovers(scene: admin => {
+  with_layovers(admin => {
     match each(0..5) {
       0 => expect scenes.hold(admin, "9a", "D", 0).status() == 200
       1 => expect scenes.swap_buses(admin, [("9a", "D", "104")]).status() == 200

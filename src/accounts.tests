@@ -11,6 +11,15 @@ test "an old session needs the password to delete the account" with scenarios {
   })
 }
 
+test "logging out ends one session, and leaves the rider's others" with scenarios {
+  with_server(() => {
+    _ = sign_up("ann")
+    (phone, laptop) = (scenes.log_in("ann"), scenes.log_in("ann"))
+    expect phone.post("/logout", "").status() == 204
+    expect [phone, laptop].map(who => who.get("/reports").status()) == [401, 200]
+  })
+}
+
 test "a dispatcher works from being appointed until being dismissed" with scenarios {
   with_server(() => {
     (admin, dee) = (scenes.log_in("admin"), sign_up("dee"))

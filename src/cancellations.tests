@@ -260,6 +260,20 @@ test "a bus that was early keeps a call, if a dispatcher says that it had been t
   })
 }
 
+test "a departure shows that a call was reached, even once the trip before has made it later"
+    with scenarios {
+  scenes.with_layovers(begins: 59, admin => {
+    (has_left, outcome) = each((true, "identified 101"), (false, "unmatched"))
+    if has_left { expect scenes.depart(admin, "9a", "D", 40).status() == 200 }
+    expect scenes.stays_in(delay(admin, "7a", "D", 30))[4] == (60, 60)
+    _ = cancel(admin, "9a")
+
+    wait_until(60)
+    posted = tell(sign_up("ann"), "ramp_broken", "D", 60, slack: 0, route: "9")
+    expect verdict(admin, posted) == outcome
+  })
+}
+
 test "reports, a cancellation and a trip that's put back agree, in any order" with scenarios {
   before_the_first_trip(admin => {
     _ = cancel(admin, "7a")

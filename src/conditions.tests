@@ -58,3 +58,17 @@ test "a board counts each rider once, names none, and quotes the surest first" w
     expect riders.size > 0 and riders.all(row => not reply.contains(row.key))
   })
 }
+
+test "a bus's conditions are in one order, whichever was reported first" with scenarios {
+  scenes.with_layovers(begins: 2, admin => {
+    ann = sign_up("ann")
+    for kind in ["air_conditioning_broken", "announcements_broken", "ramp_broken", "packed"] {
+      _ = tell(ann, kind, "A", 0)
+    }
+
+    expect board("B") == "101 packed ramp_broken announcements_broken air_conditioning_broken, 102"
+    expect board("D") == "105, 101 ramp_broken announcements_broken air_conditioning_broken"
+    _ = scenes.repair(admin, "101", "air_conditioning_broken")
+    expect board("D") == "105, 101 ramp_broken announcements_broken"
+  })
+}

@@ -169,6 +169,16 @@ test "two moves from the same call are refused, however the call is named" with 
   })
 }
 
+test "a swap is refused for its time, then for an unknown trip, and then for a duplicate move"
+    with scenarios {
+  scenes.with_layovers(admin => {
+    moves = [("7a", "C", "106"), ("7a", "C", "107"), ("ghost", "C", "108")]
+    expect is_refused(swap_buses(admin, moves, -13 * 60), 400, "not_recent")
+    expect is_refused(swap_buses(admin, moves), 422, "unknown_trip")
+    expect is_refused(swap_buses(admin, moves[..2]), 422, "duplicate_move")
+  })
+}
+
 test "a fault that may have been seen just before a swap isn't confirmed on the new bus"
     with scenarios {
   with_two_buses(admin => {

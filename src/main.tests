@@ -1,4 +1,5 @@
-// Two tests that find every HTTP route by themselves, so that they cover any that's added later.
+// The server as a whole. Two of these tests find every HTTP route by themselves, so they cover any
+// that's added later.
 import json
 import server/access_test { Customer }
 import server/request_search
@@ -49,4 +50,11 @@ test "each route keeps riders apart, and out of dispatchers' work" with scenario
 test "no sequence of requests breaks a rule or gets a 500" (seed: request_search.Seed)
     with scenarios {
   request_search.run(with_server, seed, set_up_customer)
+}
+
+test "anyone may ask whether the server is up" with scenarios {
+  with_server(() => {
+    reply = scenarios.anonymous().get("/healthz")
+    expect reply.status() == 200 and reply.body == "ok"
+  })
 }

@@ -82,6 +82,33 @@ test "a hold, a swap, a cancellation or a restart doesn't move a wait" with scen
   })
 }
 
+test "a hold at a first stop lasts until it's ended, but marking a wait as held changes nothing"
+    with scenarios {
+  scenes.with_server(() => {
+    admin = scenes.log_in("admin")
+    runs = [("7a", "AB", 0), ("7c", "AB", 20), ("7e", "BA", 50)].map(((id, stops, leaves)) => {
+      Run { id, route: "7", stops, leaves, gap: 10 }
+    })
+
+    _ = scenes.publish(admin, "a", "101", runs)
+    expect stays_in(scenes.hold(admin, "7c", "A", 10))[2] == (20, 30)
+    expect stays_in(delay(admin, "7c", "A", 5))[2] == (20, 25)
+    expect stays_in(delay(admin, "7c", "A", 5, held: false))[2] == (25, 25)
+    for held in [true, false] {
+      expect stays_in(delay(admin, "7e", "B", 5, held))[4] == (35, 55)
+    }
+  })
+}
+
+test "a fault that's seen during a wait goes by the bus that was down to leave" with scenarios {
+  with_layovers(begins: 39, admin => {
+    expect scenes.swap_buses(admin, [("9a", "D", "104")], 35).status() == 200
+    ann = sign_up("ann")
+    posted = [33, 38].map(seen => tell(ann, "ramp_broken", "D", seen, slack: 0, route: "9"))
+    expect posted.map(it => verdict(admin, it)) == ["uncertain 101 104", "identified 104"]
+  })
+}
+
 test "where a bus turns around, crowding that may be the old trip's isn't confirmed on the next"
     with scenarios {
   scenes.with_server(() => {
@@ -94,5 +121,20 @@ test "where a bus turns around, crowding that may be the old trip's isn't confir
     wait_until(10)
     expect tell(sign_up("ann"), "packed", "B", 10).text_at("status") == "uncertain"
     expect board("C") == "101 packed?"
+  })
+}
+
+test "an allowance can cast doubt on crowding that only fitted a wait" with scenarios {
+  scenes.with_server(() => {
+    admin = scenes.log_in("admin")
+    out = Run { id: "out", route: "7", stops: "AB", leaves: 0, gap: 10 }
+    back = Run { ..out, id: "back", stops: "BCA", leaves: 30 }
+    _ = scenes.publish(admin, "a", "101", [out, back])
+    wait_until(20)
+    posted = tell(sign_up("ann"), "packed", "B", 20, slack: 5)
+    expect verdict(admin, posted) == "identified 101" and board("C") == "101 packed"
+
+    _ = scenes.allow(admin, 8, 0)
+    expect verdict(admin, posted) == "uncertain 101 101" and board("C") == "101 packed?"
   })
 }

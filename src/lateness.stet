@@ -16,14 +16,12 @@ pub spec fn has_same_plan(trip: Trip, other: Trip) -> Bool {
     }
 }
 
-// Whether the delays and the holds are the same, but for a wait at the first stop.
-spec fn has_same_reports(calls: [Call], others: [Call], is_waiting: Bool) -> Bool {
+// Whether the calls differ only in the times that are worked out.
+spec fn has_same_delays(calls: [Call], others: [Call]) -> Bool {
   calls.size == others.size and every at, call in calls {
     call.stop == others[at].stop
       and call.scheduled == others[at].scheduled
-      and call.reported == others[at].reported
-      and (call.held_from is not none)
-        == (others[at].held_from is not none or (at == 0 and is_waiting))
+      and call.delay == others[at].delay
   }
 }
 
@@ -50,7 +48,7 @@ spec fn bus_is_free_for(block: [Trip], index: Int) -> Moment {
   }
 }
 
-// How late a trip is at a call: as the nearest report at or behind it says, or else as late as it
+// How late a trip is at a call: as the nearest delay at or behind it says, or else as late as it
 // had to start.
 spec fn lateness(calls: [Call], at: Int, bus_is_free: Moment) -> Duration {
   decreases at + 1
@@ -63,8 +61,8 @@ spec fn lateness(calls: [Call], at: Int, bus_is_free: Moment) -> Duration {
     }
   }
 
-  if calls[at].reported is some(minutes) {
-    1m * minutes
+  if calls[at].delay is some(delay) {
+    1m * delay.minutes
   } else {
     lateness(calls, at - 1, bus_is_free)
   }
@@ -103,7 +101,7 @@ spec fn arrives_when_it_can(calls: [Call], bus_is_free: Moment, is_waiting: Bool
     call.arrives()
       == if at == 0 and is_waiting {
         min(max(bus_is_free, call.scheduled - 30m), call.expected)
-      } else if call.held_from is none {
+      } else if call.delay?.is_held != some(true) {
         call.expected
       } else {
         min(call.scheduled + late, call.expected)
@@ -149,16 +147,11 @@ spec fn is_in_bounds(calls: [Call]) -> Bool {
   }
 }
 
-proof fn last_report_is_exact(
-  calls: [Call],
-  bus_is_free: Moment,
-  from: Size,
-  minutes: MinutesLate,
-) {
+proof fn last_delay_is_exact(calls: [Call], bus_is_free: Moment, from: Size, minutes: MinutesLate) {
   require is_worked_out(calls, bus_is_free)
   require every at, call in calls {
     if at >= from {
-      call.reported == if at == from { some(minutes) } else { none }
+      call.delay?.minutes == if at == from { some(minutes) } else { none }
     }
   }
 
@@ -186,4 +179,36 @@ proof fn trip_stays_in_bounds(calls: [Call], bus_is_free: Moment) {
   claim is_in_bounds(calls)
 
   prove every at in 0..calls.size { -1h <= lateness(calls, at, bus_is_free) <= 12h }
+}
+
+// Whether the calls have the same schedule and are said to be as late, held or not.
+spec fn is_as_late(calls: [Call], others: [Call]) -> Bool {
+  calls.size == others.size and every at, call in calls {
+    call.scheduled == others[at].scheduled and call.delay?.minutes == others[at].delay?.minutes
+  }
+}
+
+// Holds have no say in when a bus is expected to leave any call of the trip at this index.
+pub proof fn holds_move_no_expected_time(block: [Trip], other: [Trip], index: Size) {
+  require index < block.size, other.size == block.size
+  require every i, trip in block { is_as_late(trip.calls, other[i].calls) }
+  require every i, trip in block { is_worked_out(trip.calls, bus_is_free_for(block, i)) }
+  require every i, trip in other { is_worked_out(trip.calls, bus_is_free_for(other, i)) }
+  claim every at, call in block[index].calls { call.expected == other[index].calls[at].expected }
+
+  if index > 0 { holds_move_no_expected_time(block, other, index - 1) }
+  same_times_from(block[index].calls, other[index].calls, bus_is_free_for(block, index), 0)
+}
+
+proof fn same_times_from(calls: [Call], others: [Call], bus_is_free: Moment, from: Size) {
+  require is_as_late(calls, others), from <= calls.size
+  require is_worked_out(calls, bus_is_free), is_worked_out(others, bus_is_free)
+  decreases calls.size - from
+  claim every at in from..calls.size { calls[at].expected == others[at].expected }
+
+  prove every at in 0..calls.size {
+    lateness(calls, at, bus_is_free) == lateness(others, at, bus_is_free)
+  }
+
+  if from < calls.size { same_times_from(calls, others, bus_is_free, from + 1) }
 }

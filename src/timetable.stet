@@ -2,6 +2,7 @@
 // after another.
 part lateness
 
+import server/store
 import ./allowance { Allowance }
 
 // The id of a route, a stop, a trip, a block or a bus. It has to fit in one segment of a URL.
@@ -30,16 +31,44 @@ pub type MinutesLate = Int where -60 <= it <= 720
 // How long before a trip's scheduled start its bus may be seen waiting for it.
 const max_wait = 30m
 
+// A dispatcher's word that a trip is this late from a call on, and whether the bus is held there.
+pub data Delay { minutes: MinutesLate, is_held: Bool }
+
 // A trip's visit to one stop. A trip that runs in a loop may call at a stop more than once.
+// `work_out_block` sets the last two fields, from the block's schedule and its delays.
 pub data Call {
   stop: Name,
   scheduled: Moment,
-  expected: Moment,               // when the bus leaves
-  reported: MinutesLate? = none,  // a dispatcher's word that the delay is this from here on
-  held_from: Moment? = none,      // if the bus is held or between trips, when it could get here
+  delay: Delay? = none,
+  expected: Moment,                  // when the bus leaves
+  earliest_arrival: Moment? = none,  // when it could get here, or none if it comes as it leaves
 }
 
-pub fn Call.arrives(self) -> Moment { min(@held_from else @expected, @expected) }
+pub fn Call.is_held(self) -> Bool { @delay is some(delay) and delay.is_held }
+
+pub fn Call.arrives(self) -> Moment { min(@earliest_arrival else @expected, @expected) }
+
+// A call as older releases saved it, when `held_from` stood for both a hold and a wait.
+data CallV1 {
+  stop: Name,
+  scheduled: Moment,
+  expected: Moment,
+  reported: MinutesLate? = none,
+  held_from: Moment? = none,
+}
+
+pub CallV1 is store.Row
+
+pub Call is store.Row {
+  version = 2
+
+  // A wait that has a delay of its own is read as held too, which doesn't move its arrival.
+  fn upgrade(take saved: CallV1) -> Call {
+    CallV1 { stop, scheduled, expected, reported, held_from } = take saved
+    delay = reported.map(minutes => Delay { minutes, is_held: held_from is not none })
+    Call { stop, scheduled, delay, expected, earliest_arrival: held_from }
+  }
+}
 
 // Another bus runs the trip from the call with this index on. The change was made at `since`.
 // Each trip that it covers has a copy, and `start` is where in the block the first of those begins.
@@ -130,9 +159,15 @@ pub fn Trip.visible_until(self, call: Size, allowance: Allowance) -> Moment {
 
   latest = @latest_at(call, allowance)
   canceled_at = @canceled_at else return latest
-  has_reached = @calls[call].arrives() <= canceled_at
-    or @departed.any(left => left.call >= call and left.by < canceled_at)
+  has_reached = @has_reached(call, canceled_at)
   min(latest, if has_reached { max(canceled_at, @calls[call].expected) } else { canceled_at })
+}
+
+// A departure is never entered before its call's expected time, but it can still be before the
+// arrival. A later delay on the trip before moves the call and leaves the departure, and older
+// releases saved early ones.
+fn Trip.has_reached(self, call: Size, time: Moment) -> Bool {
+  @calls[call].arrives() <= time or @departed.any(left => left.call >= call and left.by < time)
 }
 
 // Replaces any departure that was entered for the same call.
@@ -155,47 +190,25 @@ pub fn Trip.note_departure(edit self, call: Size, by: Moment) {
 // A place in a vehicle's day: the index of a trip in its block, and of a call in that trip.
 pub data Place { trip: Size, call: Size }
 
-// Records a delay, and whether the bus is held where it begins. If that isn't said, a hold there
-// stays.
-pub fn enter_delay(edit block: List<Trip>, from: Place, minutes: MinutesLate, held: Bool?) {
-  claim has_right_arrivals(block)
-  claim (block[from.trip].calls[from.call].held_from is not none)
-    == ((from.call == 0 and starts_where_last_ended(block, from.trip))
-      or held == some(true)
-      or (held is none and (old block)[from.trip].calls[from.call].held_from is not none))
-
-  was_held = block[from.trip].calls[from.call].held_from is not none
-  report_delay(edit block, from, minutes)
-  if held else was_held { mark_held(edit block, from) }
-}
-
 // Records that a trip is this late from a place on. That replaces what was said about the rest of
-// the trip, including any holds and departures.
-pub fn report_delay(edit block: List<Trip>, from: Place, minutes: MinutesLate) {
+// the trip, including any holds and departures. But if `held` isn't given, a hold at that very
+// place stays.
+pub fn enter_delay(edit block: List<Trip>, from: Place, minutes: MinutesLate, held: Bool?) {
   claim block.size == (old block).size
   claim every index, trip in block { has_same_plan(trip, (old block)[index]) }
 
-  // What was said about other trips, and about the stops behind that place, still stands.
+  // The delays and holds on other trips, and at the stops behind that place, still stand.
   claim every index, trip in block {
     every at, call in trip.calls {
-      call.reported
+      was = (old block)[index].calls[at]
+      call.delay
         == if index != from.trip or at < from.call {
-          (old block)[index].calls.get(at)?.reported
+          was.delay
         } else if at == from.call {
-          some(minutes)
+          some(Delay { minutes, is_held: held else was.delay?.is_held else false })
         } else {
           none
         }
-    }
-  }
-
-  // So do the holds there, and no others. A wait between trips is stored as a hold that never ends.
-  claim every index, trip in block {
-    every at, call in trip.calls {
-      (call.held_from is not none)
-        == ((at == 0 and starts_where_last_ended(block, index))
-          or ((index != from.trip or at < from.call)
-            and (old block)[index].calls.get(at)?.held_from is not none))
     }
   }
 
@@ -224,10 +237,11 @@ pub fn report_delay(edit block: List<Trip>, from: Place, minutes: MinutesLate) {
     every trip in block { is_in_bounds(trip.calls) }
   }
 
-  note_delay(edit block[from.trip].calls, from.call, minutes)
+  is_held = held else block[from.trip].calls[from.call].is_held()
+  note_delay(edit block[from.trip].calls, from.call, Delay { minutes, is_held })
   block[from.trip].departed.retain(left => left.call < from.call)
   work_out_block(edit block)
-  proof last_report_is_exact(
+  proof last_delay_is_exact(
     block[from.trip].calls,
     bus_is_free_for(block, from.trip),
     from.call,
@@ -241,61 +255,21 @@ pub fn report_delay(edit block: List<Trip>, from: Place, minutes: MinutesLate) {
   }
 }
 
-fn note_delay(edit calls: [Call], from: Size, minutes: MinutesLate) {
+fn note_delay(edit calls: [Call], from: Size, delay: Delay) {
   claim every at, call in calls {
     call
       == if at < from {
         (old calls)[at]
       } else {
-        Call {
-          ..(old calls)[at],
-          reported: if at == from { minutes } else { none },
-          held_from: none,
-        }
+        Call { ..(old calls)[at], delay: if at == from { delay } else { none } }
       }
   }
 
   for index, edit call in calls {
     if index >= from {
-      call.reported = if index == from { minutes } else { none }
-      call.held_from = none
+      call.delay = if index == from { delay } else { none }
     }
   }
-}
-
-// Records that the bus waits at this place, where a delay has just been reported.
-pub fn mark_held(edit block: List<Trip>, place: Place) {
-  claim block.size == (old block).size
-  claim every index, trip in block {
-    has_same_plan(trip, (old block)[index]) and every at, call in trip.calls {
-      was = (old block)[index].calls[at]
-      if index == place.trip and at == place.call {
-        call.held_from is not none and call == Call { ..was, held_from: call.held_from }
-      } else {
-        call == was
-      }
-    }
-  }
-
-  claim every index, trip in block { trip.departed == (old block)[index].departed }
-  claim if has_right_arrivals(old block) { has_right_arrivals(block) }
-
-  // A bus that's between trips is waiting there already.
-  if block[place.trip].calls[place.call].held_from is not none { return }
-
-  bus_is_free = if place.trip == 0 {
-    block[0].calls[0].scheduled
-  } else {
-    block[place.trip - 1].last_call().expected
-  }
-
-  held_from = earliest_arrival(block[place.trip].calls, place.call, bus_is_free)
-  block[place.trip].calls[place.call].held_from = held_from
-}
-
-fn earliest_arrival(calls: [Call], at: Size, bus_is_free: Moment) -> Moment {
-  if at == 0 { return max(calls[0].scheduled, bus_is_free) }
-  calls[at].scheduled + (calls[at - 1].expected - calls[at - 1].scheduled)
 }
 
 // Works out when the bus arrives at and leaves each call, from the schedule and the delays.
@@ -303,11 +277,7 @@ pub fn work_out_block(edit block: List<Trip>) {
   claim block.size == (old block).size
   claim every index, trip in block {
     has_same_plan(trip, (old block)[index])
-      and has_same_reports(
-        trip.calls,
-        (old block)[index].calls,
-        starts_where_last_ended(block, index),
-      )
+      and has_same_delays(trip.calls, (old block)[index].calls)
       and trip.departed == (old block)[index].departed
   }
 
@@ -319,25 +289,25 @@ pub fn work_out_block(edit block: List<Trip>) {
     invariant bus_is_free == bus_is_free_for(block, index)
 
     is_waiting = index > 0 and block[index].calls[0].stop == block[index - 1].last_call().stop
-    work_out_times(edit block[index].calls, bus_is_free, is_waiting)
+    work_out_expected(edit block[index].calls, bus_is_free)
+    work_out_arrivals(edit block[index].calls, bus_is_free, is_waiting)
     bus_is_free = block[index].last_call().expected
   }
 }
 
 // A trip starts late if its layover doesn't absorb the last trip's delay, unless a dispatcher has
-// said otherwise. `is_waiting` says that the bus spends that layover at this trip's first stop.
-fn work_out_times(edit calls: [Call], bus_is_free: Moment, is_waiting: Bool) {
+// said otherwise.
+fn work_out_expected(edit calls: [Call], bus_is_free: Moment) {
   require calls.size > 0
-  claim has_same_reports(calls, old calls, is_waiting)
+  claim has_same_delays(calls, old calls)
   claim is_worked_out(calls, bus_is_free)
-  claim arrives_when_it_can(calls, bus_is_free, is_waiting)
 
-  var delay = max(bus_is_free - calls[0].scheduled, 0s)
+  var late = max(bus_is_free - calls[0].scheduled, 0s)
   for index, edit call in calls {
-    invariant delay == lateness(old calls, index - 1, bus_is_free)
+    invariant late == lateness(old calls, index - 1, bus_is_free)
 
-    if call.reported is some(minutes) { delay = 1m * minutes }
-    call.expected = call.scheduled + delay
+    if call.delay is some(delay) { late = 1m * delay.minutes }
+    call.expected = call.scheduled + late
   }
 
   // A bus that has made up time can't still be due at the stops behind it.
@@ -354,17 +324,31 @@ fn work_out_times(edit calls: [Call], bus_is_free: Moment, is_waiting: Bool) {
 
     calls[index - 1].expected = min(calls[index - 1].expected, calls[index].expected)
   }
+}
 
-  // A hold stays when an earlier trip is delayed, but the bus may then get to it at another time.
+// `is_waiting` says that the bus spends its layover at this trip's first stop.
+fn work_out_arrivals(edit calls: [Call], bus_is_free: Moment, is_waiting: Bool) {
+  claim every at, call in calls {
+    call == Call { ..(old calls)[at], earliest_arrival: call.earliest_arrival }
+  }
+
+  claim arrives_when_it_can(calls, bus_is_free, is_waiting)
+
   for index in 0..calls.size {
-    if calls[index].held_from is not none {
-      calls[index].held_from = earliest_arrival(calls, index, bus_is_free)
+    calls[index].earliest_arrival = if index == 0 and is_waiting {
+      max(bus_is_free, calls[0].scheduled - max_wait)
+    } else if calls[index].is_held() {
+      start_of_hold(calls, index, bus_is_free)
+    } else {
+      none
     }
   }
+}
 
-  if is_waiting {
-    calls[0].held_from = max(bus_is_free, calls[0].scheduled - max_wait)
-  }
+// A held bus arrives as late as it was at the stop before, or as its last trip made it.
+fn start_of_hold(calls: [Call], at: Size, bus_is_free: Moment) -> Moment {
+  if at == 0 { return max(calls[0].scheduled, bus_is_free) }
+  calls[at].scheduled + (calls[at - 1].expected - calls[at - 1].scheduled)
 }
 
 // Returns the bus that leaves this call.

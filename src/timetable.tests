@@ -8,7 +8,10 @@ fn three_trips() -> List<Trip> {
 // Returns the expected times in minutes, after each of these (trip, call, minutes late).
 fn times_after(delays: [(Size, Size, MinutesLate)]) -> Text {
   var block = three_trips()
-  for (trip, call, late) in delays { report_delay(edit block, Place { trip, call }, late) }
+  for (trip, call, late) in delays {
+    enter_delay(edit block, Place { trip, call }, late, held: none)
+  }
+
   block
     .map(trip => trip.calls.map(call => "{(call.expected - minute(0)).seconds() / 60}").join(" "))
     .join(" | ")
@@ -23,11 +26,11 @@ test "running early doesn't carry over to the next trip" {
   expect times_after([(0, 1, -1)]) == "0 1 3 5 | 10 12 14 16 | 20 22 24 26"
 }
 
-test "a newer report replaces what was said about the rest of its trip" {
+test "a newer delay replaces what was said about the rest of its trip" {
   expect times_after([(0, 3, 20), (0, 1, 1)]) == "0 3 5 7 | 10 12 14 16 | 20 22 24 26"
 }
 
-test "a later trip's own report outweighs a delay that it would inherit" {
+test "a later trip's own delay outweighs one that it would inherit" {
   expect times_after([(1, 0, 0), (0, 3, 9)]) == "0 2 4 15 | 10 12 14 16 | 20 22 24 26"
 }
 
@@ -83,8 +86,7 @@ test "a swap takes each call before the start of a newer one, whatever was plann
 fn stays_after(delays: [(Size, Size, MinutesLate, Bool)]) -> Text {
   var block = three_trips()
   for (trip, call, late, is_held) in delays {
-    report_delay(edit block, Place { trip, call }, late)
-    if is_held { mark_held(edit block, Place { trip, call }) }
+    enter_delay(edit block, Place { trip, call }, late, is_held)
   }
 
   block[1].calls
@@ -108,4 +110,18 @@ test "a trip may have several holds, and a delay replaces those from its stop on
 
 test "a bus that makes up time farther along has left its hold by then" {
   expect stays_after([(1, 1, 20, true), (1, 3, 1, false)]) == "10-10 12-17 17-17 17-17"
+}
+
+test "a call that an older release saved keeps its times, its delay and its hold" {
+  (reported, held_from, delay, arrives) = each<(MinutesLate?, Moment?, Delay?, Int)>(
+    (none, none, none, 20),
+    (some(10), none, some(Delay { minutes: 10, is_held: false }), 20),
+    (some(10), some(minute(12)), some(Delay { minutes: 10, is_held: true }), 12),
+    (none, some(minute(5)), none, 5),  // a wait
+  )
+
+  saved = CallV1 { stop: "A", scheduled: minute(10), expected: minute(20), reported, held_from }
+  call = Call.upgrade(saved)
+  expect (call.stop, call.scheduled, call.expected) == ("A", minute(10), minute(20))
+  expect call.delay == delay and call.arrives() == minute(arrives)
 }

@@ -19,6 +19,7 @@ import ./posts
 import ./retention
 import ./routes
 import ./state { database }
+import ./swaps
 
 fn add_routes(edit router: http.Router<Text>) {
   accounts.add_routes(edit router)
@@ -31,6 +32,7 @@ fn add_routes(edit router: http.Router<Text>) {
     blocks.add_routes(edit group)
     dispatch.add_routes(edit group)
     routes.add_routes(edit group)
+    swaps.add_routes(edit group)
   })
 
   retention.add_jobs(edit router)

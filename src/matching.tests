@@ -1,4 +1,5 @@
 import ./samples { candidate, seen, trip }
+import ./swaps
 
 // Returns the candidates on a route that has no allowance.
 fn on_time(post: Report, trips: [Trip]) -> List<Candidate> { candidates(post, trips, Allowance {}) }
@@ -53,7 +54,7 @@ test "a canceled trip had reached a call if it had left there, or a stop farther
 
 test "a swap between a sighting and its post leaves both buses possible" {
   var block: List<Trip> = [trip("t", "101", "ABC", 10)]
-  timetable.swap_bus(edit block, timetable.Place { trip: 0, call: 0 }, "102", samples.minute(9))
+  swaps.swap_bus(edit block, timetable.Place { trip: 0, call: 0 }, "102", samples.minute(9))
   expect on_time(seen(:ramp_broken, "A", 9), block) == [candidate("t", 0, "101")]
   expect on_time(seen(:ramp_broken, "A", 10, slack: 0), block) == [candidate("t", 0, "102")]
 
@@ -63,17 +64,17 @@ test "a swap between a sighting and its post leaves both buses possible" {
 
 test "the old bus is possible until a rider's whole window is after the swap" {
   var block: List<Trip> = [trip("t", "101", "ABC", 10)]
-  timetable.swap_bus(edit block, timetable.Place { trip: 0, call: 0 }, "102", samples.minute(9))
+  swaps.swap_bus(edit block, timetable.Place { trip: 0, call: 0 }, "102", samples.minute(9))
   buses = [13, 14, 15].map(at => on_time(seen(:ramp_broken, "B", at), block).map(it => it.bus))
   expect buses.map(found => found.join(" ")) == ["101 102", "101 102", "102"]
 }
 
 // Returns the buses of a report that's seen at B at exactly minute 12 and posted at minute 16,
 // after each of these swaps, which are (from call, bus, minute).
-fn buses_after(swaps: [(Size, Str, Int)]) -> Text {
+fn buses_after(moves: [(Size, Str, Int)]) -> Text {
   var block: List<Trip> = [trip("t", "101", "ABC", 10)]
-  for (call, bus, at) in swaps {
-    timetable.swap_bus(edit block, timetable.Place { trip: 0, call }, bus, samples.minute(at))
+  for (call, bus, at) in moves {
+    swaps.swap_bus(edit block, timetable.Place { trip: 0, call }, bus, samples.minute(at))
   }
 
   post = Report { ..seen(:ramp_broken, "B", 12, slack: 0), posted_at: samples.minute(16) }

@@ -24,3 +24,8 @@ pub fn seen(kind: Kind, stop: Str, at: Int, slack: Slack = 5) -> Report {
 pub fn candidate(trip_id: Str, call: Size, bus: Str) -> Candidate {
   Candidate { trip: trip_id, call, bus }
 }
+
+// Returns a block whose bus has a layover of four minutes before each of its later trips.
+pub fn three_trips() -> List<Trip> {
+  [("a", 0), ("b", 10), ("c", 20)].map(((id, leaves)) => trip(id, "101", "ABCD", leaves))
+}

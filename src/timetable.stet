@@ -75,14 +75,6 @@ pub Call is store.Row {
 // Swaps that an older version saved don't have that.
 pub data Swap { from_call: Size, bus: Name, since: Moment, start: Place? = none }
 
-// Whether this swap begins farther along the block than the other. Both are copies on one trip.
-fn Swap.starts_beyond(self, other: Swap) -> Bool {
-  @from_call > other.from_call
-    or (@start is some(mine)
-      and other.start is some(theirs)
-      and (mine.trip, mine.call) > (theirs.trip, theirs.call))
-}
-
 // A dispatcher's word that the bus had left the call with this index by a time.
 pub data Departed { call: Size, by: Moment }
 
@@ -391,110 +383,6 @@ pub fn Trip.buses_between(self, call: Int, from: Moment, until: Moment) -> List<
 
   buses.insert(0, @planned_bus)
   buses
-}
-
-// Gives the rest of a block to another bus. If that's entered late, a newer swap from farther along
-// still stands, but one that covers the same place is taken to be a mistake, and is overridden.
-pub fn swap_bus(edit block: List<Trip>, from: Place, bus: Name, since: Moment) {
-  claim block.size == (old block).size
-  claim every index, trip in block { trip == Trip { ..(old block)[index], swaps: trip.swaps } }
-
-  // The new bus runs nothing before that place, and the rest of the block until it was relieved.
-  claim every index in 0..block.size {
-    every call: Size {
-      if (index, call) < (from.trip, from.call) {
-        block[index].bus_at(call) == (old block)[index].bus_at(call)
-      } else if not is_relieved((old block)[index], index, call, from, since) {
-        block[index].bus_at(call) == bus
-      }
-    }
-  }
-
-  // It does so from `since` on, and doesn't rewrite which bus was where before that.
-  claim every index in 0..block.size {
-    every call: Size, time: Moment {
-      if time <= since or (index, call) < (from.trip, from.call) {
-        block[index].bus_as_of(call, time) == (old block)[index].bus_as_of(call, time)
-      } else if not is_relieved((old block)[index], index, call, from, since) {
-        block[index].bus_as_of(call, time) == bus
-      }
-    }
-  }
-
-  // A swap that's entered late leaves a call with the bus that took over after it, farther along.
-  claim every index in 0..block.size {
-    every call: Size {
-      if (old block)[index].swaps.last_where(it => it.from_call <= call) is some(other)
-          and other.since > since
-          and other.start is some(start)
-          and (start.trip, start.call) > (from.trip, from.call) {
-        block[index].bus_at(call) == other.bus
-      }
-    }
-  }
-
-  for index, edit trip in block {
-    if index < from.trip { continue }
-    from_call = if index == from.trip { from.call } else { 0 }
-    trip.add_swap(Swap { from_call, bus, since, start: from })
-  }
-}
-
-// Whether a swap that's newer, and starts farther along than `from`, covers this call of the trip
-// at this index, or is overridden by one that does.
-pub spec fn is_relieved(trip: Trip, index: Int, call: Int, from: Place, since: Moment) -> Bool {
-  any position, other in trip.swaps {
-    other.since > since
-      and (other.from_call > (if index == from.trip { from.call } else { 0 })
-        or (other.start is some(start) and (start.trip, start.call) > (from.trip, from.call)))
-      and any later in position..trip.swaps.size { trip.swaps[later].from_call <= call }
-  }
-}
-
-fn Trip.add_swap(edit self, take change: Swap) {
-  claim self == Trip { ..old self, swaps: @swaps }
-  claim every call: Size {
-    if call < change.from_call { @bus_at(call) == (old self).bus_at(call) }
-  }
-
-  claim every call: Size, time: Moment {
-    if call < change.from_call or time <= change.since {
-      @bus_as_of(call, time) == (old self).bus_as_of(call, time)
-    }
-  }
-
-  claim if not (old @swaps).any(
-    other => other.since > change.since and other.starts_beyond(change)
-  ) {
-    @swaps == old @swaps + [change]
-  }
-
-  claim every call: Size {
-    is_kept = any position, other in old @swaps {
-      other.since > change.since
-        and other.starts_beyond(change)
-        and any later in position..(old @swaps).size { (old @swaps)[later].from_call <= call }
-    }
-
-    if call >= change.from_call and not is_kept {
-      @bus_at(call) == change.bus and every time: Moment {
-        if time > change.since { @bus_as_of(call, time) == change.bus }
-      }
-    }
-  }
-
-  claim every call: Size {
-    if (old @swaps).last_where(it => it.from_call <= call) is some(other)
-        and other.since > change.since
-        and other.starts_beyond(change) {
-      @bus_at(call) == other.bus
-    }
-  }
-
-  // It goes after each swap that covers its start, and then before the first that's newer.
-  var position = (@swaps.find_last_where(other => not other.starts_beyond(change)) else -1) + 1
-  while position < @swaps.size and @swaps[position].since <= change.since { position += 1 }
-  @swaps.insert(position, change)
 }
 
 // A time during which a bus is expected to be on one trip.

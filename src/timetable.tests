@@ -1,9 +1,4 @@
-import ./samples { minute }
-
-// The bus has a layover of four minutes before each of its later trips.
-fn three_trips() -> List<Trip> {
-  [("a", 0), ("b", 10), ("c", 20)].map(((id, leaves)) => samples.trip(id, "101", "ABCD", leaves))
-}
+import ./samples { minute, three_trips }
 
 // Returns the expected times in minutes, after each of these (trip, call, minutes late).
 fn times_after(delays: [(Size, Size, MinutesLate)]) -> Text {
@@ -36,50 +31,6 @@ test "a later trip's own delay outweighs one that it would inherit" {
 
 test "a bus that makes up time has passed the stops behind it" {
   expect times_after([(0, 0, 5), (0, 3, 0)]) == "5 6 6 6 | 10 12 14 16 | 20 22 24 26"
-}
-
-// How many calls after the last one a bus takes over, and when that's entered, among the others.
-type Gap = Int where 1 <= it <= 3
-data Handover { gap: Gap, entered: u8 }
-
-test "buses that took over in turn each keep their calls, whichever swap is entered first" (
-  handovers: [Handover; 4],
-) {
-  // Counting the block's 12 calls from 0, a bus takes over at call n at minute n, and is named n.
-  var starts = List<(Int, u8)>(), next = -1
-  for handover in handovers {
-    next += handover.gap
-    starts.push((next, handover.entered))
-  }
-
-  var block = three_trips()
-  for (n, _) in starts.sorted_by(start => start.1) {
-    swap_bus(edit block, Place { trip: n / 4, call: n % 4 }, "{n}", minute(n))
-  }
-
-  for n in 0..12 {
-    (trip, call) = (block[n / 4], n % 4)
-    so_far: List<Text> = ["101"] + starts.filter(start => start.0 <= n).map(start => "{start.0}")
-    expect trip.buses_between(call, minute(0), minute(12)) == so_far
-    expect some(trip.bus_at(call)) == so_far.last()
-  }
-}
-
-// One of the block's 12 calls, counting from 0, and one of a few minutes, so that some of them tie.
-type Position = Int where 0 <= it <= 11
-type Date = Int where 0 <= it <= 5
-
-test "a swap takes each call before the start of a newer one, whatever was planned there" (
-  swaps: [(Position, Date); 6],
-) {
-  var block = three_trips()
-  for index, (start, date) in swaps {
-    swap_bus(edit block, Place { trip: start / 4, call: start % 4 }, "{index}", minute(date))
-    newer = swaps[..index].filter(other => other.0 > start and other.1 > date)
-    for n in start..(newer.map(other => Int(other.0)).min() else 12) {
-      expect block[n / 4].bus_at(n % 4) == "{index}"
-    }
-  }
 }
 
 // Returns the second trip's times, after each of these (trip, call, minutes late, whether held).

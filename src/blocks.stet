@@ -8,6 +8,7 @@ import ./fleet
 import ./rematching
 import ./retention
 import ./state { database, State }
+import ./times
 import ./timetable { Call, Name, NewName, Trip }
 
 pub fn add_routes(edit router: http.Router<Text>) {
@@ -82,10 +83,10 @@ fn publish(caller: Staff<Text>, request: Request, new: NewBlock) -> Response {
     fail error.new(422, "the times must be in the years 0001 to 9998", code: "out_of_range")
   }
 
-  error.check(timetable.is_in_order(block), "the times must be in order", code: "out_of_order")
+  error.check(times.is_in_order(block), "the times must be in order", code: "out_of_order")
   ids = Set.of(block.map(trip => trip.id))
   error.check(ids.size == block.size, "each trip needs its own id", code: "repeated_trip")
-  timetable.work_out_block(edit block)
+  times.work_out_block(edit block)
   database.write(request, caller, (state, tx) => {
     if state.trips.count_under(new.id) > 0 {
       fail error.conflict("there is already a block with that id", code: "block_exists")

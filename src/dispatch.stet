@@ -8,37 +8,12 @@ import ./places { locate, Visit }
 import ./recent
 import ./rematching
 import ./state { database }
-import ./timetable { MinutesLate, Name }
+import ./timetable { Name }
 
 pub fn add_routes(edit router: http.Router<Text>) {
-  router.write("POST /delays", report_delay)
   router.write("POST /departures", report_departure)
   router.write("PUT /trips/:id/cancellation", cancel_trip)
   router.write("DELETE /trips/:id/cancellation", put_trip_back)
-}
-
-data NewDelay is Json {
-  trip: Name,
-  from_stop: Name,
-  visit: Visit? = none,
-  minutes_late: MinutesLate,
-  held: Bool?? = none,  // It may be left out, but not null.
-}
-
-fn report_delay(caller: Staff<Text>, request: Request, new: NewDelay) -> Response {
-  held: Bool? = if new.held is some(sent) {
-    error.check_field("held", sent, "is null")
-  } else {
-    none
-  }
-
-  database.write(request, caller, (state, tx) => {
-    (id, place) = locate(state, new.trip, new.from_stop, new.visit)
-    var block = state.block(id)
-    timetable.enter_delay(edit block, place, new.minutes_late, held)
-    rematching.save_block(edit state, id, block, tx.now)
-    http.json_of(200, blocks.view(state, id))
-  })
 }
 
 data NewDeparture is Json { trip: Name, from_stop: Name, visit: Visit? = none, at: Moment? = none }

@@ -1,6 +1,6 @@
-// What a block's expected times have to be, as NOTES.md puts it, and what follows from that. Only
-// proofs use this file.
-part of timetable
+// What a block's expected times have to be, as the documents put it, and what follows from that.
+// Only proofs use this file.
+part of times
 
 // Whether the trips differ only in their delays and departures.
 pub spec fn has_same_plan(trip: Trip, other: Trip) -> Bool {
@@ -25,11 +25,11 @@ spec fn has_same_delays(calls: [Call], others: [Call]) -> Bool {
   }
 }
 
-spec fn is_scheduled_in_order(calls: [Call]) -> Bool {
+pub spec fn is_scheduled_in_order(calls: [Call]) -> Bool {
   every at in 1..calls.size { calls[at - 1].scheduled <= calls[at].scheduled }
 }
 
-spec fn runs_in_order(block: [Trip]) -> Bool {
+pub spec fn runs_in_order(block: [Trip]) -> Bool {
   every index, trip in block {
     is_scheduled_in_order(trip.calls)
       and (index == 0
@@ -39,7 +39,7 @@ spec fn runs_in_order(block: [Trip]) -> Bool {
 }
 
 // When the bus is expected to have finished the trip before this one.
-spec fn bus_is_free_for(block: [Trip], index: Int) -> Moment {
+pub spec fn bus_is_free_for(block: [Trip], index: Int) -> Moment {
   if 0 < index <= block.size {
     calls = block[index - 1].calls
     calls[calls.size - 1].expected
@@ -74,7 +74,7 @@ spec fn own_time(calls: [Call], at: Int, bus_is_free: Moment) -> Moment {
 
 // Whether each call is expected as late as the trip is there, or with the next call if that's
 // sooner.
-spec fn is_worked_out(calls: [Call], bus_is_free: Moment) -> Bool {
+pub spec fn is_worked_out(calls: [Call], bus_is_free: Moment) -> Bool {
   every at, call in calls {
     own = own_time(calls, at, bus_is_free)
     call.expected == if at == calls.size - 1 { own } else { min(own, calls[at + 1].expected) }
@@ -82,7 +82,7 @@ spec fn is_worked_out(calls: [Call], bus_is_free: Moment) -> Bool {
 }
 
 // Whether the trip at this index starts at the stop where the one before it ends.
-pub spec fn starts_where_last_ended(block: [Trip], index: Int) -> Bool {
+spec fn starts_where_last_ended(block: [Trip], index: Int) -> Bool {
   0 < index < block.size
     and block[index].calls[0].stop == block[index - 1].calls[block[index - 1].calls.size - 1].stop
 }
@@ -119,35 +119,20 @@ pub spec fn has_right_arrivals(block: [Trip]) -> Bool {
   }
 }
 
-// Whether a bus may be at a call until this time. It may be late by as much as its allowance at
-// the expected time, unless a dispatcher has said that it had left there, or a stop farther along.
-pub spec fn may_be_there_until(trip: Trip, call: Int, allowance: Allowance, time: Moment) -> Bool {
-  trip.calls.get(call)?.expected is some(expected)
-    and (time <= expected
-      or (time - expected <= 1m * allowance.minutes_at(expected)
-        and every left in trip.departed { left.call < call or time <= left.by }))
-}
-
-// Whether an earlier cancellation keeps the bus from being at a call from this time on. Either the
-// bus hadn't got there by then, or it had, and is no longer due there.
-pub spec fn is_called_off(trip: Trip, call: Int, time: Moment) -> Bool {
-  trip.canceled_at is some(canceled)
-    and canceled < time
-    and trip.calls.get(call) is some(at_stop)
-    and ((canceled < at_stop.arrives()
-        and every left in trip.departed { left.call < call or canceled <= left.by })
-      or at_stop.expected < time)
-}
-
 // Whether no call is due before the one behind it, or is over an hour early or 12 hours late.
-spec fn is_in_bounds(calls: [Call]) -> Bool {
+pub spec fn is_in_bounds(calls: [Call]) -> Bool {
   every at, call in calls {
     (at == 0 or calls[at - 1].expected <= call.expected)
       and call.scheduled - 1h <= call.expected <= call.scheduled + 12h
   }
 }
 
-proof fn last_delay_is_exact(calls: [Call], bus_is_free: Moment, from: Size, minutes: MinutesLate) {
+pub proof fn last_delay_is_exact(
+  calls: [Call],
+  bus_is_free: Moment,
+  from: Size,
+  minutes: MinutesLate,
+) {
   require is_worked_out(calls, bus_is_free)
   require every at, call in calls {
     if at >= from {
@@ -164,7 +149,7 @@ proof fn last_delay_is_exact(calls: [Call], bus_is_free: Moment, from: Size, min
   prove every at in from..calls.size { lateness(calls, at, bus_is_free) == 1m * minutes }
 }
 
-proof fn delays_stay_in_bounds(block: [Trip], index: Size) {
+pub proof fn delays_stay_in_bounds(block: [Trip], index: Size) {
   require runs_in_order(block), index < block.size
   require every i, trip in block { is_worked_out(trip.calls, bus_is_free_for(block, i)) }
   claim is_in_bounds(block[index].calls)

@@ -14,6 +14,7 @@ import ./accounts
 import ./blocks
 import ./boards
 import ./buses
+import ./delays
 import ./dispatch
 import ./posts
 import ./retention
@@ -30,6 +31,7 @@ fn add_routes(edit router: http.Router<Text>) {
   // One change to the largest block moves 20,000 calls, and matches their reports again.
   router.with(http.Options { cpu: 2s }, group => {
     blocks.add_routes(edit group)
+    delays.add_routes(edit group)
     dispatch.add_routes(edit group)
     routes.add_routes(edit group)
     swaps.add_routes(edit group)

@@ -2,7 +2,8 @@
 // stays a candidate.
 import ./allowance { Allowance }
 import ./report { Candidate, Report, Sighting }
-import ./timetable { Departed, MinutesLate, Place, Trip }
+import ./times
+import ./timetable { Trip }
 
 // Here and below, the allowance is that of the report's route.
 pub fn candidates(report: Report, trips: [Trip], allowance: Allowance) -> List<Candidate> {
@@ -190,74 +191,6 @@ pub proof fn later_allowance_has_no_say(
   }
 }
 
-// Marking a delay as held changes at most that call's arrival, and loses a report no bus that the
-// same delay, unmarked, would give it.
-pub fn holding_loses_no_bus(
-  take block: List<Trip>,
-  place: Place,
-  minutes: MinutesLate,
-  allowance: Allowance,
-  report: Report,
-  seen: Candidate,
-) -> ProofOnly<Bool> {
-  claim result
-
-  var held = copy block
-  timetable.enter_delay(edit block, place, minutes, held: false)
-  timetable.enter_delay(edit held, place, minutes, held: true)
-  prove every index in 0..block.size {
-    every at, call in block[index].calls { call.expected == held[index].calls[at].expected }
-  } by {
-    timetable.holds_move_no_expected_time(block, held, index)
-  }
-
-  spec is_alike = every index, trip in block {
-    timetable.has_same_plan(trip, held[index])
-      and (every left: Departed { trip.departed.has(left) == held[index].departed.has(left) })
-      and every at, call in trip.calls {
-        other = held[index].calls[at]
-        other.expected == call.expected
-          and other.delay?.minutes == call.delay?.minutes
-          and ((index, at) == (place.trip, place.call)
-            or (other.delay == call.delay and other.arrives() == call.arrives()))
-      }
-  }
-
-  spec is_kept = every index, trip in block {
-    if explains(report, trip, allowance, seen) { explains(report, held[index], allowance, seen) }
-  }
-
-  prove every index in 0..block.size {
-    if explains(report, block[index], allowance, seen) {
-      explains(report, held[index], allowance, seen)
-    }
-  } by {
-    arriving_sooner_loses_no_bus(report, block[index], held[index], allowance, seen)
-  }
-
-  proof_only(is_alike and is_kept)
-}
-
-proof fn arriving_sooner_loses_no_bus(
-  report: Report,
-  trip: Trip,
-  sooner: Trip,
-  allowance: Allowance,
-  seen: Candidate,
-) {
-  require timetable.has_same_plan(trip, sooner)
-  require every left: Departed { trip.departed.has(left) == sooner.departed.has(left) }
-  require every at, call in trip.calls {
-    sooner.calls[at].expected == call.expected and sooner.calls[at].arrives() <= call.arrives()
-  }
-
-  claim if explains(report, trip, allowance, seen) { explains(report, sooner, allowance, seen) }
-
-  if seen.call < trip.calls.size {
-    prove trip.latest_at(seen.call, allowance) <= sooner.latest_at(seen.call, allowance)
-  }
-}
-
 // A report that could describe two buses is uncertain, however long either was held at the stop.
 pub proof fn two_buses_leave_a_doubt(
   post: Report,
@@ -304,7 +237,7 @@ pub proof fn waiting_bus_is_there(
   allowance: Allowance,
   time: Moment,
 ) {
-  require timetable.has_right_arrivals(block), 0 < index < block.size
+  require times.has_right_arrivals(block), 0 < index < block.size
 
   spec (trip, ended, start) = (block[index], block[index - 1].last_call(), block[index].calls[0])
 

@@ -4,13 +4,13 @@ import ./allowance { Allowance, Minutes }
 import ./matching
 import ./report { Candidate, Report }
 import ./state { Allowances, is_explained, is_matched, State, TripKey, Trips }
+import ./times
 import ./timetable { Trip }
 
 // Saves a block's trips, and matches again each report that they could fit, or could before.
 pub fn save_block(edit state: State, id: Str, block: [Trip], now: Moment) {
   // Only a block that an older version saved may lack its waits between trips.
-  proved require timetable.has_right_arrivals(block)
-    or not timetable.has_right_arrivals(state.block(id))
+  proved require times.has_right_arrivals(block) or not times.has_right_arrivals(state.block(id))
 
   claim if (old state).is_all_matched(now) { state.is_all_matched(now) }
   claim every key: TripKey {

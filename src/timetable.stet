@@ -1,7 +1,5 @@
 // Trips, and where each is expected when. A block is one vehicle's day: the trips that it runs, one
 // after another.
-part lateness
-
 import server/store
 import ./allowance { Allowance }
 
@@ -27,9 +25,6 @@ fn is_reachable(name: Str) -> Bool {
 
 // A bus that runs early has a negative delay.
 pub type MinutesLate = Int where -60 <= it <= 720
-
-// How long before a trip's scheduled start its bus may be seen waiting for it.
-const max_wait = 30m
 
 // A dispatcher's word that a trip is this late from a call on, and whether the bus is held there.
 pub data Delay { minutes: MinutesLate, is_held: Bool }
@@ -97,23 +92,6 @@ pub fn Trip.set_canceled(edit self, is_canceled: Bool, now: Moment) {
   @canceled_at = if is_canceled { @canceled_at else now } else { none }
 }
 
-// Returns whether time never runs backward, within a trip or from one trip to the next.
-pub fn is_in_order(block: [Trip]) -> Bool {
-  claim result == runs_in_order(block)
-
-  for index, trip in block {
-    if index > 0 and trip.calls[0].scheduled < block[index - 1].last_call().scheduled {
-      return false
-    }
-
-    for at in 1..trip.calls.size {
-      if trip.calls[at].scheduled < trip.calls[at - 1].scheduled { return false }
-    }
-  }
-
-  true
-}
-
 // Returns the calls at which someone can board, which is all but the last. A canceled trip has
 // none.
 pub fn Trip.departures(self) -> [Call] {
@@ -162,6 +140,26 @@ fn Trip.has_reached(self, call: Size, time: Moment) -> Bool {
   @calls[call].arrives() <= time or @departed.any(left => left.call >= call and left.by < time)
 }
 
+// Whether a bus may be at a call until this time. It may be late by as much as its allowance at
+// the expected time, unless a dispatcher has said that it had left there, or a stop farther along.
+spec fn may_be_there_until(trip: Trip, call: Int, allowance: Allowance, time: Moment) -> Bool {
+  trip.calls.get(call)?.expected is some(expected)
+    and (time <= expected
+      or (time - expected <= 1m * allowance.minutes_at(expected)
+        and every left in trip.departed { left.call < call or time <= left.by }))
+}
+
+// Whether an earlier cancellation keeps the bus from being at a call from this time on. Either the
+// bus hadn't got there by then, or it had, and is no longer due there.
+pub spec fn is_called_off(trip: Trip, call: Int, time: Moment) -> Bool {
+  trip.canceled_at is some(canceled)
+    and canceled < time
+    and trip.calls.get(call) is some(at_stop)
+    and ((canceled < at_stop.arrives()
+        and every left in trip.departed { left.call < call or canceled <= left.by })
+      or at_stop.expected < time)
+}
+
 // Replaces any departure that was entered for the same call.
 pub fn Trip.note_departure(edit self, call: Size, by: Moment) {
   require call < @calls.size
@@ -181,167 +179,6 @@ pub fn Trip.note_departure(edit self, call: Size, by: Moment) {
 
 // A place in a vehicle's day: the index of a trip in its block, and of a call in that trip.
 pub data Place { trip: Size, call: Size }
-
-// Records that a trip is this late from a place on. That replaces what was said about the rest of
-// the trip, including any holds and departures. But if `held` isn't given, a hold at that very
-// place stays.
-pub fn enter_delay(edit block: List<Trip>, from: Place, minutes: MinutesLate, held: Bool?) {
-  claim block.size == (old block).size
-  claim every index, trip in block { has_same_plan(trip, (old block)[index]) }
-
-  // The delays and holds on other trips, and at the stops behind that place, still stand.
-  claim every index, trip in block {
-    every at, call in trip.calls {
-      was = (old block)[index].calls[at]
-      call.delay
-        == if index != from.trip or at < from.call {
-          was.delay
-        } else if at == from.call {
-          some(Delay { minutes, is_held: held else was.delay?.is_held else false })
-        } else {
-          none
-        }
-    }
-  }
-
-  // The same goes for departures.
-  claim every index, trip in block {
-    every left: Departed {
-      trip.departed.has(left)
-        == ((index != from.trip or left.call < from.call) and (old block)[index].departed.has(left))
-    }
-  }
-
-  claim has_right_arrivals(block)
-
-  // Every expected time follows from what has been said.
-  claim every index, trip in block { is_worked_out(trip.calls, bus_is_free_for(block, index)) }
-
-  // From that place on, the trip is exactly as late as the dispatcher said.
-  claim if is_scheduled_in_order(block[from.trip].calls) {
-    every at, call in block[from.trip].calls {
-      if at >= from.call { call.expected == call.scheduled + 1m * minutes }
-    }
-  }
-
-  // However delays pile up over a day, the times stay in order and within a delay's limits.
-  claim if runs_in_order(old block) {
-    every trip in block { is_in_bounds(trip.calls) }
-  }
-
-  is_held = held else block[from.trip].calls[from.call].is_held()
-  note_delay(edit block[from.trip].calls, from.call, Delay { minutes, is_held })
-  block[from.trip].departed.retain(left => left.call < from.call)
-  work_out_block(edit block)
-  proof last_delay_is_exact(
-    block[from.trip].calls,
-    bus_is_free_for(block, from.trip),
-    from.call,
-    minutes,
-  )
-
-  prove every index in 0..block.size {
-    if runs_in_order(block) { is_in_bounds(block[index].calls) }
-  } by {
-    delays_stay_in_bounds(block, index)
-  }
-}
-
-fn note_delay(edit calls: [Call], from: Size, delay: Delay) {
-  claim every at, call in calls {
-    call
-      == if at < from {
-        (old calls)[at]
-      } else {
-        Call { ..(old calls)[at], delay: if at == from { delay } else { none } }
-      }
-  }
-
-  for index, edit call in calls {
-    if index >= from {
-      call.delay = if index == from { delay } else { none }
-    }
-  }
-}
-
-// Works out when the bus arrives at and leaves each call, from the schedule and the delays.
-pub fn work_out_block(edit block: List<Trip>) {
-  claim block.size == (old block).size
-  claim every index, trip in block {
-    has_same_plan(trip, (old block)[index])
-      and has_same_delays(trip.calls, (old block)[index].calls)
-      and trip.departed == (old block)[index].departed
-  }
-
-  claim every index, trip in block { is_worked_out(trip.calls, bus_is_free_for(block, index)) }
-  claim has_right_arrivals(block)
-
-  var bus_is_free = block[0].calls[0].scheduled
-  for index in 0..block.size {
-    invariant bus_is_free == bus_is_free_for(block, index)
-
-    is_waiting = index > 0 and block[index].calls[0].stop == block[index - 1].last_call().stop
-    work_out_expected(edit block[index].calls, bus_is_free)
-    work_out_arrivals(edit block[index].calls, bus_is_free, is_waiting)
-    bus_is_free = block[index].last_call().expected
-  }
-}
-
-// A trip starts late if its layover doesn't absorb the last trip's delay, unless a dispatcher has
-// said otherwise.
-fn work_out_expected(edit calls: [Call], bus_is_free: Moment) {
-  require calls.size > 0
-  claim has_same_delays(calls, old calls)
-  claim is_worked_out(calls, bus_is_free)
-
-  var late = max(bus_is_free - calls[0].scheduled, 0s)
-  for index, edit call in calls {
-    invariant late == lateness(old calls, index - 1, bus_is_free)
-
-    if call.delay is some(delay) { late = 1m * delay.minutes }
-    call.expected = call.scheduled + late
-  }
-
-  // A bus that has made up time can't still be due at the stops behind it.
-  for index in reverse 1..calls.size {
-    invariant every at in 0..calls.size {
-      own = own_time(old calls, at, bus_is_free)
-      calls[at].expected
-        == if at < index - 1 or at == calls.size - 1 {
-          own
-        } else {
-          min(own, calls[at + 1].expected)
-        }
-    }
-
-    calls[index - 1].expected = min(calls[index - 1].expected, calls[index].expected)
-  }
-}
-
-// `is_waiting` says that the bus spends its layover at this trip's first stop.
-fn work_out_arrivals(edit calls: [Call], bus_is_free: Moment, is_waiting: Bool) {
-  claim every at, call in calls {
-    call == Call { ..(old calls)[at], earliest_arrival: call.earliest_arrival }
-  }
-
-  claim arrives_when_it_can(calls, bus_is_free, is_waiting)
-
-  for index in 0..calls.size {
-    calls[index].earliest_arrival = if index == 0 and is_waiting {
-      max(bus_is_free, calls[0].scheduled - max_wait)
-    } else if calls[index].is_held() {
-      start_of_hold(calls, index, bus_is_free)
-    } else {
-      none
-    }
-  }
-}
-
-// A held bus arrives as late as it was at the stop before, or as its last trip made it.
-fn start_of_hold(calls: [Call], at: Size, bus_is_free: Moment) -> Moment {
-  if at == 0 { return max(calls[0].scheduled, bus_is_free) }
-  calls[at].scheduled + (calls[at - 1].expected - calls[at - 1].scheduled)
-}
 
 // Returns the bus that leaves this call.
 pub fn Trip.bus_at(self, call: Int) -> Name {

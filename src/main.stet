@@ -14,8 +14,9 @@ import ./accounts
 import ./blocks
 import ./boards
 import ./buses
+import ./cancellations
 import ./delays
-import ./dispatch
+import ./departures
 import ./posts
 import ./retention
 import ./routes
@@ -31,8 +32,9 @@ fn add_routes(edit router: http.Router<Text>) {
   // One change to the largest block moves 20,000 calls, and matches their reports again.
   router.with(http.Options { cpu: 2s }, group => {
     blocks.add_routes(edit group)
+    cancellations.add_routes(edit group)
     delays.add_routes(edit group)
-    dispatch.add_routes(edit group)
+    departures.add_routes(edit group)
     routes.add_routes(edit group)
     swaps.add_routes(edit group)
   })

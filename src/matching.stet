@@ -148,31 +148,6 @@ pub proof fn allowance_loses_no_bus(
   }
 }
 
-// A cancellation has no say in a report whose window had begun, whenever that's posted. So it
-// doesn't hide a fault that was really seen, or confirm it on another bus.
-pub proof fn canceling_keeps_what_was_seen(
-  report: Report,
-  trip: Trip,
-  allowance: Allowance,
-  seen: Candidate,
-  canceled_at: Moment,
-) {
-  require report.sighting.earliest() <= canceled_at
-  claim explains(report, Trip { ..trip, canceled_at }, allowance, seen)
-    == explains(report, Trip { ..trip, canceled_at: none }, allowance, seen)
-}
-
-// A trip that's canceled before its bus has reached any stop is matched with no report whose window
-// begins after that.
-pub proof fn dropped_trip_casts_no_doubt(report: Report, trip: Trip, allowance: Allowance) {
-  require trip.canceled_at is some(time)
-    and time < report.sighting.earliest()
-    and (every call in trip.calls { time < call.arrives() })
-    and every left in trip.departed { time <= left.by }
-
-  claim every seen: Candidate { not explains(report, trip, allowance, seen) }
-}
-
 // A window that has begun by `since` reaches a call that's expected from then on with any allowance
 // or with none. So only the allowance before that time matters to it.
 pub proof fn later_allowance_has_no_say(

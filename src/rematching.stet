@@ -31,6 +31,13 @@ pub fn save_block(edit state: State, id: Str, block: [Trip], now: Moment) {
   match_again(edit state, affected.keys(), now)
 }
 
+// Does the same for one trip, whose block stays as it is.
+pub fn save_trip(edit state: State, key: TripKey, trip: Trip, now: Moment) {
+  var affected = Set<Text>()
+  put_trip(edit state, key, trip, edit affected)
+  match_again(edit state, affected.keys(), now)
+}
+
 // Returns the ids of the reports that the change may matter to.
 fn put_trips(edit state: State, id: Str, block: [Trip]) -> Set<Text> {
   claim identical(state, State { ..old state, trips: state.trips })
@@ -84,85 +91,6 @@ fn put_trip(edit state: State, key: TripKey, trip: Trip, edit affected: Set<Text
   if saved is some(before) { add_reports_near(edit affected, state, before) }
   add_reports_near(edit affected, state, trip)
   state.trips.put(key, trip)
-}
-
-// Cancels a stored trip or puts it back, and matches again each report that it may matter to.
-pub fn save_cancellation(edit state: State, key: TripKey, is_canceled: Bool, now: Moment) {
-  claim if (old state).is_all_matched(now) { state.is_all_matched(now) }
-
-  // No other trip changes, and this one keeps its times and its buses.
-  claim every other: TripKey {
-    if other != key { state.trips.row(other) == (old state).trips.row(other) }
-  }
-
-  // It's canceled from the first time that it was asked for, and putting it back leaves no trace.
-  claim (old state).trips.row(key) is some(was)
-    and state.trips.row(key) == some(Trip {
-      ..was,
-      canceled_at: if not is_canceled {
-        none
-      } else if was.is_canceled() {
-        was.canceled_at
-      } else {
-        some(now)
-      },
-    })
-
-  // Canceling leaves each stored report whose window had begun with the buses that it had.
-  claim if is_canceled and (old state).is_all_matched(now) {
-    every id: Text, seen: Candidate {
-      if (old state).reports.row(id) is some(was) and was.sighting.earliest() <= now {
-        state.reports.row(id) is some(post)
-          and post.candidates.has(seen) == was.candidates.has(seen)
-      }
-    }
-  }
-
-  // A repeat changes nothing.
-  claim if (old state).trips.row(key) is some(was) and was.is_canceled() == is_canceled {
-    every id: Text { state.reports.row(id) == (old state).reports.row(id) }
-  }
-
-  var trip = state.trips.get(key) else panic("the trip is stored")
-  trip.set_canceled(is_canceled, now)
-  var affected = Set<Text>()
-  put_trip(edit state, key, trip, edit affected)
-  match_again(edit state, affected.keys(), now)
-}
-
-// Once a trip is put back, each open report has the buses that it has in another history, whose
-// timetable differs only in that the trip was never canceled.
-pub fn putting_back_undoes_a_cancellation(
-  edit state: State,
-  never_canceled: State,
-  key: TripKey,
-  now: Moment,
-) -> ProofOnly<Bool> {
-  claim result
-
-  spec is_twin = state.is_all_matched(now)
-    and never_canceled.is_all_matched(now)
-    and identical(state.allowances, never_canceled.allowances)
-    and every other: TripKey {
-      never_canceled.trips.row(other)
-        == if other == key and state.trips.row(key) is some(trip) {
-          some(Trip { ..trip, canceled_at: none })
-        } else {
-          state.trips.row(other)
-        }
-    }
-
-  save_cancellation(edit state, key, is_canceled: false, now)
-  spec is_same = every id: Text, seen: Candidate {
-    if state.reports.row(id) is some(post)
-        and never_canceled.reports.row(id) is some(twin)
-        and twin == Report { ..post, candidates: twin.candidates }
-        and not post.is_settled(now) {
-      post.candidates.has(seen) == twin.candidates.has(seen)
-    }
-  }
-
-  proof_only(not is_twin or is_same)
 }
 
 // Sets a route's allowance, and matches again each report that it may matter to.

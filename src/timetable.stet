@@ -87,11 +87,6 @@ pub data Trip {
 
 pub fn Trip.is_canceled(self) -> Bool { @canceled_at is not none }
 
-// Cancels the trip or puts it back. Canceling it again keeps the first time.
-pub fn Trip.set_canceled(edit self, is_canceled: Bool, now: Moment) {
-  @canceled_at = if is_canceled { @canceled_at else now } else { none }
-}
-
 // Returns the calls at which someone can board, which is all but the last. A canceled trip has
 // none.
 pub fn Trip.departures(self) -> [Call] {
@@ -158,23 +153,6 @@ pub spec fn is_called_off(trip: Trip, call: Int, time: Moment) -> Bool {
     and ((canceled < at_stop.arrives()
         and every left in trip.departed { left.call < call or canceled <= left.by })
       or at_stop.expected < time)
-}
-
-// Replaces any departure that was entered for the same call.
-pub fn Trip.note_departure(edit self, call: Size, by: Moment) {
-  require call < @calls.size
-  proved require @calls[call].expected <= by
-
-  // The bus is no longer due there after that time, whatever its allowance.
-  claim every allowance: Allowance { @latest_at(call, allowance) <= by }
-
-  claim self == Trip { ..old self, departed: @departed }
-  claim every left: Departed {
-    @departed.has(left) == if left.call == call { left.by == by } else { (old @departed).has(left) }
-  }
-
-  @departed.retain(other => other.call != call)
-  @departed.push(Departed { call, by })
 }
 
 // A place in a vehicle's day: the index of a trip in its block, and of a call in that trip.

@@ -5,11 +5,12 @@ import server/http { Created, Request, Response, Staff }
 import server/verbs { Verbs }
 import ./allowance { Allowance }
 import ./fleet
+import ./names { Name, NewName }
 import ./rematching
 import ./retention
 import ./state { database, State }
 import ./times
-import ./timetable { Call, Name, NewName, Trip }
+import ./timetable { Call, Trip }
 
 pub fn add_routes(edit router: http.Router<Text>) {
   router.with(http.Options { max_body: 4 << 20 }, group => group.write("POST /blocks", publish))

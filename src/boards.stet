@@ -4,9 +4,10 @@ import server/http { Anyone, Request }
 import server/verbs { Verbs }
 import ./allowance
 import ./conditions { Condition }
+import ./names { Name }
 import ./reach { Departure }
 import ./state { database, State, TripKey }
-import ./timetable { Name, Trip }
+import ./timetable { Trip }
 
 // A bus stays on the board a little past its time, since it may still be at the stop.
 const grace = 1m

@@ -4,10 +4,10 @@ import json { Json }
 import server/http { Request, Response, Staff }
 import server/verbs { Verbs }
 import ./conditions { Condition }
+import ./names { Name }
 import ./recent
 import ./report { Kind }
 import ./state { database, State }
-import ./timetable { Name }
 
 pub fn add_routes(edit router: http.Router<Text>) {
   router.read("GET /buses/:id", show)

@@ -5,10 +5,11 @@ import server/verbs { Verbs }
 import ./allowance { Allowance }
 import ./blocks
 import ./matching { explains }
+import ./names { Name }
 import ./rematching
 import ./report { Candidate, Report }
 import ./state { database, State, TripKey }
-import ./timetable { Name, Trip }
+import ./timetable { Trip }
 
 pub fn add_routes(edit router: http.Router<Text>) {
   router.write("PUT /trips/:id/cancellation", cancel_trip)

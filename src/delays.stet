@@ -6,6 +6,7 @@ import server/verbs { Verbs }
 import ./allowance { Allowance }
 import ./blocks
 import ./matching { explains }
+import ./names { Name }
 import ./places { locate, Visit }
 import ./rematching
 import ./report { Candidate, Report }
@@ -13,7 +14,7 @@ import ./state { database }
 import ./times {
   bus_is_free_for, is_in_bounds, is_scheduled_in_order, is_worked_out, runs_in_order,
 }
-import ./timetable { Call, Delay, Departed, MinutesLate, Name, Place, Trip }
+import ./timetable { Call, Delay, Departed, MinutesLate, Place, Trip }
 
 pub fn add_routes(edit router: http.Router<Text>) { router.write("POST /delays", add_delay) }
 

@@ -5,11 +5,12 @@ import server/http { Request, Response, Staff }
 import server/verbs { Verbs }
 import ./allowance { Allowance }
 import ./blocks
+import ./names { Name }
 import ./places { locate, Visit }
 import ./recent
 import ./rematching
 import ./state { database }
-import ./timetable { Departed, Name, Trip }
+import ./timetable { Departed, Trip }
 
 pub fn add_routes(edit router: http.Router<Text>) {
   router.write("POST /departures", add_departure)

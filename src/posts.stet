@@ -7,12 +7,12 @@ import server/rate
 import server/store
 import server/verbs { Verbs }
 import ./access
+import ./names { Name }
 import ./recent
 import ./rematching
 import ./report { Kind, Match, NewNote, Report, Sighting, Slack }
 import ./retention
 import ./state { database, State }
-import ./timetable { Name }
 
 const max_reports_per_day = 100
 

@@ -1,6 +1,7 @@
 // A rider's report: what they said, and the buses that it could be about.
 import json { Json }
-import ./timetable { Call, Name }
+import ./names { Name }
+import ./timetable { Call }
 
 // Crowding belongs to a trip's passengers, and a fault to the physical bus.
 pub table Kind            | is_fault: Bool {

@@ -3,10 +3,12 @@ import server/saved_state { Tx }
 import server/store
 import ./access
 import ./allowance { Allowance }
+import ./duties
 import ./matching
+import ./names { Name }
 import ./reach
 import ./report { Candidate, Kind, Report, Sighting, slot_of, slots_between }
-import ./timetable { Call, Name, Trip }
+import ./timetable { Call, Trip }
 
 // A trip's block, and its position in that block.
 pub type TripKey = (Text, Int)
@@ -32,7 +34,7 @@ pub TripIndexes is store.Indexes<TripKey, Trip> {
 
     if key.1 == 0 { @expiry.add(trip.kept_until) }
     @id.add_unique(trip.id)
-    for duty in trip.duties() { @duty.add((duty.bus, duty.until)) }
+    for duty in duties.of(trip) { @duty.add((duty.bus, duty.until)) }
     for call in trip.calls[trip.departures().size..] {
       @no_boarding.add((call.stop, trip.route, call.expected))
     }

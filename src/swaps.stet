@@ -6,12 +6,13 @@ import server/http { Request, Response, Staff }
 import server/verbs { Verbs }
 import ./blocks
 import ./fleet
+import ./names { Name, NewName }
 import ./places { locate, Visit }
 import ./recent
 import ./rematching
 import ./report { Candidate, Report }
 import ./state { database, is_explained, State }
-import ./timetable { Name, NewName, Place, Swap, Trip }
+import ./timetable { Place, Swap, Trip }
 
 const max_swaps_per_trip = 100
 

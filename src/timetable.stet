@@ -2,26 +2,7 @@
 // after another.
 import server/store
 import ./allowance { Allowance }
-
-// The id of a route, a stop, a trip, a block or a bus. It has to fit in one segment of a URL.
-pub type Name = Text where is_name(it), "must have 1 to 64 bytes, and no slash or control character"
-
-fn is_name(text: Str) -> Bool {
-  1 <= text.size <= 64
-    and text != "."
-    and text != ".."
-    and text.bytes.all(byte => byte >= ' ' and byte != 127 and byte != '/' and byte != '\\')
-}
-
-// An id that's about to be stored. Older data may have Names that no URL reaches.
-pub type NewName = Name
-  where is_reachable(it), "must have 1 to 64 bytes, and no slash or control character"
-
-// The router takes a semicolon to end a dot segment, even if it's escaped. It takes U+FFFD alone
-// for a segment that it couldn't decode.
-fn is_reachable(name: Str) -> Bool {
-  name != "\u{fffd}" and name.split(';').all(piece => piece != "." and piece != "..")
-}
+import ./names { Name }
 
 // A bus that runs early has a negative delay.
 pub type MinutesLate = Int where -60 <= it <= 720
@@ -198,25 +179,4 @@ pub fn Trip.buses_between(self, call: Int, from: Moment, until: Moment) -> List<
 
   buses.insert(0, @planned_bus)
   buses
-}
-
-// A time during which a bus is expected to be on one trip.
-pub data Duty { bus: Text, from: Moment, until: Moment }
-
-pub fn Trip.duties(self) -> List<Duty> {
-  var duties = List<Duty>(), first = 0
-  for index in 1..@calls.size {
-    bus = @bus_at(first)
-    if index == @calls.size - 1 or @bus_at(index) != bus {
-      duties.push(Duty { bus, from: @calls[first].expected, until: @calls[index].expected })
-      first = index
-    }
-  }
-
-  duties
-}
-
-// Returns whether both need the same bus at some time that's still to come.
-pub fn Duty.clashes_with(self, other: Duty, now: Moment) -> Bool {
-  @bus == other.bus and max(now, max(@from, other.from)) < min(@until, other.until)
 }

@@ -12,6 +12,7 @@ import ./recent
 import ./rematching
 import ./report { Kind, Match, NewNote, Report, Sighting, Slack }
 import ./retention
+import ./search
 import ./state { database, State }
 
 const max_reports_per_day = 100
@@ -87,7 +88,7 @@ fn save(caller: SignedIn<Text>, request: Request, new: NewReport) -> Response {
   database.write(request, caller, (state, tx) => {
     seen_at = recent.time_or_now(new.seen_at, tx.now)
     check_quota(state, tx.user_id, tx.now)
-    if not state.serves(new.route, new.stop) {
+    if not search.serves(state, new.route, new.stop) {
       fail error.new(422, "that route doesn't call at that stop", code: "not_on_route")
     }
 
@@ -95,7 +96,7 @@ fn save(caller: SignedIn<Text>, request: Request, new: NewReport) -> Response {
     sighting = Sighting { route, stop, seen_at, give_or_take_minutes }
     kept_until = tx.now + retention.report_life
     var post = Report { rider: tx.user_id, posted_at: tx.now, kind, note, sighting, kept_until }
-    post.candidates = state.candidates_for(post)
+    post.candidates = search.candidates_for(state, post)
     id = tx.new_id()
     state.reports.insert(id, post)
     Created(view(id, post)).respond()

@@ -3,6 +3,7 @@
 import ./allowance { Allowance, Minutes }
 import ./matching
 import ./report { Candidate, Report }
+import ./search
 import ./state { Allowances, is_explained, is_matched, State, TripKey, Trips }
 import ./times
 import ./timetable { Trip }
@@ -88,8 +89,8 @@ fn put_trip(edit state: State, key: TripKey, trip: Trip, edit affected: Set<Text
 
   saved = state.trips.get(key)
   if saved == some(trip) { return }
-  if saved is some(before) { add_reports_near(edit affected, state, before) }
-  add_reports_near(edit affected, state, trip)
+  if saved is some(before) { search.add_reports_near(edit affected, state, before) }
+  search.add_reports_near(edit affected, state, trip)
   state.trips.put(key, trip)
 }
 
@@ -134,7 +135,7 @@ pub fn save_allowance(edit state: State, route: Str, minutes: Minutes, since: Mo
     }
   }
 
-  match_again(edit state, state.reports_after(route, since), now)
+  match_again(edit state, search.reports_after(state, route, since), now)
 }
 
 fn match_again(edit state: State, ids: [Text], now: Moment) {
@@ -164,7 +165,7 @@ fn match_again(edit state: State, ids: [Text], now: Moment) {
 
     var post = state.reports.get(id) else panic("an index only has stored rows")
     if post.is_settled(now) { continue }
-    candidates = state.candidates_for(post)
+    candidates = search.candidates_for(state, post)
     if candidates != post.candidates {
       post.candidates = candidates
       state.reports.put(id, post)
@@ -260,7 +261,7 @@ fn reports_on_trip(state: State, trip: Trip, now: Moment) -> List<Text> {
   }
 
   var near = Set<Text>()
-  add_reports_near(edit near, state, trip)
+  search.add_reports_near(edit near, state, trip)
   open = near.keys().filter(id => {
     post = state.reports.get(id) else panic("an index only has stored rows")
     not post.is_settled(now) and post.candidates.any(seen => seen.trip == trip.id)
@@ -282,38 +283,4 @@ pub fn removing_its_reports_frees_a_block(
   for report_id in reports_on_block(state, id, listed_at).keys() { state.reports.remove(report_id) }
   is_withdrawn = withdraw_block(edit state, id, now)
   proof_only(is_withdrawn)
-}
-
-fn add_reports_near(edit ids: Set<Text>, state: State, trip: Trip) {
-  claim every id: Text {
-    if (old ids).has(id) { ids.has(id) }
-  }
-
-  claim every id: Text, index: Size {
-    if state.reports.row(id) is some(post)
-        and matching.fits(post.sighting, trip, state.allowance(trip.route), index) {
-      ids.has(id)
-    }
-  }
-
-  claim every id: Text {
-    if ids.has(id) and not (old ids).has(id) {
-      state.reports.row(id) is some(post) and any index: Size {
-        matching.fits(post.sighting, trip, state.allowance(trip.route), index)
-      }
-    }
-  }
-
-  allowance = state.allowance(trip.route)
-  for index, call in trip.calls {
-    invariant every id: Text, done: Size {
-      if done < index
-          and state.reports.row(id) is some(post)
-          and matching.fits(post.sighting, trip, allowance, done) {
-        ids.has(id)
-      }
-    }
-
-    ids.extend(state.reports_near(trip.route, call, trip.visible_until(index, allowance)))
-  }
 }

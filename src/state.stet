@@ -5,10 +5,9 @@ import ./access
 import ./allowance { Allowance }
 import ./duties
 import ./matching
-import ./names { Name }
 import ./reach
-import ./report { Candidate, Kind, Report, Sighting, slot_of, slots_between }
-import ./timetable { Call, Trip }
+import ./report { Candidate, Kind, Report, slot_of, slots_between }
+import ./timetable { Trip }
 
 // A trip's block, and its position in that block.
 pub type TripKey = (Text, Int)
@@ -152,22 +151,6 @@ pub fn State.is_open_fault(self, post: Report) -> Bool {
     )
 }
 
-// Returns whether any stored trip of this route calls at this stop.
-pub fn State.serves(self, route: Str, stop: Str) -> Bool {
-  @trips.all_by(it => it.route_departure).under((stop, route)).count() > 0
-    or @trips.all_by(it => it.no_boarding).under((stop, route)).count() > 0
-}
-
-// Returns a report's candidates among all the stored trips.
-pub fn State.candidates_for(self, post: Report) -> List<Candidate> {
-  claim every seen: Candidate {
-    result.has(seen) == is_explained(@trips, @allowances, post, seen)
-  }
-
-  allowance = @allowance(post.sighting.route)
-  matching.candidates(post, @trips_near(post.sighting, allowance), allowance)
-}
-
 // Whether some stored trip has this call, which fits the report, and this bus was there.
 pub spec fn is_explained(
   trips: Trips,
@@ -202,166 +185,6 @@ pub spec fn State.is_all_matched(self, now: Moment) -> Bool {
 pub proof fn stays_matched_between_changes(state: State, now: Moment, later: Moment) {
   claim State {}.is_all_matched(now)
   claim if state.is_all_matched(now) and now <= later { state.is_all_matched(later) }
-}
-
-// A rider sees a bus at some time in their window. It's late by no more than its allowance, and no
-// dispatcher has wrongly said that it had gone, or canceled its trip before then. Their report is
-// then confirmed on no other bus.
-pub proof fn late_bus_is_never_mistaken(
-  state: State,
-  post: Report,
-  key: TripKey,
-  trip: Trip,
-  call: Size,
-  time: Moment,
-) {
-  require is_matched(state.trips, state.allowances, post), state.trips.row(key) == some(trip)
-  require call < trip.calls.size
-
-  spec (said, at_stop) = (post.sighting, trip.calls[call])
-  spec allowed = 1m * state.allowance(trip.route).minutes_at(at_stop.expected)
-
-  require said.route == trip.route and said.stop == at_stop.stop
-  require said.earliest() <= time <= said.latest() and time <= post.posted_at
-  require at_stop.arrives() <= time <= at_stop.expected + allowed
-  require every left in trip.departed { left.call < call or time <= left.by }
-  require time <= (trip.canceled_at else time)
-
-  spec bus = trip.bus_as_of(call, time)
-  claim post.candidates.has(Candidate { trip: trip.id, call, bus })
-  claim every shown: reach.Departure, repaired: Moment? {
-    if reach.standing(post, shown, repaired) == some(:confirmed) {
-      if post.kind is :packed { shown.trip == trip.id } else { shown.bus == bus }
-    }
-  }
-}
-
-// Returns the trips of the sighting's route that may be at its stop within its window.
-fn State.trips_near(self, sighting: Sighting, allowance: Allowance) -> List<Trip> {
-  claim every key: TripKey, index: Size {
-    if @trips.row(key) is some(trip) and matching.fits(sighting, trip, allowance, index) {
-      result.has(trip)
-    }
-  }
-
-  claim every trip in result {
-    any key: TripKey { @trips.row(key) == some(trip) }
-  }
-
-  // The index has expected times, and a bus that was expected before the window may be late.
-  from = sighting.earliest() - allowance.bound()
-  var keys = List<TripKey>()
-  slots = slots_between(from, sighting.latest())
-  for index, slot in slots {
-    invariant every key: TripKey, at: Size {
-      if @trips.row(key) is some(trip)
-          and matching.fits(sighting, trip, allowance, at)
-          and slots[..index].has(slot_of(first_moment_at(trip.calls[at], from))) {
-        keys.has(key)
-      }
-    }
-
-    keys += @trips_on_road(sighting.route, slot)
-  }
-
-  keys.sort()
-  keys.dedup()
-  prove every key: TripKey, at: Size {
-    if @trips.row(key) is some(trip) and matching.fits(sighting, trip, allowance, at) {
-      keys.has(key)
-    }
-  }
-
-  keys.filter_map(key => @trip_if_near(key, sighting, allowance))
-}
-
-// For a bus that's expected to leave at or after `from`, the first moment since then at the stop.
-spec fn first_moment_at(call: Call, from: Moment) -> Moment { max(from, call.arrives()) }
-
-fn State.trips_on_road(self, route: Name, slot: Int) -> List<TripKey> {
-  claim every key: TripKey, at: Size, time: Moment {
-    if @trips.row(key) is some(trip)
-        and trip.route == route
-        and at < trip.calls.size
-        and trip.calls[at].arrives() <= time <= trip.calls[at].expected
-        and slot_of(time) == slot {
-      result.has(key)
-    }
-  }
-
-  @trips.all_with_key(it => it.on_road, (route, slot)).keys()
-}
-
-// Most of a route's trips are elsewhere on it, so this looks before it copies one.
-fn State.trip_if_near(self, key: TripKey, sighting: Sighting, allowance: Allowance) -> Trip? {
-  claim result is none or result == @trips.row(key)
-  claim every at: Size {
-    if @trips.row(key) is some(trip) and matching.fits(sighting, trip, allowance, at) {
-      result is not none
-    }
-  }
-
-  is_near = @trips.read(key, trip => matching.is_near(sighting, trip, allowance))
-    else panic("an index only has stored rows")
-  if is_near { @trips.get(key) } else { none }
-}
-
-// Returns the ids of the reports that could be about this call, and whose windows begin by `until`.
-pub fn State.reports_near(self, route: Name, call: Call, until: Moment) -> List<Text> {
-  claim every id: Text {
-    result.has(id)
-      == (@reports.row(id) is some(post)
-        and post.sighting.route == route
-        and post.sighting.could_be_at(call, until))
-  }
-
-  var ids = List<Text>()
-  slots = slots_between(call.arrives(), max(call.arrives(), until))
-  for index, slot in slots {
-    invariant every id: Text {
-      if @reports.row(id) is some(post)
-          and post.sighting.route == route
-          and post.sighting.could_be_at(call, until)
-          and slots[..index].has(slot_of(post.sighting.meets(call))) {
-        ids.has(id)
-      }
-    }
-
-    ids += @reports.all_with_key(it => it.sighting, (route, call.stop, slot)).keys()
-  }
-
-  ids.sort()
-  ids.dedup()
-  prove every id: Text {
-    if @reports.row(id) is some(post)
-        and post.sighting.route == route
-        and post.sighting.could_be_at(call, until) {
-      ids.has(id)
-    }
-  }
-
-  ids.retain(
-    id => @reports.read(
-      id,
-      post => post.sighting.route == route and post.sighting.could_be_at(call, until),
-    ) == some(true)
-  )
-  ids
-}
-
-// Returns the ids of a route's reports whose whole window is after this time.
-pub fn State.reports_after(self, route: Str, time: Moment) -> List<Text> {
-  claim every id: Text {
-    result.has(id)
-      == (@reports.row(id) is some(post)
-        and post.sighting.route == route
-        and post.sighting.earliest() > time)
-  }
-
-  @reports.all_with_key(it => it.route, route).keys().filter(id => {
-    @reports.read(id, post => post.sighting.route == route and post.sighting.earliest() > time)
-      == some(true)
-  })
 }
 
 // A rider who leaves takes their own words along. Their reports stay, since the ramp is still
@@ -448,4 +271,36 @@ fn may_edit(tx: Tx, was: Report, post: Report) -> Bool {
     and (candidates == was.candidates or access.is_dispatcher(tx))
     and (note == was.note or (note == "" and access.is_author(tx, was)))
     and (kept_until == was.kept_until or was.kept_until <= tx.now < kept_until)
+}
+
+// A rider sees a bus at some time in their window. It's late by no more than its allowance, and no
+// dispatcher has wrongly said that it had gone, or canceled its trip before then. Their report is
+// then confirmed on no other bus.
+pub proof fn late_bus_is_never_mistaken(
+  state: State,
+  post: Report,
+  key: TripKey,
+  trip: Trip,
+  call: Size,
+  time: Moment,
+) {
+  require is_matched(state.trips, state.allowances, post), state.trips.row(key) == some(trip)
+  require call < trip.calls.size
+
+  spec (said, at_stop) = (post.sighting, trip.calls[call])
+  spec allowed = 1m * state.allowance(trip.route).minutes_at(at_stop.expected)
+
+  require said.route == trip.route and said.stop == at_stop.stop
+  require said.earliest() <= time <= said.latest() and time <= post.posted_at
+  require at_stop.arrives() <= time <= at_stop.expected + allowed
+  require every left in trip.departed { left.call < call or time <= left.by }
+  require time <= (trip.canceled_at else time)
+
+  spec bus = trip.bus_as_of(call, time)
+  claim post.candidates.has(Candidate { trip: trip.id, call, bus })
+  claim every shown: reach.Departure, repaired: Moment? {
+    if reach.standing(post, shown, repaired) == some(:confirmed) {
+      if post.kind is :packed { shown.trip == trip.id } else { shown.bus == bus }
+    }
+  }
 }

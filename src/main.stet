@@ -11,6 +11,7 @@ import server/members
 import server/saved_state
 import ./access
 import ./accounts
+import ./allowances
 import ./blocks
 import ./boards
 import ./buses
@@ -19,7 +20,6 @@ import ./delays
 import ./departures
 import ./posts
 import ./retention
-import ./routes
 import ./state { database }
 import ./swaps
 
@@ -31,11 +31,11 @@ fn add_routes(edit router: http.Router<Text>) {
 
   // One change to the largest block moves 20,000 calls, and matches their reports again.
   router.with(http.Options { cpu: 2s }, group => {
+    allowances.add_routes(edit group)
     blocks.add_routes(edit group)
     cancellations.add_routes(edit group)
     delays.add_routes(edit group)
     departures.add_routes(edit group)
-    routes.add_routes(edit group)
     swaps.add_routes(edit group)
   })
 

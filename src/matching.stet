@@ -136,36 +136,6 @@ pub proof fn rougher_time_loses_no_bus(
   }
 }
 
-// An allowance loses a report no bus, whatever departures have been entered.
-pub proof fn allowance_loses_no_bus(
-  report: Report,
-  trip: Trip,
-  allowance: Allowance,
-  seen: Candidate,
-) {
-  claim if explains(report, Trip { ..trip, departed: [] }, Allowance {}, seen) {
-    explains(report, trip, allowance, seen)
-  }
-}
-
-// A window that has begun by `since` reaches a call that's expected from then on with any allowance
-// or with none. So only the allowance before that time matters to it.
-pub proof fn later_allowance_has_no_say(
-  report: Report,
-  one: Allowance,
-  other: Allowance,
-  since: Moment,
-) {
-  require report.sighting.earliest() <= since
-  require every time: Moment {
-    if time < since { one.minutes_at(time) == other.minutes_at(time) }
-  }
-
-  claim every trip: Trip, index: Int {
-    fits(report.sighting, trip, one, index) == fits(report.sighting, trip, other, index)
-  }
-}
-
 // A report that could describe two buses is uncertain, however long either was held at the stop.
 pub proof fn two_buses_leave_a_doubt(
   post: Report,

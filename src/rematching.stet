@@ -1,12 +1,12 @@
 // Keeps reports matched as the facts change. A rider often posts before a dispatcher has heard
 // that the bus is late.
-import ./allowance { Allowance, Minutes }
 import ./matching
 import ./report { Candidate, Report }
 import ./search
 import ./state { Allowances, is_explained, is_matched, State, TripKey, Trips }
 import ./times
 import ./timetable { Trip }
+import ./allowance
 
 // Saves a block's trips, and matches again each report that they could fit, or could before.
 pub fn save_block(edit state: State, id: Str, block: [Trip], now: Moment) {
@@ -94,51 +94,8 @@ fn put_trip(edit state: State, key: TripKey, trip: Trip, edit affected: Set<Text
   state.trips.put(key, trip)
 }
 
-// Sets a route's allowance, and matches again each report that it may matter to.
-pub fn save_allowance(edit state: State, route: Str, minutes: Minutes, since: Moment, now: Moment) {
-  claim if (old state).is_all_matched(now) { state.is_all_matched(now) }
-  claim every other: Text, time: Moment {
-    state.allowance(other).minutes_at(time)
-      == if other == route and time >= since {
-        minutes
-      } else {
-        (old state).allowance(other).minutes_at(time)
-      }
-  }
-
-  // No trip changes, and those alone decide which are in a board's `buses`.
-  claim identical(state.trips, (old state).trips)
-
-  // No report that was seen by then changes.
-  claim every id: Text {
-    if (old state).reports.row(id) is some(post) and post.sighting.seen_at <= since {
-      state.reports.row(id) == some(post)
-    }
-  }
-
-  var changed = state.allowance(route)
-  changed.set(minutes, since)
-  state.allowances.put(route, changed)
-  prove every post: Report, seen: Candidate {
-    if post.sighting.route != route or post.sighting.earliest() <= since {
-      is_explained(state.trips, state.allowances, post, seen)
-        == is_explained(state.trips, (old state).allowances, post, seen)
-    }
-  } by {
-    if post.sighting.earliest() <= since {
-      matching.later_allowance_has_no_say(
-        post,
-        state.allowance(route),
-        (old state).allowance(route),
-        since,
-      )
-    }
-  }
-
-  match_again(edit state, search.reports_after(state, route, since), now)
-}
-
-fn match_again(edit state: State, ids: [Text], now: Moment) {
+// Works out the candidates of each of these reports again, unless its match is final.
+pub fn match_again(edit state: State, ids: [Text], now: Moment) {
   claim identical(state, State { ..old state, reports: state.reports })
   claim every id: Text {
     is_rematched(
@@ -245,7 +202,7 @@ pub spec fn holds_block(state: State, report_id: Text, block_id: Str, now: Momen
 }
 
 // A fault whose match is final needs only its bus.
-spec fn depends_on(post: Report, trip: Trip, allowance: Allowance, now: Moment) -> Bool {
+spec fn depends_on(post: Report, trip: Trip, allowance: allowance.Allowance, now: Moment) -> Bool {
   (any seen in post.candidates { seen.trip == trip.id })
     and (post.kind is :packed
       or (now < post.sighting.seen_at + 12h

@@ -272,35 +272,3 @@ fn may_edit(tx: Tx, was: Report, post: Report) -> Bool {
     and (note == was.note or (note == "" and access.is_author(tx, was)))
     and (kept_until == was.kept_until or was.kept_until <= tx.now < kept_until)
 }
-
-// A rider sees a bus at some time in their window. It's late by no more than its allowance, and no
-// dispatcher has wrongly said that it had gone, or canceled its trip before then. Their report is
-// then confirmed on no other bus.
-pub proof fn late_bus_is_never_mistaken(
-  state: State,
-  post: Report,
-  key: TripKey,
-  trip: Trip,
-  call: Size,
-  time: Moment,
-) {
-  require is_matched(state.trips, state.allowances, post), state.trips.row(key) == some(trip)
-  require call < trip.calls.size
-
-  spec (said, at_stop) = (post.sighting, trip.calls[call])
-  spec allowed = 1m * state.allowance(trip.route).minutes_at(at_stop.expected)
-
-  require said.route == trip.route and said.stop == at_stop.stop
-  require said.earliest() <= time <= said.latest() and time <= post.posted_at
-  require at_stop.arrives() <= time <= at_stop.expected + allowed
-  require every left in trip.departed { left.call < call or time <= left.by }
-  require time <= (trip.canceled_at else time)
-
-  spec bus = trip.bus_as_of(call, time)
-  claim post.candidates.has(Candidate { trip: trip.id, call, bus })
-  claim every shown: reach.Departure, repaired: Moment? {
-    if reach.standing(post, shown, repaired) == some(:confirmed) {
-      if post.kind is :packed { shown.trip == trip.id } else { shown.bus == bus }
-    }
-  }
-}

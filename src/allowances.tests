@@ -91,7 +91,8 @@ test "lowering an allowance leaves the times before it alone" with scenarios {
   })
 }
 
-test "a report holds a block by its allowance, which outlasts its route's blocks" with scenarios {
+test "a report stops a withdrawal by an allowance, which outlasts its route's blocks"
+    with scenarios {
   with_allowance_of_8(admin => {
     id = bobs_report().text_at("id")
     expect admin.get("/blocks/a/reports").text_at("reports.0.id") == id

@@ -15,7 +15,6 @@ import ./timetable { Call, Trip }
 pub fn add_routes(edit router: http.Router<Text>) {
   router.with(http.Options { max_body: 4 << 20 }, group => group.write("POST /blocks", publish))
   router.read("GET /blocks/:id", show)
-  router.write("DELETE /blocks/:id", withdraw)
 }
 
 type NewCalls = List<NewCall> where 2 <= it.size <= 200
@@ -100,18 +99,5 @@ fn publish(caller: Staff<Text>, request: Request, new: NewBlock) -> Response {
     rematching.save_block(edit state, new.id, block, tx.now)
     fleet.check_bus_is_free(state, new.bus, new.id, tx.now)
     Created(view(state, new.id)).respond()
-  })
-}
-
-// A block that riders have reported on can't be withdrawn. A fault would lose its bus, or an
-// uncertain report would be confirmed on the bus that was left.
-fn withdraw(caller: Staff<Text>, request: Request, id: Name) -> Response {
-  database.write(request, caller, (state, tx) => {
-    if not state.trips.has((id, 0)) { fail error.not_found() }
-    if not rematching.withdraw_block(edit state, id, tx.now) {
-      fail error.conflict("riders have reported on that block", code: "has_reports")
-    }
-
-    http.empty(204)
   })
 }

@@ -110,7 +110,8 @@ test "a route whose trips are all canceled still exists, and calls at its stops"
   })
 }
 
-test "a canceled trip casts no doubt, and no report holds its block" with scenarios {
+test "a canceled trip casts no doubt, and no report keeps its block from being withdrawn"
+    with scenarios {
   before_the_first_trip(admin => {
     _ = cancel(admin, "7a")
     expect verdict(admin, anns_report()) == "identified 102"

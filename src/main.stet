@@ -22,6 +22,7 @@ import ./posts
 import ./retention
 import ./state { database }
 import ./swaps
+import ./withdrawals
 
 fn add_routes(edit router: http.Router<Text>) {
   accounts.add_routes(edit router)
@@ -37,6 +38,7 @@ fn add_routes(edit router: http.Router<Text>) {
     delays.add_routes(edit group)
     departures.add_routes(edit group)
     swaps.add_routes(edit group)
+    withdrawals.add_routes(edit group)
   })
 
   retention.add_jobs(edit router)

@@ -9,11 +9,11 @@ import server/verbs { Verbs }
 import ./access
 import ./names { Name }
 import ./recent
-import ./rematching
 import ./report { Kind, Match, NewNote, Report, Sighting, Slack }
 import ./retention
 import ./search
 import ./state { database, State }
+import ./withdrawals
 
 const max_reports_per_day = 100
 
@@ -145,7 +145,7 @@ fn list_for_block(_: Staff<Text>, request: Request, id: Name, wanted: Wanted) ->
 
     // No index has just these reports, so a scratch table orders them and makes the cursors.
     var found: store.Table<(Text, Moment, Text), Text> = store.Table()
-    for report_id in rematching.reports_on_block(state, id, now) {
+    for report_id in withdrawals.reports_on_block(state, id, now) {
       posted_at =
         state.reports.read(report_id, post => post.posted_at) else panic("it was just found")
 

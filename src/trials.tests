@@ -75,9 +75,9 @@ fn Trial.publish(edit self, block: Str) {
 }
 
 fn Trial.withdraw_block(edit self, block: Str) {
-  is_held = not @model.reports_on(block).is_empty()
-  expect @admin.delete("/blocks/{block}").status() == if is_held { 409 } else { 204 }
-  if not is_held { @model.withdraw_block(block) }
+  has_reports = not @model.reports_on(block).is_empty()
+  expect @admin.delete("/blocks/{block}").status() == if has_reports { 409 } else { 204 }
+  if not has_reports { @model.withdraw_block(block) }
 }
 
 fn Trial.wait(edit self, minutes: Int) {

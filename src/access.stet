@@ -14,15 +14,15 @@ pub type Admin = verbs.HasRole<Text, admin_role>
 
 pub fn is_dispatcher(tx: Tx) -> Bool { tx.role >= dispatcher_role }
 
-pub fn is_author(tx: Tx, post: Report) -> Bool { post.rider == tx.user_id }
+pub fn is_author(tx: Tx, report: Report) -> Bool { report.rider == tx.user_id }
 
-pub fn manages(tx: Tx, post: Report) -> Bool { is_author(tx, post) or is_dispatcher(tx) }
+pub fn manages(tx: Tx, report: Report) -> Bool { is_author(tx, report) or is_dispatcher(tx) }
 
 // Someone else's report gets 404, as if it didn't exist, unless the caller is a dispatcher.
 pub fn report_for(caller: SignedIn<Text>, stored: Report?) -> Report {
-  post = error.found(stored)
-  if post.rider != caller.id and caller.role < dispatcher_role { fail error.not_found() }
-  post
+  report = error.found(stored)
+  if report.rider != caller.id and caller.role < dispatcher_role { fail error.not_found() }
+  report
 }
 
 type Outcome = shown(Report) | refused(error.Error)
@@ -32,11 +32,12 @@ fn outcome_for(caller: SignedIn<Text>, stored: Report?) -> Outcome {
 }
 
 // A rider who asks for someone else's report gets the very same refusal as if there were none.
-pub fn hides_others_reports(caller: SignedIn<Text>, post: Report) -> ProofOnly<Bool> fails nothing {
+pub fn hides_others_reports(caller: SignedIn<Text>, report: Report) -> ProofOnly<Bool>
+    fails nothing {
   claim result
 
-  if caller.id == post.rider or caller.role != rider_role { return proof_only(true) }
-  (hidden, missing) = (outcome_for(caller, post), outcome_for(caller, none))
+  if caller.id == report.rider or caller.role != rider_role { return proof_only(true) }
+  (hidden, missing) = (outcome_for(caller, report), outcome_for(caller, none))
   proof_only(identical(hidden, missing))
 }
 

@@ -72,22 +72,27 @@ fn save_allowance(edit state: State, route: Str, minutes: Minutes, since: Moment
 
   // No report that was seen by then changes.
   claim every id: Text {
-    if (old state).reports.row(id) is some(post) and post.sighting.seen_at <= since {
-      state.reports.row(id) == some(post)
+    if (old state).reports.row(id) is some(report) and report.sighting.seen_at <= since {
+      state.reports.row(id) == some(report)
     }
   }
 
   var changed = state.allowance(route)
   changed.set(minutes, since)
   state.allowances.put(route, changed)
-  prove every post: Report, seen: Candidate {
-    if post.sighting.route != route or post.sighting.earliest() <= since {
-      is_explained(state.trips, state.allowances, post, seen)
-        == is_explained(state.trips, (old state).allowances, post, seen)
+  prove every report: Report, seen: Candidate {
+    if report.sighting.route != route or report.sighting.earliest() <= since {
+      is_explained(state.trips, state.allowances, report, seen)
+        == is_explained(state.trips, (old state).allowances, report, seen)
     }
   } by {
-    if post.sighting.earliest() <= since {
-      later_allowance_has_no_say(post, state.allowance(route), (old state).allowance(route), since)
+    if report.sighting.earliest() <= since {
+      later_allowance_has_no_say(
+        report,
+        state.allowance(route),
+        (old state).allowance(route),
+        since,
+      )
     }
   }
 
@@ -129,29 +134,29 @@ pub proof fn allowance_loses_no_bus(
 // then confirmed on no other bus.
 pub proof fn late_bus_is_never_mistaken(
   state: State,
-  post: Report,
+  report: Report,
   key: TripKey,
   trip: Trip,
   call: Size,
   time: Moment,
 ) {
-  require is_matched(state.trips, state.allowances, post), state.trips.row(key) == some(trip)
+  require is_matched(state.trips, state.allowances, report), state.trips.row(key) == some(trip)
   require call < trip.calls.size
 
-  spec (said, at_stop) = (post.sighting, trip.calls[call])
+  spec (said, at_stop) = (report.sighting, trip.calls[call])
   spec allowed = 1m * state.allowance(trip.route).minutes_at(at_stop.expected)
 
   require said.route == trip.route and said.stop == at_stop.stop
-  require said.earliest() <= time <= said.latest() and time <= post.posted_at
+  require said.earliest() <= time <= said.latest() and time <= report.posted_at
   require at_stop.arrives() <= time <= at_stop.expected + allowed
   require every left in trip.departed { left.call < call or time <= left.by }
   require time <= (trip.canceled_at else time)
 
   spec bus = trip.bus_as_of(call, time)
-  claim post.candidates.has(Candidate { trip: trip.id, call, bus })
+  claim report.candidates.has(Candidate { trip: trip.id, call, bus })
   claim every shown: reach.Departure, repaired: Moment? {
-    if reach.standing(post, shown, repaired) == some(:confirmed) {
-      if post.kind is :packed { shown.trip == trip.id } else { shown.bus == bus }
+    if reach.standing(report, shown, repaired) == some(:confirmed) {
+      if report.kind is :packed { shown.trip == trip.id } else { shown.bus == bus }
     }
   }
 }

@@ -68,8 +68,8 @@ test "a report fits from a call's expected time to its latest, and no farther" w
   with_allowance_of_8(admin => {
     wait_until(40)
     ann = sign_up("ann")
-    posts = [10, 18, 28, 9, 19, 29].map(seen => scenes.tell(ann, "packed", "B", seen, slack: 0))
-    expect posts.map(posted => verdict(admin, posted)) == [
+    reports = [10, 18, 28, 9, 19, 29].map(seen => scenes.tell(ann, "packed", "B", seen, slack: 0))
+    expect reports.map(posted => verdict(admin, posted)) == [
       "identified 101", "identified 101", "identified 102", "unmatched", "unmatched", "unmatched",
     ]
   })
@@ -117,15 +117,15 @@ test "the longest allowance reaches the roughest report, whichever news comes la
   with_bus_behind(admin => {
     wait_until(91)
     (ann, order) = (sign_up("ann"), each([0, 1, 2], [1, 2, 0], [2, 0, 1]))
-    var posts = List<scenarios.Reply>()
+    var reports = List<scenarios.Reply>()
     for step in order {
       match step {
-        0 => posts = [90, 91].map(seen => scenes.tell(ann, "ramp_broken", "A", seen, slack: 30))
+        0 => reports = [90, 91].map(seen => scenes.tell(ann, "ramp_broken", "A", seen, slack: 30))
         1 => _ = allow(admin, 30, 30)
         else => _ = scenes.delay(admin, "first", "A", 30)
       }
     }
 
-    expect posts.map(posted => verdict(admin, posted)) == ["identified 101", "unmatched"]
+    expect reports.map(posted => verdict(admin, posted)) == ["identified 101", "unmatched"]
   })
 }

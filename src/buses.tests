@@ -10,7 +10,7 @@ test "a repair clears one kind of fault, until it's seen again" with scenarios {
     expect repair(admin, "101", "ramp_broken").int_at("faults.size") == 1
     expect board("X") == "101 announcements_broken"
 
-    // Neither a late post nor a late entry of an older repair brings it back.
+    // Neither a late report nor a late entry of an older repair brings it back.
     _ = tell(ann, "ramp_broken", "B", 4)
     older = json.object().put("kind", "ramp_broken").put("at", at(1)).finish()
     expect admin.post("/buses/101/repairs", older).status() == 200

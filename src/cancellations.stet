@@ -63,8 +63,8 @@ fn save_cancellation(edit state: State, key: TripKey, is_canceled: Bool, now: Mo
   claim if is_canceled and (old state).is_all_matched(now) {
     every id: Text, seen: Candidate {
       if (old state).reports.row(id) is some(was) and was.sighting.earliest() <= now {
-        state.reports.row(id) is some(post)
-          and post.candidates.has(seen) == was.candidates.has(seen)
+        state.reports.row(id) is some(report)
+          and report.candidates.has(seen) == was.candidates.has(seen)
       }
     }
   }
@@ -103,11 +103,11 @@ pub fn putting_back_undoes_a_cancellation(
 
   save_cancellation(edit state, key, is_canceled: false, now)
   spec is_same = every id: Text, seen: Candidate {
-    if state.reports.row(id) is some(post)
+    if state.reports.row(id) is some(report)
         and never_canceled.reports.row(id) is some(twin)
-        and twin == Report { ..post, candidates: twin.candidates }
-        and not post.is_settled(now) {
-      post.candidates.has(seen) == twin.candidates.has(seen)
+        and twin == Report { ..report, candidates: twin.candidates }
+        and not report.is_settled(now) {
+      report.candidates.has(seen) == twin.candidates.has(seen)
     }
   }
 

@@ -200,8 +200,8 @@ test "a report whose window had begun keeps a call that was still to come" with 
     // It's the same for one that's posted afterward.
     wait_until(4)
     bob = sign_up("bob")
-    posts = [3, 4].map(seen => tell(bob, "ramp_broken", "A", seen))
-    expect posts.map(it => verdict(admin, it)) == ["identified 101", "unmatched"]
+    reports = [3, 4].map(seen => tell(bob, "ramp_broken", "A", seen))
+    expect reports.map(it => verdict(admin, it)) == ["identified 101", "unmatched"]
   })
 }
 

@@ -32,45 +32,45 @@ pub fn on_departure(state: State, departure: Departure) -> List<Condition> {
 pub spec fn is_shown_right(conditions: [Condition], state: State, departure: Departure) -> Bool {
   // Each report that applies is shown, and is shown as sure if it is.
   (every id: Text {
-    if state.reports.row(id) is some(post)
-        and standing_of(state, post, departure) is some(standing) {
+    if state.reports.row(id) is some(report)
+        and standing_of(state, report, departure) is some(standing) {
       any condition in conditions {
-        condition.kind == post.kind and (standing is :uncertain or condition.status is :confirmed)
+        condition.kind == report.kind and (standing is :uncertain or condition.status is :confirmed)
       }
     }
   })
     // Nothing is shown, or confirmed, without a report that stands so.
     and every condition in conditions {
       any id: Text {
-        state.reports.row(id) is some(post)
-          and post.kind == condition.kind
-          and standing_of(state, post, departure) == some(condition.status)
+        state.reports.row(id) is some(report)
+          and report.kind == condition.kind
+          and standing_of(state, report, departure) == some(condition.status)
       }
     }
 }
 
-spec fn standing_of(state: State, post: Report, departure: Departure) -> Standing? {
-  reach.standing(post, departure, state.repairs.row((departure.bus, post.kind.name)))
+spec fn standing_of(state: State, report: Report, departure: Departure) -> Standing? {
+  reach.standing(report, departure, state.repairs.row((departure.bus, report.kind.name)))
 }
 
 fn notices_on(state: State, departure: Departure) -> List<Notice> {
   claim every id: Text {
-    if state.reports.row(id) is some(post)
-        and standing_of(state, post, departure) is some(standing) {
-      result.has(Notice { id, post, standing })
+    if state.reports.row(id) is some(report)
+        and standing_of(state, report, departure) is some(standing) {
+      result.has(Notice { id, report, standing })
     }
   }
 
   claim every notice in result {
-    state.reports.row(notice.id) == some(notice.post)
-      and standing_of(state, notice.post, departure) == some(notice.standing)
+    state.reports.row(notice.id) == some(notice.report)
+      and standing_of(state, notice.report, departure) == some(notice.standing)
   }
 
   crowding = state.reports.all_with_key(it => it.crowded_trip, departure.trip).keys()
   faults = state.reports.all_with_key(it => it.faulty_bus, departure.bus).keys()
   ids = crowding + faults
   prove every id: Text {
-    if state.reports.row(id) is some(post) and standing_of(state, post, departure) is not none {
+    if state.reports.row(id) is some(report) and standing_of(state, report, departure) is not none {
       ids.has(id)
     }
   }
@@ -78,16 +78,16 @@ fn notices_on(state: State, departure: Departure) -> List<Notice> {
   var notices = List<Notice>()
   for done, id in ids {
     invariant every earlier in ids[..done] {
-      if state.reports.row(earlier) is some(post)
-          and standing_of(state, post, departure) is some(standing) {
-        notices.has(Notice { id: earlier, post, standing })
+      if state.reports.row(earlier) is some(report)
+          and standing_of(state, report, departure) is some(standing) {
+        notices.has(Notice { id: earlier, report, standing })
       }
     }
 
-    post = state.reports.get(id) else panic("an index only has stored rows")
+    report = state.reports.get(id) else panic("an index only has stored rows")
     standing =
-      reach.standing(post, departure, state.repaired(departure.bus, post.kind)) else continue
-    notices.push(Notice { id, post, standing })
+      reach.standing(report, departure, state.repaired(departure.bus, report.kind)) else continue
+    notices.push(Notice { id, report, standing })
   }
 
   notices
@@ -96,9 +96,9 @@ fn notices_on(state: State, departure: Departure) -> List<Notice> {
 // Returns a bus's faults, whether or not it's in service.
 pub fn on_bus(state: State, bus: Str) -> List<Condition> {
   var notices = List<Notice>()
-  for (id, post) in take state.reports.all_with_key(it => it.faulty_bus, bus).to_list() {
-    standing = reach.fault_standing(post, bus, state.repaired(bus, post.kind)) else continue
-    notices.push(Notice { id, post, standing })
+  for (id, report) in take state.reports.all_with_key(it => it.faulty_bus, bus).to_list() {
+    standing = reach.fault_standing(report, bus, state.repaired(bus, report.kind)) else continue
+    notices.push(Notice { id, report, standing })
   }
 
   by_kind(notices)
@@ -107,14 +107,14 @@ pub fn on_bus(state: State, bus: Str) -> List<Condition> {
 fn by_kind(notices: [Notice]) -> List<Condition> {
   claim every notice in notices {
     any condition in result {
-      condition.kind == notice.post.kind
+      condition.kind == notice.report.kind
         and (notice.standing is :uncertain or condition.status is :confirmed)
     }
   }
 
   claim every condition in result {
     any notice in notices {
-      notice.post.kind == condition.kind and notice.standing == condition.status
+      notice.report.kind == condition.kind and notice.standing == condition.status
     }
   }
 
@@ -126,11 +126,11 @@ fn by_kind(notices: [Notice]) -> List<Condition> {
 
 fn condition_of(kind: Kind, notices: [Notice]) -> Condition? {
   // No number of uncertain reports adds up to a confirmed condition.
-  claim (result is not none) == any notice in notices { notice.post.kind == kind }
+  claim (result is not none) == any notice in notices { notice.report.kind == kind }
   claim if result is some(condition) {
     condition.kind == kind
       and (condition.status is :confirmed)
-        == any notice in notices { notice.post.kind == kind and notice.standing is :confirmed }
+        == any notice in notices { notice.report.kind == kind and notice.standing is :confirmed }
   }
 
   // This is for privacy.stet too.
@@ -140,11 +140,11 @@ fn condition_of(kind: Kind, notices: [Notice]) -> Condition? {
 }
 
 fn quotes_of(kind: Kind, notices: [Notice]) -> List<Quote> {
-  claim result == notices.filter(notice => notice.post.kind == kind).map(notice => quote(notice))
+  claim result == notices.filter(notice => notice.report.kind == kind).map(notice => quote(notice))
 
   var quotes = List<Quote>()
   for notice in notices {
-    if notice.post.kind == kind { quotes.push(quote(notice)) }
+    if notice.report.kind == kind { quotes.push(quote(notice)) }
   }
 
   quotes
@@ -166,13 +166,13 @@ fn summarize(kind: Kind, take quotes: List<Quote>, confirmed_by: Int) -> Conditi
 }
 
 fn quote(notice: Notice) -> Quote {
-  seen = notice.post.sighting
+  seen = notice.report.sighting
   Quote {
     id: notice.id,
     status: notice.standing,
     route: seen.route,
     stop: seen.stop,
     seen_at: seen.seen_at,
-    note: notice.post.note,
+    note: notice.report.note,
   }
 }

@@ -1,4 +1,4 @@
-// Word From the Bus Ahead works out which bus a rider's post is about, and shows it to the people
+// Word From the Bus Ahead works out which bus a rider's report is about, and shows it to the people
 // who are waiting farther along that vehicle's day. NOTES.md lists the rules that must always hold.
 
 import cores
@@ -18,7 +18,7 @@ import ./buses
 import ./cancellations
 import ./delays
 import ./departures
-import ./posts
+import ./reports
 import ./retention
 import ./state { database }
 import ./swaps
@@ -28,7 +28,7 @@ fn add_routes(edit router: http.Router<Text>) {
   accounts.add_routes(edit router)
   boards.add_routes(edit router)
   buses.add_routes(edit router)
-  posts.add_routes(edit router)
+  reports.add_routes(edit router)
 
   // One change to the largest block moves 20,000 calls, and matches their reports again.
   router.with(http.Options { cpu: 2s }, group => {

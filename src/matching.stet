@@ -138,39 +138,39 @@ pub proof fn rougher_time_loses_no_bus(
 
 // A report that could describe two buses is uncertain, however long either was held at the stop.
 pub proof fn two_buses_leave_a_doubt(
-  post: Report,
+  report: Report,
   allowance: Allowance,
   one: Trip,
   one_call: Size,
   other: Trip,
   other_call: Size,
 ) {
-  require is_there_for(post.sighting, one, allowance, one_call)
-  require is_there_for(post.sighting, other, allowance, other_call)
+  require is_there_for(report.sighting, one, allowance, one_call)
+  require is_there_for(report.sighting, other, allowance, other_call)
   require every seen: Candidate {
-    if explains(post, one, allowance, seen) or explains(post, other, allowance, seen) {
-      post.candidates.has(seen)
+    if explains(report, one, allowance, seen) or explains(report, other, allowance, seen) {
+      report.candidates.has(seen)
     }
   }
 
   spec first = Candidate {
     trip: one.id,
     call: one_call,
-    bus: one.bus_as_of(one_call, post.posted_at),
+    bus: one.bus_as_of(one_call, report.posted_at),
   }
 
   spec second = Candidate {
     trip: other.id,
     call: other_call,
-    bus: other.bus_as_of(other_call, post.posted_at),
+    bus: other.bus_as_of(other_call, report.posted_at),
   }
 
-  require post.sighting.seen_at <= post.posted_at,
+  require report.sighting.seen_at <= report.posted_at,
     first.trip != second.trip,
     first.bus != second.bus
 
-  claim post.candidates.has(first) and post.candidates.has(second)
-  claim post.match_status() is :uncertain
+  claim report.candidates.has(first) and report.candidates.has(second)
+  claim report.match_status() is :uncertain
 }
 
 // A bus that's waiting between trips is there for whoever may have looked during the wait, so

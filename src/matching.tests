@@ -2,11 +2,13 @@ import ./samples { candidate, seen, trip }
 import ./swaps
 
 // Returns the candidates on a route that has no allowance.
-fn on_time(post: Report, trips: [Trip]) -> List<Candidate> { candidates(post, trips, Allowance {}) }
+fn on_time(report: Report, trips: [Trip]) -> List<Candidate> {
+  candidates(report, trips, Allowance {})
+}
 
-fn matched(take post: Report, trips: [Trip]) -> Report {
-  post.candidates = on_time(post, trips)
-  post
+fn matched(take report: Report, trips: [Trip]) -> Report {
+  report.candidates = on_time(report, trips)
+  report
 }
 
 test "a bus fits up to the edges of the rider's window, and no farther" {
@@ -23,9 +25,9 @@ test "a bus on another route, or at another stop, doesn't fit" {
 
 test "both of two buses are kept, even if one is much nearer in time" {
   trips = [trip("t", "101", "ABC", 10), trip("u", "102", "ABC", 15)]
-  post = matched(seen(each(:packed, :ramp_broken), "B", 12), trips)
-  expect post.candidates == [candidate("t", 1, "101"), candidate("u", 1, "102")]
-  expect post.match_status() == :uncertain
+  report = matched(seen(each(:packed, :ramp_broken), "B", 12), trips)
+  expect report.candidates == [candidate("t", 1, "101"), candidate("u", 1, "102")]
+  expect report.match_status() == :uncertain
 }
 
 test "where a bus turns around, its fault is identified but its crowding isn't" {
@@ -52,7 +54,7 @@ test "a canceled trip had reached a call if it had left there, or a stop farther
   expect on_time(seen(:ramp_broken, "B", 14), [left]).size == buses
 }
 
-test "a swap between a sighting and its post leaves both buses possible" {
+test "a swap between a sighting and its report leaves both buses possible" {
   var block: List<Trip> = [trip("t", "101", "ABC", 10)]
   swaps.swap_bus(edit block, timetable.Place { trip: 0, call: 0 }, "102", samples.minute(9))
   expect on_time(seen(:ramp_broken, "A", 9), block) == [candidate("t", 0, "101")]
@@ -77,11 +79,11 @@ fn buses_after(moves: [(Size, Str, Int)]) -> Text {
     swaps.swap_bus(edit block, timetable.Place { trip: 0, call }, bus, samples.minute(at))
   }
 
-  post = Report { ..seen(:ramp_broken, "B", 12, slack: 0), posted_at: samples.minute(16) }
-  on_time(post, block).map(each => each.bus).sorted().join(" ")
+  report = Report { ..seen(:ramp_broken, "B", 12, slack: 0), posted_at: samples.minute(16) }
+  on_time(report, block).map(each => each.bus).sorted().join(" ")
 }
 
-test "a second swap before the post doesn't hide a bus that the rider may have seen" {
+test "a second swap before the report doesn't hide a bus that the rider may have seen" {
   // 101 was handing over to 102 when the rider looked.
   expect buses_after([(1, "102", 11), (0, "103", 14)]) == "101 102 103"
   expect buses_after([(1, "102", 11), (0, "102", 14)]) == "101 102"

@@ -16,8 +16,8 @@ pub const runs: List<Run> = [
   Run { id: "d1", block: "d", bus: "spare", route: "7", stops: "ABDFH", leaves: 3 },
 ]
 
-// `final` is what the post was matched with, once it's 12 hours old.
-pub data Post {
+// `final` is what the report was matched with, once it's 12 hours old.
+pub data Report {
   id: Text,
   rider: Text,
   kind: Text,
@@ -36,7 +36,7 @@ pub data Repair { bus: Text, kind: Text, at: Int }
 
 pub data Model {
   published: Set<Text> = Set(),
-  posts: List<Post> = [],
+  reports: List<Report> = [],
   delays: List<Delay> = [],
   allowances: List<Allowed> = [],
   departures: List<Left> = [],
@@ -189,19 +189,21 @@ pub fn Model.serves(self, stop: Char) -> Bool {
 
 // This has to come before anything else that happens in that minute.
 pub fn Model.settle(edit self, now: Int) {
-  for index in 0..@posts.size {
-    if now >= @posts[index].seen + 12 * 60 { @posts[index].final = @explanations(@posts[index]) }
+  for index in 0..@reports.size {
+    if now >= @reports[index].seen + 12 * 60 {
+      @reports[index].final = @explanations(@reports[index])
+    }
   }
 }
 
-// Returns the ids of the posts that keep a block from being withdrawn, newest first.
+// Returns the ids of the reports that keep a block from being withdrawn, newest first.
 pub fn Model.reports_on(self, block: Str) -> List<Text> {
-  found = @posts.filter(post => {
-    (post.kind == "packed" or post.final is none)
-      and @explanations(post).any(it => runs[it.0].block == block)
+  found = @reports.filter(report => {
+    (report.kind == "packed" or report.final is none)
+      and @explanations(report).any(it => runs[it.0].block == block)
   })
 
-  found.map(post => post.id).reversed()
+  found.map(report => report.id).reversed()
 }
 
 pub fn Model.withdraw_block(edit self, block: Str) {
@@ -213,15 +215,15 @@ pub fn Model.withdraw_block(edit self, block: Str) {
 }
 
 // Returns each (run, call, bus) that the rider may have seen.
-fn Model.explanations(self, post: Post) -> List<(Int, Int, Text)> {
-  if post.final is some(final) { return final }
+fn Model.explanations(self, report: Report) -> List<(Int, Int, Text)> {
+  if report.final is some(final) { return final }
   var found = List<(Int, Int, Text)>()
   for (run, call) in @all_calls() {
-    if runs[run].route != "7" or stop_of(run, call) != post.stop { continue }
-    is_exempt = @canceled.get(run) is some(canceled) and post.seen - post.slack <= canceled
+    if runs[run].route != "7" or stop_of(run, call) != report.stop { continue }
+    is_exempt = @canceled.get(run) is some(canceled) and report.seen - report.slack <= canceled
     var fits = false
     for minute in @arrives(run, call)..=@latest(run, call) {
-      if (minute - post.seen).abs() <= post.slack
+      if (minute - report.seen).abs() <= report.slack
           and (is_exempt or not @is_dropped(run, call, minute)) {
         fits = true
       }
@@ -230,7 +232,7 @@ fn Model.explanations(self, post: Post) -> List<(Int, Int, Text)> {
     if not fits { continue }
 
     // A swap that's dated the very minute that the rider may have looked comes after that.
-    for minute in post.seen - post.slack - 1..=post.posted {
+    for minute in report.seen - report.slack - 1..=report.posted {
       found.push((run, call, @bus(run, call, minute)))
       found.push((run, call, @bus(run, max(call - 1, 0), minute)))
     }
@@ -239,26 +241,26 @@ fn Model.explanations(self, post: Post) -> List<(Int, Int, Text)> {
   found
 }
 
-// Returns what a post's rider is told: its status, and each trip and bus that it may be about.
-pub fn Model.verdict(self, post: Post) -> Text {
-  found = @explanations(post)
-  subjects = Set.of(found.map(it => if post.kind == "packed" { runs[it.0].id } else { it.2 }))
+// Returns what a report's rider is told: its status, and each trip and bus that it may be about.
+pub fn Model.verdict(self, report: Report) -> Text {
+  found = @explanations(report)
+  subjects = Set.of(found.map(it => if report.kind == "packed" { runs[it.0].id } else { it.2 }))
   status = ["unmatched", "identified", "uncertain"][min(subjects.size, 2)]
   "{status} {Set.of(found.map(it => "{runs[it.0].id}/{it.2}")).keys().sorted().join(" ")}"
 }
 
 fn Model.describe(self, kind: Str, run: Int, call: Int, bus: Str) -> Text {
   var shown = 0, sure = Set<Text>()
-  for post in @posts.filter(it => it.kind == kind) {
-    if @repairs.any(it => it.bus == bus and it.kind == kind and it.at >= post.seen) { continue }
-    explanations = @explanations(post)
+  for report in @reports.filter(it => it.kind == kind) {
+    if @repairs.any(it => it.bus == bus and it.kind == kind and it.at >= report.seen) { continue }
+    explanations = @explanations(report)
     fitting = explanations.count(((seen_run, seen_call, seen_bus)) => {
       if kind != "packed" { return seen_bus == bus }
       seen_run == run and seen_call < call and call <= seen_call + 5
     })
 
     if fitting > 0 { shown += 1 }
-    if fitting > 0 and fitting == explanations.size { sure.add(post.rider) }
+    if fitting > 0 and fitting == explanations.size { sure.add(report.rider) }
   }
 
   status = if sure.is_empty() { "uncertain" } else { "confirmed" }

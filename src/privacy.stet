@@ -5,9 +5,11 @@ part of conditions
 // rider in one share a rider in the other, since `confirmed_by` is meant to tell that much.
 spec fn differ_only_in_riders(ours: [Notice], theirs: [Notice]) -> Bool {
   ours.size == theirs.size and every i, notice in ours {
-    theirs[i] == Notice { ..notice, post: Report { ..notice.post, rider: theirs[i].post.rider } }
+    theirs[i]
+        == Notice { ..notice, report: Report { ..notice.report, rider: theirs[i].report.rider } }
       and every j in 0..i {
-        (ours[j].post.rider == notice.post.rider) == (theirs[j].post.rider == theirs[i].post.rider)
+        (ours[j].report.rider == notice.report.rider)
+          == (theirs[j].report.rider == theirs[i].report.rider)
       }
   }
 }
@@ -21,8 +23,8 @@ pub proof fn conditions_hide_their_riders(ours: [Notice], theirs: [Notice]) {
   }
 
   prove every kind: Kind {
-    ours.filter(notice => notice.post.kind == kind).map(notice => quote(notice))
-      == theirs.filter(notice => notice.post.kind == kind).map(notice => quote(notice))
+    ours.filter(notice => notice.report.kind == kind).map(notice => quote(notice))
+      == theirs.filter(notice => notice.report.kind == kind).map(notice => quote(notice))
   } by {
     same_quotes(ours, theirs, kind, ours.size)
   }
@@ -30,8 +32,8 @@ pub proof fn conditions_hide_their_riders(ours: [Notice], theirs: [Notice]) {
 
 proof fn same_quotes(ours: [Notice], theirs: [Notice], kind: Kind, count: Size) {
   require differ_only_in_riders(ours, theirs), count <= ours.size
-  claim ours[..count].filter(notice => notice.post.kind == kind).map(notice => quote(notice))
-    == theirs[..count].filter(notice => notice.post.kind == kind).map(notice => quote(notice))
+  claim ours[..count].filter(notice => notice.report.kind == kind).map(notice => quote(notice))
+    == theirs[..count].filter(notice => notice.report.kind == kind).map(notice => quote(notice))
 
   if count > 0 { same_quotes(ours, theirs, kind, count - 1) }
 }

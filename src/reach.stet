@@ -13,23 +13,23 @@ pub Standing is Json
 
 // Returns none if the report isn't shown on this departure. `repaired` is when the equipment that
 // it's about was last repaired on the departure's bus.
-pub fn standing(post: Report, departure: Departure, repaired: Moment?) -> Standing? {
+pub fn standing(report: Report, departure: Departure, repaired: Moment?) -> Standing? {
   // Crowding is shown exactly at the next five stops of a trip on which it may have been seen.
-  claim if post.kind is :packed {
-    (result is not none) == any seen in post.candidates { is_just_behind(seen, departure) }
+  claim if report.kind is :packed {
+    (result is not none) == any seen in report.candidates { is_just_behind(seen, departure) }
   }
 
-  claim if post.kind is :packed and result is not none {
+  claim if report.kind is :packed and result is not none {
     (result == some(:confirmed))
-      == every seen in post.candidates { is_just_behind(seen, departure) }
+      == every seen in report.candidates { is_just_behind(seen, departure) }
   }
 
   // Whatever trip the bus is on, a fault stands as it does on the bus itself.
-  claim if post.kind is not :packed { result == fault_standing(post, departure.bus, repaired) }
+  claim if report.kind is not :packed { result == fault_standing(report, departure.bus, repaired) }
 
-  if post.kind.is_fault { return fault_standing(post, departure.bus, repaired) }
+  if report.kind.is_fault { return fault_standing(report, departure.bus, repaired) }
   weigh(
-    post.candidates,
+    report.candidates,
     seen => seen.trip == departure.trip and 1 <= departure.call - seen.call <= crowding_stops,
   )
 }
@@ -40,18 +40,18 @@ spec fn is_just_behind(seen: Candidate, departure: Departure) -> Bool {
 
 // A repair clears what was seen before it, even if that's posted afterward. It says nothing about
 // another bus that the report could describe, where the report stays uncertain.
-pub fn fault_standing(post: Report, bus: Str, repaired: Moment?) -> Standing? {
+pub fn fault_standing(report: Report, bus: Str, repaired: Moment?) -> Standing? {
   // A fault is shown on each bus that it may be about, until that bus is repaired.
   claim (result is not none)
-    == (post.candidates.any(seen => seen.bus == bus)
-      and not (repaired is some(time) and time >= post.sighting.seen_at))
+    == (report.candidates.any(seen => seen.bus == bus)
+      and not (repaired is some(time) and time >= report.sighting.seen_at))
 
   claim if result is not none {
-    (result == some(:confirmed)) == every seen in post.candidates { seen.bus == bus }
+    (result == some(:confirmed)) == every seen in report.candidates { seen.bus == bus }
   }
 
-  if repaired is some(time) and post.sighting.seen_at <= time { return none }
-  weigh(post.candidates, seen => seen.bus == bus)
+  if repaired is some(time) and report.sighting.seen_at <= time { return none }
+  weigh(report.candidates, seen => seen.bus == bus)
 }
 
 // A report is confirmed only if it applies whichever candidate the rider really saw.
@@ -61,7 +61,7 @@ fn weigh(candidates: [Candidate], applies: fn(Candidate) -> Bool) -> Standing? {
 }
 
 // A report as it stands on one bus.
-pub data Notice { id: Text, post: Report, standing: Standing }
+pub data Notice { id: Text, report: Report, standing: Standing }
 
 // Counts each rider once, however often they post. Uncertain reports count for nothing, even if
 // there are many.
@@ -73,18 +73,20 @@ pub fn confirming_riders(notices: [Notice], kind: Kind) -> Int {
   for index, notice in notices {
     invariant every rider: Text {
       riders.has(rider) == any at in 0..index {
-        confirms(notices[at], kind) and notices[at].post.rider == rider
+        confirms(notices[at], kind) and notices[at].report.rider == rider
       }
     }
 
-    if notice.post.kind == kind and notice.standing is :confirmed { riders.add(notice.post.rider) }
+    if notice.report.kind == kind and notice.standing is :confirmed {
+      riders.add(notice.report.rider)
+    }
   }
 
   riders.size
 }
 
 pub spec fn confirms(notice: Notice, kind: Kind) -> Bool {
-  notice.post.kind == kind and notice.standing is :confirmed
+  notice.report.kind == kind and notice.standing is :confirmed
 }
 
 // How many of the first `count` notices are their rider's first to confirm this kind.
@@ -92,7 +94,7 @@ pub spec fn riders_counted(notices: [Notice], kind: Kind, count: Int) -> Int {
   if count <= 0 or count > notices.size { return 0 }
   last = notices[count - 1]
   is_repeat = any at in 0..count - 1 {
-    confirms(notices[at], kind) and notices[at].post.rider == last.post.rider
+    confirms(notices[at], kind) and notices[at].report.rider == last.report.rider
   }
 
   riders_counted(notices, kind, count - 1)
@@ -102,21 +104,21 @@ pub spec fn riders_counted(notices: [Notice], kind: Kind, count: Int) -> Int {
 // Riders who are waiting for different buses are never both told that one report is sure. For
 // crowding, different buses are different trips, since passengers stay with the trip in a swap.
 pub proof fn confirms_one_bus_at_most(
-  post: Report,
+  report: Report,
   mine: Departure,
   yours: Departure,
   my_repair: Moment?,
   your_repair: Moment?,
 ) {
-  claim if standing(post, mine, my_repair) == some(:confirmed)
-      and standing(post, yours, your_repair) is not none {
-    if post.kind is :packed { mine.trip == yours.trip } else { mine.bus == yours.bus }
+  claim if standing(report, mine, my_repair) == some(:confirmed)
+      and standing(report, yours, your_repair) is not none {
+    if report.kind is :packed { mine.trip == yours.trip } else { mine.bus == yours.bus }
   }
 }
 
 // A report that its rider was told is uncertain, or unmatched, isn't confirmed on any board.
-pub proof fn doubt_confirms_nothing(post: Report, departure: Departure, repaired: Moment?) {
-  claim if post.match_status() is not :identified {
-    standing(post, departure, repaired) != some(:confirmed)
+pub proof fn doubt_confirms_nothing(report: Report, departure: Departure, repaired: Moment?) {
+  claim if report.match_status() is not :identified {
+    standing(report, departure, repaired) != some(:confirmed)
   }
 }

@@ -6,10 +6,10 @@ fn about(kind: Kind, take candidates: List<Candidate>) -> Report {
 }
 
 test "crowding on a loop is only confirmed where it holds for either pass" {
-  post = about(:packed, [candidate("t", 1, "101"), candidate("t", 4, "101")])
+  report = about(:packed, [candidate("t", 1, "101"), candidate("t", 4, "101")])
   standings = List
     .filled_by(11, call => call)
-    .map(call => match standing(post, Departure { trip: "t", call, bus: "101" }, none) {
+    .map(call => match standing(report, Departure { trip: "t", call, bus: "101" }, none) {
       none => "-"
       some(:uncertain) => "?"
       some(:confirmed) => "!"

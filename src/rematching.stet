@@ -50,10 +50,10 @@ fn put_trips(edit state: State, id: Str, block: [Trip]) -> Set<Text> {
   }
 
   claim every report_id: Text {
-    if state.reports.row(report_id) is some(post) and not result.has(report_id) {
+    if state.reports.row(report_id) is some(report) and not result.has(report_id) {
       every seen: Candidate {
-        is_explained(state.trips, state.allowances, post, seen)
-          == is_explained((old state).trips, (old state).allowances, post, seen)
+        is_explained(state.trips, state.allowances, report, seen)
+          == is_explained((old state).trips, (old state).allowances, report, seen)
       }
     }
   }
@@ -77,10 +77,10 @@ fn put_trip(edit state: State, key: TripKey, trip: Trip, edit affected: Set<Text
   claim if (old state).trips.row(key) == some(trip) { identical(affected, old affected) }
 
   claim every id: Text {
-    if state.reports.row(id) is some(post) and not affected.has(id) {
+    if state.reports.row(id) is some(report) and not affected.has(id) {
       every seen: Candidate {
-        is_explained(state.trips, state.allowances, post, seen)
-          == is_explained((old state).trips, (old state).allowances, post, seen)
+        is_explained(state.trips, state.allowances, report, seen)
+          == is_explained((old state).trips, (old state).allowances, report, seen)
       }
     }
   }
@@ -118,12 +118,12 @@ pub fn match_again(edit state: State, ids: [Text], now: Moment) {
       )
     }
 
-    var post = state.reports.get(id) else panic("an index only has stored rows")
-    if post.is_settled(now) { continue }
-    candidates = search.candidates_for(state, post)
-    if candidates != post.candidates {
-      post.candidates = candidates
-      state.reports.put(id, post)
+    var report = state.reports.get(id) else panic("an index only has stored rows")
+    if report.is_settled(now) { continue }
+    candidates = search.candidates_for(state, report)
+    if candidates != report.candidates {
+      report.candidates = candidates
+      state.reports.put(id, report)
     }
   }
 }
@@ -138,9 +138,9 @@ pub spec fn is_rematched(
   now: Moment,
 ) -> Bool {
   if before is some(was) and is_due and not was.is_settled(now) {
-    after is some(post)
-      and post == Report { ..was, candidates: post.candidates }
-      and is_matched(trips, allowances, post)
+    after is some(report)
+      and report == Report { ..was, candidates: report.candidates }
+      and is_matched(trips, allowances, report)
   } else {
     after == before
   }

@@ -3,7 +3,7 @@ import server/http
 import server/jobs
 import server/saved_state { Tx }
 import ./allowance
-import ./report
+import ./report { max_slack, open_for }
 import ./state { database, State, TripKey }
 
 // How long a block is kept after its scheduled end. It has to outlast the longest delay and the
@@ -22,7 +22,7 @@ fn drop_block(edit state: State, edit tx: Tx, first_trip: TripKey) {
   trips = state.trips.all().under(first_trip.0).values()
   if trips.any(trip => trip.kept_until > tx.now) { panic("a block's trips are all due together") }
 
-  last_fit = tx.now - report.open_for - 1m * (report.max_slack + allowance.max_minutes)
+  last_fit = tx.now - open_for - 1m * (max_slack + allowance.max_minutes)
   if trips.any(trip => trip.calls.any(call => call.expected > last_fit)) {
     panic("a block is kept until no open report can fit it")
   }
@@ -31,11 +31,11 @@ fn drop_block(edit state: State, edit tx: Tx, first_trip: TripKey) {
 }
 
 fn review(edit state: State, edit tx: Tx, id: Str) {
-  var post = state.reports.get(id) else panic("a row that's due is there")
-  if post.kept_until > tx.now { panic("only a report that's due is reviewed") }
-  if state.is_open_fault(post) {
-    post.kept_until = tx.now + report_life
-    state.reports.put(id, post)
+  var report = state.reports.get(id) else panic("a row that's due is there")
+  if report.kept_until > tx.now { panic("only a report that's due is reviewed") }
+  if state.is_open_fault(report) {
+    report.kept_until = tx.now + report_life
+    state.reports.put(id, report)
   } else {
     state.reports.remove(id)
   }

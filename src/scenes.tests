@@ -217,9 +217,9 @@ pub fn with_layovers(begins: Int = 0, scene: fn(TestClient)) {
 
 // Returns a report's status and buses as they are now.
 pub fn verdict(admin: TestClient, posted: Reply) -> Text {
-  post = json.parse(admin.get("/reports/{posted.text_at("id")}").body)
-  buses = post.at("candidates").items().map(it => " {it.at("bus").text()}")
-  "{post.at("status").text()}{buses.join("")}"
+  report = json.parse(admin.get("/reports/{posted.text_at("id")}").body)
+  buses = report.at("candidates").items().map(it => " {it.at("bus").text()}")
+  "{report.at("status").text()}{buses.join("")}"
 }
 
 // The same buses, on a route that has had an allowance of 8 minutes since 08:00.

@@ -13,13 +13,13 @@ pub fn serves(state: State, route: Str, stop: Str) -> Bool {
 }
 
 // Returns a report's candidates among all the stored trips.
-pub fn candidates_for(state: State, post: Report) -> List<Candidate> {
+pub fn candidates_for(state: State, report: Report) -> List<Candidate> {
   claim every seen: Candidate {
-    result.has(seen) == is_explained(state.trips, state.allowances, post, seen)
+    result.has(seen) == is_explained(state.trips, state.allowances, report, seen)
   }
 
-  allowance = state.allowance(post.sighting.route)
-  matching.candidates(post, trips_near(state, post.sighting, allowance), allowance)
+  allowance = state.allowance(report.sighting.route)
+  matching.candidates(report, trips_near(state, report.sighting, allowance), allowance)
 }
 
 // Returns the trips of the sighting's route that may be at its stop within its window.
@@ -99,16 +99,16 @@ pub fn add_reports_near(edit ids: Set<Text>, state: State, trip: Trip) {
   }
 
   claim every id: Text, index: Size {
-    if state.reports.row(id) is some(post)
-        and matching.fits(post.sighting, trip, state.allowance(trip.route), index) {
+    if state.reports.row(id) is some(report)
+        and matching.fits(report.sighting, trip, state.allowance(trip.route), index) {
       ids.has(id)
     }
   }
 
   claim every id: Text {
     if ids.has(id) and not (old ids).has(id) {
-      state.reports.row(id) is some(post) and any index: Size {
-        matching.fits(post.sighting, trip, state.allowance(trip.route), index)
+      state.reports.row(id) is some(report) and any index: Size {
+        matching.fits(report.sighting, trip, state.allowance(trip.route), index)
       }
     }
   }
@@ -117,8 +117,8 @@ pub fn add_reports_near(edit ids: Set<Text>, state: State, trip: Trip) {
   for index, call in trip.calls {
     invariant every id: Text, done: Size {
       if done < index
-          and state.reports.row(id) is some(post)
-          and matching.fits(post.sighting, trip, allowance, done) {
+          and state.reports.row(id) is some(report)
+          and matching.fits(report.sighting, trip, allowance, done) {
         ids.has(id)
       }
     }
@@ -131,19 +131,19 @@ pub fn add_reports_near(edit ids: Set<Text>, state: State, trip: Trip) {
 fn reports_near(state: State, route: Name, call: Call, until: Moment) -> List<Text> {
   claim every id: Text {
     result.has(id)
-      == (state.reports.row(id) is some(post)
-        and post.sighting.route == route
-        and post.sighting.could_be_at(call, until))
+      == (state.reports.row(id) is some(report)
+        and report.sighting.route == route
+        and report.sighting.could_be_at(call, until))
   }
 
   var ids = List<Text>()
   slots = slots_between(call.arrives(), max(call.arrives(), until))
   for index, slot in slots {
     invariant every id: Text {
-      if state.reports.row(id) is some(post)
-          and post.sighting.route == route
-          and post.sighting.could_be_at(call, until)
-          and slots[..index].has(slot_of(post.sighting.meets(call))) {
+      if state.reports.row(id) is some(report)
+          and report.sighting.route == route
+          and report.sighting.could_be_at(call, until)
+          and slots[..index].has(slot_of(report.sighting.meets(call))) {
         ids.has(id)
       }
     }
@@ -154,9 +154,9 @@ fn reports_near(state: State, route: Name, call: Call, until: Moment) -> List<Te
   ids.sort()
   ids.dedup()
   prove every id: Text {
-    if state.reports.row(id) is some(post)
-        and post.sighting.route == route
-        and post.sighting.could_be_at(call, until) {
+    if state.reports.row(id) is some(report)
+        and report.sighting.route == route
+        and report.sighting.could_be_at(call, until) {
       ids.has(id)
     }
   }
@@ -164,7 +164,7 @@ fn reports_near(state: State, route: Name, call: Call, until: Moment) -> List<Te
   ids.retain(
     id => state.reports.read(
       id,
-      post => post.sighting.route == route and post.sighting.could_be_at(call, until),
+      report => report.sighting.route == route and report.sighting.could_be_at(call, until),
     ) == some(true)
   )
   ids
@@ -174,13 +174,15 @@ fn reports_near(state: State, route: Name, call: Call, until: Moment) -> List<Te
 pub fn reports_after(state: State, route: Str, time: Moment) -> List<Text> {
   claim every id: Text {
     result.has(id)
-      == (state.reports.row(id) is some(post)
-        and post.sighting.route == route
-        and post.sighting.earliest() > time)
+      == (state.reports.row(id) is some(report)
+        and report.sighting.route == route
+        and report.sighting.earliest() > time)
   }
 
   state.reports.all_with_key(it => it.route, route).keys().filter(id => {
-    state.reports.read(id, post => post.sighting.route == route and post.sighting.earliest() > time)
-      == some(true)
+    state.reports.read(
+      id,
+      report => report.sighting.route == route and report.sighting.earliest() > time,
+    ) == some(true)
   })
 }

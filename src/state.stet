@@ -74,33 +74,33 @@ pub data ReportIndexes {
 }
 
 pub ReportIndexes is store.Indexes<Text, Report> {
-  fn add_keys(edit self, _id: Text, post: Report) {
+  fn add_keys(edit self, _id: Text, report: Report) {
     claim every time: Moment {
-      if post.sighting.earliest() <= time <= post.sighting.latest() {
-        @sighting.has((post.sighting.route, post.sighting.stop, slot_of(time)))
+      if report.sighting.earliest() <= time <= report.sighting.latest() {
+        @sighting.has((report.sighting.route, report.sighting.stop, slot_of(time)))
       }
     }
 
-    claim @route.has(post.sighting.route)
-    claim every seen in post.candidates {
-      if post.kind is :packed { @crowded_trip.has(seen.trip) } else { @faulty_bus.has(seen.bus) }
+    claim @route.has(report.sighting.route)
+    claim every seen in report.candidates {
+      if report.kind is :packed { @crowded_trip.has(seen.trip) } else { @faulty_bus.has(seen.bus) }
     }
 
     claim every trip: Text {
       if @crowded_trip.has(trip) and not (old @crowded_trip).has(trip) {
-        post.kind is :packed and any seen in post.candidates { seen.trip == trip }
+        report.kind is :packed and any seen in report.candidates { seen.trip == trip }
       }
     }
 
-    @review.add(post.kept_until)
-    @rider.add((post.rider, post.posted_at))
-    @route.add(post.sighting.route)
-    for slot in post.sighting.slots() {
-      @sighting.add((post.sighting.route, post.sighting.stop, slot))
+    @review.add(report.kept_until)
+    @rider.add((report.rider, report.posted_at))
+    @route.add(report.sighting.route)
+    for slot in report.sighting.slots() {
+      @sighting.add((report.sighting.route, report.sighting.stop, slot))
     }
 
-    for seen in post.candidates {
-      if post.kind.is_fault { @faulty_bus.add(seen.bus) } else { @crowded_trip.add(seen.trip) }
+    for seen in report.candidates {
+      if report.kind.is_fault { @faulty_bus.add(seen.bus) } else { @crowded_trip.add(seen.trip) }
     }
   }
 }
@@ -138,16 +138,17 @@ pub fn State.allowance(self, route: Str) -> Allowance { @allowances.get(route) e
 pub fn State.repaired(self, bus: Str, kind: Kind) -> Moment? { @repairs.get((bus, kind.name)) }
 
 // Returns whether the report is of a fault that's still shown on some bus.
-pub fn State.is_open_fault(self, post: Report) -> Bool {
+pub fn State.is_open_fault(self, report: Report) -> Bool {
   // The rules and the cleanup both call this, so only this claim would notice a mistake in it.
   claim result
-    == (post.kind is not :packed and any seen in post.candidates {
-      not (@repairs.row((seen.bus, post.kind.name)) is some(time) and time >= post.sighting.seen_at)
+    == (report.kind is not :packed and any seen in report.candidates {
+      not (@repairs.row((seen.bus, report.kind.name)) is some(time)
+        and time >= report.sighting.seen_at)
     })
 
-  post.kind.is_fault
-    and post.candidates.any(
-      seen => reach.fault_standing(post, seen.bus, @repaired(seen.bus, post.kind)) is not none
+  report.kind.is_fault
+    and report.candidates.any(
+      seen => reach.fault_standing(report, seen.bus, @repaired(seen.bus, report.kind)) is not none
     )
 }
 
@@ -155,27 +156,27 @@ pub fn State.is_open_fault(self, post: Report) -> Bool {
 pub spec fn is_explained(
   trips: Trips,
   allowances: Allowances,
-  post: Report,
+  report: Report,
   seen: Candidate,
 ) -> Bool {
-  allowance = allowances.row(post.sighting.route) else Allowance {}
+  allowance = allowances.row(report.sighting.route) else Allowance {}
   any key: TripKey {
-    trips.row(key) is some(trip) and matching.explains(post, trip, allowance, seen)
+    trips.row(key) is some(trip) and matching.explains(report, trip, allowance, seen)
   }
 }
 
 // Whether the report has every bus that fits it, and no other.
-pub spec fn is_matched(trips: Trips, allowances: Allowances, post: Report) -> Bool {
+pub spec fn is_matched(trips: Trips, allowances: Allowances, report: Report) -> Bool {
   every seen: Candidate {
-    post.candidates.has(seen) == is_explained(trips, allowances, post, seen)
+    report.candidates.has(seen) == is_explained(trips, allowances, report, seen)
   }
 }
 
 // Whether that's so of every report whose match isn't final.
 pub spec fn State.is_all_matched(self, now: Moment) -> Bool {
   every id: Text {
-    if @reports.row(id) is some(post) and now < post.sighting.seen_at + 12h {
-      is_matched(@trips, @allowances, post)
+    if @reports.row(id) is some(report) and now < report.sighting.seen_at + 12h {
+      is_matched(@trips, @allowances, report)
     }
   }
 }
@@ -191,9 +192,9 @@ pub proof fn stays_matched_between_changes(state: State, now: Moment, later: Mom
 // broken.
 pub fn State.remove_member(edit self, edit tx: Tx, _member_id: Str) {
   for id in @reports.all_by(it => it.rider).under(tx.user_id).keys() {
-    _ = @reports.update(id, post => {
-      if post.rider != tx.user_id { panic("an index only has the rows with its key") }
-      post.note = ""
+    _ = @reports.update(id, report => {
+      if report.rider != tx.user_id { panic("an index only has the rows with its key") }
+      report.note = ""
     })
   }
 }
@@ -230,8 +231,8 @@ pub State is saved_state.Stored {
     proved require kept_reports_allowed
 
     finals_stay = reports.all_changes(before.reports, (_, was, now) => match (was, now) {
-      (some(earlier), some(post)) =>
-        post.candidates == earlier.candidates or tx.now < earlier.sighting.seen_at + 12h
+      (some(earlier), some(report)) =>
+        report.candidates == earlier.candidates or tx.now < earlier.sighting.seen_at + 12h
       else => true
     })
 
@@ -257,17 +258,17 @@ pub State is saved_state.Stored {
 fn may_change(state: State, tx: Tx, before: Report?, after: Report?) -> Bool {
   match (before, after) {
     (none, none) => true
-    (none, some(post)) => access.is_author(tx, post)
-    (some(was), some(post)) => may_edit(tx, was, post)
+    (none, some(report)) => access.is_author(tx, report)
+    (some(was), some(report)) => may_edit(tx, was, report)
     (some(was), none) =>
       access.manages(tx, was) or (was.kept_until <= tx.now and not state.is_open_fault(was))
   }
 }
 
 // A dispatcher's news can change which buses a report is about, and its rider can erase its note.
-fn may_edit(tx: Tx, was: Report, post: Report) -> Bool {
-  Report { candidates, note, kept_until, .. } = post
-  post == Report { ..was, candidates, note, kept_until }
+fn may_edit(tx: Tx, was: Report, report: Report) -> Bool {
+  Report { candidates, note, kept_until, .. } = report
+  report == Report { ..was, candidates, note, kept_until }
     and (candidates == was.candidates or access.is_dispatcher(tx))
     and (note == was.note or (note == "" and access.is_author(tx, was)))
     and (kept_until == was.kept_until or was.kept_until <= tx.now < kept_until)

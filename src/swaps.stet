@@ -119,10 +119,10 @@ fn save_move(edit state: State, id: Str, from: Place, bus: Name, since: Moment, 
 
   rematching.save_block(edit state, id, block, now)
 
-  prove every post: Report, seen: Candidate {
-    if post.posted_at <= since {
-      is_explained(state.trips, state.allowances, post, seen)
-        == is_explained((old state).trips, (old state).allowances, post, seen)
+  prove every report: Report, seen: Candidate {
+    if report.posted_at <= since {
+      is_explained(state.trips, state.allowances, report, seen)
+        == is_explained((old state).trips, (old state).allowances, report, seen)
     }
   }
 }
@@ -131,9 +131,9 @@ fn save_move(edit state: State, id: Str, from: Place, bus: Name, since: Moment, 
 spec fn keeps_earlier_reports(before: State, after: State, time: Moment) -> Bool {
   every id: Text {
     if before.reports.row(id) is some(was) and was.posted_at <= time {
-      after.reports.row(id) is some(post)
-        and post == Report { ..was, candidates: post.candidates }
-        and every seen: Candidate { post.candidates.has(seen) == was.candidates.has(seen) }
+      after.reports.row(id) is some(report)
+        and report == Report { ..was, candidates: report.candidates }
+        and every seen: Candidate { report.candidates.has(seen) == was.candidates.has(seen) }
     }
   }
 }
@@ -144,8 +144,8 @@ spec fn only_rematches(before: State, after: State, now: Moment) -> Bool {
     after.reports.row(id) == before.reports.row(id)
       or (before.reports.row(id) is some(was)
         and now < was.sighting.seen_at + 12h
-        and after.reports.row(id) is some(post)
-        and post == Report { ..was, candidates: post.candidates })
+        and after.reports.row(id) is some(report)
+        and report == Report { ..was, candidates: report.candidates })
   }
 }
 

@@ -29,7 +29,7 @@ type Action =
   | swap(move: Move, ago: Ago)
   | two_moves(first: Move, second: Move, ago: Ago)
   | repair(bus: Pick, ago: Ago, kind: Pick)
-  | withdraw_report(post: Pick, rider: Pick)
+  | withdraw_report(report: Pick, rider: Pick)
   | publish_or_withdraw(block: Pick)
   | skip_to_evening(gap: Gap)
   | crash
@@ -53,15 +53,16 @@ fn Trial.post(edit self, kind: Str, rider: Pick, stop_pick: Pick, ago: Ago, slac
   if reply.status() != 201 { return }
 
   id = reply.text_at("id")
-  @model.posts.push(model.Post { id, rider: who.name, kind, stop, seen, slack, posted: @now })
+  @model.reports.push(model.Report { id, rider: who.name, kind, stop, seen, slack, posted: @now })
 }
 
-fn Trial.withdraw_report(edit self, post_pick: Pick, rider: Pick) {
-  if @model.posts.is_empty() { return }
-  (index, who) = (post_pick % @model.posts.size, @riders[rider % 2])
-  is_own = @model.posts[index].rider == who.name
-  expect who.delete("/reports/{@model.posts[index].id}").status() == if is_own { 204 } else { 404 }
-  if is_own { _ = @model.posts.remove(index) }
+fn Trial.withdraw_report(edit self, report_pick: Pick, rider: Pick) {
+  if @model.reports.is_empty() { return }
+  (index, who) = (report_pick % @model.reports.size, @riders[rider % 2])
+  is_own = @model.reports[index].rider == who.name
+  expect who.delete("/reports/{@model.reports[index].id}").status()
+    == if is_own { 204 } else { 404 }
+  if is_own { _ = @model.reports.remove(index) }
 }
 
 fn Trial.publish(edit self, block: Str) {
@@ -84,7 +85,7 @@ fn Trial.wait(edit self, minutes: Int) {
   @now += minutes
   wait_until(@now)
 
-  // The model takes a post to come after a swap that's dated the same minute, so they mustn't tie.
+  // The model takes a report to come after a swap of the same minute, so they mustn't tie.
   scenarios.wait(1ms)
   @model.settle(@now)
 }
@@ -203,7 +204,7 @@ fn Trial.act(edit self, action: Action) {
       expect @admin.post("/buses/{bus}/repairs", body).status() == 200
       @model.repairs.push(model.Repair { bus, kind, at: @now - ago })
     }
-    :withdraw_report(post, rider) => @withdraw_report(post, rider)
+    :withdraw_report(report, rider) => @withdraw_report(report, rider)
     :publish_or_withdraw(pick) => {
       block = block_ids[pick % 4]
       if @model.published.has(block) { @withdraw_block(block) } else { @publish(block) }
@@ -242,9 +243,10 @@ fn served_board(stop: Char) -> List<Text> {
 fn served_verdicts(rider: TestClient) -> List<Text> {
   reply = json.parse(rider.get("/reports").body)
   var lines = List<Text>()
-  for post in reply.at("reports").items() {
-    found = post.at("candidates").items().map(it => "{it.at("trip").text()}/{it.at("bus").text()}")
-    lines.push("{post.at("status").text()} {found.sorted().join(" ")}")
+  for report in reply.at("reports").items() {
+    found =
+      report.at("candidates").items().map(it => "{it.at("trip").text()}/{it.at("bus").text()}")
+    lines.push("{report.at("status").text()} {found.sorted().join(" ")}")
   }
 
   lines.reversed()
@@ -257,7 +259,7 @@ fn served_reports_on(admin: TestClient, block: Str) -> List<Text>? {
     reply = admin.get("/blocks/{block}/reports?limit=2&from={from}")
     if reply.status() == 404 { return none }
     page = json.parse(reply.body)
-    for post in page.at("reports").items() { ids.push(post.at("id").text()) }
+    for report in page.at("reports").items() { ids.push(report.at("id").text()) }
     from = page.at("next").opt_text() else return ids
   }
 }
@@ -282,8 +284,8 @@ fn run_trial(actions: [Action]) {
       }
 
       for rider in trial.riders {
-        own = trial.model.posts.filter(post => post.rider == rider.name)
-        expect served_verdicts(rider) == own.map(post => trial.model.verdict(post))
+        own = trial.model.reports.filter(report => report.rider == rider.name)
+        expect served_verdicts(rider) == own.map(report => trial.model.verdict(report))
       }
 
       for block in trial.model.published {

@@ -30,13 +30,14 @@ test "a report fits a wait from end to end, and a delay makes the wait longer" w
   with_layovers(admin => {
     wait_until(41)
     ann = sign_up("ann")
-    posts = [29, 30, 40, 41].map(seen => tell(ann, "ramp_broken", "D", seen, slack: 0, route: "9"))
-    expect posts.map(posted => verdict(admin, posted))
+    reports =
+      [29, 30, 40, 41].map(seen => tell(ann, "ramp_broken", "D", seen, slack: 0, route: "9"))
+    expect reports.map(posted => verdict(admin, posted))
       == ["unmatched", "identified 101", "identified 101", "unmatched"]
 
     _ = delay(admin, "9a", "D", 40)
     expect waits(admin) == [(30, 80), (90, 90)]
-    expect posts.map(posted => verdict(admin, posted))
+    expect reports.map(posted => verdict(admin, posted))
       == ["unmatched", "identified 101", "identified 101", "identified 101"]
   })
 }

@@ -39,12 +39,12 @@ fn withdraw_block(edit state: State, id: Str, now: Moment) -> Bool {
 
   prove every report_id: Text { not stops_withdrawal(state, report_id, id, now) }
   prove every report_id: Text, key: TripKey, seen: Candidate {
-    if state.reports.row(report_id) is some(post)
-        and not post.is_settled(now)
-        and post.candidates.has(seen)
+    if state.reports.row(report_id) is some(report)
+        and not report.is_settled(now)
+        and report.candidates.has(seen)
         and key.0 == id
         and state.trips.row(key) is some(trip) {
-      not matching.explains(post, trip, state.allowance(trip.route), seen)
+      not matching.explains(report, trip, state.allowance(trip.route), seen)
     }
   }
 
@@ -72,34 +72,34 @@ fn trips_of(state: State, block_id: Str) -> List<Trip> {
 
 // Whether this report keeps the block from being withdrawn.
 pub spec fn stops_withdrawal(state: State, report_id: Text, block_id: Str, now: Moment) -> Bool {
-  state.reports.row(report_id) is some(post) and any key: TripKey {
+  state.reports.row(report_id) is some(report) and any key: TripKey {
     key.0 == block_id
       and state.trips.row(key) is some(trip)
-      and depends_on(post, trip, state.allowance(trip.route), now)
+      and depends_on(report, trip, state.allowance(trip.route), now)
   }
 }
 
 // A fault whose match is final needs only its bus.
-spec fn depends_on(post: Report, trip: Trip, allowance: Allowance, now: Moment) -> Bool {
-  (any seen in post.candidates { seen.trip == trip.id })
-    and (post.kind is :packed
-      or (now < post.sighting.seen_at + 12h
-        and any index: Size { matching.fits(post.sighting, trip, allowance, index) }))
+spec fn depends_on(report: Report, trip: Trip, allowance: Allowance, now: Moment) -> Bool {
+  (any seen in report.candidates { seen.trip == trip.id })
+    and (report.kind is :packed
+      or (now < report.sighting.seen_at + 12h
+        and any index: Size { matching.fits(report.sighting, trip, allowance, index) }))
 }
 
 // An id may come twice.
 fn reports_on_trip(state: State, trip: Trip, now: Moment) -> List<Text> {
   claim every id: Text {
     result.has(id)
-      == (state.reports.row(id) is some(post)
-        and depends_on(post, trip, state.allowance(trip.route), now))
+      == (state.reports.row(id) is some(report)
+        and depends_on(report, trip, state.allowance(trip.route), now))
   }
 
   var near = Set<Text>()
   search.add_reports_near(edit near, state, trip)
   open = near.keys().filter(id => {
-    post = state.reports.get(id) else panic("an index only has stored rows")
-    not post.is_settled(now) and post.candidates.any(seen => seen.trip == trip.id)
+    report = state.reports.get(id) else panic("an index only has stored rows")
+    not report.is_settled(now) and report.candidates.any(seen => seen.trip == trip.id)
   })
 
   open + state.reports.all_with_key(it => it.crowded_trip, trip.id).keys()

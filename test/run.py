@@ -70,15 +70,15 @@ def post_a_days_reports(rider):
     """Posts as many reports as a rider may. Each fits the first trip of every block."""
     token = call(200, "POST", "/join", {"name": rider, "password": "a long password"})["token"]
     for stop in range(100):
-        post = {
+        report = {
             "kind": "ramp_broken" if stop % 2 else "packed",
             "route": name("7"),
             "stop": name(f"s{stop}"),
             "seen_at": at(-20 + stop / 10),
             "note": "\N{BUS}" * 280,
         }
-        assert call(201, "POST", "/reports", post, token)["status"] == "uncertain"
-    call(429, "POST", "/reports", post, token)
+        assert call(201, "POST", "/reports", report, token)["status"] == "uncertain"
+    call(429, "POST", "/reports", report, token)
 
 
 def ramps():
@@ -163,8 +163,8 @@ def wait_between_trips(admin):
 
     block = {"id": name("w"), "bus": "waiter", "trips": trips}
     assert waits(call(201, "POST", "/blocks", block, admin)) == [0] + [30] * 99
-    post = {"kind": "ramp_broken", "route": name("loop"), "stop": name("w0")}
-    assert call(201, "POST", "/reports", post, admin)["status"] == "identified"
+    report = {"kind": "ramp_broken", "route": name("loop"), "stop": name("w0")}
+    assert call(201, "POST", "/reports", report, admin)["status"] == "identified"
 
     late = {"trip": name("w.1"), "from_stop": name("w0"), "visit": 1, "minutes_late": 720}
     assert waits(call(200, "POST", "/delays", late, admin))[:3] == [0, 750, 0]
@@ -180,13 +180,13 @@ def flood_a_busy_route(admin):
         call(201, "POST", "/blocks", {"id": f"f{bus}", "bus": f"f{bus}", "trips": [trip]}, admin)
 
     # Each of these fits 30 buses. An address can sign up 600 riders at once.
-    post = {"kind": "ramp_broken", "route": "busy", "stop": "f0", "seen_at": at(-30)}
-    post["give_or_take_minutes"] = 30
+    report = {"kind": "ramp_broken", "route": "busy", "stop": "f0", "seen_at": at(-30)}
+    report["give_or_take_minutes"] = 30
     for index in range(500 * 100):
         if index % 100 == 0:
             login = {"name": f"flooder{index}", "password": "a long password"}
             token = call(200, "POST", "/join", login)["token"]
-        status, _ = send("POST", "/reports", post, token)
+        status, _ = send("POST", "/reports", report, token)
         if status != 201:
             assert status == 429 and index >= 500, (status, index)
             break

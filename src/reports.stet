@@ -43,14 +43,14 @@ data ReportView is Json {
   candidates: List<CandidateView>,
 }
 
-fn view(id: Str, post: Report) -> ReportView {
-  Sighting { route, stop, seen_at, give_or_take_minutes } = post.sighting
+fn view(id: Str, report: Report) -> ReportView {
+  Sighting { route, stop, seen_at, give_or_take_minutes } = report.sighting
   var candidates = List<CandidateView>()
-  for each in post.candidates {
+  for each in report.candidates {
     _ = candidates.push_unique(CandidateView { trip: each.trip, bus: each.bus })
   }
 
-  (kind, note, status) = (post.kind, post.note, post.match_status())
+  (kind, note, status) = (report.kind, report.note, report.match_status())
   ReportView { id, kind, route, stop, seen_at, give_or_take_minutes, note, status, candidates }
 }
 
@@ -95,11 +95,11 @@ fn save(caller: SignedIn<Text>, request: Request, new: NewReport) -> Response {
     NewReport { kind, route, stop, give_or_take_minutes, note, .. } = new
     sighting = Sighting { route, stop, seen_at, give_or_take_minutes }
     kept_until = tx.now + retention.report_life
-    var post = Report { rider: tx.user_id, posted_at: tx.now, kind, note, sighting, kept_until }
-    post.candidates = search.candidates_for(state, post)
+    var report = Report { rider: tx.user_id, posted_at: tx.now, kind, note, sighting, kept_until }
+    report.candidates = search.candidates_for(state, report)
     id = tx.new_id()
-    state.reports.insert(id, post)
-    Created(view(id, post)).respond()
+    state.reports.insert(id, report)
+    Created(view(id, report)).respond()
   })
 }
 
@@ -117,8 +117,8 @@ fn show(caller: SignedIn<Text>, request: Request, id: Str) -> ReportView {
 // A dispatcher may remove anyone's report, such as an abusive one.
 fn withdraw(caller: SignedIn<Text>, request: Request, id: Str) -> Response {
   database.write(request, caller, (state, tx) => {
-    post = error.found(state.reports.get(id))
-    if not access.manages(tx, post) { fail error.not_found() }
+    report = error.found(state.reports.get(id))
+    if not access.manages(tx, report) { fail error.not_found() }
     state.reports.remove(id)
     http.empty(204)
   })
@@ -132,7 +132,7 @@ data ReportsView is Json { reports: List<ReportView>, next: Text? }
 fn list(caller: SignedIn<Text>, request: Request, wanted: Wanted) -> ReportsView {
   database.read(request, state => {
     own = state.reports.all_by(it => it.rider).under(caller.id).reversed()
-    page = own.page(wanted.from, wanted.limit, (id, post) => view(id, post))
+    page = own.page(wanted.from, wanted.limit, (id, report) => view(id, report))
     ReportsView { reports: page.items, next: page.next }
   })
 }
@@ -147,14 +147,14 @@ fn list_for_block(_: Staff<Text>, request: Request, id: Name, wanted: Wanted) ->
     var found: store.Table<(Text, Moment, Text), Text> = store.Table()
     for report_id in withdrawals.reports_on_block(state, id, now) {
       posted_at =
-        state.reports.read(report_id, post => post.posted_at) else panic("it was just found")
+        state.reports.read(report_id, report => report.posted_at) else panic("it was just found")
 
       // allow(lost-edit): this table is only for paging
       found.insert((id, posted_at, report_id), report_id)
     }
 
     page = found.all().under(id).reversed().page(wanted.from, wanted.limit, (_, report_id) => {
-      state.reports.read(report_id, post => view(report_id, post))
+      state.reports.read(report_id, report => view(report_id, report))
     })
 
     ReportsView { reports: page.items, next: page.next }

@@ -154,7 +154,7 @@ pub proof fn late_bus_is_never_mistaken(
 
   spec bus = trip.bus_as_of(call, time)
   claim report.candidates.has(Candidate { trip: trip.id, call, bus })
-  claim every shown: reach.Departure, repaired: Moment? {
+  claim every shown: reach.Boarding, repaired: Moment? {
     if reach.standing(report, shown, repaired) == some(:confirmed) {
       if report.kind is :packed { shown.trip == trip.id } else { shown.bus == bus }
     }

@@ -5,7 +5,7 @@ import server/verbs { Verbs }
 import ./allowance
 import ./conditions { Condition }
 import ./names { Name }
-import ./reach { Departure }
+import ./reach { Boarding }
 import ./state { database, State, TripKey }
 import ./timetable { Trip }
 
@@ -45,8 +45,8 @@ fn board_at(state: State, stop: Str, wanted: Wanted, now: Moment) -> BoardView {
     }
   }
 
-  next = next_departures(state, stop, wanted, now - grace)
-  overdue = overdue_departures(state, stop, wanted.route, now - grace)
+  next = next_boardings(state, stop, wanted, now - grace)
+  overdue = overdue_boardings(state, stop, wanted.route, now - grace)
   BoardView {
     stop,
     buses: next.map(((trip, index)) => view(state, trip, index)),
@@ -58,16 +58,16 @@ spec fn is_running(state: State, trip: Trip) -> Bool {
   trip.canceled_at is none and any key: TripKey { state.trips.row(key) == some(trip) }
 }
 
-// Returns each departure as a trip and the index of its call, soonest first.
-fn next_departures(state: State, stop: Str, wanted: Wanted, since: Moment) -> List<(Trip, Int)> {
-  claim every departure in result { is_running(state, departure.0) }
+// Returns each boarding as a trip and the index of its call, soonest first.
+fn next_boardings(state: State, stop: Str, wanted: Wanted, since: Moment) -> List<(Trip, Int)> {
+  claim every boarding in result { is_running(state, boarding.0) }
 
   var found = List<(Trip, Int)>()
   for key in Set.of(next_trips(state, stop, wanted, since)) {
-    invariant every departure in found { is_running(state, departure.0) }
+    invariant every boarding in found { is_running(state, boarding.0) }
 
     trip = state.trips.get(key) else panic("an index only has stored rows")
-    for index, call in trip.departures() {
+    for index, call in trip.boarding_calls() {
       if call.stop == stop and call.expected >= since { found.push((trip, index)) }
     }
   }
@@ -80,17 +80,17 @@ fn next_departures(state: State, stop: Str, wanted: Wanted, since: Moment) -> Li
 // A trip that passes the stop twice may be listed twice.
 fn next_trips(state: State, stop: Str, wanted: Wanted, since: Moment) -> List<TripKey> {
   if wanted.route is some(route) {
-    on_route = state.trips.all_by(it => it.route_departure).under((stop, route))
+    on_route = state.trips.all_by(it => it.route_boarding).under((stop, route))
     return on_route.from((stop, route, since)).limit(wanted.limit).keys()
   }
 
-  at_stop = state.trips.all_by(it => it.departure).under(stop)
+  at_stop = state.trips.all_by(it => it.boarding).under(stop)
   at_stop.from((stop, since)).limit(wanted.limit).keys()
 }
 
-// Returns the departures that were expected before `since` but may still come, in the same form.
-fn overdue_departures(state: State, stop: Str, route: Name?, since: Moment) -> List<(Trip, Int)> {
-  claim every departure in result { is_running(state, departure.0) }
+// Returns the boardings that were expected before `since` but may still come, in the same form.
+fn overdue_boardings(state: State, stop: Str, route: Name?, since: Moment) -> List<(Trip, Int)> {
+  claim every boarding in result { is_running(state, boarding.0) }
 
   // A busy stop has many, so no trip is copied until it's chosen.
   var found = List<(Moment, TripKey, Int)>()
@@ -113,7 +113,7 @@ fn overdue_calls(state: State, trip: Trip, stop: Str, since: Moment) -> List<(Mo
 
   allowed = state.allowance(trip.route)
   var found = List<(Moment, Int)>()
-  for index, call in trip.departures() {
+  for index, call in trip.boarding_calls() {
     if call.stop == stop and call.expected < since <= trip.latest_at(index, allowed) {
       found.push((call.expected, index))
     }
@@ -126,32 +126,32 @@ fn overdue_calls(state: State, trip: Trip, stop: Str, since: Moment) -> List<(Mo
 fn recent_trips(state: State, stop: Str, route: Name?, since: Moment) -> List<TripKey> {
   from = since - 1m * allowance.max_minutes
   if route is some(name) {
-    on_route = state.trips.all_by(it => it.route_departure)
+    on_route = state.trips.all_by(it => it.route_boarding)
     return on_route.from((stop, name, from)).before((stop, name, since)).keys()
   }
 
-  state.trips.all_by(it => it.departure).from((stop, from)).before((stop, since)).keys()
+  state.trips.all_by(it => it.boarding).from((stop, from)).before((stop, since)).keys()
 }
 
 fn view(state: State, trip: Trip, index: Int) -> BusView {
   require 0 <= index < trip.calls.size
   claim result.trip == trip.id and result.bus == trip.bus_at(index)
-  claim conditions.is_shown_right(result.conditions, state, Departure {
+  claim conditions.is_shown_right(result.conditions, state, Boarding {
     trip: result.trip,
     call: index,
     bus: result.bus,
   })
 
   call = trip.calls[index]
-  departure = Departure { trip: trip.id, call: index, bus: trip.bus_at(index) }
+  boarding = Boarding { trip: trip.id, call: index, bus: trip.bus_at(index) }
   BusView {
     trip: trip.id,
     route: trip.route,
     destination: trip.last_call().stop,
-    bus: departure.bus,
+    bus: boarding.bus,
     scheduled: call.scheduled,
     expected: call.expected,
     latest: trip.latest_at(index, state.allowance(trip.route)),
-    conditions: conditions.on_departure(state, departure),
+    conditions: conditions.on_boarding(state, boarding),
   }
 }

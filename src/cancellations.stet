@@ -106,7 +106,7 @@ pub fn putting_back_undoes_a_cancellation(
     if state.reports.row(id) is some(report)
         and never_canceled.reports.row(id) is some(twin)
         and twin == Report { ..report, candidates: twin.candidates }
-        and not report.is_settled(now) {
+        and not report.is_final(now) {
       report.candidates.has(seen) == twin.candidates.has(seen)
     }
   }

@@ -2,7 +2,7 @@
 part privacy
 
 import json { Json }
-import ./reach { Departure, Notice, Standing }
+import ./reach { Boarding, Notice, Standing }
 import ./report { Kind, Report }
 import ./state { State }
 
@@ -22,18 +22,18 @@ pub data Condition {
 
 pub Condition is Json
 
-pub fn on_departure(state: State, departure: Departure) -> List<Condition> {
-  claim is_shown_right(result, state, departure)
+pub fn on_boarding(state: State, boarding: Boarding) -> List<Condition> {
+  claim is_shown_right(result, state, boarding)
 
-  by_kind(notices_on(state, departure))
+  by_kind(notices_on(state, boarding))
 }
 
-// Whether the conditions say just what the stored reports do about this departure.
-pub spec fn is_shown_right(conditions: [Condition], state: State, departure: Departure) -> Bool {
+// Whether the conditions say just what the stored reports do about this boarding.
+pub spec fn is_shown_right(conditions: [Condition], state: State, boarding: Boarding) -> Bool {
   // Each report that applies is shown, and is shown as sure if it is.
   (every id: Text {
     if state.reports.row(id) is some(report)
-        and standing_of(state, report, departure) is some(standing) {
+        and standing_of(state, report, boarding) is some(standing) {
       any condition in conditions {
         condition.kind == report.kind and (standing is :uncertain or condition.status is :confirmed)
       }
@@ -44,33 +44,33 @@ pub spec fn is_shown_right(conditions: [Condition], state: State, departure: Dep
       any id: Text {
         state.reports.row(id) is some(report)
           and report.kind == condition.kind
-          and standing_of(state, report, departure) == some(condition.status)
+          and standing_of(state, report, boarding) == some(condition.status)
       }
     }
 }
 
-spec fn standing_of(state: State, report: Report, departure: Departure) -> Standing? {
-  reach.standing(report, departure, state.repairs.row((departure.bus, report.kind.name)))
+spec fn standing_of(state: State, report: Report, boarding: Boarding) -> Standing? {
+  reach.standing(report, boarding, state.repairs.row((boarding.bus, report.kind.name)))
 }
 
-fn notices_on(state: State, departure: Departure) -> List<Notice> {
+fn notices_on(state: State, boarding: Boarding) -> List<Notice> {
   claim every id: Text {
     if state.reports.row(id) is some(report)
-        and standing_of(state, report, departure) is some(standing) {
+        and standing_of(state, report, boarding) is some(standing) {
       result.has(Notice { id, report, standing })
     }
   }
 
   claim every notice in result {
     state.reports.row(notice.id) == some(notice.report)
-      and standing_of(state, notice.report, departure) == some(notice.standing)
+      and standing_of(state, notice.report, boarding) == some(notice.standing)
   }
 
-  crowding = state.reports.all_with_key(it => it.crowded_trip, departure.trip).keys()
-  faults = state.reports.all_with_key(it => it.faulty_bus, departure.bus).keys()
+  crowding = state.reports.all_with_key(it => it.crowded_trip, boarding.trip).keys()
+  faults = state.reports.all_with_key(it => it.faulty_bus, boarding.bus).keys()
   ids = crowding + faults
   prove every id: Text {
-    if state.reports.row(id) is some(report) and standing_of(state, report, departure) is not none {
+    if state.reports.row(id) is some(report) and standing_of(state, report, boarding) is not none {
       ids.has(id)
     }
   }
@@ -79,14 +79,14 @@ fn notices_on(state: State, departure: Departure) -> List<Notice> {
   for done, id in ids {
     invariant every earlier in ids[..done] {
       if state.reports.row(earlier) is some(report)
-          and standing_of(state, report, departure) is some(standing) {
+          and standing_of(state, report, boarding) is some(standing) {
         notices.has(Notice { id: earlier, report, standing })
       }
     }
 
     report = state.reports.get(id) else panic("an index only has stored rows")
     standing =
-      reach.standing(report, departure, state.repaired(departure.bus, report.kind)) else continue
+      reach.standing(report, boarding, state.repaired(boarding.bus, report.kind)) else continue
     notices.push(Notice { id, report, standing })
   }
 

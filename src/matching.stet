@@ -58,7 +58,8 @@ pub fn is_near(sighting: Sighting, trip: Trip, allowance: Allowance) -> Bool {
 // Most calls are at another stop, and need no latest time worked out.
 fn could_be_at(sighting: Sighting, trip: Trip, allowance: Allowance, index: Size) -> Bool {
   call = trip.calls[index]
-  call.stop == sighting.stop and sighting.could_be_at(call, trip.visible_until(index, allowance))
+  call.stop == sighting.stop
+    and sighting.could_be_at(call, trip.last_window_start(index, allowance))
 }
 
 // Whether the candidate is a call of this trip that fits the report, and a bus that was there.

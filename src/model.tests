@@ -188,7 +188,7 @@ pub fn Model.serves(self, stop: Char) -> Bool {
 }
 
 // This has to come before anything else that happens in that minute.
-pub fn Model.settle(edit self, now: Int) {
+pub fn Model.finalize(edit self, now: Int) {
   for index in 0..@reports.size {
     if now >= @reports[index].seen + 12 * 60 {
       @reports[index].final = @explanations(@reports[index])
@@ -267,7 +267,8 @@ fn Model.describe(self, kind: Str, run: Int, call: Int, bus: Str) -> Text {
   if shown == 0 { "" } else { " {kind}/{status}/{sure.size}/{shown}" }
 }
 
-// Returns a line for each departure, sorted. No stop has enough of them to fill either list.
+// Returns a line for each bus that someone could board, sorted. No stop has enough of them to fill
+// either list.
 pub fn Model.board(self, stop: Char, now: Int) -> List<Text> {
   var lines = List<Text>()
   for (run, call) in @all_calls() {

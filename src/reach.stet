@@ -1,41 +1,41 @@
-// How far a report reaches: which departures it's shown on, and how surely.
+// How far a report reaches: where on the boards it's shown, and how surely.
 import json { Json }
 import ./report { Candidate, Kind, Report }
 
 // Crowding is shown at this many stops after the one where it was seen.
 const crowding_stops = 5
 
-// What someone is waiting for: this bus, at the call with this index on this trip.
-pub data Departure { trip: Text, call: Size, bus: Text }
+// What someone is waiting to board: this bus, at the call with this index on this trip.
+pub data Boarding { trip: Text, call: Size, bus: Text }
 
 pub type Standing = confirmed | uncertain
 pub Standing is Json
 
-// Returns none if the report isn't shown on this departure. `repaired` is when the equipment that
-// it's about was last repaired on the departure's bus.
-pub fn standing(report: Report, departure: Departure, repaired: Moment?) -> Standing? {
+// Returns none if the report isn't shown for this boarding. `repaired` is when the equipment that
+// it's about was last repaired on the boarding's bus.
+pub fn standing(report: Report, boarding: Boarding, repaired: Moment?) -> Standing? {
   // Crowding is shown exactly at the next five stops of a trip on which it may have been seen.
   claim if report.kind is :packed {
-    (result is not none) == any seen in report.candidates { is_just_behind(seen, departure) }
+    (result is not none) == any seen in report.candidates { is_just_behind(seen, boarding) }
   }
 
   claim if report.kind is :packed and result is not none {
     (result == some(:confirmed))
-      == every seen in report.candidates { is_just_behind(seen, departure) }
+      == every seen in report.candidates { is_just_behind(seen, boarding) }
   }
 
   // Whatever trip the bus is on, a fault stands as it does on the bus itself.
-  claim if report.kind is not :packed { result == fault_standing(report, departure.bus, repaired) }
+  claim if report.kind is not :packed { result == fault_standing(report, boarding.bus, repaired) }
 
-  if report.kind.is_fault { return fault_standing(report, departure.bus, repaired) }
+  if report.kind.is_fault { return fault_standing(report, boarding.bus, repaired) }
   weigh(
     report.candidates,
-    seen => seen.trip == departure.trip and 1 <= departure.call - seen.call <= crowding_stops,
+    seen => seen.trip == boarding.trip and 1 <= boarding.call - seen.call <= crowding_stops,
   )
 }
 
-spec fn is_just_behind(seen: Candidate, departure: Departure) -> Bool {
-  seen.trip == departure.trip and seen.call < departure.call <= seen.call + 5
+spec fn is_just_behind(seen: Candidate, boarding: Boarding) -> Bool {
+  seen.trip == boarding.trip and seen.call < boarding.call <= seen.call + 5
 }
 
 // A repair clears what was seen before it, even if that's posted afterward. It says nothing about
@@ -105,8 +105,8 @@ pub spec fn riders_counted(notices: [Notice], kind: Kind, count: Int) -> Int {
 // crowding, different buses are different trips, since passengers stay with the trip in a swap.
 pub proof fn confirms_one_bus_at_most(
   report: Report,
-  mine: Departure,
-  yours: Departure,
+  mine: Boarding,
+  yours: Boarding,
   my_repair: Moment?,
   your_repair: Moment?,
 ) {
@@ -117,8 +117,8 @@ pub proof fn confirms_one_bus_at_most(
 }
 
 // A report that its rider was told is uncertain, or unmatched, isn't confirmed on any board.
-pub proof fn doubt_confirms_nothing(report: Report, departure: Departure, repaired: Moment?) {
+pub proof fn doubt_confirms_nothing(report: Report, boarding: Boarding, repaired: Moment?) {
   claim if report.match_status() is not :identified {
-    standing(report, departure, repaired) != some(:confirmed)
+    standing(report, boarding, repaired) != some(:confirmed)
   }
 }

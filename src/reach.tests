@@ -9,7 +9,7 @@ test "crowding on a loop is only confirmed where it holds for either pass" {
   report = about(:packed, [candidate("t", 1, "101"), candidate("t", 4, "101")])
   standings = List
     .filled_by(11, call => call)
-    .map(call => match standing(report, Departure { trip: "t", call, bus: "101" }, none) {
+    .map(call => match standing(report, Boarding { trip: "t", call, bus: "101" }, none) {
       none => "-"
       some(:uncertain) => "?"
       some(:confirmed) => "!"
@@ -18,6 +18,6 @@ test "crowding on a loop is only confirmed where it holds for either pass" {
   expect standings.join("") == "--???!!???-"
 }
 
-test "a report that fits no bus is shown nowhere" (kind: Kind, departure: Departure) {
-  expect standing(about(kind, []), departure, none) is none
+test "a report that fits no bus is shown nowhere" (kind: Kind, boarding: Boarding) {
+  expect standing(about(kind, []), boarding, none) is none
 }

@@ -119,7 +119,7 @@ pub fn match_again(edit state: State, ids: [Text], now: Moment) {
     }
 
     var report = state.reports.get(id) else panic("an index only has stored rows")
-    if report.is_settled(now) { continue }
+    if report.is_final(now) { continue }
     candidates = search.candidates_for(state, report)
     if candidates != report.candidates {
       report.candidates = candidates
@@ -137,7 +137,7 @@ pub spec fn is_rematched(
   is_due: Bool,
   now: Moment,
 ) -> Bool {
-  if before is some(was) and is_due and not was.is_settled(now) {
+  if before is some(was) and is_due and not was.is_final(now) {
     after is some(report)
       and report == Report { ..was, candidates: report.candidates }
       and is_matched(trips, allowances, report)

@@ -31,7 +31,7 @@ fn is_allowed_in_note(char: Char) -> Bool {
   char is '\t' | '\n' | '\r' or char is not '\u{0}'..='\u{1f}' | '\u{7f}'..='\u{9f}'
 }
 
-// All that a rider knows about the bus.
+// All that a rider knows about the bus. Their window runs from `earliest` to `latest`.
 pub data Sighting { route: Name, stop: Name, seen_at: Moment, give_or_take_minutes: Slack }
 
 pub fn Sighting.earliest(self) -> Moment { @seen_at - 1m * @give_or_take_minutes }
@@ -80,7 +80,8 @@ pub data Report {
   kept_until: Moment,  // An open fault is kept longer.
 }
 
-pub fn Report.is_settled(self, now: Moment) -> Bool { now >= @sighting.seen_at + open_for }
+// Returns whether it's too late for any news to change the report's match.
+pub fn Report.is_final(self, now: Moment) -> Bool { now >= @sighting.seen_at + open_for }
 
 pub type Match = identified | uncertain | unmatched
 pub Match is Json

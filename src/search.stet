@@ -8,7 +8,7 @@ import ./timetable { Call, Trip }
 
 // Returns whether any stored trip of this route calls at this stop.
 pub fn serves(state: State, route: Str, stop: Str) -> Bool {
-  state.trips.all_by(it => it.route_departure).under((stop, route)).count() > 0
+  state.trips.all_by(it => it.route_boarding).under((stop, route)).count() > 0
     or state.trips.all_by(it => it.no_boarding).under((stop, route)).count() > 0
 }
 
@@ -123,7 +123,7 @@ pub fn add_reports_near(edit ids: Set<Text>, state: State, trip: Trip) {
       }
     }
 
-    ids.extend(reports_near(state, trip.route, call, trip.visible_until(index, allowance)))
+    ids.extend(reports_near(state, trip.route, call, trip.last_window_start(index, allowance)))
   }
 }
 

@@ -15,9 +15,9 @@ pub type TripKey = (Text, Int)
 // The times are the expected ones.
 pub data TripIndexes {
   id: store.Index<Text>,
-  departure: store.Index<(Text, Moment)>,  // by stop
-  route_departure: store.Index<(Text, Text, Moment)>,  // by stop and route
-  no_boarding: store.Index<(Text, Text, Moment)>,  // likewise, for each call that isn't a departure
+  boarding: store.Index<(Text, Moment)>,  // by stop
+  route_boarding: store.Index<(Text, Text, Moment)>,  // by stop and route
+  no_boarding: store.Index<(Text, Text, Moment)>,  // likewise, for each other call
   on_road: store.Index<(Text, Int)>,  // by route, and each slot in which it's at a stop
   duty: store.Index<(Text, Moment)>,  // by bus, and when it leaves the trip
   expiry: store.Due,  // has only the first trip of each block
@@ -34,13 +34,13 @@ pub TripIndexes is store.Indexes<TripKey, Trip> {
     if key.1 == 0 { @expiry.add(trip.kept_until) }
     @id.add_unique(trip.id)
     for duty in duties.of(trip) { @duty.add((duty.bus, duty.until)) }
-    for call in trip.calls[trip.departures().size..] {
+    for call in trip.calls[trip.boarding_calls().size..] {
       @no_boarding.add((call.stop, trip.route, call.expected))
     }
 
-    for call in trip.departures() {
-      @departure.add((call.stop, call.expected))
-      @route_departure.add((call.stop, trip.route, call.expected))
+    for call in trip.boarding_calls() {
+      @boarding.add((call.stop, call.expected))
+      @route_boarding.add((call.stop, trip.route, call.expected))
     }
 
     slots = slots_at_stops(trip)

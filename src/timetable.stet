@@ -70,7 +70,7 @@ pub fn Trip.is_canceled(self) -> Bool { @canceled_at is not none }
 
 // Returns the calls at which someone can board, which is all but the last. A canceled trip has
 // none.
-pub fn Trip.departures(self) -> [Call] {
+pub fn Trip.boarding_calls(self) -> [Call] {
   @calls[..if @is_canceled() { 0 } else { @calls.size - 1 }]
 }
 
@@ -96,7 +96,7 @@ pub fn Trip.latest_at(self, call: Size, allowance: Allowance) -> Moment {
 
 // Returns the last moment at which a rider's window may begin, and still fit this call. If the
 // trip was canceled before the bus got there, that's the moment of the cancellation.
-pub fn Trip.visible_until(self, call: Size, allowance: Allowance) -> Moment {
+pub fn Trip.last_window_start(self, call: Size, allowance: Allowance) -> Moment {
   require call < @calls.size
   claim every time: Moment {
     (time <= result)

@@ -87,7 +87,7 @@ fn Trial.wait(edit self, minutes: Int) {
 
   // The model takes a report to come after a swap of the same minute, so they mustn't tie.
   scenarios.wait(1ms)
-  @model.settle(@now)
+  @model.finalize(@now)
 }
 
 // Returns the index of a run and of a call, and the JSON fields that name them.

@@ -40,7 +40,7 @@ fn withdraw_block(edit state: State, id: Str, now: Moment) -> Bool {
   prove every report_id: Text { not stops_withdrawal(state, report_id, id, now) }
   prove every report_id: Text, key: TripKey, seen: Candidate {
     if state.reports.row(report_id) is some(report)
-        and not report.is_settled(now)
+        and not report.is_final(now)
         and report.candidates.has(seen)
         and key.0 == id
         and state.trips.row(key) is some(trip) {
@@ -99,7 +99,7 @@ fn reports_on_trip(state: State, trip: Trip, now: Moment) -> List<Text> {
   search.add_reports_near(edit near, state, trip)
   open = near.keys().filter(id => {
     report = state.reports.get(id) else panic("an index only has stored rows")
-    not report.is_settled(now) and report.candidates.any(seen => seen.trip == trip.id)
+    not report.is_final(now) and report.candidates.any(seen => seen.trip == trip.id)
   })
 
   open + state.reports.all_with_key(it => it.crowded_trip, trip.id).keys()

@@ -82,7 +82,7 @@ def post_a_days_reports(rider):
 
 
 def ramps():
-    """Returns each bus that's due at the last stop with a departure, and its ramp's status."""
+    """Returns each bus that's due at the last stop but one, and its ramp's status."""
     buses = call(200, "GET", f"/stops/{name('s198')}/buses?limit=20")["buses"]
     assert len(buses) == 20
     return {

@@ -1,4 +1,4 @@
-// The routes by which dispatchers publish the timetable, one vehicle's day at a time.
+// Dispatchers publish the timetable here, one vehicle's day at a time.
 import error
 import json { Json }
 import server/http { Created, Request, Response, Staff }

@@ -1,4 +1,4 @@
-// The routes by which dispatchers see a physical bus's faults, and clear them.
+// Dispatchers see a physical bus's faults here, and clear them.
 import error
 import json { Json }
 import server/http { Request, Response, Staff }

@@ -30,8 +30,11 @@ pub fn save_block(edit state: State, id: Str, block: [Trip], now: Moment) {
   match_again(edit state, affected.keys(), now)
 }
 
-// Does the same for one trip, whose block stays as it is.
+// Does the same for one stored trip.
 pub fn save_trip(edit state: State, key: TripKey, trip: Trip, now: Moment) {
+  // A call's times depend on the rest of its block, so only `save_block` may change them.
+  proved require state.trips.row(key) is some(saved) and saved.calls == trip.calls
+
   var affected = Set<Text>()
   put_trip(edit state, key, trip, edit affected)
   match_again(edit state, affected.keys(), now)

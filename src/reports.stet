@@ -1,4 +1,4 @@
-// The routes by which riders post reports, see what became of them, and withdraw them.
+// Riders post reports here, see what became of them, and withdraw them.
 // Dispatchers find and remove reports here too.
 import error
 import json { Json }

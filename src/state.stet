@@ -248,7 +248,7 @@ pub State is saved_state.Stored {
       tx.keeps_rule("a repair is never undone, or dated in the future", repairs_advance)
     proved require kept_repairs_advance
 
-    // Every route and job leaves each open report with the buses that fit it, and no other.
+    // Every request and job leaves each open report with the buses that fit it, and no other.
     if not tx.skips_proof {
       proved require if before.is_all_matched(tx.now) { after.is_all_matched(tx.now) }
     }

@@ -1,5 +1,5 @@
-// Trips, and where each is expected when. A block is one vehicle's day: the trips that it runs, one
-// after another.
+// Trips as they're stored, and what they say about which bus is where, and when. A block is one
+// vehicle's day: the trips that it runs, one after another.
 import server/store
 import ./allowance { Allowance }
 import ./names { Name }
@@ -11,7 +11,7 @@ pub type MinutesLate = Int where -60 <= it <= 720
 pub data Delay { minutes: MinutesLate, is_held: Bool }
 
 // A trip's visit to one stop. A trip that runs in a loop may call at a stop more than once.
-// `work_out_block` sets the last two fields, from the block's schedule and its delays.
+// `times.work_out_block` sets the last two fields, from the block's schedule and its delays.
 pub data Call {
   stop: Name,
   scheduled: Moment,
@@ -45,6 +45,9 @@ pub Call is store.Row {
     Call { stop, scheduled, delay, expected, earliest_arrival: held_from }
   }
 }
+
+// A place in a vehicle's day: the index of a trip in its block, and of a call in that trip.
+pub data Place { trip: Size, call: Size }
 
 // Another bus runs the trip from the call with this index on. The change was made at `since`.
 // Each trip that it covers has a copy, and `start` is where in the block the first of those begins.
@@ -135,9 +138,6 @@ pub spec fn is_called_off(trip: Trip, call: Int, time: Moment) -> Bool {
         and every left in trip.departed { left.call < call or canceled <= left.by })
       or at_stop.expected < time)
 }
-
-// A place in a vehicle's day: the index of a trip in its block, and of a call in that trip.
-pub data Place { trip: Size, call: Size }
 
 // Returns the bus that leaves this call.
 pub fn Trip.bus_at(self, call: Int) -> Name {

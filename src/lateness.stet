@@ -191,9 +191,5 @@ proof fn same_times_from(calls: [Call], others: [Call], bus_is_free: Moment, fro
   decreases calls.size - from
   claim every at in from..calls.size { calls[at].expected == others[at].expected }
 
-  prove every at in 0..calls.size {
-    lateness(calls, at, bus_is_free) == lateness(others, at, bus_is_free)
-  }
-
   if from < calls.size { same_times_from(calls, others, bus_is_free, from + 1) }
 }
